@@ -1,0 +1,3 @@
+# oneclock
+
+Rewrites mixed log timestamps into one zone and format.

@@ -1,0 +1,43 @@
+// Reads a line from left to right. A read that finds nothing leaves the cursor where it was.
+
+const digits = ascii_set("0123456789")
+
+pub data Cursor { text: [u8], at: Size } where at <= text.size
+
+pub fn Cursor.rest(self) -> [u8] { @text[@at..] }
+
+pub fn Cursor.eat(edit self, expected: [u8]) -> ignorable Bool {
+  if not @rest().starts_with(expected) { return false }
+  @at += expected.size
+  true
+}
+
+pub fn Cursor.skip(edit self, set: AsciiSet) { @at = @text.skip(@at, set) }
+
+pub fn Cursor.skip_digits(edit self) { @skip(digits) }
+
+// Reads exactly `width` digits.
+pub fn Cursor.number(edit self, width: Size) -> Int? {
+  field = try @text.slice(@at, @at + width)
+  value = try field.parse_digits(10)
+  @at += width
+  value
+}
+
+// Reads a separator and then two digits, as in ":30".
+pub fn Cursor.pair_after(edit self, separator: [u8]) -> Int? {
+  var ahead = copy self
+  if not ahead.eat(separator) { return none }
+  value = try ahead.number(2)
+  @at = ahead.at
+  value
+}
+
+// Says whether a word or a number would be cut in two by stopping here.
+pub fn Cursor.is_inside_token(self) -> Bool {
+  match @rest() {
+    [':' | '.' | '+' | '-', next, ..] => next.is_digit()
+    [next, ..] => next.is_digit() or next.is_letter()
+    [] => false
+  }
+}

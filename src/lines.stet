@@ -1,0 +1,40 @@
+// A log line, and the only way to change one.
+import zone { LocalTime }
+import ./stamps { Stamp }
+
+// The text includes the line's ending, and needn't be UTF-8.
+pub type Line { pub readonly text: List<u8>, pub readonly stamp: Stamp? }
+
+pub fn Line.new(take text: List<u8>) -> Line {
+  stamp = stamps.find(text)
+  Line { text, stamp }
+}
+
+// A time as the output's zone shows it.
+pub data ZonedTime { wall: LocalTime, offset_minutes: Int }
+
+// Returns the line with `shown` in place of its timestamp, or with the timestamp as it was if
+// there's no time to show.
+pub fn Line.rewritten(self, shown: ZonedTime?) -> List<u8> {
+  stamp = @stamp else return @text
+  zoned = shown else return @text
+  fraction = @text[stamp.fraction.start..stamp.fraction.end]
+  written = format(zoned, stamp.clock.is_leap_second(), fraction)
+  concat([@text[..stamp.span.start], written, @text[stamp.span.end..]])
+}
+
+// Writes RFC 3339. A leap second arrives here as the second before it.
+fn format(zoned: ZonedTime, is_leap_second: Bool, fraction: [u8]) -> List<u8> {
+  clock = zoned.wall.time
+  second = if is_leap_second and clock.second == 59 { 60 } else { clock.second }
+  whole =
+    "{zoned.wall.date}T{clock.hour.zero_pad(2)}:{clock.minute.zero_pad(2)}:{second.zero_pad(2)}"
+  point = if fraction.is_empty() { "" } else { "." }
+  concat([whole, point, fraction, format_offset(zoned.offset_minutes)])
+}
+
+fn format_offset(minutes: Int) -> Text {
+  if minutes == 0 { return "Z" }
+  sign = if minutes < 0 { "-" } else { "+" }
+  "{sign}{(minutes.abs() / 60).zero_pad(2)}:{(minutes.abs() % 60).zero_pad(2)}"
+}

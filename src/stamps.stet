@@ -1,0 +1,87 @@
+// Finds the timestamp in a log line, and takes it apart.
+import time
+import ./cursor { Cursor }
+
+pub data Span { start: Size, end: Size } where start <= end
+
+// The date and time as they're written, so they may not exist.
+pub data Day { year: Int, month: Int, day: Int }
+pub data ClockTime { hour: Int, minute: Int, second: Int }
+
+// `fraction` is where the digits after the seconds are. They're never read as a number.
+pub data Stamp { span: Span, fraction: Span, day: Day, clock: ClockTime, offset: Duration? }
+
+pub fn find(line: [u8]) -> Stamp? { read_stamp(line, 0) }
+
+fn read_stamp(line: [u8], start: Size) -> Stamp? {
+  var cursor = Cursor { text: line, at: start }
+  day = try read_numeric_day(edit cursor)
+  clock = try read_clock(edit cursor)
+  fraction = fraction_at(line, cursor.at)
+  cursor.at = fraction.end
+  offset = read_offset(edit cursor)
+  if cursor.is_inside_token() { return none }
+  Stamp { span: Span { start, end: cursor.at }, fraction, day, clock, offset }
+}
+
+// Reads "2026-11-01T", "2026-11-01 " or "2026/11/01 ".
+fn read_numeric_day(edit cursor: Cursor) -> Day? {
+  year = try cursor.number(4)
+  separator = if cursor.rest().starts_with("/") { "/" } else { "-" }
+  month = try cursor.pair_after(separator)
+  day = try cursor.pair_after(separator)
+  if not (cursor.eat("T") or cursor.eat(" ")) { return none }
+  Day { year, month, day }
+}
+
+fn read_clock(edit cursor: Cursor) -> ClockTime? {
+  hour = try cursor.number(2)
+  minute = try cursor.pair_after(":")
+  second = try cursor.pair_after(":")
+  ClockTime { hour, minute, second }
+}
+
+// Returns the digits of the fraction that follows seconds which end at `at`, or an empty span.
+// Digits between two commas are a field of a CSV line.
+fn fraction_at(line: [u8], at: Size) -> Span {
+  nothing = Span { start: at, end: at }
+  if line.get(at) is not some('.' | ',') { return nothing }
+  var cursor = Cursor { text: line, at: at + 1 }
+  cursor.skip_digits()
+  is_field = line[at] == ',' and line.get(cursor.at) == ','
+  if cursor.at == at + 1 or is_field { nothing } else { Span { start: at + 1, end: cursor.at } }
+}
+
+// Reads "Z", "UTC", "GMT" or a numeric offset, with or without a space before it.
+fn read_offset(edit cursor: Cursor) -> Duration? {
+  var ahead = copy cursor
+  is_spaced = ahead.eat(" ")
+  is_utc = ahead.eat("UTC") or ahead.eat("GMT") or (not is_spaced and ahead.eat("Z"))
+  numeric = read_numeric_offset(edit ahead, needs_minutes: is_spaced and not is_utc)
+  if (numeric is none and not is_utc) or ahead.is_inside_token() { return none }
+  cursor.at = ahead.at
+  numeric else 0s
+}
+
+// Reads "-05:00" or "-0500", and "-05" unless it needs minutes.
+fn read_numeric_offset(edit cursor: Cursor, needs_minutes: Bool) -> Duration? {
+  var ahead = copy cursor
+  is_west = ahead.rest().starts_with("-")
+  hours = try ahead.pair_after(if is_west { "-" } else { "+" })
+  written_minutes = ahead.pair_after(":") else ahead.number(2)
+  if needs_minutes and written_minutes is none { return none }
+  minutes = written_minutes else 0
+  if hours > 23 or minutes > 59 { return none }
+  cursor.at = ahead.at
+  size = 1h * hours + 1m * minutes
+  if is_west { -size } else { size }
+}
+
+pub fn Day.date(self) -> time.Date? { time.Date.of(@year, @month, @day) }
+
+pub fn ClockTime.is_leap_second(self) -> Bool { @second == 60 }
+
+// A leap second counts as the second before it.
+pub fn ClockTime.time_of_day(self) -> time.TimeOfDay? {
+  time.TimeOfDay.of(@hour, @minute, if @is_leap_second() { 59 } else { @second })
+}

@@ -1,0 +1,51 @@
+// Returns the part of the line that is taken for its timestamp.
+fn found(line: Str) -> Text? {
+  stamp = try find(line)
+  line[stamp.span.start..stamp.span.end]
+}
+
+fn fraction(line: Str) -> Text? {
+  stamp = try find(line)
+  line[stamp.fraction.start..stamp.fraction.end]
+}
+
+fn offset(suffix: Str) -> Duration? { try find("2026-11-01 01:30:00{suffix}")?.offset }
+
+test "a numeric date and time" {
+  stamp = find(each("2026-11-01T02:30:45", "2026-11-01 02:30:45 x", "2026/11/01 02:30:45\n"))
+  expect stamp?.span == Span { start: 0, end: 19 }
+  expect stamp?.day == Day { year: 2026, month: 11, day: 1 }
+  expect stamp?.clock == ClockTime { hour: 2, minute: 30, second: 45 }
+}
+
+test "fractions" {
+  expect fraction("2026-11-01 01:30:00.000120 x") == "000120"
+  expect fraction("2026-11-01 01:30:00,500 x") == "500"
+  expect fraction("2026-11-01 01:30:00. x") == ""
+  expect found("2026-11-01 01:30:00. x") == "2026-11-01 01:30:00"
+  expect found("2026-11-01 01:30:00,42,x") == "2026-11-01 01:30:00"
+}
+
+test "offsets" {
+  expect offset(each("Z", " UTC", " GMT", "+00:00", ".5Z x")) == 0s
+  expect offset(each("-05:00", "-0500", "-05", " -0500 x", " GMT-05:00")) == -5h
+  expect offset("+05:45") == 5h + 45m
+  expect offset(each("", " -05 degrees", " -12345", " -9900", " Z", " UTCHOST")) is none
+}
+
+test "text that only begins like a timestamp isn't one" {
+  expect found(
+    each(
+      "",
+      "2026-11-01",
+      "2026-11/01 01:30:00",
+      "2026-11-01 01:30",
+      "2026-11-01 01:30:001",
+      "2026-11-01 01:30:00:123",
+      "2026-11-01 01:30:00+5:30",
+      "2026-11-01 01:30:00+24:00",
+      "2026-11-01 01:30:00EST",
+      "  2026-11-01 01:30:00 is when it expires",
+    )
+  ) is none
+}

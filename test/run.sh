@@ -1,0 +1,6 @@
+#!/bin/sh
+# Runs the built program, $PROGRAM, on bytes that aren't text.
+set -eu
+
+printf '2026-11-01 01:30:00-05:00 web1 \377\000\r\n\376' | "$PROGRAM" > out
+printf '2026-11-01T06:30:00Z web1 \377\000\r\n\376' | cmp - out
