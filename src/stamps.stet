@@ -77,6 +77,13 @@ fn read_numeric_offset(edit cursor: Cursor, needs_minutes: Bool) -> Duration? {
   if is_west { -size } else { size }
 }
 
+// Parses a text that is nothing but an offset, such as "-05:00".
+pub fn parse_offset(text: [u8]) -> Duration? {
+  var cursor = Cursor { text, at: 0 }
+  offset = try read_numeric_offset(edit cursor, needs_minutes: true)
+  if cursor.rest().is_empty() { offset } else { none }
+}
+
 pub fn Day.date(self) -> time.Date? { time.Date.of(@year, @month, @day) }
 
 pub fn ClockTime.is_leap_second(self) -> Bool { @second == 60 }

@@ -1,0 +1,118 @@
+// The table of zones and hosts, which says what each host's clock shows.
+import time
+import zone { Zone }
+import ./stamps
+
+// `error` is how far the clock is ahead. It's whole seconds, so correcting it changes no fraction.
+pub data HostClock { zone: Frozen<Zone>, error: Duration }
+
+pub type Table { zones: Map<Text, Frozen<Zone>>, hosts: Map<List<u8>, HostClock> }
+
+pub table Mistake  | message: Str {
+  unknown_entry    | "expected `zone NAME OFFSET`, `change ZONE TIME OFFSET` or `host NAME ZONE [fast|slow AMOUNT]`"
+  bad_offset       | "expected an offset such as -05:00"
+  bad_time         | "expected a time in whole seconds with an offset, such as 2026-11-01T06:00:00Z"
+  bad_error        | "expected an amount in whole seconds, such as 90s or 1h2m"
+  unknown_zone     | "no line above defines this zone"
+  repeated_zone    | "this zone is already defined"
+  repeated_host    | "this host is already listed"
+  change_too_early | "a change has to be at least two days after the zone's previous one"
+}
+
+pub data InvalidTable { line_number: Int, mistake: Mistake }
+
+// Offsets are under a day, so with changes this far apart no time is shown more than twice.
+const min_time_between_changes = 48h
+
+const any_host = "*"
+
+data ZoneEntry { first: Duration, changes: List<(Moment, Duration)> = [] }
+data HostEntry { zone_name: Text, error: Duration }
+data Entries { zones: Map<Text, ZoneEntry> = Map(), hosts: Map<List<u8>, HostEntry> = Map() }
+
+pub fn Table.parse(text: Str) -> Table {
+  var entries = Entries {}
+  entries.zones["UTC"] = ZoneEntry { first: 0s }
+  for index, line in text.trim_prefix("\u{feff}").lines() {
+    (entry, _) = line.cut('#')
+    entries.add(entry.words().list()) catch mistake {
+      fail InvalidTable { line_number: index + 1, mistake }
+    }
+  }
+
+  var built = Table { zones: Map(), hosts: Map() }
+  for name, entry in entries.zones { built.zones[name] = Frozen.of(entry.build()) }
+  for name, entry in entries.hosts {
+    rules = built.zones.get(entry.zone_name) else panic("a host's zone is checked as it's read")
+    built.hosts[name] = HostClock { zone: rules, error: entry.error }
+  }
+
+  built
+}
+
+fn Entries.add(edit self, words: [Str]) {
+  match words {
+    [] => {}
+    ["zone", name, offset] => @add_zone(name, parse_offset(offset))
+    ["change", name, at, offset] => @add_change(name, parse_time(at), parse_offset(offset))
+    ["host", name, zone_name] => @add_host(name, zone_name, 0s)
+    ["host", name, zone_name, "fast", amount] => @add_host(name, zone_name, parse_error(amount))
+    ["host", name, zone_name, "slow", amount] => @add_host(name, zone_name, -parse_error(amount))
+    else => fail Mistake.unknown_entry
+  }
+}
+
+fn Entries.add_zone(edit self, name: Str, offset: Duration) {
+  if @zones.has(name) { fail Mistake.repeated_zone }
+  @zones[name] = ZoneEntry { first: offset }
+}
+
+fn Entries.add_change(edit self, name: Str, at: Moment, offset: Duration) {
+  if name == "UTC" { fail Mistake.repeated_zone }
+  edit entry = @zones.get(name) else fail Mistake.unknown_zone
+  if entry.changes.last() is some((previous, _)) and at - previous < min_time_between_changes {
+    fail Mistake.change_too_early
+  }
+
+  entry.changes.push((at, offset))
+}
+
+fn Entries.add_host(edit self, name: Str, zone_name: Str, error: Duration) {
+  key = name.bytes.lower_ascii()
+  if @hosts.has(key) { fail Mistake.repeated_host }
+  if not @zones.has(zone_name) { fail Mistake.unknown_zone }
+  @hosts[key] = HostEntry { zone_name, error }
+}
+
+fn parse_offset(text: Str) -> Duration { stamps.parse_offset(text) else fail Mistake.bad_offset }
+
+fn parse_time(text: Str) -> Moment {
+  if text.has('.') { fail Mistake.bad_time }
+  time.parse(text) else fail Mistake.bad_time
+}
+
+fn parse_error(text: Str) -> Duration {
+  amount = time.parse_duration(text) else fail Mistake.bad_error
+  if amount < 0s or amount.round_down(1s) != amount { fail Mistake.bad_error }
+  amount
+}
+
+fn ZoneEntry.build(self) -> Zone {
+  Zone.from_changes(zone_offset(@first), @changes.map(((at, offset)) => (at, zone_offset(offset))))
+}
+
+fn zone_offset(offset: Duration) -> zone.Offset {
+  zone.Offset { seconds: offset.seconds(), name: "" }
+}
+
+// `name` is in lower case.
+pub fn Table.clock_of(self, name: [u8]) -> HostClock? {
+  if name.is_empty() { return none }
+  @hosts.get(name) else @hosts.get(any_host.bytes)
+}
+
+// Finds a zone of the table by its name, or makes one from a fixed offset such as +01:00.
+pub fn Table.zone_named(self, name: Str) -> Frozen<Zone>? {
+  if @zones.get(name) is some(found) { return found }
+  Frozen.of(ZoneEntry { first: try stamps.parse_offset(name) }.build())
+}

@@ -1,0 +1,59 @@
+const example: Str = embed "../example/clocks.txt"
+
+fn offset_at(rules: Frozen<Zone>?, at: Str) -> Int? {
+  (try rules).offset_at(try time.parse(at)).seconds / 60
+}
+
+test "a zone's offset changes at the given second" {
+  eastern = Table.parse(example).zone_named("eastern")
+  expect offset_at(eastern, "1999-07-01T00:00:00Z") == -300
+  expect offset_at(eastern, "2026-11-01T05:59:59Z") == -240
+  expect offset_at(eastern, "2026-11-01T06:00:00Z") == -300
+  expect offset_at(eastern, "2040-07-01T00:00:00Z") == -300
+}
+
+test "UTC and fixed offsets need no entry" {
+  empty = Table.parse("")
+  expect offset_at(empty.zone_named("UTC"), "2026-01-01T00:00:00Z") == 0
+  expect offset_at(empty.zone_named("-03:30"), "2026-01-01T00:00:00Z") == -210
+  expect empty.zone_named("eastern") is none
+}
+
+test "hosts and their errors" {
+  parsed = Table.parse(example)
+  expect parsed.clock_of("web1")?.error == 0s
+  expect parsed.clock_of("db1")?.error == 90s
+  expect parsed.clock_of("gate")?.error == -2m
+  expect parsed.clock_of("other") is none
+}
+
+test "a star stands for every host that isn't listed" {
+  parsed = Table.parse("\u{feff}host * UTC fast 1s # the rest\r\nhost WEB1 UTC\r\n")
+  expect parsed.clock_of("web1")?.error == 0s
+  expect parsed.clock_of("other")?.error == 1s
+  expect parsed.clock_of("") is none
+}
+
+fn mistake_in(entry: Str) -> Mistake? {
+  start = "zone z +01:00\nchange z 2026-03-29T01:00:00Z +02:00\n\nhost a z\n"
+  _ = Table.parse(start + entry) catch e {
+    expect e.line_number == 5
+    return e.mistake
+  }
+
+  none
+}
+
+test "mistakes are refused with their line" {
+  expect mistake_in(each("zone y", "host b z fast", "host b z late 5s", "z")) == :unknown_entry
+  expect mistake_in(each("zone y 5", "zone y +24:00", "zone y +01:00x")) == :bad_offset
+  expect mistake_in("change z 2026-10-25T03:00:00 +01:00") == :bad_time
+  expect mistake_in("change z 2026-10-25T03:00:00.5Z +01:00") == :bad_time
+  expect mistake_in("host b z fast {each("1.5s", "-1s", "90")}") == :bad_error
+  expect mistake_in(each("host b y", "change y 2026-10-25T01:00:00Z +01:00")) == :unknown_zone
+  expect mistake_in(each("zone z +01:00", "change UTC 2026-10-25T01:00:00Z +01:00"))
+    == :repeated_zone
+  expect mistake_in("host A z") == :repeated_host
+  expect mistake_in("change z 2026-03-31T00:59:59Z +01:00") == :change_too_early
+  expect mistake_in("change z 2026-03-31T01:00:00Z +01:00") is none
+}
