@@ -1,6 +1,6 @@
 // The table of zones and hosts, which says what each host's clock shows.
 import time
-import zone { Zone }
+import zone { LocalResult, LocalTime, Zone }
 import ./stamps
 
 // `error` is how far the clock is ahead. It's whole seconds, so correcting it changes no fraction.
@@ -103,6 +103,16 @@ fn ZoneEntry.build(self) -> Zone {
 
 fn zone_offset(offset: Duration) -> zone.Offset {
   zone.Offset { seconds: offset.seconds(), name: "" }
+}
+
+// Returns the true time or times at which this clock shows `wall`. A wrong clock goes into and out
+// of daylight saving by its own idea of the time, so the error is corrected last.
+pub fn HostClock.true_time(self, wall: LocalTime) -> LocalResult {
+  match @zone.to_moment(wall) {
+    :unique(moment) => :unique(moment - @error)
+    :ambiguous(first, second) => :ambiguous(first - @error, second - @error)
+    :skipped(earlier, later) => :skipped(earlier - @error, later - @error)
+  }
 }
 
 // `name` is in lower case.

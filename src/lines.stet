@@ -10,18 +10,30 @@ pub fn Line.new(take text: List<u8>) -> Line {
   Line { text, stamp }
 }
 
+pub table Doubt | mark: Str {
+  ambiguous     | "?ambiguous"
+  skipped       | "?skipped"
+  unknown_host  | "?unknown-host"
+  invalid       | "?invalid"
+}
+
 // A time as the output's zone shows it.
 pub data ZonedTime { wall: LocalTime, offset_minutes: Int }
 
 // Returns the line with `shown` in place of its timestamp, or with the timestamp as it was if
-// there's no time to show.
-pub fn Line.rewritten(self, shown: ZonedTime?) -> List<u8> {
+// there's no time to show. The marks go right after it.
+pub fn Line.rewritten(self, shown: ZonedTime?, doubts: [Doubt]) -> List<u8> {
   stamp = @stamp else return @text
-  zoned = shown else return @text
-  fraction = @text[stamp.fraction.start..stamp.fraction.end]
-  written = format(zoned, stamp.clock.is_leap_second(), fraction)
-  concat([@text[..stamp.span.start], written, @text[stamp.span.end..]])
+  written = if shown is some(zoned) {
+    format(zoned, stamp.clock.is_leap_second(), @text[stamp.fraction.start..stamp.fraction.end])
+  } else {
+    copy @text[stamp.span.start..stamp.span.end]
+  }
+
+  concat([@text[..stamp.span.start], written, marks(doubts), @text[stamp.span.end..]])
 }
+
+fn marks(doubts: [Doubt]) -> Text { doubts.map(doubt => doubt.mark).join("") }
 
 // Writes RFC 3339. A leap second arrives here as the second before it.
 fn format(zoned: ZonedTime, is_leap_second: Bool, fraction: [u8]) -> List<u8> {

@@ -1,17 +1,24 @@
-// oneclock [FILE]
+// oneclock [OPTIONS] TABLE [FILE]
 import cli
 import io
 import system
-import ./filter
+import ./clocks { InvalidTable, Table }
+import ./filter { Filter, Settings }
 
 // Rewrites the timestamps of a log into one zone and format.
 data Options {
+  table_file: cli.File,   // the zone changes, and each host's zone and clock error
   file: cli.FileOrDash?,  // the log, which is standard input by default
+  to: Text = "UTC",       // the zone to write: one from the table, or an offset such as +01:00
+  host: Text?,            // the host that wrote every line, for a log that doesn't name it
 }
 
-Options is cli.Cli { file as "FILE" }
+Options is cli.Cli {
+  table_file as "TABLE", file as "FILE", to as "--to ZONE", host as "--host NAME"
+}
 
 table Problem | exit_code: u8 {
+  bad_setup   | 2
   unreadable  | 2
   output_lost | 3
 }
@@ -25,7 +32,7 @@ fn write(output: [u8]) {
 }
 
 // Passes the input through a chunk at a time. Lines keep their endings, and the last may have none.
-fn pump(take reader: io.Reader) {
+fn pump(take reader: io.Reader, filter: Filter) {
   var partial = List<u8>()
   while reader.next() is some(chunk) {
     var output = List<u8>(), rest = chunk[..]
@@ -42,8 +49,28 @@ fn pump(take reader: io.Reader) {
   write(filter.convert(partial))
 }
 
+fn bad_setup(take message: Text) -> Failure { Failure { problem: :bad_setup, message } }
+
+fn read_settings(options: Options) -> Settings {
+  clocks = Table.parse(io.read_text(options.table_file.path())) catch InvalidTable(e) {
+    fail bad_setup("{options.table_file}:{e.line_number}: {e.mistake.message}")
+  }
+
+  output_zone = clocks.zone_named(options.to)
+    else fail bad_setup("--to: {options.to} is neither an offset nor a zone in the table")
+  only_host = options.host.map(name => name.bytes.lower_ascii())
+  if only_host is some(name) and clocks.clock_of(name) is none {
+    fail bad_setup("--host: {name.utf8_lossy()} isn't in the table")
+  }
+
+  Settings { clocks, output_zone, only_host }
+}
+
 fn run(options: Options) {
-  pump(io.reader_or_stdin(options.file?.path())) catch io.Error(e) {
+  {
+    filter = Filter.new(read_settings(options))
+    pump(io.reader_or_stdin(options.file?.path()), filter)
+  } catch io.Error(e) {
     fail Failure { problem: :unreadable, message: "{e}" }
   }
 }

@@ -1,12 +1,19 @@
 // These tests run the real main on a simulated machine.
 import server/scenarios { CommandResult, run_command }
 
+const example_table: Str = embed "../example/clocks.txt"
+
 fn with_tool(scene: fn()) {
-  scenarios.run(main, autostart: false, files: [("log", "2026-11-01 01:30:00-05:00 a\n")], scene)
+  files: [(Str, [u8]); 3] = [
+    ("clocks", example_table),
+    ("broken", "zone z +01:00\nhost a y\n"),
+    ("log", "2026-11-01 01:30:00-05:00 a\n"),
+  ]
+  scenarios.run(main, autostart: false, files: files, scene)
 }
 
 fn expect_output(arguments: Str, input: Str, expected: Str) {
-  expect run_command(arguments, input: input) == CommandResult { stdout: expected }
+  expect run_command("clocks {arguments}", input: input) == CommandResult { stdout: expected }
 }
 
 test "a time with an offset is rewritten in UTC" with scenarios {
@@ -28,9 +35,55 @@ test "line endings, and lines with no timestamp, stay as they are" with scenario
   })
 }
 
-test "a log that can't be read" with scenarios {
+test "a local time is read in its host's zone, and the clock's error is corrected" with scenarios {
   with_tool(() => {
-    expect run_command("x")
-      == CommandResult { exit_code: 2, stderr: "oneclock: \"x\": no such file or folder\n" }
+    expect_output("", "2026-07-01 12:00:00 WEB1 a", "2026-07-01T16:00:00Z WEB1 a")
+    expect_output("", "2026-07-01 12:00:00 mail a", "2026-07-01T10:00:00Z mail a")
+    expect_output("", "2026-12-01 12:00:00.50 db1 a", "2026-12-01T16:58:30.50Z db1 a")
+    expect_output("", "2026-12-31T23:59:00Z gate a", "2027-01-01T00:01:00Z gate a")
+    expect_output("--host MAIL", "2026-07-01 12:00:00 web1", "2026-07-01T10:00:00Z web1")
+
+    // db1 is fast, so it left daylight saving before the others did.
+    expect_output("", "2026-11-01 02:00:30 db1", "2026-11-01T06:59:00Z db1")
+  })
+}
+
+test "the output's zone can be chosen" with scenarios {
+  with_tool(() => {
+    input = "2026-11-01T05:59:59Z a\n2026-11-01T06:00:00Z a\n"
+    expect_output(
+      "--to eastern",
+      input,
+      "2026-11-01T01:59:59-04:00 a\n2026-11-01T01:00:00-05:00 a\n",
+    )
+    expect_output(
+      "--to -00:30",
+      input,
+      "2026-11-01T05:29:59-00:30 a\n2026-11-01T05:30:00-00:30 a\n",
+    )
+  })
+}
+
+test "a doubtful time is marked" with scenarios {
+  with_tool(() => {
+    expect_output("", "2026-11-01 01:30:00.5 web1 a", "2026-11-01T05:30:00.5Z?ambiguous web1 a")
+    expect_output("", "2026-03-08 02:30:00 web1 a", "2026-03-08T07:30:00Z?skipped web1 a")
+    expect_output("", "2026-07-01 12:00:00,5 other a", "2026-07-01 12:00:00,5?unknown-host other a")
+    for stamp in ["2026-02-29 12:00:00", "2026-02-01 24:00:00Z", "9999-12-31 23:00:00"] {
+      expect_output("", "{stamp} web1 a", "{stamp}?invalid web1 a")
+    }
+  })
+}
+
+fn expect_refusal(arguments: Str, message: Str) {
+  expect run_command(arguments) == CommandResult { exit_code: 2, stderr: "oneclock: {message}\n" }
+}
+
+test "a run that can't start says why" with scenarios {
+  with_tool(() => {
+    expect_refusal(each("clocks x", "x log"), "\"x\": no such file or folder")
+    expect_refusal("broken log", "broken:2: no line above defines this zone")
+    expect_refusal("clocks --to mars", "--to: mars is neither an offset nor a zone in the table")
+    expect_refusal("clocks --host web9", "--host: web9 isn't in the table")
   })
 }

@@ -13,6 +13,15 @@ pub data Stamp { span: Span, fraction: Span, day: Day, clock: ClockTime, offset:
 
 pub fn find(line: [u8]) -> Stamp? { read_stamp(line, 0) }
 
+// Returns the word after the timestamp, which is where syslog names the host. It may be empty.
+pub fn host_after(line: [u8], stamp: Stamp) -> [u8] {
+  var cursor = Cursor { text: line, at: stamp.span.end }
+  cursor.eat(":")
+  if not (cursor.eat(" ") or cursor.eat("\t")) { return [] }
+  word = cursor.rest().words().first() else return []
+  word.strip_suffix(":") else word
+}
+
 fn read_stamp(line: [u8], start: Size) -> Stamp? {
   var cursor = Cursor { text: line, at: start }
   day = try read_numeric_day(edit cursor)

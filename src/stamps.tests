@@ -33,6 +33,14 @@ test "offsets" {
   expect offset(each("", " -05 degrees", " -12345", " -9900", " Z", " UTCHOST")) is none
 }
 
+fn host(line: Str) -> Text? { host_after(line, try find(line)).utf8_lossy() }
+
+test "the host is the word after the timestamp" {
+  expect host("2026-11-01 01:30:00{each(" web1 a", "Z  web1: a", ": web1", "\tweb1\r\n")}")
+    == "web1"
+  expect host("2026-11-01 01:30:00{each("", " \n", ",web1")}") == ""
+}
+
 test "text that only begins like a timestamp isn't one" {
   expect found(
     each(
