@@ -12,9 +12,16 @@ pub fn Cursor.eat(edit self, expected: [u8]) -> ignorable Bool {
   true
 }
 
-pub fn Cursor.skip(edit self, set: AsciiSet) { @at = @text.skip(@at, set) }
+// Returns the position in `choices` of the one that was read.
+pub fn Cursor.eat_one_of(edit self, choices: [Str]) -> Size? {
+  for index, choice in choices {
+    if @eat(choice) { return index }
+  }
 
-pub fn Cursor.skip_digits(edit self) { @skip(digits) }
+  none
+}
+
+pub fn Cursor.skip_digits(edit self) { @at = @text.skip(@at, digits) }
 
 // Reads exactly `width` digits.
 pub fn Cursor.number(edit self, width: Size) -> Int? {

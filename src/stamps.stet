@@ -5,33 +5,104 @@ import ./cursor { Cursor }
 pub data Span { start: Size, end: Size } where start <= end
 
 // The date and time as they're written, so they may not exist.
-pub data Day { year: Int, month: Int, day: Int }
+pub data Day { year: Int?, month: Int, day: Int }
 pub data ClockTime { hour: Int, minute: Int, second: Int }
 
 // `fraction` is where the digits after the seconds are. They're never read as a number.
 pub data Stamp { span: Span, fraction: Span, day: Day, clock: ClockTime, offset: Duration? }
 
-pub fn find(line: [u8]) -> Stamp? { read_stamp(line, 0) }
+const months = ["Jan", "Feb", "Mar", "Apr", "May", "Jun", "Jul", "Aug", "Sep", "Oct", "Nov", "Dec"]
+const weekdays = ["Mon ", "Tue ", "Wed ", "Thu ", "Fri ", "Sat ", "Sun "]
+
+// A timestamp is only looked for where logs put theirs, so that a date in a message is left alone.
+pub fn find(line: [u8]) -> Stamp? {
+  read_stamp(line, prefix_size(line)) else read_stamp(line, try access_log_start(line))
+}
+
+// Measures what may come before a timestamp: a byte-order mark, syslog's "<34>" or "<34>1 ", or
+// "[".
+fn prefix_size(line: [u8]) -> Size {
+  var cursor = Cursor { text: line, at: 0 }
+  cursor.eat("\u{feff}")
+  if cursor.eat("<") {
+    cursor.skip_digits()
+    if not cursor.eat(">") { return 0 }
+    cursor.eat("1 ")
+  }
+
+  cursor.eat("[")
+  cursor.at
+}
+
+// A web server's access log has its timestamp after the client, in the line's first brackets.
+fn access_log_start(line: [u8]) -> Size? {
+  start = (try line.find('[')) + 1
+  var cursor = Cursor { text: line, at: start }
+  if line[0].is_space() or read_access_log_day(edit cursor) is none { none } else { start }
+}
 
 // Returns the word after the timestamp, which is where syslog names the host. It may be empty.
 pub fn host_after(line: [u8], stamp: Stamp) -> [u8] {
   var cursor = Cursor { text: line, at: stamp.span.end }
+  cursor.eat("]")
   cursor.eat(":")
   if not (cursor.eat(" ") or cursor.eat("\t")) { return [] }
   word = cursor.rest().words().first() else return []
+  if not (word[0].is_letter() or word[0].is_digit()) { return [] }
   word.strip_suffix(":") else word
 }
 
 fn read_stamp(line: [u8], start: Size) -> Stamp? {
   var cursor = Cursor { text: line, at: start }
-  day = try read_numeric_day(edit cursor)
-  clock = try read_clock(edit cursor)
+  has_weekday = cursor.eat_one_of(weekdays) is not none
+  var day = try read_day(edit cursor)
+  written_clock = try read_clock(edit cursor)
   fraction = fraction_at(line, cursor.at)
   cursor.at = fraction.end
+  clock = read_half_of_day(edit cursor, written_clock)
   offset = read_offset(edit cursor)
-  if cursor.is_inside_token() { return none }
+  if has_weekday and day.year is none {
+    // C's ctime and the date command put the year last.
+    if not cursor.eat(" ") { return none }
+    day.year = try cursor.number(4)
+  }
+
+  if day.year is none or cursor.is_inside_token() { return none }
   Stamp { span: Span { start, end: cursor.at }, fraction, day, clock, offset }
 }
+
+// Reads a date, and the separator between it and the time.
+fn read_day(edit cursor: Cursor) -> Day? {
+  match cursor.rest() {
+    ['A'..='Z', ..] => read_syslog_day(edit cursor)
+    [_, _, '/', ..] => read_access_log_day(edit cursor)
+    else => read_numeric_day(edit cursor)
+  }
+}
+
+// Reads "Nov  1 ", "Nov 1 " or "Nov 01 ", and then "2026 " if it's there.
+fn read_syslog_day(edit cursor: Cursor) -> Day? {
+  month = try read_month(edit cursor)
+  if not (cursor.eat("  ") or cursor.eat(" ")) { return none }
+  day = try (cursor.number(2) else cursor.number(1))
+  if not cursor.eat(" ") { return none }
+  year = cursor.number(4)
+  if year is not none and not cursor.eat(" ") { return none }
+  Day { year, month, day }
+}
+
+// Reads "01/Nov/2026:".
+fn read_access_log_day(edit cursor: Cursor) -> Day? {
+  day = try cursor.number(2)
+  if not cursor.eat("/") { return none }
+  month = try read_month(edit cursor)
+  if not cursor.eat("/") { return none }
+  year = try cursor.number(4)
+  if not cursor.eat(":") { return none }
+  Day { year, month, day }
+}
+
+fn read_month(edit cursor: Cursor) -> Int? { (try cursor.eat_one_of(months)) + 1 }
 
 // Reads "2026-11-01T", "2026-11-01 " or "2026/11/01 ".
 fn read_numeric_day(edit cursor: Cursor) -> Day? {
@@ -59,6 +130,15 @@ fn fraction_at(line: [u8], at: Size) -> Span {
   cursor.skip_digits()
   is_field = line[at] == ',' and line.get(cursor.at) == ','
   if cursor.at == at + 1 or is_field { nothing } else { Span { start: at + 1, end: cursor.at } }
+}
+
+// Reads " AM" or " PM" if it's there, and returns the time on a 24-hour clock.
+fn read_half_of_day(edit cursor: Cursor, clock: ClockTime) -> ClockTime {
+  var ahead = copy cursor
+  half = ahead.eat_one_of([" AM", " PM"]) else return clock
+  if ahead.is_inside_token() or not (1 <= clock.hour <= 12) { return clock }
+  cursor.at = ahead.at
+  ClockTime { ..clock, hour: clock.hour % 12 + 12 * half }
 }
 
 // Reads "Z", "UTC", "GMT" or a numeric offset, with or without a space before it.
@@ -93,7 +173,7 @@ pub fn parse_offset(text: [u8]) -> Duration? {
   if cursor.rest().is_empty() { offset } else { none }
 }
 
-pub fn Day.date(self) -> time.Date? { time.Date.of(@year, @month, @day) }
+pub fn Day.date(self) -> time.Date? { time.Date.of(try @year, @month, @day) }
 
 pub fn ClockTime.is_leap_second(self) -> Bool { @second == 60 }
 

@@ -18,6 +18,28 @@ test "a numeric date and time" {
   expect stamp?.clock == ClockTime { hour: 2, minute: 30, second: 45 }
 }
 
+test "the other ways to write a time, and what may come before one" {
+  (before, written, after) = each(
+    ("", "Nov  1 2026 14:30:45", ": %SYS-5"),
+    ("", "Sun Nov 1 14:30:45 2026", " x"),
+    ("", "Sun Nov  1 02:30:45 PM UTC 2026", ""),
+    ("[", "Sun Nov 01 14:30:45.123456 2026", "] [core:error]"),
+    ("<34>1 ", "2026-11-01T14:30:45Z", " web1"),
+    ("<34>", "2026-11-01T14:30:45Z", " web1"),
+    ("\u{feff}", "2026-11-01 14:30:45", " AMP"),
+    ("10.0.0.1 - ann [", "01/Nov/2026:14:30:45 -0500", "] \"GET /\""),
+  )
+  line = before + written + after
+  expect found(line) == written
+  expect find(line)?.day == Day { year: 2026, month: 11, day: 1 }
+  expect find(line)?.clock == ClockTime { hour: 14, minute: 30, second: 45 }
+}
+
+test "noon and midnight on a 12-hour clock" {
+  expect find("2026-11-01 12:05:00 AM")?.clock.hour == 0
+  expect find("2026-11-01 12:05:00 PM")?.clock.hour == 12
+}
+
 test "fractions" {
   expect fraction("2026-11-01 01:30:00.000120 x") == "000120"
   expect fraction("2026-11-01 01:30:00,500 x") == "500"
@@ -36,9 +58,10 @@ test "offsets" {
 fn host(line: Str) -> Text? { host_after(line, try find(line)).utf8_lossy() }
 
 test "the host is the word after the timestamp" {
-  expect host("2026-11-01 01:30:00{each(" web1 a", "Z  web1: a", ": web1", "\tweb1\r\n")}")
-    == "web1"
-  expect host("2026-11-01 01:30:00{each("", " \n", ",web1")}") == ""
+  expect host(
+    "2026-11-01 01:30:00{each(" web1 a", "Z  web1: a", ": web1", "] web1", "\tweb1\r\n")}"
+  ) == "web1"
+  expect host("2026-11-01 01:30:00{each("", " \n", ",web1", "] [core:error]")}") == ""
 }
 
 test "text that only begins like a timestamp isn't one" {
@@ -48,6 +71,9 @@ test "text that only begins like a timestamp isn't one" {
       "2026-11-01",
       "2026-11/01 01:30:00",
       "2026-11-01 01:30",
+      "Sun Nov  1 01:30:00 EST 2026",
+      "renewed until [2026-11-01 01:30:00]",
+      "  quoting [01/Nov/2026:14:30:45 -0500]",
       "2026-11-01 01:30:001",
       "2026-11-01 01:30:00:123",
       "2026-11-01 01:30:00+5:30",
