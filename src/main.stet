@@ -4,13 +4,17 @@ import io
 import system
 import ./clocks { InvalidTable, Table }
 import ./filter { Filter, Settings }
+import ./progress { Jitter }
+import ./waiting { Patience }
 
 // Rewrites the timestamps of a log into one zone and format.
 data Options {
-  table_file: cli.File,   // the zone changes, and each host's zone and clock error
-  file: cli.FileOrDash?,  // the log, which is standard input by default
-  to: Text = "UTC",       // the zone to write: one from the table, or an offset such as +01:00
-  host: Text?,            // the host that wrote every line, for a log that doesn't name it
+  table_file: cli.File,       // the zone changes, and each host's zone and clock error
+  file: cli.FileOrDash?,      // the log, which is standard input by default
+  to: Text = "UTC",           // the zone to write: one from the table, or an offset such as +01:00
+  host: Text?,                // the host that wrote every line, for a log that doesn't name it
+  lookahead: Size = 100_000,  // how many more lines a doubtful line waits for
+  jitter: Jitter = 5m,        // how far out of order one host's lines may be
 }
 
 Options is cli.Cli {
@@ -31,22 +35,31 @@ fn write(output: [u8]) {
   }
 }
 
+// Appends the lines that are ready to go out.
+fn drain(edit filter: Filter, edit output: List<u8>) {
+  while filter.next() is some(line) { output.extend(line) }
+}
+
 // Passes the input through a chunk at a time. Lines keep their endings, and the last may have none.
-fn pump(take reader: io.Reader, filter: Filter) {
-  var partial = List<u8>()
+fn pump(take reader: io.Reader, take filter: Filter) {
+  var partial = List<u8>(), output = List<u8>()
   while reader.next() is some(chunk) {
-    var output = List<u8>(), rest = chunk[..]
+    var rest = chunk[..]
     while rest.find('\n') is some(end) {
       partial.extend(rest[..=end])
-      output.extend(filter.convert(replace(edit partial, [])))
+      filter.add(replace(edit partial, []))
+      drain(edit filter, edit output)
       rest = rest[end + 1..]
     }
 
     partial.extend(rest)
-    write(output)
+    write(replace(edit output, []))
   }
 
-  write(filter.convert(partial))
+  if not partial.is_empty() { filter.add(partial) }
+  filter.close()
+  drain(edit filter, edit output)
+  write(output)
 }
 
 fn bad_setup(take message: Text) -> Failure { Failure { problem: :bad_setup, message } }
@@ -63,7 +76,8 @@ fn read_settings(options: Options) -> Settings {
     fail bad_setup("--host: {name.utf8_lossy()} isn't in the table")
   }
 
-  Settings { clocks, output_zone, only_host }
+  patience = Patience { lines: options.lookahead }
+  Settings { clocks, output_zone, only_host, patience, jitter: options.jitter }
 }
 
 fn run(options: Options) {

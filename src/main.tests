@@ -75,6 +75,54 @@ test "a doubtful time is marked" with scenarios {
   })
 }
 
+// Each case is a line's timestamp, what it should become, and the rest of the line.
+fn expect_lines(arguments: Str, cases: [(Str, Str, Str)]) {
+  expect_output(
+    arguments,
+    cases.map(((before, _, rest)) => "{before} {rest}\n").join(""),
+    cases.map(((_, after, rest)) => "{after} {rest}\n").join(""),
+  )
+}
+
+test "the repeated hour is settled by the same host's lines, and no other's" with scenarios {
+  with_tool(() => expect_lines("", [
+    ("2026-11-01 01:50:00", "2026-11-01T05:50:00Z", "web1 a"),
+    ("2026-11-01 01:55:00", "2026-11-01T05:55:00Z?ambiguous", "web2 b"),
+    ("", "", "at main"),
+    ("2026-11-01 01:10:00", "2026-11-01T06:10:00Z", "web1 c"),
+    ("2026-11-01 01:58:00", "2026-11-01T06:58:00Z", "web1 d"),
+    ("2026-11-01 02:05:00", "2026-11-01T07:05:00Z", "web2 e"),
+  ]))
+}
+
+test "a host's line with an offset is evidence too" with scenarios {
+  with_tool(() => expect_lines("", [
+    ("2026-11-01 01:10:00", "2026-11-01T05:08:30Z", "db1 a"),
+    ("2026-11-01 01:20:00-04:00", "2026-11-01T05:18:30Z", "db1 b"),
+    ("2026-11-01 01:20:00-05:00", "2026-11-01T06:18:30Z", "db1 c"),
+    ("2026-11-01 01:30:00", "2026-11-01T06:28:30Z", "db1 d"),
+  ]))
+}
+
+test "a line waits for only so many more" with scenarios {
+  (lookahead, first, second) =
+    each((0, "?ambiguous", "?ambiguous"), (1, "?ambiguous", ""), (2, "", ""))
+  with_tool(() => expect_lines("--lookahead {lookahead}", [
+    ("2026-11-01 01:40:00", "2026-11-01T05:40:00Z{first}", "web1 a"),
+    ("2026-11-01 01:50:00", "2026-11-01T05:50:00Z{second}", "web1 b"),
+    ("2026-11-01 01:10:00", "2026-11-01T06:10:00Z", "web1 c"),
+  ]))
+}
+
+test "the jitter says how big a step back has to be" with scenarios {
+  (arguments, first, second) =
+    each(("", "Z?ambiguous", "05:25:00Z?ambiguous"), ("--jitter 299s", "Z", "06:25:00Z"))
+  with_tool(() => expect_lines(arguments, [
+    ("2026-11-01 01:30:00", "2026-11-01T05:30:00{first}", "web1 a"),
+    ("2026-11-01 01:25:00", "2026-11-01T{second}", "web1 b"),
+  ]))
+}
+
 fn expect_refusal(arguments: Str, message: Str) {
   expect run_command(arguments) == CommandResult { exit_code: 2, stderr: "oneclock: {message}\n" }
 }

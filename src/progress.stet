@@ -13,7 +13,7 @@ data Open { line: Int, readings: Readings }
 // The last word on a line. `moment` is none if it will never be settled.
 pub data Finding { line: Int, moment: Moment? }
 
-pub type Jitter = Duration where it >= 0s
+pub type Jitter = Duration where it >= 0s, "can't be negative"
 
 // `reached` is the latest moment that the host has certainly got to.
 pub type Progress { jitter: Jitter, reached: Moment? = none, open: Deque<Open> = Deque() }

@@ -1,0 +1,53 @@
+// Holds lines in order while those in a repeated hour wait for their host's next lines.
+import ./lines { Doubt }
+import ./progress { Jitter, Progress, Readings }
+import ./waiting { Patience, Queue }
+
+// What a line goes out with. If there's no moment, its timestamp stays as it was.
+pub data Verdict { moment: Moment?, doubt: Doubt? = none }
+
+// Lines with the same source are evidence for each other.
+pub data Source { host: List<u8> }
+
+// `verdict` is the best so far. `open_in` is the source whose next lines may improve it.
+data Held { verdict: Verdict, open_in: Source? }
+
+pub type Hours { jitter: Jitter, queue: Queue<Held>, sources: Map<Source, Progress> = Map() }
+
+pub fn Hours.new(patience: Patience, jitter: Jitter) -> Hours {
+  Hours { jitter, queue: Queue.new(patience) }
+}
+
+// Adds a line that neither needs nor gives evidence.
+pub fn Hours.add_decided(edit self, verdict: Verdict) {
+  @queue.push(Held { verdict, open_in: none })
+}
+
+// Every line starts as ambiguous, and only its host's progress can take that mark away.
+pub fn Hours.add(edit self, take source: Source, readings: Readings) {
+  edit progress = @sources.get_or_insert_by(source, () => Progress.new(@jitter))
+  findings = progress.add(@queue.next_number(), readings)
+  @queue.push(Held {
+    verdict: Verdict { moment: readings.first, doubt: :ambiguous },
+    open_in: source,
+  })
+
+  for finding in findings {
+    edit held = @queue.get(finding.line) else panic("a line is only open while it's held")
+    held.open_in = none
+    if finding.moment is some(moment) { held.verdict = Verdict { moment } }
+  }
+}
+
+// Returns the verdict on the oldest line, if it's ready to go out.
+pub fn Hours.next(edit self) -> Verdict? {
+  held = try @queue.pop(oldest => oldest.open_in is not none)
+  if held.open_in is some(source) {
+    edit progress = @sources.get(source) else panic("an open line's source is tracked")
+    progress.give_up_oldest()
+  }
+
+  held.verdict
+}
+
+pub fn Hours.close(edit self) { @queue.close() }
