@@ -43,8 +43,6 @@ pub fn YearlessDate.guess_before(self, today: Int) -> Date? { @around(today, 365
 
 pub fn YearlessDate.in_year(self, year: Int) -> Date? { Date.of(year, @month, @day) }
 
-pub fn YearlessDate.exists(self) -> Bool { @in_year(2000) is not none }  // That was a leap year.
-
 pub fn YearlessDate.true_day(self, date: Date) -> Int { date.day_number() - @days_ahead }
 
 fn YearlessDate.close_to(self, other: Int?) -> Date? { @around(try other, close_days, close_days) }

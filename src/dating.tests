@@ -39,7 +39,6 @@ test "February 29 needs a leap year" {
   expect year(on(2, 29), own: "2028-02-28") == 2028
   expect year(on(2, 29), own: "2027-02-28") is none
   expect on(2, 29).guess_after(day("2027-02-28")) is none
-  expect on(2, 29).exists() and not on(2, 30).exists()
 }
 
 test "a clock that's far out is compared by its true day" {

@@ -2,11 +2,13 @@
 import time
 import zone { LocalTime, Zone }
 import ./clocks { Table }
+import ./dating { YearlessDate }
 import ./hours { Hours, Source, Verdict }
 import ./lines { Doubt, Line, ZonedTime }
 import ./progress { Jitter, Readings }
-import ./stamps { Stamp }
+import ./stamps { Day, Stamp }
 import ./waiting { Patience }
+import ./years { Answer, Hints, Question, Years }
 
 pub data Settings {
   clocks: Table,
@@ -14,65 +16,94 @@ pub data Settings {
   only_host: List<u8>? = none,  // in lower case
   patience: Patience,
   jitter: Jitter,
+  hints: Hints,
 }
 
-// `hours` has an item for each of `lines`, in the same order.
-pub type Filter { settings: Settings, lines: Deque<Line> = Deque(), hours: Hours }
+// A line passes through `years` and then `hours`, since only its year says whether its hour was
+// repeated. So `hours` has an item for each of the oldest lines, and `years` for each of the rest.
+pub type Filter { settings: Settings, lines: Deque<Line> = Deque(), years: Years, hours: Hours }
 
 pub fn Filter.new(take settings: Settings) -> Filter {
+  years = Years.new(settings.patience, settings.hints)
   hours = Hours.new(settings.patience, settings.jitter)
-  Filter { settings, hours }
+  Filter { settings, years, hours }
 }
 
 pub fn Filter.add(edit self, take text: List<u8>) {
   line = Line.new(text)
-  if line.stamp is some(stamp) {
-    host = @settings.only_host else stamps.host_after(line.text, stamp).lower_ascii()
-    place(edit @hours, @settings.clocks, stamp, Source { host })
-  } else {
-    @hours.add_decided(Verdict { moment: none })
-  }
-
+  @years.add(year_question(line, @settings))
   @lines.push_back(line)
 }
 
 // Returns the oldest line, rewritten, if it's ready to go out.
 pub fn Filter.next(edit self) -> List<u8>? {
+  while @years.next() is some(answer) {
+    place(edit @hours, @lines[@hours.size()], answer, @settings)
+  }
+
   verdict = try @hours.next()
   line = @lines.pop_front() else panic("each verdict has a line")
   render(line, verdict, @settings.output_zone)
 }
 
 // Says that the input has ended, so that `next` returns all the lines that are left.
-pub fn Filter.close(edit self) { @hours.close() }
+pub fn Filter.close(edit self) {
+  @years.close()
+  @hours.close()
+}
 
-// Works out the moments that a timestamp can stand for, and adds its line to `hours`.
-fn place(edit hours: Hours, clocks: Table, stamp: Stamp, take source: Source) {
-  (some(date), some(time_of_day)) = (stamp.day.date(), stamp.clock.time_of_day())
-    else return hours.add_decided(Verdict { moment: none, doubt: :invalid })
-  clock = clocks.clock_of(source.host) else {
-    moment = stamp.offset.map(offset => date.at(time_of_day) - offset)
-    return hours.add_decided(Verdict {
-      moment,
-      doubt: if moment is none { :unknown_host } else { none },
-    })
-  }
+fn host_of(line: Line, stamp: Stamp, settings: Settings) -> List<u8> {
+  settings.only_host else stamps.host_after(line.text, stamp).lower_ascii()
+}
 
-  if stamp.offset is some(offset) {
-    moment = date.at(time_of_day) - offset - clock.error
-    return hours.add(source, Readings { first: moment, second: moment })
-  }
-
-  match clock.true_time(LocalTime { date, time: time_of_day }) {
-    :unique(moment) => hours.add(source, Readings { first: moment, second: moment })
-    :ambiguous(first, second) => hours.add(source, Readings { first, second })
-    :skipped(_, by_old_offset) =>
-      hours.add_decided(Verdict { moment: by_old_offset, doubt: :skipped })
+// Returns none for a line that has no timestamp, or one that no year would make usable.
+fn year_question(line: Line, settings: Settings) -> Question? {
+  stamp = try line.stamp
+  host = host_of(line, stamp, settings)
+  clock = settings.clocks.clock_of(host)
+  if clock is none and stamp.offset is none { return none }
+  Day { year, month, day } = stamp.day
+  if not stamp.can_exist() { return none }
+  Question {
+    host,
+    date: YearlessDate { month, day, days_ahead: (clock?.error else 0s) / 24h },
+    year,
   }
 }
 
+// Works out the moments that a line's timestamp can stand for, and adds the line to `hours`.
+fn place(edit hours: Hours, line: Line, answer: Answer, settings: Settings) {
+  undecided = Verdict { moment: none, is_year_guessed: answer.is_guess }
+  stamp = line.stamp else return hours.add_decided(undecided)
+  (some(date), some(time_of_day)) = (answer.date, stamp.clock.time_of_day())
+    else return hours.add_decided(Verdict { ..undecided, doubt: why_undated(stamp, answer) })
+
+  source = Source { host: host_of(line, stamp, settings), is_year_guessed: answer.is_guess }
+  clock = settings.clocks.clock_of(source.host)
+  if stamp.offset is some(offset) {
+    moment = date.at(time_of_day) - offset - (clock?.error else 0s)
+    if clock is none { return hours.add_decided(Verdict { ..undecided, moment }) }
+    return hours.add(source, Readings { first: moment, second: moment })
+  }
+
+  known = clock else panic("a local time is only dated if its host is known")
+  match known.true_time(LocalTime { date, time: time_of_day }) {
+    :unique(moment) => hours.add(source, Readings { first: moment, second: moment })
+    :ambiguous(first, second) => hours.add(source, Readings { first, second })
+    :skipped(_, by_old_offset) =>
+      hours.add_decided(Verdict { ..undecided, moment: by_old_offset, doubt: :skipped })
+  }
+}
+
+// Returns none if the year is the only doubt.
+fn why_undated(stamp: Stamp, answer: Answer) -> Doubt? {
+  if not stamp.can_exist() { :invalid } else if answer.is_guess { none } else { :unknown_host }
+}
+
 fn render(line: Line, verdict: Verdict, output_zone: Zone) -> List<u8> {
-  doubts: List<Doubt> = if verdict.doubt is some(doubt) { [doubt] } else { [] }
+  var doubts = List<Doubt>()
+  if verdict.is_year_guessed { doubts.push(:year) }
+  if verdict.doubt is some(doubt) { doubts.push(doubt) }
   moment = verdict.moment else return line.rewritten(none, doubts)
   shown = in_zone(moment, output_zone) else return line.rewritten(none, [:invalid])
   line.rewritten(shown, doubts)

@@ -4,10 +4,11 @@ import ./progress { Jitter, Progress, Readings }
 import ./waiting { Patience, Queue }
 
 // What a line goes out with. If there's no moment, its timestamp stays as it was.
-pub data Verdict { moment: Moment?, doubt: Doubt? = none }
+pub data Verdict { moment: Moment?, doubt: Doubt? = none, is_year_guessed: Bool = false }
 
-// Lines with the same source are evidence for each other.
-pub data Source { host: List<u8> }
+// Lines with the same source are evidence for each other. A host's lines with guessed years are
+// kept apart from its others, so that a guess never settles a line that then goes out unmarked.
+pub data Source { host: List<u8>, is_year_guessed: Bool }
 
 // `verdict` is the best so far. `open_in` is the source whose next lines may improve it.
 data Held { verdict: Verdict, open_in: Source? }
@@ -27,15 +28,20 @@ pub fn Hours.add_decided(edit self, verdict: Verdict) {
 pub fn Hours.add(edit self, take source: Source, readings: Readings) {
   edit progress = @sources.get_or_insert_by(source, () => Progress.new(@jitter))
   findings = progress.add(@queue.next_number(), readings)
-  @queue.push(Held {
-    verdict: Verdict { moment: readings.first, doubt: :ambiguous },
-    open_in: source,
-  })
+  verdict = Verdict {
+    moment: readings.first,
+    doubt: :ambiguous,
+    is_year_guessed: source.is_year_guessed,
+  }
+
+  @queue.push(Held { verdict, open_in: source })
 
   for finding in findings {
     edit held = @queue.get(finding.line) else panic("a line is only open while it's held")
     held.open_in = none
-    if finding.moment is some(moment) { held.verdict = Verdict { moment } }
+    if finding.moment is some(moment) {
+      held.verdict = Verdict { ..held.verdict, moment, doubt: none }
+    }
   }
 }
 
@@ -49,5 +55,7 @@ pub fn Hours.next(edit self) -> Verdict? {
 
   held.verdict
 }
+
+pub fn Hours.size(self) -> Size { @queue.size() }
 
 pub fn Hours.close(edit self) { @queue.close() }

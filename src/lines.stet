@@ -11,6 +11,7 @@ pub fn Line.new(take text: List<u8>) -> Line {
 }
 
 pub table Doubt | mark: Str {
+  year          | "?year"
   ambiguous     | "?ambiguous"
   skipped       | "?skipped"
   unknown_host  | "?unknown-host"

@@ -2,10 +2,12 @@
 import cli
 import io
 import system
+import time
 import ./clocks { InvalidTable, Table }
 import ./filter { Filter, Settings }
 import ./progress { Jitter }
 import ./waiting { Patience }
+import ./years { Hints }
 
 // Rewrites the timestamps of a log into one zone and format.
 data Options {
@@ -13,12 +15,17 @@ data Options {
   file: cli.FileOrDash?,      // the log, which is standard input by default
   to: Text = "UTC",           // the zone to write: one from the table, or an offset such as +01:00
   host: Text?,                // the host that wrote every line, for a log that doesn't name it
+  year: time.Year?,           // the year in which the log starts, if no line says
   lookahead: Size = 100_000,  // how many more lines a doubtful line waits for
   jitter: Jitter = 5m,        // how far out of order one host's lines may be
 }
 
 Options is cli.Cli {
-  table_file as "TABLE", file as "FILE", to as "--to ZONE", host as "--host NAME"
+  table_file as "TABLE",
+  file as "FILE",
+  to as "--to ZONE",
+  host as "--host NAME",
+  year as "--year YEAR"
 }
 
 table Problem | exit_code: u8 {
@@ -77,7 +84,8 @@ fn read_settings(options: Options) -> Settings {
   }
 
   patience = Patience { lines: options.lookahead }
-  Settings { clocks, output_zone, only_host, patience, jitter: options.jitter }
+  hints = Hints { first_year: options.year, today: time.date(Clock.now()) }
+  Settings { clocks, output_zone, only_host, patience, jitter: options.jitter, hints }
 }
 
 fn run(options: Options) {

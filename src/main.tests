@@ -123,6 +123,69 @@ test "the jitter says how big a step back has to be" with scenarios {
   ]))
 }
 
+test "each host crosses New Year by itself" with scenarios {
+  with_tool(() => expect_lines("--year 2026", [
+    ("Dec 31 18:00:00", "2026-12-31T23:00:00Z", "web1 a"),
+    ("Jan  1 00:00:01", "2026-12-31T23:00:01Z", "mail b"),
+    ("Dec 31 18:00:02", "2026-12-31T23:00:02Z", "web1 c"),
+    ("Jan  1 00:00:30", "2027-01-01T04:59:00Z", "db1 d"),
+    ("Jan  1 00:00:00", "2027-01-01T05:00:00Z", "web1 e"),
+    ("Dec 31 23:59:59", "2027-01-01T04:59:59Z", "web1 f"),
+    ("Jan  1 00:00:01", "2027-01-01T05:00:01Z", "web1 g"),
+  ]))
+}
+
+test "a later line dates the lines before it, and their repeated hour" with scenarios {
+  with_tool(() => expect_lines("", [
+    ("Nov  1 01:50:00", "2026-11-01T05:50:00Z", "web1 a"),
+    ("Nov  1 01:10:00", "2026-11-01T06:10:00Z", "web1 b"),
+    ("Dec 31 12:00:00", "2026-12-31T17:00:00Z", "web1 c"),
+    ("Jan  1 12:00:00", "2027-01-01T17:00:00Z", "web2 d"),
+    ("", "", "at main"),
+    ("2027-01-02T00:00:00Z", "2027-01-02T00:00:00Z", "other e"),
+    ("Feb 20 12:00:00", "2027-02-20T11:00:00Z", "mail f"),
+    ("May  1 12:00:00", "2027-05-01T16:00:00Z", "web1 g"),
+  ]))
+}
+
+test "with no evidence, the year is guessed from today's date and marked" with scenarios {
+  with_tool(() => {
+    year = time.date(Clock.now()).year
+    expect_lines("", [
+      ("Jan  1 12:00:00", "{year}-01-01T12:02:00Z?year", "gate a"),
+      ("Dec 31 12:00:00", "{year - 1}-12-31T12:02:00Z?year", "gate b"),
+    ])
+  })
+}
+
+test "after a jump, a host's years are marked until there's new evidence" with scenarios {
+  with_tool(() => expect_lines("--year 2026 --lookahead 1", [
+    ("Mar  1 12:00:00", "2026-03-01T17:00:00Z", "web1 a"),
+    ("Nov  1 01:30:00", "2026-11-01T05:30:00Z?year?ambiguous", "web1 b"),
+    ("Nov  2 12:00:00", "2026-11-02T17:00:00Z?year", "web1 c"),
+    ("Nov  3 12:00:00", "2026-11-03T17:00:00Z", "web1 d"),
+    ("Nov  4 2026 12:00:00", "2026-11-04T17:00:00Z", "web1 e"),
+  ]))
+}
+
+test "--year confirms the guess for a new host, but doesn't overrule it" with scenarios {
+  with_tool(() => expect_lines("--year 2026", [
+    ("Dec  1 12:00:00", "2026-12-01T17:00:00Z", "web1 a"),
+    ("Nov 10 12:00:00", "2026-11-10T17:00:00Z", "web2 b"),
+    ("Jan 10 12:00:00", "2027-01-10T11:00:00Z?year", "mail c"),
+  ]))
+}
+
+test "a date that can't be given a year stays as it was" with scenarios {
+  with_tool(() => expect_lines("--year 2027", [
+    ("Feb 28 12:00:00", "2027-02-28T17:00:00Z", "web1 a"),
+    ("Feb 29 12:00:00", "Feb 29 12:00:00?year", "web1 b"),
+    ("Feb 30 12:00:00", "Feb 30 12:00:00?invalid", "web1 c"),
+    ("Mar  1 12:00:00", "Mar  1 12:00:00?unknown-host", "other d"),
+    ("Mar  1 12:00:00", "2027-03-01T17:00:00Z", "web1 e"),
+  ]))
+}
+
 fn expect_refusal(arguments: Str, message: Str) {
   expect run_command(arguments) == CommandResult { exit_code: 2, stderr: "oneclock: {message}\n" }
 }

@@ -67,7 +67,7 @@ fn read_stamp(line: [u8], start: Size) -> Stamp? {
     day.year = try cursor.number(4)
   }
 
-  if day.year is none or cursor.is_inside_token() { return none }
+  if cursor.is_inside_token() { return none }
   Stamp { span: Span { start, end: cursor.at }, fraction, day, clock, offset }
 }
 
@@ -173,7 +173,12 @@ pub fn parse_offset(text: [u8]) -> Duration? {
   if cursor.rest().is_empty() { offset } else { none }
 }
 
-pub fn Day.date(self) -> time.Date? { time.Date.of(try @year, @month, @day) }
+// Says whether there's such a date and time. With no year, February 29 may exist.
+pub fn Stamp.can_exist(self) -> Bool {
+  leap_year = 2000
+  date = time.Date.of(@day.year else leap_year, @day.month, @day.day)
+  date is not none and @clock.time_of_day() is not none
+}
 
 pub fn ClockTime.is_leap_second(self) -> Bool { @second == 60 }
 

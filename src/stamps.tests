@@ -35,6 +35,16 @@ test "the other ways to write a time, and what may come before one" {
   expect find(line)?.clock == ClockTime { hour: 14, minute: 30, second: 45 }
 }
 
+test "syslog's timestamp has no year" {
+  line = each("Nov  1 02:30:45 web1", "Nov 1 02:30:45.5 web1", "<34>Nov 01 02:30:45 2026")
+  expect find(line)?.day == Day { year: none, month: 11, day: 1 }
+}
+
+test "February 29 may exist if there's no year" {
+  expect find("Feb 29 00:00:00")?.can_exist() == true
+  expect find(each("Feb 30 00:00:00", "Feb 29 2026 00:00:00"))?.can_exist() == false
+}
+
 test "noon and midnight on a 12-hour clock" {
   expect find("2026-11-01 12:05:00 AM")?.clock.hour == 0
   expect find("2026-11-01 12:05:00 PM")?.clock.hour == 12
