@@ -48,3 +48,8 @@ pub fn Cursor.is_inside_token(self) -> Bool {
     [] => false
   }
 }
+
+// Says whether a host's name, such as "PM-db1" or "UTC.example", could go on from here.
+pub fn Cursor.is_inside_name(self) -> Bool {
+  @is_inside_token() or @rest() is ['-' | '_' | '.', 'a'..='z' | 'A'..='Z' | '0'..='9', ..]
+}

@@ -136,7 +136,7 @@ fn fraction_at(line: [u8], at: Size) -> Span {
 fn read_half_of_day(edit cursor: Cursor, clock: ClockTime) -> ClockTime {
   var ahead = copy cursor
   half = ahead.eat_one_of([" AM", " PM"]) else return clock
-  if ahead.is_inside_token() or not (1 <= clock.hour <= 12) { return clock }
+  if ahead.is_inside_name() or not (1 <= clock.hour <= 12) { return clock }
   cursor.at = ahead.at
   ClockTime { ..clock, hour: clock.hour % 12 + 12 * half }
 }
@@ -148,6 +148,7 @@ fn read_offset(edit cursor: Cursor) -> Duration? {
   is_utc = ahead.eat("UTC") or ahead.eat("GMT") or (not is_spaced and ahead.eat("Z"))
   numeric = read_numeric_offset(edit ahead, needs_minutes: is_spaced and not is_utc)
   if (numeric is none and not is_utc) or ahead.is_inside_token() { return none }
+  if is_spaced and ahead.is_inside_name() { return none }
   cursor.at = ahead.at
   numeric else 0s
 }

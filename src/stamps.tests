@@ -74,6 +74,11 @@ test "the host is the word after the timestamp" {
   expect host("2026-11-01 01:30:00{each("", " \n", ",web1", "] [core:error]")}") == ""
 }
 
+test "a host's name may begin like a part of a timestamp" {
+  name = each("PM-db1", "AM_2", "UTC.example", "GMT-box")
+  expect host("Nov  1 01:30:00 {name} a") == name
+}
+
 test "text that only begins like a timestamp isn't one" {
   expect found(
     each(
