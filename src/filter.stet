@@ -46,6 +46,17 @@ pub fn Filter.next(edit self) -> List<u8>? {
   render(line, verdict, @settings.output_zone)
 }
 
+// Counts time against the lines that are waiting.
+pub fn Filter.pass_time(edit self, elapsed: Duration) {
+  @years.pass_time(elapsed)
+  @hours.pass_time(elapsed)
+}
+
+// Returns how soon `next` should be tried again if no line comes, or none if no line is waiting.
+pub fn Filter.time_left(self) -> Duration? {
+  [@years.time_left(), @hours.time_left()].filter_map(left => left).min()
+}
+
 // Says that the input has ended, so that `next` returns all the lines that are left.
 pub fn Filter.close(edit self) {
   @years.close()

@@ -58,4 +58,8 @@ pub fn Hours.next(edit self) -> Verdict? {
 
 pub fn Hours.size(self) -> Size { @queue.size() }
 
+pub fn Hours.pass_time(edit self, elapsed: Duration) { @queue.pass_time(elapsed) }
+
+pub fn Hours.time_left(self) -> Duration? { @queue.time_left() }
+
 pub fn Hours.close(edit self) { @queue.close() }

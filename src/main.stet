@@ -1,11 +1,13 @@
 // oneclock [OPTIONS] TABLE [FILE]
 import cli
 import io
+import sockets
 import system
 import time
 import ./clocks { InvalidTable, Table }
 import ./filter { Filter, Settings }
 import ./progress { Jitter }
+import ./stream { OutputLost }
 import ./waiting { Patience }
 import ./years { Hints }
 
@@ -17,8 +19,11 @@ data Options {
   host: Text?,                // the host that wrote every line, for a log that doesn't name it
   year: time.Year?,           // the year in which the log starts, if no line says
   lookahead: Size = 100_000,  // how many more lines a doubtful line waits for
+  wait: Wait = 2s,            // how long a doubtful line waits, when the input is a pipe
   jitter: Jitter = 5m,        // how far out of order one host's lines may be
 }
+
+type Wait = Duration where it > 0s, "must be more than 0s"
 
 Options is cli.Cli {
   table_file as "TABLE",
@@ -28,80 +33,52 @@ Options is cli.Cli {
   year as "--year YEAR"
 }
 
-table Problem | exit_code: u8 {
-  bad_setup   | 2
-  unreadable  | 2
-  output_lost | 3
-}
-
-type Failure { problem: Problem, message: Text }
-
-fn write(output: [u8]) {
-  io.write_stdout(output) catch e {
-    fail Failure { problem: :output_lost, message: "the output is incomplete: {e}" }
-  }
-}
-
-// Appends the lines that are ready to go out.
-fn drain(edit filter: Filter, edit output: List<u8>) {
-  while filter.next() is some(line) { output.extend(line) }
-}
-
-// Passes the input through a chunk at a time. Lines keep their endings, and the last may have none.
-fn pump(take reader: io.Reader, take filter: Filter) {
-  var partial = List<u8>(), output = List<u8>()
-  while reader.next() is some(chunk) {
-    var rest = chunk[..]
-    while rest.find('\n') is some(end) {
-      partial.extend(rest[..=end])
-      filter.add(replace(edit partial, []))
-      drain(edit filter, edit output)
-      rest = rest[end + 1..]
-    }
-
-    partial.extend(rest)
-    write(replace(edit output, []))
-  }
-
-  if not partial.is_empty() { filter.add(partial) }
-  filter.close()
-  drain(edit filter, edit output)
-  write(output)
-}
-
-fn bad_setup(take message: Text) -> Failure { Failure { problem: :bad_setup, message } }
+type BadSetup { message: Text }
 
 fn read_settings(options: Options) -> Settings {
   clocks = Table.parse(io.read_text(options.table_file.path())) catch InvalidTable(e) {
-    fail bad_setup("{options.table_file}:{e.line_number}: {e.mistake.message}")
+    fail BadSetup { message: "{options.table_file}:{e.line_number}: {e.mistake.message}" }
   }
 
-  output_zone = clocks.zone_named(options.to)
-    else fail bad_setup("--to: {options.to} is neither an offset nor a zone in the table")
+  output_zone = clocks.zone_named(options.to) else fail BadSetup {
+    message: "--to: {options.to} is neither an offset nor a zone in the table",
+  }
+
   only_host = options.host.map(name => name.bytes.lower_ascii())
   if only_host is some(name) and clocks.clock_of(name) is none {
-    fail bad_setup("--host: {name.utf8_lossy()} isn't in the table")
+    fail BadSetup { message: "--host: {name.utf8_lossy()} isn't in the table" }
   }
 
-  patience = Patience { lines: options.lookahead }
+  patience = Patience { lines: options.lookahead, time: options.wait }
   hints = Hints { first_year: options.year, today: time.date(Clock.now()) }
   Settings { clocks, output_zone, only_host, patience, jitter: options.jitter, hints }
 }
 
 fn run(options: Options) {
-  {
-    filter = Filter.new(read_settings(options))
-    pump(io.reader_or_stdin(options.file?.path()), filter)
-  } catch io.Error(e) {
-    fail Failure { problem: :unreadable, message: "{e}" }
+  filter = Filter.new(read_settings(options))
+  stream.pump(io.reader_or_stdin(options.file?.path()), filter)
+}
+
+fn run_and_report(options: Options) -> u8 {
+  run(options) catch failure {
+    return match failure {
+      BadSetup(e) => io.report(2, "oneclock: {system.unquoted_line(e.message)}")
+      io.Error(e) => io.report(2, "oneclock: {e}")
+      // This is what `| head` does to any filter.
+      OutputLost(e) if e.cause.reason is :closed => 141
+      OutputLost(e) => io.report(3, "oneclock: the output is incomplete: {e.cause}")
+    }
   }
+
+  0
 }
 
 fn main() -> u8 {
   options = cli.read<Options>("oneclock") catch e { return cli.report(e) }
-  run(options) catch e {
-    return io.report(e.problem.exit_code, "oneclock: {system.unquoted_line(e.message)}")
-  }
 
-  0
+  // A signal ends the input, so that the lines which are waiting still go out.
+  (exit_code, received) =
+    sockets.until_signal([:int, :term, :hup], 5s, () => run_and_report(options))
+  if received is some(signal) { Signals.exit_with_signal(signal) }
+  exit_code
 }

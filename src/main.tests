@@ -1,5 +1,6 @@
 // These tests run the real main on a simulated machine.
-import server/scenarios { CommandResult, run_command }
+import tasks
+import server/scenarios { CommandResult, HostProcess, run_command, start_command }
 
 const example_table: Str = embed "../example/clocks.txt"
 
@@ -184,6 +185,74 @@ test "a date that can't be given a year stays as it was" with scenarios {
     ("Mar  1 12:00:00", "Mar  1 12:00:00?unknown-host", "other d"),
     ("Mar  1 12:00:00", "2027-03-01T17:00:00Z", "web1 e"),
   ]))
+}
+
+fn output_after(process: HostProcess, pause: Duration) -> Text {
+  _ = tasks.sleep(pause)
+  process.stdout()
+}
+
+test "in a pipe, a sure line goes out at once and a doubtful one after the wait" with scenarios {
+  with_tool(() => {
+    process = start_command("clocks")
+    process.type_text("2026-11-01 00:59:00 web1 a\n2026-11-01 01:30:00 web1 b\n")
+    sure = "2026-11-01T04:59:00Z web1 a\n"
+    expect output_after(process, 100ms) == sure
+
+    // More input doesn't put the deadline off, and half a line is kept for its other half.
+    expect output_after(process, 1s) == sure
+    process.type_text("no time\n2026-11-01 01:1")
+    expect output_after(process, 800ms) == sure
+    marked = sure + "2026-11-01T05:30:00Z?ambiguous web1 b\nno time\n"
+    expect output_after(process, 200ms) == marked
+
+    process.type_text("0:00 web1 c\n")
+    expect output_after(process, 100ms) == marked + "2026-11-01T06:10:00Z web1 c\n"
+    process.close_input()
+    expect process.wait_for_exit(1s) == 0
+  })
+}
+
+test "evidence that comes within the wait settles a line" with scenarios {
+  with_tool(() => {
+    process = start_command("clocks --wait 1m")
+    process.type_text("Nov  1 01:50:00 web1 a\n")
+    expect output_after(process, 59s) == ""
+    process.type_text("2026-11-01 01:10:00 web1 b\n")
+    expect output_after(process, 100ms)
+      == "2026-11-01T05:50:00Z web1 a\n2026-11-01T06:10:00Z web1 b\n"
+  })
+}
+
+test "a line with two doubts waits once for each" with scenarios {
+  with_tool(() => {
+    process = start_command("clocks")
+    process.type_text("Mar  1 2026 12:00:00 web1 a\nNov  1 01:30:00 web1 b\n")
+    sure = "2026-03-01T17:00:00Z web1 a\n"
+    expect output_after(process, 3900ms) == sure
+    expect output_after(process, 200ms) == sure + "2026-11-01T05:30:00Z?year?ambiguous web1 b\n"
+  })
+}
+
+test "a signal lets out the lines that are waiting" with scenarios {
+  with_tool(() => {
+    process = start_command("clocks --wait 1h")
+    process.type_text("2026-11-01 01:30:00 web1 a\nhalf")
+    expect output_after(process, 1s) == ""
+    process.signal(:term)
+    expect process.wait_for_exit(1s) == 143
+    expect process.stdout() == "2026-11-01T05:30:00Z?ambiguous web1 a\nhalf"
+    expect process.stderr() == ""
+  })
+}
+
+test "a reader that goes away ends the tool quietly" with scenarios {
+  with_tool(() => {
+    process = start_command("clocks log")
+    process.close_output()
+    expect process.wait_for_exit(1m) == 141
+    expect process.stderr() == ""
+  })
 }
 
 fn expect_refusal(arguments: Str, message: Str) {

@@ -52,6 +52,10 @@ pub fn Years.add(edit self, take question: Question?) {
 // Returns the date of the oldest line, if it's ready to go on.
 pub fn Years.next(edit self) -> Answer? { @queue.pop(oldest => oldest.answer.is_guess)?.answer }
 
+pub fn Years.pass_time(edit self, elapsed: Duration) { @queue.pass_time(elapsed) }
+
+pub fn Years.time_left(self) -> Duration? { @queue.time_left() }
+
 pub fn Years.close(edit self) { @queue.close() }
 
 // Dates a line from those before it.
