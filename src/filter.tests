@@ -1,0 +1,168 @@
+// These tests make up what really happened, write the log that the hosts would have written, and
+// see whether the filter gets the truth back.
+
+const example_table: Str = embed "../example/clocks.txt"
+
+fn moment(text: Str) -> Moment { time.parse(text) else panic("a test's time is valid") }
+
+fn filtered(input: [List<u8>], lookahead: Size, first_year: Int?) -> List<List<u8>> {
+  clocks = Table.parse(example_table)
+  var filter = Filter.new(Settings {
+    clocks,
+    output_zone: clocks.zone_named("UTC") else panic("every table has UTC"),
+    patience: Patience { lines: lookahead, time: 2s },
+    jitter: 5m,
+    hints: Hints { first_year, today: time.date(moment("2031-06-01T00:00:00Z")) },
+  })
+
+  var output = List<List<u8>>()
+  for count, line in input {
+    filter.add(line)
+    while filter.next() is some(ready) { output.push(ready) }
+
+    // A line waits at most once for its year and once for its hour.
+    expect count + 1 - output.size <= 2 * lookahead
+  }
+
+  filter.close()
+  while filter.next() is some(ready) { output.push(ready) }
+  expect output.size == input.size
+  output
+}
+
+table Host | error: Duration | winter: Duration | changes: [Str; 3] {
+  web1     | 0s              | -5h              | ["2026-11-01T06:00:00Z", "2027-03-14T07:00:00Z", "2027-11-07T06:00:00Z"]
+  db1      | 90s             | -5h              | ["2026-11-01T06:00:00Z", "2027-03-14T07:00:00Z", "2027-11-07T06:00:00Z"]
+  mail     | 0s              | 1h               | ["2026-10-25T01:00:00Z", "2027-03-28T01:00:00Z", "2027-10-31T01:00:00Z"]
+}
+
+// The hosts start in summer time, and each change flips that.
+fn Host.offset(self, on_clock: Moment) -> Duration {
+  is_summer = @changes.count(change => moment(change) <= on_clock) % 2 == 0
+  if is_summer { @winter + 1h } else { @winter }
+}
+
+table Gap | length: Duration {
+  nothing | 0s
+  second  | 1s
+  minutes | 7m
+  quarter | 15m
+  half    | 29m + 59s
+  hour    | 1h
+  days    | 72h
+}
+
+table Style | pattern: Str {
+  syslog    | "%b %e %H:%M:%S"
+  padded    | "%b %d %H:%M:%S"
+  local     | "%Y-%m-%d %H:%M:%S"
+  zoned     | "%Y-%m-%dT%H:%M:%S"
+}
+
+table Fraction | text: Str {
+  whole        | ""
+  zeros        | ".000"
+  long         | ".0999999999999999999999990"
+}
+
+table Start     | at: Str {
+  berlin_fall   | "2026-10-24T23:50:00Z"
+  eastern_fall  | "2026-11-01T04:50:00Z"
+  mid_fall      | "2026-11-01T05:45:00Z"
+  new_year      | "2026-12-31T22:45:00Z"
+  late_new_year | "2027-01-01T04:45:00Z"
+  spring        | "2027-03-14T06:45:00Z"
+}
+
+// A line that `is_late` was written as much before the previous one as the jitter allows.
+data Event { host: Host, gap: Gap, is_late: Bool, style: Style, fraction: Fraction }
+
+fn written(event: Event, truth: Moment) -> Text {
+  on_clock = truth + event.host.error
+  offset = event.host.offset(on_clock)
+  hours = (offset / 1h).abs().zero_pad(2)
+  suffix = if event.style is not :zoned {
+    ""
+  } else if offset < 0s {
+    "-{hours}00"
+  } else {
+    "+{hours}:00"
+  }
+
+  "{zone.format(event.style.pattern, on_clock + offset)}{event.fraction.text}{suffix} {event.host.name} x\n"
+}
+
+fn wanted(event: Event, truth: Moment, mark: Str) -> Text {
+  "{zone.format("%Y-%m-%dT%H:%M:%S", truth)}{event.fraction.text}Z{mark} {event.host.name} x\n"
+}
+
+// Returns the first moment at which the host's clock showed the same, if it showed it twice.
+fn first_showing(host: Host, truth: Moment) -> Moment? {
+  on_clock = truth + host.error
+  if host.offset(on_clock + 1h) < host.offset(on_clock) { return truth }
+  if host.offset(on_clock - 1h) > host.offset(on_clock) { truth - 1h } else { none }
+}
+
+test "a time is right unless it's marked, and is only marked for a reason" (
+  start: Start,
+  events: List<Event>,
+  lookahead: u8,
+  gives_year: Bool,
+) {
+  var now = moment(start.at), truths = List<Moment>(), input = List<List<u8>>()
+  for event in events {
+    now += event.gap.length
+    truth = if event.is_late { now - 5m } else { now }
+    truths.push(truth)
+    input.push(written(event, truth).into_bytes())
+  }
+
+  first = events.first() else return
+  on_clock = truths[0] + first.host.error
+  first_year = time.date(on_clock + first.host.offset(on_clock)).year
+  output = filtered(input, Int(lookahead), if gives_year { first_year } else { none })
+  first_with_year = events.find_where(event => event.style is :local | :zoned)
+  for index, event in events {
+    line = output[index].utf8_lossy()
+    has_evidence = gives_year or (first_with_year is some(at) and at - index <= lookahead)
+    expect line.contains("?year") == not has_evidence
+    if not has_evidence { continue }
+
+    if line.contains("?ambiguous") {
+      expect event.style is not :zoned
+      expect first_showing(event.host, truths[index]).map(at => wanted(event, at, "?ambiguous"))
+        == line
+    } else {
+      expect line == wanted(event, truths[index], "")
+    }
+  }
+}
+
+const samples = [
+  "<34>Nov  1 01:30:00.25 web1 a\n",
+  "[Sun Nov 01 01:30:00 PM UTC 2026] db1: a\r\n",
+  "9999-12-31T23:59:60,5-05:00 gate",
+  "0000/01/01 00:00:00 mail a\n",
+  "::1 - - [01/Nov/2026:01:30:00 -0400] a\n",
+]
+
+test "a damaged line comes out with nothing but its timestamp changed" {
+  sample = each(samples).bytes
+  var input = List<List<u8>>()
+  for at in 0..sample.size {
+    input.push(sample[..at])
+    for byte in "09 .,:-/[\u{0}é".bytes {
+      input.push(concat([sample[..at], [byte], sample[at + 1..]]))
+    }
+  }
+
+  for index, line in filtered(input, 3, none) {
+    before = input[index]
+    if stamps.find(before) is some(stamp) {
+      expect line.starts_with(before[..stamp.span.start])
+        and line.ends_with(before[stamp.span.end..])
+    } else {
+      expect line == before
+    }
+  }
+}
