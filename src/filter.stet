@@ -30,6 +30,10 @@ pub fn Filter.new(take settings: Settings) -> Filter {
 }
 
 pub fn Filter.add(edit self, take text: List<u8>) {
+  // The line goes behind those that are waiting.
+  claim @lines.size == old @lines.size + 1 and @lines[old @lines.size].text == old text
+  claim every at in 0..old @lines.size { @lines[at] == (old @lines)[at] }
+
   line = Line.new(text)
   @years.add(year_question(line, @settings))
   @lines.push_back(line)
@@ -37,6 +41,13 @@ pub fn Filter.add(edit self, take text: List<u8>) {
 
 // Returns the oldest line, rewritten, if it's ready to go out.
 pub fn Filter.next(edit self) -> List<u8>? {
+  // Only the oldest line leaves, and only by being returned.
+  claim match result {
+    some(output) =>
+      (old @lines)[0].survives_in(output) and @lines.into_list() == (old @lines).into_list()[1..]
+    none => @lines == old @lines
+  }
+
   while @years.next() is some(answer) {
     place(edit @hours, @lines[@hours.size()], answer, @settings)
   }
@@ -112,6 +123,8 @@ fn why_undated(stamp: Stamp, answer: Answer) -> Doubt? {
 }
 
 fn render(line: Line, verdict: Verdict, output_zone: Zone) -> List<u8> {
+  claim line.survives_in(result)
+
   var doubts = List<Doubt>()
   if verdict.is_year_guessed { doubts.push(:year) }
   if verdict.doubt is some(doubt) { doubts.push(doubt) }

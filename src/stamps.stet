@@ -14,8 +14,30 @@ pub data Stamp { span: Span, fraction: Span, day: Day, clock: ClockTime, offset:
 const months = ["Jan", "Feb", "Mar", "Apr", "May", "Jun", "Jul", "Aug", "Sep", "Oct", "Nov", "Dec"]
 const weekdays = ["Mon ", "Tue ", "Wed ", "Thu ", "Fri ", "Sat ", "Sun "]
 
+// Says that the stamp lies in the line, and that its fraction has all the digits after the point.
+pub spec fn Stamp.fits(self, line: [u8]) -> Bool {
+  @span.start < @fraction.start
+    and @fraction.end <= @span.end <= line.size
+    and is_whole_fraction(line, @fraction)
+}
+
+spec fn is_digit_at(line: [u8], at: Int) -> Bool { 0 <= at < line.size and '0' <= line[at] <= '9' }
+
+spec fn is_whole_fraction(line: [u8], fraction: Span) -> Bool {
+  Span { start, end } = fraction
+  if start == end {
+    return not (line.get(end) == '.' and is_digit_at(line, end + 1))
+  }
+
+  line.get(start - 1) is some('.' | ',')
+    and not is_digit_at(line, end)
+    and every at in start..end { is_digit_at(line, at) }
+}
+
 // A timestamp is only looked for where logs put theirs, so that a date in a message is left alone.
 pub fn find(line: [u8]) -> Stamp? {
+  claim if result is some(stamp) { stamp.fits(line) }
+
   read_stamp(line, prefix_size(line)) else read_stamp(line, try access_log_start(line))
 }
 
@@ -53,6 +75,8 @@ pub fn host_after(line: [u8], stamp: Stamp) -> [u8] {
 }
 
 fn read_stamp(line: [u8], start: Size) -> Stamp? {
+  claim if result is some(stamp) { stamp.fits(line) }
+
   var cursor = Cursor { text: line, at: start }
   has_weekday = cursor.eat_one_of(weekdays) is not none
   var day = try read_day(edit cursor)
@@ -124,6 +148,8 @@ fn read_clock(edit cursor: Cursor) -> ClockTime? {
 // Returns the digits of the fraction that follows seconds which end at `at`, or an empty span.
 // Digits between two commas are a field of a CSV line.
 fn fraction_at(line: [u8], at: Size) -> Span {
+  claim at <= result.start and is_whole_fraction(line, result)
+
   nothing = Span { start: at, end: at }
   if line.get(at) is not some('.' | ',') { return nothing }
   var cursor = Cursor { text: line, at: at + 1 }
