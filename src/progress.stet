@@ -18,10 +18,68 @@ pub type Jitter = Duration where it >= 0s, "can't be negative"
 // `reached` is the latest moment that the host has certainly got to.
 pub type Progress { jitter: Jitter, reached: Moment? = none, open: Deque<Open> = Deque() }
 
-pub fn Progress.new(jitter: Jitter) -> Progress { Progress { jitter } }
+// The claims are about every `truth`, which maps each of the host's lines, including those still to
+// come, to when it was really written.
+spec fn is_in_order(truth: Map<Int, Moment>, jitter: Jitter) -> Bool {
+  every line, moment in truth {
+    every later_line, later in truth {
+      if line < later_line { moment - jitter <= later }
+    }
+  }
+}
+
+spec fn Open.allows(self, truth: Map<Int, Moment>) -> Bool {
+  truth.get(@line) is some(moment) and (moment == @readings.first or moment == @readings.second)
+}
+
+// Says that these are lines before `end`, oldest first, and that each has its true time as a
+// reading.
+spec fn are_open_before(open: [Open], end: Int, truth: Map<Int, Moment>) -> Bool {
+  (every each in open { each.line < end and each.allows(truth) }) and every i in 0..open.size {
+    every j in i + 1..open.size { open[i].line < open[j].line }
+  }
+}
+
+spec fn are_true(findings: [Finding], truth: Map<Int, Moment>) -> Bool {
+  every finding in findings {
+    finding.moment is none or finding.moment == truth.get(finding.line)
+  }
+}
+
+// Says that the host's lines are in order, and that nothing false was concluded from those before
+// `next_line`.
+spec fn Progress.agrees_with(self, truth: Map<Int, Moment>, next_line: Int) -> Bool {
+  is_in_order(truth, @jitter)
+    and are_open_before(@open.into_list(), next_line, truth)
+    and every line, moment in truth {
+      if line >= next_line and @reached is some(reached) { reached - @jitter <= moment }
+    }
+}
+
+pub fn Progress.new(jitter: Jitter) -> Progress {
+  claim every truth: Map<Int, Moment>, line: Int {
+    if is_in_order(truth, jitter) { result.agrees_with(truth, line) }
+  }
+
+  Progress { jitter }
+}
 
 // Takes the host's next line, and returns what that decides about it and about earlier lines.
 pub fn Progress.add(edit self, line: Int, readings: Readings) -> List<Finding> {
+  // If the host's lines are in order, no line is ever settled at a wrong time.
+  claim every truth: Map<Int, Moment>, next_line: Int {
+    if (old self).agrees_with(truth, line)
+        and Open { line, readings }.allows(truth)
+        and next_line > line {
+      are_true(result, truth) and @agrees_with(truth, next_line)
+    }
+  }
+
+  // A time outside the repeated hour is settled at once, whatever the order.
+  claim if readings.first == readings.second {
+    result.has(Finding { line, moment: readings.first })
+  }
+
   reached = @reached else readings.first
   if readings.second < reached - @jitter { return @add_out_of_order(line, readings) }
 
@@ -57,24 +115,65 @@ fn Progress.add_out_of_order(edit self, line: Int, readings: Readings) -> List<F
 // Settles the open lines whose second reading is too late for a line that follows them, given that
 // the newest was written by `latest`. Each one that's settled is evidence for those before it.
 fn settle_earlier(edit open: Deque<Open>, latest: Moment, jitter: Jitter) -> List<Finding> {
-  var findings = List<Finding>(), kept = List<Open>(), bound = latest
+  claim every truth: Map<Int, Moment>, end: Int {
+    if precede((old open).into_list(), end, latest, jitter, truth) {
+      are_true(result, truth) and are_open_before(open.into_list(), end, truth)
+    }
+  }
+
+  spec given = open.into_list()
+  var findings = List<Finding>(), kept = Deque<Open>(), bound = latest
 
   // An open line's second reading is at most `jitter` before those of the open lines before it, so
   // the search can stop at one that's within the bound.
   while open.last() is some(newest) and newest.readings.second > bound {
+    invariant every truth: Map<Int, Moment>, end: Int {
+      if precede(given, end, latest, jitter, truth) {
+        are_true(findings, truth)
+          and are_open_before(open.into_list() + kept.into_list(), end, truth)
+          and every each in open.into_list() { truth[each.line] - jitter <= bound }
+      }
+    }
+
     if newest.readings.second - jitter > bound {
       findings.push(Finding { line: newest.line, moment: newest.readings.first })
       bound = min(bound, newest.readings.first)
     } else {
-      kept.push(newest)
+      kept.push_front(newest)
     }
 
     open.pop_back()
   }
 
-  while kept.pop() is some(unsettled) { open.push_back(unsettled) }
+  spec unsettled = open.into_list() + kept.into_list()
+  while kept.pop_front() is some(each) {
+    invariant open.into_list() + kept.into_list() == unsettled
+
+    open.push_back(each)
+  }
+
   findings
 }
 
+// Says that the open lines come before the line `end`, which was written by `latest`.
+spec fn precede(
+  open: [Open],
+  end: Int,
+  latest: Moment,
+  jitter: Jitter,
+  truth: Map<Int, Moment>,
+) -> Bool {
+  is_in_order(truth, jitter)
+    and are_open_before(open, end, truth)
+    and truth.get(end) is some(moment)
+    and moment <= latest
+}
+
 // Stops looking for evidence about the oldest open line, which has gone out marked.
-pub fn Progress.give_up_oldest(edit self) { @open.pop_front() }
+pub fn Progress.give_up_oldest(edit self) {
+  claim every truth: Map<Int, Moment>, line: Int {
+    if (old self).agrees_with(truth, line) { @agrees_with(truth, line) }
+  }
+
+  @open.pop_front()
+}
