@@ -22,8 +22,24 @@ pub type Side = before | after
 // The nearest lines on one side, if their years are sure: the host's own, and any host's.
 pub data Evidence { side: Side, own: Int?, neighbor: Int? }
 
+spec fn YearlessDate.could_be(self, real: Date, first_day: Int, last_day: Int) -> Bool {
+  real.month == @month
+    and real.day == @day
+    and 1 <= real.year <= 9998
+    and first_day <= time.epoch_day(real) - @days_ahead <= last_day
+}
+
 // Returns the date if the evidence makes it sure.
 pub fn YearlessDate.infer(self, evidence: Evidence) -> Date? {
+  // Only the year is ever filled in, and never without evidence.
+  claim if result is some(date) { date.month == @month and date.day == @day }
+  claim if evidence.own is none and evidence.neighbor is none { result is none }
+
+  // A line within a week of its host's last gets its real date, even across New Year.
+  claim every real: Date {
+    if evidence.own is some(own) and @could_be(real, own - 7, own + 7) { result == real }
+  }
+
   if (@close_to(evidence.own) else @close_to(evidence.neighbor)) is some(date) { return date }
   if evidence.own is some(own) { return @across_silence(own, evidence.side) }
 
@@ -56,6 +72,24 @@ fn YearlessDate.across_silence(self, other: Int, side: Side) -> Date? {
 
 // Returns the latest date from `back` days before the other day to `forward` days after it.
 fn YearlessDate.around(self, other: Int, back: Int, forward: Int) -> Date? {
+  claim if result is some(date) { date.month == @month and date.day == @day }
+  claim every real: Date {
+    if back >= 0
+        and forward >= 0
+        and back + forward < 365
+        and @could_be(real, other - back, other + forward) {
+      result == real
+    }
+  } by {
+    time.date_round_trip_from_day(other + @days_ahead)
+    years_apart(real, time.date_of_epoch_day(other + @days_ahead))
+    years_apart(time.date_of_epoch_day(other + @days_ahead), real)
+    if result is some(date) {
+      years_apart(real, date)
+      years_apart(date, real)
+    }
+  }
+
   year = try @year_of(other)
   for candidate in [year + 1, year, year - 1] {
     if @in_year(candidate) is some(date) and other - back <= @true_day(date) <= other + forward {
@@ -69,4 +103,10 @@ fn YearlessDate.around(self, other: Int, back: Int, forward: Int) -> Date? {
 // Returns the year that this date's clock showed on that day.
 fn YearlessDate.year_of(self, true_day: Int) -> Int? {
   Date.from_day_number(try DayNumber.of(true_day + @days_ahead)).year
+}
+
+proof fn years_apart(a: Date, b: Date) {
+  claim if b.year >= a.year + 2 or (b.year > a.year and b.month == a.month and b.day == a.day) {
+    time.epoch_day(b) - time.epoch_day(a) >= 365
+  }
 }
