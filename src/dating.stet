@@ -84,10 +84,7 @@ fn YearlessDate.around(self, other: Int, back: Int, forward: Int) -> Date? {
     time.date_round_trip_from_day(other + @days_ahead)
     years_apart(real, time.date_of_epoch_day(other + @days_ahead))
     years_apart(time.date_of_epoch_day(other + @days_ahead), real)
-    if result is some(date) {
-      years_apart(real, date)
-      years_apart(date, real)
-    }
+    if result is some(date) { years_apart(real, date) }
   }
 
   year = try @year_of(other)
