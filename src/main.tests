@@ -4,8 +4,19 @@ import server/scenarios { CommandResult, HostProcess, run_command, start_command
 
 const example_table: Str = embed "../example/clocks.txt"
 
+const extreme_table = """
+  zone z +23:59
+  change z 0000-01-01T00:00:00Z -23:59
+  change z 0000-01-03T00:00:00Z +23:59
+  change z 9999-12-31T12:00:00Z -23:59
+  host a z
+  host b z fast 30000y
+  host c z slow 30000y
+  """
+
 fn with_tool(scene: fn()) {
-  files: [(Str, [u8]); 3] = [
+  files: [(Str, [u8]); 4] = [
+    ("extreme", extreme_table),
     ("clocks", example_table),
     ("broken", "zone z +01:00\nhost a y\n"),
     ("log", "2026-11-01 01:30:00-05:00 a\n"),
@@ -185,6 +196,18 @@ test "a date that can't be given a year stays as it was" with scenarios {
     ("Mar  1 12:00:00", "Mar  1 12:00:00?unknown-host", "other d"),
     ("Mar  1 12:00:00", "2027-03-01T17:00:00Z", "web1 e"),
   ]))
+}
+
+test "times at the ends of the calendar, and clocks that are out by more than it" with scenarios {
+  host = each("a", "b", "c")
+  dates = ["0000-01-01", "Dec 31", "0000-01-02", "9999-12-30", "9999-12-31", "Jan  1"]
+  input = dates.map(date => "{date} 00:00:00 {host}\n{date} 23:59:60 {host}\n").join("")
+  with_tool(() => {
+    CommandResult { exit_code, stdout, stderr } =
+      run_command("extreme --to {each("z", "UTC")}", input: input)
+    expect exit_code == 0 and stderr == "" and stdout.lines().size == 12
+    if host != "a" { expect stdout.lines().all(line => line.contains("?")) }
+  })
 }
 
 fn output_after(process: HostProcess, pause: Duration) -> Text {

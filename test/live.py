@@ -2,6 +2,7 @@
 # Feeds the built program through a real pipe that stays open.
 import os
 import signal
+import socket
 import subprocess
 
 signal.alarm(50)
@@ -9,9 +10,9 @@ with open("clocks", "w") as table:
     table.write("zone e -04:00\nchange e 2026-11-01T06:00:00Z -05:00\nhost a e\n")
 
 
-def start(*arguments):
+def start(*arguments, stdin=subprocess.PIPE):
     command = [os.environ["PROGRAM"], "clocks", *arguments]
-    return subprocess.Popen(command, stdin=subprocess.PIPE, stdout=subprocess.PIPE, bufsize=0)
+    return subprocess.Popen(command, stdin=stdin, stdout=subprocess.PIPE, bufsize=0)
 
 
 def expect_marked_after_the_wait(tool, pipe):
@@ -37,3 +38,13 @@ assert tool.stdout.readline() == b"first\n"
 tool.send_signal(signal.SIGTERM)
 assert tool.stdout.read() == b"2026-11-01T05:30:00Z?ambiguous a x\n"
 assert tool.wait() == -signal.SIGTERM
+
+# Closing a socket that has unread data makes the other end's next read fail.
+ours, theirs = socket.socketpair()
+theirs.send(b"unread")
+tool = start("--wait", "1h", stdin=theirs)
+ours.send(b"first\n2026-11-01 01:30:00 a x\n")
+assert tool.stdout.readline() == b"first\n"
+ours.close()
+assert tool.stdout.read() == b"2026-11-01T05:30:00Z?ambiguous a x\n"
+assert tool.wait() == 2
