@@ -4,6 +4,14 @@
 - **Is a short gap evidence?** When 00:59:58 is followed by 01:00:01, the second line is very likely
   in the first of the two hours, but the host may have been silent for an hour. Only the order of a
   host's lines counts as evidence here, so such a line is marked unless a later one settles it.
+  On a live pipe, that marks most of the first hour, though with the right time.
+- **How far out of order can a host's lines be?** Five minutes is assumed (`--jitter`). A bigger step
+  back inside the repeated hour is taken for the clock change, even if it was only a late line.
+- **Does a clock's error change?** Each host has one error for all time, in whole seconds, since a
+  fractional one would change the fraction's digits.
+- **Are logs merged, or joined end to end?** They're taken to be roughly in time order. If one host's
+  log ends on December 31 and the next one's starts on January 1, that's read as New Year. Run such
+  logs separately. Likewise, a silence of a whole year can't be seen without another line to show it.
 
 ## Rules that must always hold
 1. Every line comes out once, in the order that it went in.
@@ -14,3 +22,38 @@
 5. A missing year comes from the surrounding lines or from me, and New Year is noticed. A year that
    was only guessed is marked.
 6. A doubtful line holds up the log only briefly.
+
+## Other rules
+Years:
+- A line takes its year from its host's previous line, or else from the log's previous line, if that
+  one's year is sure and it's within 7 days either way.
+- Failing that, it may be up to 182 days after its host's previous line. If its host has no sure
+  line, it may be that long after the log's previous line, but only in the same year.
+- The same rules run backward from a sure line, to date the guesses that are waiting just before it.
+- `--year` dates the first line that has no year, if no line before it does. It also confirms the
+  guess for a new host's first line, if they agree.
+- A guess puts a line from 90 days before to 182 days after its host's previous line, or the log's,
+  or else in that line's year. With no previous line, it's the latest such date up to tomorrow.
+- Lines dated from a guess are guesses too. So after a jump, a host's lines are marked until there's
+  new evidence.
+- February 29 with no leap year to put it in stays as it was, marked `?year`.
+
+The repeated hour:
+- A line that's out of order however it's read settles nothing, and its host's waiting lines go out
+  marked.
+- Lines whose year is a guess are evidence only for each other. A line can have both marks.
+
+Timestamps and hosts:
+- A comma before a fraction becomes a point. Digits between two commas are a CSV field, and stay.
+- An offset on the line overrides the host's zone, but the clock's error is still corrected. So
+  filtering a log twice corrects it twice. With an offset, an unlisted host gets no correction or mark.
+- A clock that's wrong changes to and from daylight saving by its own time.
+- Abbreviations such as EST aren't read. After a space, one counts as the host's name.
+- Host names ignore ASCII case and a final colon, and otherwise have to match in full.
+- A leap second stays `:60`, unless a clock's error moves it. Then it counts as the second before.
+- A time that would come out beyond the years 0 to 9999 stays as it was, marked `?invalid`.
+- A zone is defined above the lines that use it. Its changes are in order, at least two days apart.
+
+Waiting:
+- `--wait` counts only time spent waiting for input, so a slow reader of the output changes nothing.
+- SIGINT, SIGTERM and SIGHUP end the input where it is, even inside a line. What was read goes out.

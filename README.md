@@ -1,3 +1,89 @@
 # oneclock
 
-Rewrites mixed log timestamps into one zone and format.
+A filter that rewrites mixed log timestamps as RFC 3339 in one zone. It works out missing years and
+the hour that happens twice in fall from the surrounding lines, and marks what it can't settle.
+
+    $ stet build -o tmp/oneclock
+    $ head -4 example/mixed.log
+    Nov  1 01:40:12.250 web1 sshd[412]: session opened
+    2026-11-01 06:45:00,1200 mail queue flushed
+    Nov  1 01:51:30 db1 checkpoint complete
+    Nov  1 01:05:03.000 web1 app[77]: request failed
+    $ head -4 example/mixed.log | tmp/oneclock example/clocks.txt
+    2026-11-01T05:40:12.250Z web1 sshd[412]: session opened
+    2026-11-01T05:45:00.1200Z mail queue flushed
+    2026-11-01T05:50:00Z?ambiguous db1 checkpoint complete
+    2026-11-01T06:05:03.000Z web1 app[77]: request failed
+
+The second line gives the others their year. web1's step back shows which hour each of its lines
+was in. db1 wrote nothing else, so its line is marked.
+
+## Running it
+
+    oneclock [OPTIONS] TABLE [FILE]
+
+It reads FILE, or standard input, which may be a live pipe.
+
+| Option | Meaning | Default |
+|-|-|-|
+| `--to ZONE` | The zone to write: one from the table, or an offset such as `+01:00` | `UTC` |
+| `--host NAME` | The host that wrote every line, for a log that doesn't name it | |
+| `--year YEAR` | The year in which the log starts, if no line says | |
+| `--lookahead N` | How many more lines a doubtful line waits for | 100000 |
+| `--wait TIME` | How long a doubtful line waits, when the input is a pipe | `2s` |
+| `--jitter TIME` | How far out of order one host's lines may be | `5m` |
+
+The lines behind a doubtful one wait with it. It may wait once for its year and once for its hour.
+For a file with over 100,000 lines in an hour, raise `--lookahead`.
+
+It exits with 0 even if lines were marked, with 2 for a bad option, a bad table or input that can't
+be read, and with 3 if output was lost.
+
+## The table
+
+    zone   eastern -05:00                         # the offset before the first change
+    change eastern 2026-03-08T07:00:00Z -04:00    # when it changes, and to what
+    change eastern 2026-11-01T06:00:00Z -05:00
+    host   web1 eastern
+    host   db1  eastern fast 90s                  # or slow, in whole seconds
+    host   *    UTC                               # every other host, if you like
+
+The last change stays in force for good, so list all that your logs cover.
+
+## Timestamps
+
+These are read at the start of a line, or after a `[` or syslog's `<34>` there. The host is the next
+word. Each may have a fraction, `AM` or `PM`, and an offset, `Z`, `UTC` or `GMT`.
+
+    Nov  1 01:30:00          Nov  1 2026 01:30:00     Sun Nov  1 01:30:00 2026
+    2026-11-01T01:30:00      2026-11-01 01:30:00      2026/11/01 01:30:00
+
+An access log's `[01/Nov/2026:01:30:00 -0400]` is read after the client's address. Any other line
+passes through unchanged. Marks go right after the timestamp:
+
+| Mark | Meaning | The time shown |
+|-|-|-|
+| `?ambiguous` | It's in a repeated hour, and its host's lines don't say which | The earlier one |
+| `?year` | The year is a guess | In the likeliest year |
+| `?skipped` | The clocks jumped over this time | By the offset before the jump |
+| `?unknown-host` | It's a local time, and its host isn't in the table | As it was written |
+| `?invalid` | There's no such date or time | As it was written |
+
+## What's proved, and what's tested
+
+Proved, for calls that return:
+- The filter gives back lines in the order that it took them, and drops or repeats none on the way.
+  Everything before and after the timestamp that it found is unchanged.
+- The fraction that it found is a whole run of digits, and is written digit for digit.
+- If a host's lines are in order to within the jitter, the rule for the repeated hour never settles
+  one at the wrong time.
+- The rule for years gives a line its real date if that's within a week of its host's last sure
+  line, even across New Year (in the years 1 to 9998). It infers no year without evidence.
+
+Only tested:
+- Finding timestamps and hosts, reading the table, and converting between zones.
+- Giving those two rules the right lines, and putting their answers and marks on the right lines.
+  That's compared with made-up histories whose true times are known.
+- That a repeated time is settled whenever order allows, and the other rules for years.
+- Reading and writing, the limits on waiting, and that waiting lines go out at the end of the input,
+  on a signal or after a failed read.
