@@ -65,6 +65,8 @@ fn access_log_start(line: [u8]) -> Size? {
 
 // Returns the word after the timestamp, which is where syslog names the host. It may be empty.
 pub fn host_after(line: [u8], stamp: Stamp) -> [u8] {
+  require stamp.span.end <= line.size
+
   var cursor = Cursor { text: line, at: stamp.span.end }
   cursor.eat("]")
   cursor.eat(":")
