@@ -39,6 +39,7 @@ Years:
 - February 29 with no leap year to put it in stays as it was, marked `?year`.
 
 The repeated hour:
+- Order is judged by whole seconds, so `--jitter` is rounded up to a whole second.
 - A line that's out of order however it's read settles nothing, and its host's waiting lines go out
   marked.
 - Lines whose year is a guess are evidence only for each other. A line can have both marks.

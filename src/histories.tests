@@ -73,6 +73,7 @@ table Jitter | most: Duration {
   usual      | 5m
   nothing    | 0s
   second     | 1s
+  fractional | 1500ms
   long       | 40m
 }
 
@@ -172,7 +173,8 @@ fn extreme_readings(lines: [List<Moment>], jitter: Duration, is_late: Bool) -> L
 // Returns what a line should become, given the readings of its host's lines, as far as the filter
 // may look. It's the one at `place` among them.
 fn World.wanted(self, entry: Entry, own: [List<Moment>], place: Int) -> Text {
-  jitter = @jitter.most
+  // Lines that are 1.5s apart can show seconds that are 2 apart.
+  jitter = @jitter.most.round_up(1s)
   is_settled =
     extreme_readings(own, jitter, false)[place] == extreme_readings(own, jitter, true)[place]
   (at, mark) = if is_settled { (entry.whole_second(), "") } else { (own[place][0], "?ambiguous") }

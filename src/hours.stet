@@ -15,8 +15,10 @@ data Held { verdict: Verdict, open_in: Source? }
 
 pub type Hours { jitter: Jitter, queue: Queue<Held>, sources: Map<Source, Progress> = Map() }
 
+// Times are compared without their fractions, which can put them up to a second further apart. So
+// the jitter is rounded up.
 pub fn Hours.new(patience: Patience, jitter: Jitter) -> Hours {
-  Hours { jitter, queue: Queue.new(patience) }
+  Hours { jitter: jitter.round_up(1s), queue: Queue.new(patience) }
 }
 
 // Adds a line that neither needs nor gives evidence.

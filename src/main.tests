@@ -135,6 +135,13 @@ test "the jitter says how big a step back has to be" with scenarios {
   ]))
 }
 
+test "a step back within a jitter of under a second isn't taken for the change" with scenarios {
+  with_tool(() => expect_lines("--jitter 500ms", [
+    ("2026-11-01 01:30:01.1", "2026-11-01T05:30:01.1Z?ambiguous", "web1 a"),
+    ("2026-11-01 01:30:00.9", "2026-11-01T05:30:00.9Z?ambiguous", "web1 b"),
+  ]))
+}
+
 test "each host crosses New Year by itself" with scenarios {
   with_tool(() => expect_lines("--year 2026", [
     ("Dec 31 18:00:00", "2026-12-31T23:00:00Z", "web1 a"),
