@@ -30,8 +30,9 @@ Years:
 - Failing that, it may be up to 182 days after its host's previous line. If its host has no sure
   line, it may be that long after the log's previous line, but only in the same year.
 - The same rules run backward from a sure line, to date the guesses that are waiting just before it.
-- `--year` dates the first line that has no year, if no line before it does. It also confirms the
-  guess for a new host's first line, if they agree.
+- `--year` dates the first line that has no year, if the lines before it don't date it, and none of
+  them is in that year or a later one. It also confirms the guess for a new host's first line, if
+  they agree.
 - A guess puts a line from 90 days before to 182 days after its host's previous line, or the log's,
   or else in that line's year. With no previous line, it's the latest such date up to tomorrow.
 - Lines dated from a guess are guesses too. So after a jump, a host's lines are marked until there's

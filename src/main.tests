@@ -195,6 +195,21 @@ test "--year confirms the guess for a new host, but doesn't overrule it" with sc
   ]))
 }
 
+test "--year doesn't undo a New Year that comes after a line with a year" with scenarios {
+  with_tool(() => expect_lines("--year 2026", [
+    ("2026-12-01 12:00:00", "2026-12-01T17:00:00Z", "web1 a"),
+    ("Jan 10 12:00:00", "2027-01-10T17:00:00Z?year", "web2 b"),
+    ("Jan 11 12:00:00", "2027-01-11T17:00:00Z?year", "web2 c"),
+  ]))
+}
+
+test "--year still counts after a line from a clock that wasn't set yet" with scenarios {
+  with_tool(() => expect_lines("--year 2026", [
+    ("1970-01-01T00:00:05Z", "1970-01-01T00:00:05Z", "web1 a"),
+    ("Nov 10 12:00:00", "2026-11-10T17:00:00Z", "web1 b"),
+  ]))
+}
+
 test "a date that can't be given a year stays as it was" with scenarios {
   with_tool(() => expect_lines("--year 2027", [
     ("Feb 28 12:00:00", "2027-02-28T17:00:00Z", "web1 a"),

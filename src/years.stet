@@ -22,7 +22,7 @@ pub type Years {
   queue: Queue<Held>,
   latest: Sighting? = none,
   latest_by_host: Map<List<u8>, Sighting> = Map(),
-  has_dated_any: Bool = false,  // whether any line with no year has been given one
+  has_started: Bool = false,  // whether the start of the log, which the user's year is for, is past
 }
 
 pub fn Years.new(patience: Patience, hints: Hints) -> Years {
@@ -43,7 +43,9 @@ pub fn Years.add(edit self, take question: Question?) {
     if not answer.is_guess { @settle_earlier(asked.host, sighting) }
     @latest = sighting
     @latest_by_host[asked.host] = sighting
-    if asked.year is none { @has_dated_any = true }
+    if asked.year is none or (@hints.first_year is some(first) and date.year >= first) {
+      @has_started = true
+    }
   }
 
   @queue.push(Held { question, answer })
@@ -71,9 +73,9 @@ fn Years.answer(self, asked: Question) -> Answer {
     asked.date.guess_before(@hints.today.day_number())
   }
 
-  // The user's year dates the first line that has none, and confirms a guess for a new host's.
+  // The user's year dates the start of the log, and confirms a guess for a new host's first line.
   if @hints.first_year is some(year) and asked.date.in_year(year) is some(date) {
-    if not @has_dated_any or (own is none and guess == date) { return Answer { date } }
+    if not @has_started or (own is none and guess == date) { return Answer { date } }
   }
 
   Answer { date: guess, is_guess: true }
