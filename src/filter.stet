@@ -54,7 +54,7 @@ pub fn Filter.next(edit self) -> List<u8>? {
 
   verdict = try @hours.next()
   line = @lines.pop_front() else panic("each verdict has a line")
-  render(line, verdict, @settings.output_zone)
+  render(line, verdict, @settings)
 }
 
 // Counts time against the lines that are waiting.
@@ -122,22 +122,30 @@ fn why_undated(stamp: Stamp, answer: Answer) -> Doubt? {
   if not stamp.can_exist() { :invalid } else if answer.is_guess { none } else { :unknown_host }
 }
 
-fn render(line: Line, verdict: Verdict, output_zone: Zone) -> List<u8> {
+fn render(line: Line, verdict: Verdict, settings: Settings) -> List<u8> {
   claim line.survives_in(result)
 
   var doubts = List<Doubt>()
   if verdict.is_year_guessed { doubts.push(:year) }
   if verdict.doubt is some(doubt) { doubts.push(doubt) }
   moment = verdict.moment else return line.rewritten(none, doubts)
-  shown = in_zone(moment, output_zone) else return line.rewritten(none, [:invalid])
+  shown = in_zone(moment, settings.output_zone, keeps_leap_second(line, settings))
+    else return line.rewritten(none, [:invalid])
   line.rewritten(shown, doubts)
 }
 
+// A clock's error moves a leap second to a minute that had none.
+fn keeps_leap_second(line: Line, settings: Settings) -> Bool {
+  stamp = line.stamp else return false
+  if not stamp.clock.is_leap_second() { return false }
+  (settings.clocks.clock_of(host_of(line, stamp, settings))?.error else 0s) == 0s
+}
+
 // Returns none if the year there wouldn't have four digits.
-fn in_zone(moment: Moment, rules: Zone) -> ZonedTime? {
+fn in_zone(moment: Moment, rules: Zone, is_leap_second: Bool) -> ZonedTime? {
   offset_seconds = rules.offset_at(moment).seconds
   shifted = moment + 1s * offset_seconds
   if not (time.min_millis <= shifted.ms() <= time.max_millis) { return none }
   wall = LocalTime { date: time.date(shifted), time: time.time_of_day(shifted) }
-  ZonedTime { wall, offset_minutes: offset_seconds / 60 }
+  ZonedTime { wall, is_leap_second, offset_minutes: offset_seconds / 60 }
 }

@@ -21,8 +21,8 @@ pub table Doubt | mark: Str {
   invalid       | "?invalid"
 }
 
-// A time as the output's zone shows it.
-pub data ZonedTime { wall: LocalTime, offset_minutes: Int }
+// A time as the output's zone shows it. For a leap second, `wall` is the second before.
+pub data ZonedTime { wall: LocalTime, is_leap_second: Bool, offset_minutes: Int }
 
 // Says that `output` is this line with, at most, something else in place of its timestamp.
 pub spec fn Line.survives_in(self, output: [u8]) -> Bool {
@@ -64,7 +64,7 @@ pub fn Line.rewritten(self, shown: ZonedTime?, doubts: [Doubt]) -> List<u8> {
 
   stamp = @stamp else return @text
   written = if shown is some(zoned) {
-    format(zoned, stamp.clock.is_leap_second(), @text[stamp.fraction.start..stamp.fraction.end])
+    format(zoned, @text[stamp.fraction.start..stamp.fraction.end])
   } else {
     copy @text[stamp.span.start..stamp.span.end]
   }
@@ -74,12 +74,12 @@ pub fn Line.rewritten(self, shown: ZonedTime?, doubts: [Doubt]) -> List<u8> {
 
 fn marks(doubts: [Doubt]) -> Text { doubts.map(doubt => doubt.mark).join("") }
 
-// Writes RFC 3339. A leap second arrives here as the second before it.
-fn format(zoned: ZonedTime, is_leap_second: Bool, fraction: [u8]) -> List<u8> {
+// Writes RFC 3339.
+fn format(zoned: ZonedTime, fraction: [u8]) -> List<u8> {
   claim if not fraction.is_empty() { has_fraction(result, fraction_column, fraction) }
 
   clock = zoned.wall.time
-  second = if is_leap_second and clock.second == 59 { 60 } else { clock.second }
+  second = if zoned.is_leap_second { 60 } else { clock.second }
   whole =
     "{zoned.wall.date}T{clock.hour.zero_pad(2)}:{clock.minute.zero_pad(2)}:{second.zero_pad(2)}"
   point = if fraction.is_empty() { "" } else { "." }

@@ -60,6 +60,14 @@ test "a local time is read in its host's zone, and the clock's error is correcte
   })
 }
 
+test "a leap second that a clock's error moves counts as the second before" with scenarios {
+  with_tool(() => expect_lines("", [
+    ("2016-12-31T23:59:60Z", "2016-12-31T23:59:60Z", "web1 a"),
+    ("2016-12-31T23:59:60Z", "2016-12-31T23:58:29Z", "db1 b"),
+    ("2016-12-31T23:59:60.5Z", "2017-01-01T00:01:59.5Z", "gate c"),
+  ]))
+}
+
 test "the output's zone can be chosen" with scenarios {
   with_tool(() => {
     input = "2026-11-01T05:59:59Z a\n2026-11-01T06:00:00Z a\n"
