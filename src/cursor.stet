@@ -6,7 +6,17 @@ pub data Cursor { text: [u8], at: Size } where at <= text.size
 
 pub fn Cursor.rest(self) -> [u8] { @text[@at..] }
 
+pub spec fn Cursor.follows(self, earlier: Cursor) -> Bool {
+  @text == earlier.text and @at >= earlier.at
+}
+
+// The text that has been read since an earlier position.
+pub spec fn Cursor.since(self, earlier: Cursor) -> [u8] { @text[min(earlier.at, @at)..@at] }
+
 pub fn Cursor.eat(edit self, expected: [u8]) -> ignorable Bool {
+  claim @follows(old self)
+  claim if result { @since(old self) == expected } else { @at == old @at }
+
   if not @rest().starts_with(expected) { return false }
   @at += expected.size
   true
@@ -14,6 +24,12 @@ pub fn Cursor.eat(edit self, expected: [u8]) -> ignorable Bool {
 
 // Returns the position in `choices` of the one that was read.
 pub fn Cursor.eat_one_of(edit self, choices: [Str]) -> Size? {
+  claim @follows(old self)
+  claim match result {
+    some(index) => index < choices.size and @since(old self) == choices[index].bytes
+    none => @at == old @at
+  }
+
   for index, choice in choices {
     if @eat(choice) { return index }
   }
@@ -25,6 +41,9 @@ pub fn Cursor.skip_digits(edit self) { @at = @text.skip(@at, digits) }
 
 // Reads exactly `width` digits.
 pub fn Cursor.number(edit self, width: Size) -> Int? {
+  claim @text == old @text and @at == old @at + if result is none { 0 } else { width }
+  claim every at in old @at..@at { '0' <= @text[at] <= '9' }
+
   field = try @text.slice(@at, @at + width)
   value = try field.parse_digits(10)
   @at += width

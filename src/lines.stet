@@ -1,10 +1,14 @@
 // A log line, and the only way to change one.
 import zone { LocalTime }
+import ./shapes
 import ./stamps { Stamp }
 
 // The text includes the line's ending, and needn't be UTF-8.
 pub type Line { pub readonly text: List<u8>, pub readonly stamp: Stamp? }
   claim if @stamp is some(stamp) { stamp.fits(@text) }
+  claim if @stamp is some(stamp) {
+    stamp.is_timestamp_in(@text) and shapes.may_start_at(@text, stamp.span.start)
+  }
 
 pub fn Line.new(take text: List<u8>) -> Line {
   claim result.text == old text

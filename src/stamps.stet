@@ -1,6 +1,7 @@
 // Finds the timestamp in a log line, and takes it apart.
 import time
 import ./cursor { Cursor }
+import ./shapes
 
 pub data Span { start: Size, end: Size } where start <= end
 
@@ -21,6 +22,22 @@ pub spec fn Stamp.fits(self, line: [u8]) -> Bool {
     and is_whole_fraction(line, @fraction)
 }
 
+// Says that the stamp's span holds a whole timestamp, and nothing else.
+pub spec fn Stamp.is_timestamp_in(self, line: [u8]) -> Bool {
+  opaque
+
+  seconds_end = if @fraction.start == @fraction.end { @fraction.start } else { @fraction.start - 1 }
+  clock = seconds_end - 8
+  @fits(line)
+    and @span.start <= clock
+    and shapes.is_timestamp(
+      line[@span.start..clock],
+      line[clock..seconds_end],
+      line[@fraction.end..@span.end],
+    )
+    and shapes.may_end_at(line, @span.end)
+}
+
 spec fn is_digit_at(line: [u8], at: Int) -> Bool { 0 <= at < line.size and '0' <= line[at] <= '9' }
 
 spec fn is_whole_fraction(line: [u8], fraction: Span) -> Bool {
@@ -38,12 +55,19 @@ spec fn is_whole_fraction(line: [u8], fraction: Span) -> Bool {
 pub fn find(line: [u8]) -> Stamp? {
   claim if result is some(stamp) { stamp.fits(line) }
 
+  // What's found is a timestamp and none of the message.
+  claim if result is some(stamp) {
+    stamp.is_timestamp_in(line) and shapes.may_start_at(line, stamp.span.start)
+  }
+
   read_stamp(line, prefix_size(line)) else read_stamp(line, try access_log_start(line))
 }
 
 // Measures what may come before a timestamp: a byte-order mark, syslog's "<34>" or "<34>1 ", or
 // "[".
 fn prefix_size(line: [u8]) -> Size {
+  claim result <= line.size and shapes.is_prefix(line[..result])
+
   var cursor = Cursor { text: line, at: 0 }
   cursor.eat("\u{feff}")
   if cursor.eat("<") {
@@ -58,6 +82,8 @@ fn prefix_size(line: [u8]) -> Size {
 
 // A web server's access log has its timestamp after the client, in the line's first brackets.
 fn access_log_start(line: [u8]) -> Size? {
+  claim if result is some(start) { shapes.may_start_at(line, start) }
+
   start = (try line.find('[')) + 1
   var cursor = Cursor { text: line, at: start }
   if line[0].is_space() or read_access_log_day(edit cursor) is none { none } else { start }
@@ -78,6 +104,7 @@ pub fn host_after(line: [u8], stamp: Stamp) -> [u8] {
 
 fn read_stamp(line: [u8], start: Size) -> Stamp? {
   claim if result is some(stamp) { stamp.fits(line) }
+  claim if result is some(stamp) { stamp.span.start == start and stamp.is_timestamp_in(line) }
 
   var cursor = Cursor { text: line, at: start }
   has_weekday = cursor.eat_one_of(weekdays) is not none
@@ -99,6 +126,12 @@ fn read_stamp(line: [u8], start: Size) -> Stamp? {
 
 // Reads a date, and the separator between it and the time.
 fn read_day(edit cursor: Cursor) -> Day? {
+  claim cursor.follows(old cursor)
+  claim if result is not none { shapes.is_date(cursor.since(old cursor)) }
+  claim if result is some(day) and day.year is none {
+    shapes.is_month_and_day(cursor.since(old cursor))
+  }
+
   match cursor.rest() {
     ['A'..='Z', ..] => read_syslog_day(edit cursor)
     [_, _, '/', ..] => read_access_log_day(edit cursor)
@@ -108,6 +141,12 @@ fn read_day(edit cursor: Cursor) -> Day? {
 
 // Reads "Nov  1 ", "Nov 1 " or "Nov 01 ", and then "2026 " if it's there.
 fn read_syslog_day(edit cursor: Cursor) -> Day? {
+  claim cursor.follows(old cursor)
+  claim if result is not none { shapes.is_syslog_date(cursor.since(old cursor)) }
+  claim if result is some(day) and day.year is none {
+    shapes.is_month_and_day(cursor.since(old cursor))
+  }
+
   month = try read_month(edit cursor)
   if not (cursor.eat("  ") or cursor.eat(" ")) { return none }
   day = try (cursor.number(2) else cursor.number(1))
@@ -119,6 +158,9 @@ fn read_syslog_day(edit cursor: Cursor) -> Day? {
 
 // Reads "01/Nov/2026:".
 fn read_access_log_day(edit cursor: Cursor) -> Day? {
+  claim cursor.follows(old cursor)
+  claim if result is not none { shapes.is_access_log_date(cursor.since(old cursor)) }
+
   day = try cursor.number(2)
   if not cursor.eat("/") { return none }
   month = try read_month(edit cursor)
@@ -128,10 +170,18 @@ fn read_access_log_day(edit cursor: Cursor) -> Day? {
   Day { year, month, day }
 }
 
-fn read_month(edit cursor: Cursor) -> Int? { (try cursor.eat_one_of(months)) + 1 }
+fn read_month(edit cursor: Cursor) -> Int? {
+  claim cursor.follows(old cursor)
+  claim if result is not none { shapes.is_month(cursor.since(old cursor)) }
+
+  (try cursor.eat_one_of(months)) + 1
+}
 
 // Reads "2026-11-01T", "2026-11-01 " or "2026/11/01 ".
 fn read_numeric_day(edit cursor: Cursor) -> Day? {
+  claim cursor.follows(old cursor)
+  claim if result is not none { shapes.is_numeric_date(cursor.since(old cursor)) }
+
   year = try cursor.number(4)
   separator = if cursor.rest().starts_with("/") { "/" } else { "-" }
   month = try cursor.pair_after(separator)
@@ -141,6 +191,9 @@ fn read_numeric_day(edit cursor: Cursor) -> Day? {
 }
 
 fn read_clock(edit cursor: Cursor) -> ClockTime? {
+  claim cursor.follows(old cursor)
+  claim if result is not none { shapes.has_shape(cursor.since(old cursor), "##:##:##") }
+
   hour = try cursor.number(2)
   minute = try cursor.pair_after(":")
   second = try cursor.pair_after(":")
@@ -151,6 +204,7 @@ fn read_clock(edit cursor: Cursor) -> ClockTime? {
 // Digits between two commas are a field of a CSV line.
 fn fraction_at(line: [u8], at: Size) -> Span {
   claim at <= result.start and is_whole_fraction(line, result)
+  claim result.start == if result.start == result.end { at } else { at + 1 }
 
   nothing = Span { start: at, end: at }
   if line.get(at) is not some('.' | ',') { return nothing }
@@ -162,6 +216,8 @@ fn fraction_at(line: [u8], at: Size) -> Span {
 
 // Reads " AM" or " PM" if it's there, and returns the time on a 24-hour clock.
 fn read_half_of_day(edit cursor: Cursor, clock: ClockTime) -> ClockTime {
+  claim cursor.follows(old cursor) and cursor.since(old cursor) is "" | " AM" | " PM"
+
   var ahead = copy cursor
   half = ahead.eat_one_of([" AM", " PM"]) else return clock
   if ahead.is_inside_name() or not (1 <= clock.hour <= 12) { return clock }
@@ -171,6 +227,13 @@ fn read_half_of_day(edit cursor: Cursor, clock: ClockTime) -> ClockTime {
 
 // Reads "Z", "UTC", "GMT" or a numeric offset, with or without a space before it.
 fn read_offset(edit cursor: Cursor) -> Duration? {
+  claim cursor.follows(old cursor)
+  claim if result is none {
+    cursor.at == old cursor.at
+  } else {
+    shapes.is_zone(cursor.since(old cursor))
+  }
+
   var ahead = copy cursor
   is_spaced = ahead.eat(" ")
   is_utc = ahead.eat("UTC") or ahead.eat("GMT") or (not is_spaced and ahead.eat("Z"))
@@ -183,6 +246,13 @@ fn read_offset(edit cursor: Cursor) -> Duration? {
 
 // Reads "-05:00" or "-0500", and "-05" unless it needs minutes.
 fn read_numeric_offset(edit cursor: Cursor, needs_minutes: Bool) -> Duration? {
+  claim cursor.follows(old cursor)
+  claim if result is none {
+    cursor.at == old cursor.at
+  } else {
+    shapes.is_offset(cursor.since(old cursor))
+  }
+
   var ahead = copy cursor
   is_west = ahead.rest().starts_with("-")
   hours = try ahead.pair_after(if is_west { "-" } else { "+" })
