@@ -220,7 +220,10 @@ fn read_half_of_day(edit cursor: Cursor, clock: ClockTime) -> ClockTime {
 
   var ahead = copy cursor
   half = ahead.eat_one_of([" AM", " PM"]) else return clock
-  if ahead.is_inside_name() or not (1 <= clock.hour <= 12) { return clock }
+
+  // "PM-05" may be a host, but no name goes on as "PM+01" or "PM-05:00" does.
+  has_offset = ahead.rest() is ['+', ..] | ['-', _, _, ':', '0'..='9', ..]
+  if (ahead.is_inside_name() and not has_offset) or not (1 <= clock.hour <= 12) { return clock }
   cursor.at = ahead.at
   ClockTime { ..clock, hour: clock.hour % 12 + 12 * half }
 }

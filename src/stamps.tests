@@ -1,3 +1,5 @@
+import zone
+
 // Returns the part of the line that is taken for its timestamp.
 fn found(line: Str) -> Text? {
   stamp = try find(line)
@@ -50,6 +52,11 @@ test "noon and midnight on a 12-hour clock" {
   expect find("2026-11-01 12:05:00 PM")?.clock.hour == 12
 }
 
+test "an offset may come right after AM or PM" {
+  line = "2026-11-01 02:30:45 PM{each("-05:00", "+14", "+0545")}"
+  expect found(line) == line and find(line)?.clock.hour == 14
+}
+
 test "fractions" {
   expect fraction("2026-11-01 01:30:00.000120 x") == "000120"
   expect fraction("2026-11-01 01:30:00,500 x") == "500"
@@ -75,7 +82,7 @@ test "the host is the word after the timestamp" {
 }
 
 test "a host's name may begin like a part of a timestamp" {
-  name = each("PM-db1", "AM_2", "UTC.example", "GMT-box")
+  name = each("PM-db1", "PM-05", "AM-2024", "AMZ", "AM_2", "UTC.example", "GMT-box")
   expect host("Nov  1 01:30:00 {name} a") == name
 }
 
@@ -97,4 +104,80 @@ test "text that only begins like a timestamp isn't one" {
       "  2026-11-01 01:30:00 is when it expires",
     )
   ) is none
+}
+
+table Before | text: Str {
+  nothing    | ""
+  bracket    | "["
+  priority   | "<34>"
+  version    | "<165>1 "
+  everything | "\u{feff}<0>1 ["
+}
+
+table Form   | date: Str   | has_year: Bool | last: Str {
+  iso        | "%Y-%m-%dT" | true           | ""
+  spaced     | "%Y-%m-%d " | true           | ""
+  slashed    | "%Y/%m/%d " | true           | ""
+  syslog     | "%b %e "    | false          | ""
+  padded     | "%b %d "    | false          | ""
+  cisco      | "%b %e %Y " | true           | ""
+  ctime      | "%a %b %e " | true           | " %Y"
+  access_log | "%d/%b/%Y:" | true           | ""
+}
+
+table Suffix | text: Str    | offset: Duration? {
+  local      | ""           | none
+  zulu       | "Z"          | 0s
+  utc        | " UTC"       | 0s
+  colon      | "-03:30"     | -210m
+  compact    | " +0545"     | 345m
+  hours      | "+14"        | 14h
+  gmt        | " GMT-08:00" | -8h
+}
+
+// Most of these begin like something that a timestamp may end with.
+table Message | text: Str {
+  nothing     | ""
+  line_end    | "\r\n"
+  host        | " web1 2026-11-01 01:30:00 [01/Nov/2026:14:30:45 -0500]\n"
+  number      | " 2026 bytes\n"
+  degrees     | " -05 degrees\n"
+  half        | " PM-db1\n"
+  zone        | " UTC.example\n"
+  sentence    | ". Done\n"
+  fields      | ",a,42\n"
+}
+
+type Digit = Int where 0 <= it <= 9
+type Second = Int where 0 <= it < 86_400
+type DayOfEra = Int where 0 <= it < 146_097
+
+test "any timestamp is found whole, with its values and without its message" (
+  before: Before,
+  form: Form,
+  days: DayOfEra,
+  second: Second,
+  is_12_hour: Bool,
+  digits: List<Digit>,
+  suffix: Suffix,
+  message: Message,
+) {
+  at = Moment.epoch() + 24h * days + 1s * second
+  places = digits.map(digit => "{digit}").join("")
+  written = zone.format(form.date + if is_12_hour { "%I:%M:%S" } else { "%H:%M:%S" }, at)
+    + (if places.is_empty() { "" } else { ".{places}" })
+    + (if is_12_hour { zone.format(" %p", at) } else { "" })
+    + (if is_12_hour and suffix is :zulu { " UTC" } else { suffix.text })
+    + zone.format(form.last, at)
+  line = before.text + written + message.text
+  expect found(line) == written
+  expect fraction(line) == places
+
+  stamp = find(line) else panic("it was just found")
+  date = time.date(at)
+  year = if form.has_year { date.year } else { none }
+  expect stamp.day == Day { year, month: date.month, day: date.day }
+  expect stamp.clock
+    == ClockTime { hour: second / 3600, minute: second / 60 % 60, second: second % 60 }
+  expect stamp.offset == suffix.offset
 }
