@@ -4,7 +4,7 @@ import zone { LocalTime, Zone }
 import ./clocks { Table }
 import ./dating { YearlessDate }
 import ./hours { Hours, Source, Verdict }
-import ./lines { Doubt, Line, ZonedTime }
+import ./lines { Doubt, Line, Rewrite, ZonedTime }
 import ./progress { Jitter, Readings }
 import ./stamps { Day, Stamp }
 import ./waiting { Patience }
@@ -41,10 +41,11 @@ pub fn Filter.add(edit self, take text: List<u8>) {
 
 // Returns the oldest line, rewritten, if it's ready to go out.
 pub fn Filter.next(edit self) -> List<u8>? {
-  // Only the oldest line leaves, and only by being returned.
+  // Only the oldest line leaves, by being returned with nothing changed but its timestamp and
+  // marks.
   claim match result {
-    some(output) =>
-      (old @lines)[0].survives_in(output) and @lines.into_list() == (old @lines).into_list()[1..]
+    some(output) => (any rewrite: Rewrite { output == (old @lines)[0].with_rewrite(rewrite) })
+      and @lines.into_list() == (old @lines).into_list()[1..]
     none => @lines == old @lines
   }
 
@@ -54,7 +55,7 @@ pub fn Filter.next(edit self) -> List<u8>? {
 
   verdict = try @hours.next()
   line = @lines.pop_front() else panic("each verdict has a line")
-  render(line, verdict, @settings)
+  line.rewritten(rewrite_for(line, verdict, @settings))
 }
 
 // Counts time against the lines that are waiting.
@@ -122,16 +123,34 @@ fn why_undated(stamp: Stamp, answer: Answer) -> Doubt? {
   if not stamp.can_exist() { :invalid } else if answer.is_guess { none } else { :unknown_host }
 }
 
-fn render(line: Line, verdict: Verdict, settings: Settings) -> List<u8> {
-  claim line.survives_in(result)
+// Says that the rewrite shows the verdict's moment with all of its marks, or else shows no time.
+spec fn conveys(rewrite: Rewrite, verdict: Verdict, output_zone: Zone) -> Bool {
+  has_marks = rewrite.is_year_guessed == verdict.is_year_guessed and rewrite.doubt == verdict.doubt
+  moment = verdict.moment else return rewrite.shown is none and has_marks
+  shown =
+    rewrite.shown else return rewrite.doubt == :invalid and is_beyond_calendar(moment, output_zone)
+  has_marks and is_local_time(shown, moment, output_zone)
+}
 
-  var doubts = List<Doubt>()
-  if verdict.is_year_guessed { doubts.push(:year) }
-  if verdict.doubt is some(doubt) { doubts.push(doubt) }
-  moment = verdict.moment else return line.rewritten(none, doubts)
+spec fn is_beyond_calendar(moment: Moment, rules: Zone) -> Bool {
+  not (time.min_millis <= moment.ms() + 1000 * rules.offset_at(moment).seconds <= time.max_millis)
+}
+
+spec fn is_local_time(shown: ZonedTime, moment: Moment, rules: Zone) -> Bool {
+  offset = rules.offset_at(moment).seconds
+  shown.offset_minutes == offset / 60
+    and shown.wall.date.at(shown.wall.time).ms() == moment.ms() + 1000 * offset
+}
+
+fn rewrite_for(line: Line, verdict: Verdict, settings: Settings) -> Rewrite {
+  claim conveys(result, verdict, settings.output_zone)
+  claim if result.shown?.is_leap_second == true { line.stamp?.clock.second == 60 }
+
+  Verdict { is_year_guessed, doubt, .. } = verdict
+  moment = verdict.moment else return Rewrite { shown: none, is_year_guessed, doubt }
   shown = in_zone(moment, settings.output_zone, keeps_leap_second(line, settings))
-    else return line.rewritten(none, [:invalid])
-  line.rewritten(shown, doubts)
+    else return Rewrite { shown: none, doubt: :invalid }
+  Rewrite { shown, is_year_guessed, doubt }
 }
 
 // A clock's error moves a leap second to a minute that had none.

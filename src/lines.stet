@@ -18,69 +18,70 @@ pub fn Line.new(take text: List<u8>) -> Line {
 }
 
 pub table Doubt | mark: Str {
-  year          | "?year"
   ambiguous     | "?ambiguous"
   skipped       | "?skipped"
   unknown_host  | "?unknown-host"
   invalid       | "?invalid"
 }
 
+const year_mark = "?year"
+
 // A time as the output's zone shows it. For a leap second, `wall` is the second before.
 pub data ZonedTime { wall: LocalTime, is_leap_second: Bool, offset_minutes: Int }
 
-// Says that `output` is this line with, at most, something else in place of its timestamp.
-pub spec fn Line.survives_in(self, output: [u8]) -> Bool {
-  stamp = @stamp else return output == @text
-  before = @text[..stamp.span.start]
-  after = @text[stamp.span.end..]
-  output.size >= before.size + after.size
-    and output[..before.size] == before
-    and output[output.size - after.size..] == after
-}
+// What goes in place of a timestamp. If there's no time to show, it stays as it was.
+pub data Rewrite { shown: ZonedTime?, is_year_guessed: Bool = false, doubt: Doubt? = none }
 
-// Says that the fraction's digits are at `at`, after a point and with no more digits behind them.
-spec fn has_fraction(output: [u8], at: Int, digits: [u8]) -> Bool {
-  end = at + digits.size
-  0 < at
-    and end < output.size
-    and output[at - 1] == '.'
-    and output[at..end] == digits
-    and output[end] is 'Z' | '+' | '-'
-}
+// The line with its timestamp replaced and marked. All else is copied, and so is the fraction.
+pub spec fn Line.with_rewrite(self, rewrite: Rewrite) -> [u8] {
+  opaque
 
-// The size of "2026-11-01T01:30:00.".
-const fraction_column = 20
-
-// Returns the line with `shown` in place of its timestamp, or with the timestamp as it was if
-// there's no time to show. The marks go right after it.
-pub fn Line.rewritten(self, shown: ZonedTime?, doubts: [Doubt]) -> List<u8> {
-  claim @survives_in(result)
-  claim if @stamp is some(stamp) {
-    Stamp { span, fraction, .. } = stamp
-    if shown is none {
-      result == @text[..span.end] + marks(doubts).bytes + @text[span.end..]
-    } else if fraction.start < fraction.end {
-      has_fraction(result, span.start + fraction_column, @text[fraction.start..fraction.end])
-    } else {
-      true
-    }
+  Stamp { span, fraction, .. } = @stamp else return @text
+  written = match rewrite.shown {
+    some(zoned) => zoned.in_rfc3339(@text[fraction.start..fraction.end])
+    none => @text[span.start..span.end]
   }
 
+  @text[..span.start] + written + rewrite.spelled_marks() + @text[span.end..]
+}
+
+spec fn Rewrite.spelled_marks(self) -> [u8] {
+  year = if @is_year_guessed { "?year" } else { "" }
+  other = match @doubt {
+    none => ""
+    some(:ambiguous) => "?ambiguous"
+    some(:skipped) => "?skipped"
+    some(:unknown_host) => "?unknown-host"
+    some(:invalid) => "?invalid"
+  }
+
+  year.bytes + other.bytes
+}
+
+spec fn ZonedTime.in_rfc3339(self, fraction: [u8]) -> [u8] {
+  LocalTime { date, time } = @wall
+  shapes.date_and_time(date, time.hour, time.minute, if @is_leap_second { 60 } else { time.second })
+    + (if fraction.size == 0 { [] } else { ['.'] + fraction })
+    + shapes.offset(@offset_minutes)
+}
+
+pub fn Line.rewritten(self, rewrite: Rewrite) -> List<u8> {
+  claim result == @with_rewrite(rewrite)
+
   stamp = @stamp else return @text
-  written = if shown is some(zoned) {
+  written = if rewrite.shown is some(zoned) {
     format(zoned, @text[stamp.fraction.start..stamp.fraction.end])
   } else {
     copy @text[stamp.span.start..stamp.span.end]
   }
 
-  concat([@text[..stamp.span.start], written, marks(doubts), @text[stamp.span.end..]])
+  year = if rewrite.is_year_guessed { year_mark } else { "" }
+  other = rewrite.doubt?.mark else ""
+  concat([@text[..stamp.span.start], written, year, other, @text[stamp.span.end..]])
 }
 
-fn marks(doubts: [Doubt]) -> Text { doubts.map(doubt => doubt.mark).join("") }
-
-// Writes RFC 3339.
 fn format(zoned: ZonedTime, fraction: [u8]) -> List<u8> {
-  claim if not fraction.is_empty() { has_fraction(result, fraction_column, fraction) }
+  claim result == zoned.in_rfc3339(fraction)
 
   clock = zoned.wall.time
   second = if zoned.is_leap_second { 60 } else { clock.second }
@@ -91,6 +92,8 @@ fn format(zoned: ZonedTime, fraction: [u8]) -> List<u8> {
 }
 
 fn format_offset(minutes: Int) -> Text {
+  claim result.bytes == shapes.offset(minutes)
+
   if minutes == 0 { return "Z" }
   sign = if minutes < 0 { "-" } else { "+" }
   "{sign}{(minutes.abs() / 60).zero_pad(2)}:{(minutes.abs() % 60).zero_pad(2)}"

@@ -1,5 +1,5 @@
-// Says what timestamps look like, for claims. The code that reads and writes them shares none of
-// it.
+// Says what timestamps look like, for claims. It shares nothing with the code that handles them.
+import time
 
 // In a shape, # is any digit, and ~ is a plus or a minus.
 pub spec fn has_shape(text: [u8], shape: [u8]) -> Bool {
@@ -133,4 +133,29 @@ pub spec fn may_start_at(line: [u8], start: Int) -> Bool {
 pub spec fn may_end_at(line: [u8], end: Int) -> Bool {
   line.get(end) is not some('0'..='9' | 'a'..='z' | 'A'..='Z')
     and not (line.get(end) is some(':' | '.' | '+' | '-') and line.get(end + 1) is some('0'..='9'))
+}
+
+// RFC 3339, up to the whole seconds.
+pub spec fn date_and_time(date: time.Date, hour: Int, minute: Int, second: Int) -> [u8] {
+  zero_padded(date.year, 4)
+    + ['-']
+    + zero_padded(date.month, 2)
+    + ['-']
+    + zero_padded(date.day, 2)
+    + ['T']
+    + zero_padded(hour, 2)
+    + [':']
+    + zero_padded(minute, 2)
+    + [':']
+    + zero_padded(second, 2)
+}
+
+// RFC 3339's offset.
+pub spec fn offset(minutes: Int) -> [u8] {
+  if minutes == 0 { return ['Z'] }
+  size = max(minutes, -minutes)
+  [if minutes < 0 { '-' } else { '+' }]
+    + zero_padded(size / 60, 2)
+    + [':']
+    + zero_padded(size % 60, 2)
 }
