@@ -21,7 +21,44 @@ pub data Settings {
 
 // A line passes through `years` and then `hours`, since only its year says whether its hour was
 // repeated. So `hours` has an item for each of the oldest lines, and `years` for each of the rest.
-pub type Filter { settings: Settings, lines: Deque<Line> = Deque(), years: Years, hours: Hours }
+pub type Filter {
+  settings: Settings,
+  lines: Deque<Line> = Deque(),
+  years: Years,
+  hours: Hours,
+  // The time that has been spent waiting, and what that came to as each line arrived. Time beyond
+  // what `time_left` asked for is left out, since the filter can't act until it's called.
+  waited: ProofOnly<Duration> = proof_only(0s),
+  arrivals: ProofOnly<List<Duration>> = proof_only([]),
+}
+  claim @lines.size == @hours.size() + @years.queue.size()
+  claim @years.queue.patience == @hours.queue.patience
+  claim @years.queue.patience == @settings.patience or @is_closed()
+  claim @years.queue.patience.time == @settings.patience.time
+  // No line is held for longer than twice the wait.
+  claim @arrivals.size == @lines.size and every at in 0..@lines.size {
+    @waited.micros() - @arrivals[at].micros() + @micros_left(at)
+      <= 2 * @settings.patience.time.micros()
+  }
+
+// How many more microseconds the line at a position may be held.
+spec fn Filter.micros_left(self, at: Int) -> Int {
+  claim result >= 0
+
+  if at < @hours.size() { return @hours.queue.micros_left(at) }
+  @years.queue.micros_left(at - @hours.size()) + @settings.patience.time.micros()
+}
+
+pub spec fn Filter.is_closed(self) -> Bool { @years.queue.patience.lines == 0 }
+
+// Says that the lines which are left number at most twice the lookahead, and aren't overdue.
+pub spec fn Filter.is_within_limits(self) -> Bool {
+  if @lines.size == 0 { return @time_left() is none }
+  not @is_closed()
+    and @lines.size <= 2 * @settings.patience.lines
+    and @time_left() is some(left)
+    and 0s < left <= @settings.patience.time
+}
 
 pub fn Filter.new(take settings: Settings) -> Filter {
   years = Years.new(settings.patience, settings.hints)
@@ -37,6 +74,7 @@ pub fn Filter.add(edit self, take text: List<u8>) {
   line = Line.new(text)
   @years.add(year_question(line, @settings))
   @lines.push_back(line)
+  @arrivals = proof_only(@arrivals + [@waited])
 }
 
 // Returns the oldest line, rewritten, if it's ready to go out.
@@ -49,17 +87,28 @@ pub fn Filter.next(edit self) -> List<u8>? {
     none => @lines == old @lines
   }
 
+  // It only says that no line is ready if none has to go out yet.
+  claim if result is none { @is_within_limits() }
+  claim @is_closed() == (old self).is_closed()
+
   while @years.next() is some(answer) {
+    invariant @lines.size == @hours.size() + @years.queue.size()
+    invariant @years.queue.patience == (old @years).queue.patience
+    invariant @hours.queue.patience == @years.queue.patience
+    invariant every at in 0..@lines.size { @micros_left(at) <= (old self).micros_left(at) }
+
     place(edit @hours, @lines[@hours.size()], answer, @settings)
   }
 
   verdict = try @hours.next()
   line = @lines.pop_front() else panic("each verdict has a line")
+  @arrivals = proof_only(@arrivals[1..])
   line.rewritten(rewrite_for(line, verdict, @settings))
 }
 
 // Counts time against the lines that are waiting.
 pub fn Filter.pass_time(edit self, elapsed: Duration) {
+  @waited = proof_only(@waited + min(elapsed, max(@time_left() else 0s, 0s)))
   @years.pass_time(elapsed)
   @hours.pass_time(elapsed)
 }
@@ -71,6 +120,8 @@ pub fn Filter.time_left(self) -> Duration? {
 
 // Says that the input has ended, so that `next` returns all the lines that are left.
 pub fn Filter.close(edit self) {
+  claim @is_closed()
+
   @years.close()
   @hours.close()
 }
@@ -96,6 +147,8 @@ fn year_question(line: Line, settings: Settings) -> Question? {
 
 // Works out the moments that a line's timestamp can stand for, and adds the line to `hours`.
 fn place(edit hours: Hours, line: Line, answer: Answer, settings: Settings) {
+  claim hours.queue.continues(old hours.queue, gone: 0, added: 1)
+
   undecided = Verdict { moment: none, is_year_guessed: answer.is_guess }
   stamp = line.stamp else return hours.add_decided(undecided)
   (some(date), some(time_of_day)) = (answer.date, stamp.clock.time_of_day())

@@ -13,7 +13,11 @@ pub data Source { host: List<u8>, is_year_guessed: Bool }
 // `verdict` is the best so far. `open_in` is the source whose next lines may improve it.
 data Held { verdict: Verdict, open_in: Source? }
 
-pub type Hours { jitter: Jitter, queue: Queue<Held>, sources: Map<Source, Progress> = Map() }
+pub type Hours {
+  jitter: Jitter,
+  pub readonly queue: Queue<Held>,
+  sources: Map<Source, Progress> = Map(),
+}
 
 // Times are compared without their fractions, which can put them up to a second further apart. So
 // the jitter is rounded up.
@@ -28,6 +32,8 @@ pub fn Hours.add_decided(edit self, verdict: Verdict) {
 
 // Every line starts as ambiguous, and only its host's progress can take that mark away.
 pub fn Hours.add(edit self, take source: Source, readings: Readings) {
+  claim @queue.continues(old @queue, gone: 0, added: 1)
+
   edit progress = @sources.get_or_insert_by(source, () => Progress.new(@jitter))
   findings = progress.add(@queue.next_number(), readings)
   verdict = Verdict {
@@ -38,7 +44,10 @@ pub fn Hours.add(edit self, take source: Source, readings: Readings) {
 
   @queue.push(Held { verdict, open_in: source })
 
+  spec pushed = @queue
   for finding in findings {
+    invariant @queue.continues(pushed, gone: 0, added: 0)
+
     edit held = @queue.get(finding.line) else panic("a line is only open while it's held")
     held.open_in = none
     if finding.moment is some(moment) {

@@ -8,7 +8,7 @@ import ./clocks { InvalidTable, Table }
 import ./filter { Filter, Settings }
 import ./progress { Jitter }
 import ./stream { OutputLost }
-import ./waiting { Patience }
+import ./waiting { Patience, Wait }
 import ./years { Hints }
 
 // Rewrites the timestamps of a log into one zone and format.
@@ -22,8 +22,6 @@ data Options {
   wait: Wait = 2s,            // how long a doubtful line waits, when the input is a pipe
   jitter: Jitter = 5m,        // how far out of order one host's lines may be
 }
-
-type Wait = Duration where it > 0s, "must be more than 0s"
 
 Options is cli.Cli {
   table_file as "TABLE",

@@ -19,7 +19,7 @@ pub data Hints { first_year: Int?, today: Date }
 
 pub type Years {
   hints: Hints,
-  queue: Queue<Held>,
+  pub readonly queue: Queue<Held>,
   latest: Sighting? = none,
   latest_by_host: Map<List<u8>, Sighting> = Map(),
   has_started: Bool = false,  // whether the start of the log, which the user's year is for, is past
@@ -31,6 +31,8 @@ pub fn Years.new(patience: Patience, hints: Hints) -> Years {
 
 // Adds a line. One with no question neither needs nor gives evidence.
 pub fn Years.add(edit self, take question: Question?) {
+  claim @queue.continues(old @queue, gone: 0, added: 1)
+
   asked = question else return @queue.push(Held { question: none, answer: Answer { date: none } })
   answer = @answer(asked)
   if answer.date is some(date) {
@@ -88,6 +90,8 @@ fn sure_day(sighting: Sighting?) -> Int? {
 // Goes back from a line whose year is sure to the previous such line, and dates the guesses between
 // them from the lines after each. So no line is visited twice.
 fn Years.settle_earlier(edit self, host: [u8], sure: Sighting) {
+  claim @queue.continues(old @queue, gone: 0, added: 0)
+
   var neighbor: Int? = sure.true_day, next_by_host = Map<List<u8>, Int?>()
   for line in reverse @queue.oldest..sure.line {
     edit held = @queue.get(line) else panic("the queue has every line from its oldest on")
