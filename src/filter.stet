@@ -3,7 +3,7 @@ import time
 import zone { LocalTime, Zone }
 import ./clocks { Table }
 import ./dating { YearlessDate }
-import ./hours { Hours, Source, Verdict }
+import ./hours { Hours, Placing, Source, Verdict }
 import ./lines { Doubt, Line, Rewrite, ZonedTime }
 import ./progress { Jitter, Readings }
 import ./stamps { Day, Stamp }
@@ -97,7 +97,7 @@ pub fn Filter.next(edit self) -> List<u8>? {
     invariant @hours.queue.patience == @years.queue.patience
     invariant every at in 0..@lines.size { @micros_left(at) <= (old self).micros_left(at) }
 
-    place(edit @hours, @lines[@hours.size()], answer, @settings)
+    @hours.add(place(@lines[@hours.size()], answer, @settings))
   }
 
   verdict = try @hours.next()
@@ -145,29 +145,27 @@ fn year_question(line: Line, settings: Settings) -> Question? {
   }
 }
 
-// Works out the moments that a line's timestamp can stand for, and adds the line to `hours`.
-fn place(edit hours: Hours, line: Line, answer: Answer, settings: Settings) {
-  claim hours.queue.continues(old hours.queue, gone: 0, added: 1)
-
+// Works out the moments that a line's timestamp can stand for.
+fn place(line: Line, answer: Answer, settings: Settings) -> Placing {
   undecided = Verdict { moment: none, is_year_guessed: answer.is_guess }
-  stamp = line.stamp else return hours.add_decided(undecided)
+  stamp = line.stamp else return :decided(undecided)
   (some(date), some(time_of_day)) = (answer.date, stamp.clock.time_of_day())
-    else return hours.add_decided(Verdict { ..undecided, doubt: why_undated(stamp, answer) })
+    else return :decided(Verdict { ..undecided, doubt: why_undated(stamp, answer) })
 
   source = Source { host: host_of(line, stamp, settings), is_year_guessed: answer.is_guess }
   clock = settings.clocks.clock_of(source.host)
   if stamp.offset is some(offset) {
     moment = date.at(time_of_day) - offset - (clock?.error else 0s)
-    if clock is none { return hours.add_decided(Verdict { ..undecided, moment }) }
-    return hours.add(source, Readings { first: moment, second: moment })
+    if clock is none { return :decided(Verdict { ..undecided, moment }) }
+    return :timed(source, Readings { first: moment, second: moment })
   }
 
   known = clock else panic("a local time is only dated if its host is known")
   match known.true_time(LocalTime { date, time: time_of_day }) {
-    :unique(moment) => hours.add(source, Readings { first: moment, second: moment })
-    :ambiguous(first, second) => hours.add(source, Readings { first, second })
+    :unique(moment) => :timed(source, Readings { first: moment, second: moment })
+    :ambiguous(first, second) => :timed(source, Readings { first, second })
     :skipped(_, by_old_offset) =>
-      hours.add_decided(Verdict { ..undecided, moment: by_old_offset, doubt: :skipped })
+      :decided(Verdict { ..undecided, moment: by_old_offset, doubt: :skipped })
   }
 }
 

@@ -16,11 +16,55 @@ pub data Finding { line: Int, moment: Moment? }
 pub type Jitter = Duration where it >= 0s, "can't be negative"
 
 // `reached` is the latest moment that the host has certainly got to.
-pub type Progress { jitter: Jitter, reached: Moment? = none, open: Deque<Open> = Deque() }
+// `seen` has the readings of all the host's lines so far, by their numbers.
+pub type Progress {
+  pub readonly jitter: Jitter,
+  reached: Moment? = none,
+  open: Deque<Open> = Deque(),
+  pub readonly seen: ProofOnly<SpecMap<Int, Readings>> = proof_only(SpecMap()),
+}
+  claim are_seen(@open.into_list(), @seen)
+  claim if @reached is some(reached) {
+    any _, readings in @seen { reached <= readings.second }
+  }
+
+// Says that these are some of the host's lines, oldest first.
+spec fn are_seen(open: [Open], seen: SpecMap<Int, Readings>) -> Bool {
+  (every each in open { seen.get(each.line) == each.readings }) and every i in 0..open.size {
+    every j in i + 1..open.size { open[i].line < open[j].line }
+  }
+}
+
+// Says that `moment` is the line's only reading, or that its other reading could be out of order
+// with another of the host's lines. This doesn't suppose that the host's lines are in order.
+pub spec fn has_evidence(
+  line: Int,
+  moment: Moment,
+  seen: SpecMap<Int, Readings>,
+  jitter: Jitter,
+) -> Bool {
+  Readings { first, second } = seen.get(line) else return false
+  (moment == first and moment == second)
+    or (moment == first
+      and any other, later in seen { line < other and later.first < second - jitter })
+    or (moment == second
+      and any other, earlier in seen { other < line and first < earlier.second - jitter })
+}
+
+pub spec fn are_supported(
+  findings: [Finding],
+  seen: SpecMap<Int, Readings>,
+  jitter: Jitter,
+) -> Bool {
+  every finding in findings {
+    seen.has(finding.line)
+      and if finding.moment is some(moment) { has_evidence(finding.line, moment, seen, jitter) }
+  }
+}
 
 // The claims are about every `truth`, which maps each of the host's lines, including those still to
 // come, to when it was really written.
-spec fn is_in_order(truth: Map<Int, Moment>, jitter: Jitter) -> Bool {
+pub spec fn is_in_order(truth: Map<Int, Moment>, jitter: Jitter) -> Bool {
   every line, moment in truth {
     every later_line, later in truth {
       if line < later_line { moment - jitter <= later }
@@ -48,7 +92,7 @@ spec fn are_true(findings: [Finding], truth: Map<Int, Moment>) -> Bool {
 
 // Says that the host's lines are in order, and that nothing false was concluded from those before
 // `next_line`.
-spec fn Progress.agrees_with(self, truth: Map<Int, Moment>, next_line: Int) -> Bool {
+pub spec fn Progress.agrees_with(self, truth: Map<Int, Moment>, next_line: Int) -> Bool {
   is_in_order(truth, @jitter)
     and are_open_before(@open.into_list(), next_line, truth)
     and every line, moment in truth {
@@ -66,12 +110,18 @@ pub fn Progress.new(jitter: Jitter) -> Progress {
 
 // Takes the host's next line, and returns what that decides about it and about earlier lines.
 pub fn Progress.add(edit self, line: Int, readings: Readings) -> List<Finding> {
+  proved require every earlier, _ in @seen { earlier < line }
+  claim @seen == (old @seen).with_entry(line, readings) and @jitter == old @jitter
+
+  // Only this host's lines are settled, and only by one another.
+  claim are_supported(result, @seen, @jitter)
+
   // If the host's lines are in order, no line is ever settled at a wrong time.
-  claim every truth: Map<Int, Moment>, next_line: Int {
-    if (old self).agrees_with(truth, line)
-        and Open { line, readings }.allows(truth)
-        and next_line > line {
-      are_true(result, truth) and @agrees_with(truth, next_line)
+  claim every truth: Map<Int, Moment> {
+    if (old self).agrees_with(truth, line) and Open { line, readings }.allows(truth) {
+      are_true(result, truth) and every next_line: Int {
+        if next_line > line { @agrees_with(truth, next_line) }
+      }
     }
   }
 
@@ -80,6 +130,7 @@ pub fn Progress.add(edit self, line: Int, readings: Readings) -> List<Finding> {
     result.has(Finding { line, moment: readings.first })
   }
 
+  @seen = proof_only(@seen.with_entry(line, readings))
   reached = @reached else readings.first
   if readings.second < reached - @jitter { return @add_out_of_order(line, readings) }
 
@@ -94,6 +145,8 @@ pub fn Progress.add(edit self, line: Int, readings: Readings) -> List<Finding> {
   // Once the host is past a line's second reading, nothing that it writes can rule that out.
   @reached = max(reached, earliest)
   while @open.first() is some(oldest) and oldest.readings.second <= max(reached, earliest) {
+    invariant are_supported(findings, @seen, @jitter) and are_seen(@open.into_list(), @seen)
+
     findings.push(Finding { line: oldest.line, moment: none })
     @open.pop_front()
   }
@@ -104,6 +157,8 @@ pub fn Progress.add(edit self, line: Int, readings: Readings) -> List<Finding> {
 // A line that's too early however it's read shows that order can't be trusted just now. If its time
 // is certain, the host's progress starts again from there.
 fn Progress.add_out_of_order(edit self, line: Int, readings: Readings) -> List<Finding> {
+  proved require @seen.get(line) == readings
+
   var findings = @open.map(open => Finding { line: open.line, moment: none })
   @open.clear()
   is_certain = readings.first == readings.second
@@ -121,6 +176,12 @@ fn settle_earlier(edit open: Deque<Open>, latest: Moment, jitter: Jitter) -> Lis
     }
   }
 
+  claim every seen: SpecMap<Int, Readings>, end: Int {
+    if are_seen_before((old open).into_list(), end, latest, seen) {
+      are_supported(result, seen, jitter) and are_seen_before(open.into_list(), end, latest, seen)
+    }
+  }
+
   spec given = open.into_list()
   var findings = List<Finding>(), kept = Deque<Open>(), bound = latest
 
@@ -132,6 +193,16 @@ fn settle_earlier(edit open: Deque<Open>, latest: Moment, jitter: Jitter) -> Lis
         are_true(findings, truth)
           and are_open_before(open.into_list() + kept.into_list(), end, truth)
           and every each in open.into_list() { truth[each.line] - jitter <= bound }
+      }
+    }
+
+    invariant every seen: SpecMap<Int, Readings>, end: Int {
+      if are_seen_before(given, end, latest, seen) {
+        are_supported(findings, seen, jitter)
+          and are_seen_before(open.into_list() + kept.into_list(), end, latest, seen)
+          and any line, readings in seen {
+            readings.first <= bound and every each in open.into_list() { each.line < line }
+          }
       }
     }
 
@@ -155,6 +226,18 @@ fn settle_earlier(edit open: Deque<Open>, latest: Moment, jitter: Jitter) -> Lis
   findings
 }
 
+// Says that the open lines come before the line `end`, whose second reading is `latest`.
+spec fn are_seen_before(
+  open: [Open],
+  end: Int,
+  latest: Moment,
+  seen: SpecMap<Int, Readings>,
+) -> Bool {
+  are_seen(open, seen)
+    and seen.get(end)?.second == latest
+    and every each in open { each.line < end }
+}
+
 // Says that the open lines come before the line `end`, which was written by `latest`.
 spec fn precede(
   open: [Open],
@@ -171,6 +254,7 @@ spec fn precede(
 
 // Stops looking for evidence about the oldest open line, which has gone out marked.
 pub fn Progress.give_up_oldest(edit self) {
+  claim @seen == old @seen and @jitter == old @jitter
   claim every truth: Map<Int, Moment>, line: Int {
     if (old self).agrees_with(truth, line) { @agrees_with(truth, line) }
   }

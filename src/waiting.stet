@@ -5,13 +5,13 @@ pub type Wait = Duration where it > 0s, "must be more than 0s"
 // A doubtful line waits until this many more have come, or for this long, whichever is first.
 pub data Patience { lines: Size, time: Wait }
 
-data Entry<T> { item: T, deadline: Duration }
+pub data Entry<T> { item: T, deadline: Duration }
 
 // Items are numbered from 0 as they're added. `now` is the time that the queue has been told of.
 pub type Queue<T> {
   pub readonly patience: Patience,
   now: Duration = 0s,
-  entries: Deque<Entry<T>> = Deque(),
+  pub readonly entries: Deque<Entry<T>> = Deque(),
   pub readonly oldest: Int = 0,
 }
   claim @oldest >= 0 and @now >= 0s
