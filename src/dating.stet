@@ -29,11 +29,24 @@ spec fn YearlessDate.could_be(self, real: Date, first_day: Int, last_day: Int) -
     and first_day <= time.epoch_day(real) - @days_ahead <= last_day
 }
 
+// Says that a line whose year is sure, on the day `other`, is near enough to make this date sure.
+pub spec fn YearlessDate.is_near(self, date: Date, other: Int, is_same_host: Bool) -> Bool {
+  opaque
+
+  gap = time.epoch_day(date) - @days_ahead - other
+  is_same_year = date.year == time.date_of_epoch_day(other + @days_ahead).year
+  -7 <= gap <= 7 or (-182 <= gap <= 182 and (is_same_host or is_same_year))
+}
+
 // Returns the date if the evidence makes it sure.
 pub fn YearlessDate.infer(self, evidence: Evidence) -> Date? {
   // Only the year is ever filled in, and never without evidence.
   claim if result is some(date) { date.month == @month and date.day == @day }
   claim if evidence.own is none and evidence.neighbor is none { result is none }
+  claim if result is some(date) {
+    (evidence.own is some(own) and @is_near(date, own, is_same_host: true))
+      or (evidence.neighbor is some(neighbor) and @is_near(date, neighbor, is_same_host: false))
+  }
 
   // A line within a week of its host's last gets its real date, even across New Year.
   claim every real: Date {
@@ -72,6 +85,10 @@ fn YearlessDate.across_silence(self, other: Int, side: Side) -> Date? {
 
 // Returns the latest date from `back` days before the other day to `forward` days after it.
 fn YearlessDate.around(self, other: Int, back: Int, forward: Int) -> Date? {
+  claim if result is some(date) {
+    -back <= time.epoch_day(date) - @days_ahead - other <= forward
+  }
+
   claim if result is some(date) { date.month == @month and date.day == @day }
   claim every real: Date {
     if back >= 0

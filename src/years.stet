@@ -1,4 +1,6 @@
 // Holds lines in order while those whose year is a guess wait for a line whose year is sure.
+part proofs/years
+
 import time { Date }
 import ./dating { Evidence, YearlessDate }
 import ./waiting { Patience, Queue }
@@ -17,32 +19,82 @@ data Sighting { line: Int, true_day: Int, is_guess: Bool }
 // `first_year` is the user's, and `today` is the last resort.
 pub data Hints { first_year: Int?, today: Date }
 
+// A line whose year is sure.
+pub data Dated { question: Question, date: Date }
+
+// Every line's question so far, and the sure lines in the order that they became so.
+pub spec data Record { first_year: Int?, asked: List<Question?>, sure: List<Dated> }
+
+spec fn Dated.true_day(self) -> Int { time.epoch_day(@date) - @question.date.days_ahead }
+
+// Says that the year is the line's own, or the user's, or that of a nearby line in `earlier`.
+spec fn Dated.is_founded(self, earlier: [Dated], first_year: Int?) -> Bool {
+  opaque
+
+  Question { host, date: written, year } = @question
+  if @date.month != written.month or @date.day != written.day { return false }
+  if year is not none { return year == @date.year }
+  first_year == @date.year or any other in earlier {
+    written.is_near(@date, other.true_day(), is_same_host: other.question.host == host)
+  }
+}
+
+// Says that each sure line is one of the log's, and rests only on those that were sure before it.
+pub spec fn Record.is_sound(self) -> Bool {
+  opaque
+
+  every at, dated in @sure {
+    @asked.has(dated.question) and dated.is_founded(@sure[..at], @first_year)
+  }
+}
+
+// Says that a line's date is among the sure ones, unless it had no year and is known to be a guess.
+pub spec fn Answer.is_honest(self, question: Question?, sure: [Dated]) -> Bool {
+  asked = question else return @date is none and not @is_guess
+  if @is_guess { return asked.year is none }
+  date = @date else return asked.year is not none
+  sure.has(Dated { question: asked, date })
+}
+
 pub type Years {
   hints: Hints,
   pub readonly queue: Queue<Held>,
   latest: Sighting? = none,
   latest_by_host: Map<List<u8>, Sighting> = Map(),
   has_started: Bool = false,  // whether the start of the log, which the user's year is for, is past
+  pub readonly record: ProofOnly<Record>,
 }
+  claim @record.is_sound() and @record.first_year == @hints.first_year
+  claim @record.asked.size == @queue.oldest + @queue.size() and are_honest(@queue, @record)
+  claim if sure_day(@latest) is some(day) { has_day(@record.sure, day) }
+  claim are_sighted(@latest_by_host, @record.sure)
 
 pub fn Years.new(patience: Patience, hints: Hints) -> Years {
-  Years { hints, queue: Queue.new(patience) }
+  spec record = Record { first_year: hints.first_year, asked: [], sure: [] }
+  Years { hints, queue: Queue.new(patience), record: proof_only(record) }
 }
 
 // Adds a line. One with no question neither needs nor gives evidence.
 pub fn Years.add(edit self, take question: Question?) {
   claim @queue.continues(old @queue, gone: 0, added: 1)
 
-  asked = question else return @queue.push(Held { question: none, answer: Answer { date: none } })
-  answer = @answer(asked)
-  if answer.date is some(date) {
+  claim @record.asked == old @record.asked + [old question] and @record.extends(old @record)
+
+  answer = question.map(asked => @answer(asked)) else Answer { date: none }
+  proof asking(@record, question)
+  @record = proof_only(Record { ..@record, asked: @record.asked + [question] })
+  if question is some(asked) and answer.date is some(date) {
     sighting = Sighting {
       line: @queue.next_number(),
       true_day: asked.date.true_day(date),
       is_guess: answer.is_guess,
     }
 
-    if not answer.is_guess { @settle_earlier(asked.host, sighting) }
+    if not answer.is_guess {
+      note_sure(edit @record, proof_only(Dated { question: asked, date }))
+      settle_earlier(edit @queue, edit @latest_by_host, edit @record, asked.host, sighting)
+    }
+
     @latest = sighting
     @latest_by_host[asked.host] = sighting
     if asked.year is none or (@hints.first_year is some(first) and date.year >= first) {
@@ -54,7 +106,14 @@ pub fn Years.add(edit self, take question: Question?) {
 }
 
 // Returns the date of the oldest line, if it's ready to go on.
-pub fn Years.next(edit self) -> Answer? { @queue.pop(oldest => oldest.answer.is_guess)?.answer }
+pub fn Years.next(edit self) -> Answer? {
+  // A guess never passes for a sure year.
+  claim if result is some(answer) {
+    answer.is_honest(@record.asked[old @queue.oldest], @record.sure)
+  }
+
+  @queue.pop(oldest => oldest.answer.is_guess)?.answer
+}
 
 pub fn Years.pass_time(edit self, elapsed: Duration) { @queue.pass_time(elapsed) }
 
@@ -64,6 +123,10 @@ pub fn Years.close(edit self) { @queue.close() }
 
 // Dates a line from those before it.
 fn Years.answer(self, asked: Question) -> Answer {
+  claim if result.date is some(date) and not result.is_guess {
+    Dated { question: asked, date }.is_founded(@record.sure, @record.first_year)
+  }
+
   if asked.year is some(year) { return Answer { date: asked.date.in_year(year) } }
   own = @latest_by_host.get(asked.host)
   evidence = Evidence { side: :before, own: sure_day(own), neighbor: sure_day(@latest) }
@@ -89,12 +152,30 @@ fn sure_day(sighting: Sighting?) -> Int? {
 
 // Goes back from a line whose year is sure to the previous such line, and dates the guesses between
 // them from the lines after each. So no line is visited twice.
-fn Years.settle_earlier(edit self, host: [u8], sure: Sighting) {
-  claim @queue.continues(old @queue, gone: 0, added: 0)
+fn settle_earlier(
+  edit queue: Queue<Held>,
+  edit latest_by_host: Map<List<u8>, Sighting>,
+  edit record: ProofOnly<Record>,
+  host: [u8],
+  sure: Sighting,
+) {
+  proved require agree(queue, latest_by_host, record) and has_own(record.sure, host, sure.true_day)
+  claim agree(queue, latest_by_host, record)
+  claim record.asked == old record.asked and record.extends(old record)
+  claim queue.continues(old queue, gone: 0, added: 0)
 
   var neighbor: Int? = sure.true_day, next_by_host = Map<List<u8>, Int?>()
-  for line in reverse @queue.oldest..sure.line {
-    edit held = @queue.get(line) else panic("the queue has every line from its oldest on")
+  for line in reverse queue.oldest..sure.line {
+    invariant agree(queue, latest_by_host, record)
+    invariant record.asked == old record.asked and record.extends(old record)
+    invariant queue.continues(old queue, gone: 0, added: 0)
+    invariant has_own(record.sure, host, sure.true_day)
+    invariant if neighbor is some(day) { has_day(record.sure, day) }
+    invariant every name, next in next_by_host {
+      if next is some(day) { has_own(record.sure, name, day) }
+    }
+
+    edit held = queue.get(line) else panic("the queue has every line from its oldest on")
     asked = held.question else continue
     if not held.answer.is_guess { break }
 
@@ -105,9 +186,10 @@ fn Years.settle_earlier(edit self, host: [u8], sure: Sighting) {
     found = asked.date.infer(Evidence { side: :after, own, neighbor })
     neighbor = found.map(date => asked.date.true_day(date))
     next_by_host[asked.host] = neighbor
-    true_day = neighbor else continue
-    held.answer = Answer { date: found }
-    if edit @latest_by_host.get(asked.host) is some(latest) and latest.line == line {
+    (some(date), some(true_day)) = (found, neighbor) else continue
+    note_sure(edit record, proof_only(Dated { question: asked, date }))
+    held.answer = Answer { date }
+    if edit latest_by_host.get(asked.host) is some(latest) and latest.line == line {
       latest = Sighting { line, true_day, is_guess: false }
     }
   }

@@ -1,0 +1,44 @@
+// Why each year that Years takes for sure rests on evidence.
+part of years
+
+pub spec fn Record.extends(self, earlier: Record) -> Bool {
+  @first_year == earlier.first_year and every dated in earlier.sure { @sure.has(dated) }
+}
+
+spec fn has_day(sure: [Dated], day: Int) -> Bool {
+  any dated in sure { dated.true_day() == day }
+}
+
+spec fn has_own(sure: [Dated], host: [u8], day: Int) -> Bool {
+  any dated in sure { dated.question.host == host and dated.true_day() == day }
+}
+
+spec fn are_sighted(latest_by_host: Map<List<u8>, Sighting>, sure: [Dated]) -> Bool {
+  every host, seen in latest_by_host { seen.is_guess or has_own(sure, host, seen.true_day) }
+}
+
+spec fn are_honest(queue: Queue<Held>, record: Record) -> Bool {
+  queue.oldest + queue.size() <= record.asked.size and every at, entry in queue.entries {
+    entry.item.question == record.asked[queue.oldest + at]
+      and entry.item.answer.is_honest(entry.item.question, record.sure)
+  }
+}
+
+spec fn agree(queue: Queue<Held>, latest_by_host: Map<List<u8>, Sighting>, record: Record) -> Bool {
+  record.is_sound() and are_honest(queue, record) and are_sighted(latest_by_host, record.sure)
+}
+
+proof fn asking(record: Record, question: Question?) {
+  require record.is_sound()
+  claim Record { ..record, asked: record.asked + [question] }.is_sound()
+}
+
+// This is the only way that a line gets into the record as sure.
+fn note_sure(edit record: ProofOnly<Record>, dated: ProofOnly<Dated>) {
+  proved require record.is_sound() and record.asked.has(dated.question)
+  proved require dated.is_founded(record.sure, record.first_year)
+  claim record.is_sound() and record.asked == old record.asked and record.extends(old record)
+  claim record.sure.has(dated)
+
+  record = proof_only(Record { ..record, sure: record.sure + [dated] })
+}
