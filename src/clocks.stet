@@ -105,9 +105,28 @@ fn zone_offset(offset: Duration) -> zone.Offset {
   zone.Offset { seconds: offset.seconds(), name: "" }
 }
 
+// Says that these are the first and the last true times at which this clock shows `wall`.
+pub spec fn HostClock.shows_between(self, wall: LocalTime, first: Moment, last: Moment) -> Bool {
+  opaque
+
+  (any at: Moment { @zone.shows(at, wall) and at - @error == first })
+    and (any at: Moment { @zone.shows(at, wall) and at - @error == last })
+    and every at: Moment {
+      if @zone.shows(at, wall) { first <= at - @error <= last }
+    }
+}
+
 // Returns the true time or times at which this clock shows `wall`. A wrong clock goes into and out
 // of daylight saving by its own idea of the time, so the error is corrected last.
 pub fn HostClock.true_time(self, wall: LocalTime) -> LocalResult {
+  claim if 0 < wall.date.year < 9999 {
+    match result {
+      :unique(moment) => @shows_between(wall, moment, moment)
+      :ambiguous(first, second) => @shows_between(wall, first, second)
+      :skipped(..) => every at: Moment { not @zone.shows(at, wall) }
+    }
+  }
+
   match @zone.to_moment(wall) {
     :unique(moment) => :unique(moment - @error)
     :ambiguous(first, second) => :ambiguous(first - @error, second - @error)

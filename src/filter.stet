@@ -1,4 +1,6 @@
 // Takes lines in, and gives them back in the same order once their times are decided.
+part proofs/filter
+
 import time
 import zone { LocalTime, Zone }
 import ./clocks { Table }
@@ -8,7 +10,7 @@ import ./lines { Doubt, Line, Rewrite, ZonedTime }
 import ./progress { Jitter, Readings }
 import ./stamps { Day, Stamp }
 import ./waiting { Patience }
-import ./years { Answer, Hints, Question, Years }
+import ./years { Answer, Dated, Hints, Question, Record, Years }
 
 pub data Settings {
   clocks: Table,
@@ -18,6 +20,11 @@ pub data Settings {
   jitter: Jitter,
   hints: Hints,
 }
+
+// A line that has gone out, and how it was changed.
+pub spec data Sent { line: Line, rewrite: Rewrite }
+
+pub spec fn Sent.text(self) -> [u8] { @line.with_rewrite(@rewrite) }
 
 // A line passes through `years` and then `hours`, since only its year says whether its hour was
 // repeated. So `hours` has an item for each of the oldest lines, and `years` for each of the rest.
@@ -30,7 +37,18 @@ pub type Filter {
   // what `time_left` asked for is left out, since the filter can't act until it's called.
   waited: ProofOnly<Duration> = proof_only(0s),
   arrivals: ProofOnly<List<Duration>> = proof_only([]),
+  // Every line so far, the dates that `years` has given, and the lines that have gone out.
+  pub readonly taken: ProofOnly<List<Line>> = proof_only([]),
+  answers: ProofOnly<List<Answer>> = proof_only([]),
+  pub readonly sent: ProofOnly<List<Sent>> = proof_only([]),
 }
+  // Each line has either gone out, once and in its turn, or is still held.
+  claim @taken == @sent.map(each => each.line) + @lines.into_list()
+  // Each stage has been told the truth about each line.
+  claim are_asked(@years.record, @taken, @settings)
+  claim are_honest(@answers, @years.record) and @answers.size == @years.queue.oldest
+  claim are_placed(@hours.history, @taken, @answers, @settings)
+  claim @hours.jitter == @settings.jitter.round_up(1s) and @hours.queue.oldest == @sent.size
   claim @lines.size == @hours.size() + @years.queue.size()
   claim @years.queue.patience == @hours.queue.patience
   claim @years.queue.patience == @settings.patience or @is_closed()
@@ -68,23 +86,45 @@ pub fn Filter.new(take settings: Settings) -> Filter {
 
 pub fn Filter.add(edit self, take text: List<u8>) {
   // The line goes behind those that are waiting.
-  claim @lines.size == old @lines.size + 1 and @lines[old @lines.size].text == old text
-  claim every at in 0..old @lines.size { @lines[at] == (old @lines)[at] }
+  claim @taken.size == old @taken.size + 1 and @taken == old @taken + [@taken[old @taken.size]]
+  claim @taken[old @taken.size].text == old text and @sent == old @sent
+  claim @is_closed() == (old self).is_closed()
 
   line = Line.new(text)
   @years.add(year_question(line, @settings))
+  @taken = proof_only(@taken + [line])
   @lines.push_back(line)
   @arrivals = proof_only(@arrivals + [@waited])
 }
 
 // Returns the oldest line, rewritten, if it's ready to go out.
 pub fn Filter.next(edit self) -> List<u8>? {
-  // Only the oldest line leaves, by being returned with nothing changed but its timestamp and
-  // marks.
-  claim match result {
-    some(output) => (any rewrite: Rewrite { output == (old @lines)[0].with_rewrite(rewrite) })
-      and @lines.into_list() == (old @lines).into_list()[1..]
-    none => @lines == old @lines
+  // Only the oldest line leaves, and only by being returned.
+  claim @taken == old @taken and match result {
+    some(output) => @sent.size == old @sent.size + 1
+      and @sent == old @sent + [@sent[old @sent.size]]
+      and output == @sent[old @sent.size].text()
+    none => @sent == old @sent
+  }
+
+  // It keeps its doubts, unless its own host's lines settled them.
+  claim if result is not none {
+    number = old @sent.size
+    any verdict: Verdict {
+      hours.is_fair(verdict, number, @hours.history, @hours.jitter)
+        and conveys(@sent[number].rewrite, verdict, @settings.output_zone)
+    }
+  }
+
+  // A time whose year isn't sure is never shown without a mark.
+  claim if result is not none {
+    number = old @sent.size
+    Rewrite { shown, is_year_guessed, .. } = @sent[number].rewrite
+    if shown is not none and not is_year_guessed {
+      @years.record.asked[number] is some(question)
+        and @answers[number].date is some(date)
+        and @years.record.sure.has(Dated { question, date })
+    }
   }
 
   // It only says that no line is ready if none has to go out yet.
@@ -92,18 +132,25 @@ pub fn Filter.next(edit self) -> List<u8>? {
   claim @is_closed() == (old self).is_closed()
 
   while @years.next() is some(answer) {
+    invariant @years.record == (old @years).record
+    invariant are_honest(@answers, @years.record) and @answers.size == @years.queue.oldest
+    invariant are_placed(@hours.history, @taken, @answers, @settings)
+    invariant @hours.jitter == (old @hours).jitter and @hours.queue.oldest == @sent.size
     invariant @lines.size == @hours.size() + @years.queue.size()
     invariant @years.queue.patience == (old @years).queue.patience
     invariant @hours.queue.patience == @years.queue.patience
     invariant every at in 0..@lines.size { @micros_left(at) <= (old self).micros_left(at) }
 
+    @answers = proof_only(@answers + [answer])
     @hours.add(place(@lines[@hours.size()], answer, @settings))
   }
 
   verdict = try @hours.next()
   line = @lines.pop_front() else panic("each verdict has a line")
   @arrivals = proof_only(@arrivals[1..])
-  line.rewritten(rewrite_for(line, verdict, @settings))
+  rewrite = rewrite_for(line, verdict, @settings)
+  @sent = proof_only(@sent + [Sent { line, rewrite }])
+  line.rewritten(rewrite)
 }
 
 // Counts time against the lines that are waiting.
@@ -130,8 +177,19 @@ fn host_of(line: Line, stamp: Stamp, settings: Settings) -> List<u8> {
   settings.only_host else stamps.host_after(line.text, stamp).lower_ascii()
 }
 
+// Says that the question has the line's own date and host.
+spec fn is_about(question: Question, line: Line, settings: Settings) -> Bool {
+  opaque
+
+  stamp = line.stamp else return false
+  stamp.day == Day { year: question.year, month: question.date.month, day: question.date.day }
+    and question.host == host_of(line, stamp, settings)
+}
+
 // Returns none for a line that has no timestamp, or one that no year would make usable.
 fn year_question(line: Line, settings: Settings) -> Question? {
+  claim if result is some(question) { is_about(question, line, settings) }
+
   stamp = try line.stamp
   host = host_of(line, stamp, settings)
   clock = settings.clocks.clock_of(host)
@@ -145,8 +203,40 @@ fn year_question(line: Line, settings: Settings) -> Question? {
   }
 }
 
+// Says that a guess stays one, and that a local time comes with its own host and all its readings.
+spec fn describes(placing: Placing, line: Line, answer: Answer, settings: Settings) -> Bool {
+  opaque
+
+  (source, readings) = match placing {
+    :timed(source, readings) => (source, readings)
+    :decided(verdict) => return verdict.is_year_guessed == answer.is_guess
+      and (verdict.moment is none
+        or (answer.date is not none
+          and (line.stamp?.offset is not none or verdict.doubt == :skipped)))
+  }
+
+  (some(stamp), some(date)) = (line.stamp, answer.date) else return false
+  (some(clock), some(time_of_day)) =
+    (settings.clocks.clock_of(source.host), stamp.clock.time_of_day()) else return false
+  source.host == host_of(line, stamp, settings)
+    and source.is_year_guessed == answer.is_guess
+    and if stamp.offset is some(offset) {
+      readings.first == readings.second
+        and readings.first == date.at(time_of_day) - offset - clock.error
+    } else {
+      date.year is 0 | 9999
+        or clock.shows_between(
+          LocalTime { date, time: time_of_day },
+          readings.first,
+          readings.second,
+        )
+    }
+}
+
 // Works out the moments that a line's timestamp can stand for.
 fn place(line: Line, answer: Answer, settings: Settings) -> Placing {
+  claim describes(result, line, answer, settings)
+
   undecided = Verdict { moment: none, is_year_guessed: answer.is_guess }
   stamp = line.stamp else return :decided(undecided)
   (some(date), some(time_of_day)) = (answer.date, stamp.clock.time_of_day())
