@@ -67,6 +67,7 @@ spec fn Filter.micros_left(self, at: Int) -> Int {
   @years.queue.micros_left(at - @hours.size()) + @settings.patience.time.micros()
 }
 
+// Says that no line may wait. With no lookahead, that's so from the start.
 pub spec fn Filter.is_closed(self) -> Bool { @years.queue.patience.lines == 0 }
 
 // Says that the lines which are left number at most twice the lookahead, and aren't overdue.

@@ -58,6 +58,11 @@ fn run(options: Options) {
 }
 
 fn run_and_report(options: Options) -> u8 {
+  // The output is the pump's alone, and success means that it ran to its end.
+  claim never uses Stdout except [stream.pump]
+  claim stream.pump.calls.size <= 1
+  claim if result == 0 { stream.pump returned _ }
+
   run(options) catch failure {
     return match failure {
       BadSetup(e) => io.report(2, "oneclock: {system.unquoted_line(e.message)}")

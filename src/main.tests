@@ -266,6 +266,30 @@ test "in a pipe, a sure line goes out at once and a doubtful one after the wait"
   })
 }
 
+type PieceSize = Int where 1 <= it <= 60
+
+test "a pipe may deliver its bytes in any pieces" (sizes: List<PieceSize>) with scenarios {
+  input =
+    "Nov  1 01:50:00.50 web1 é\r\n\n\r  at main\n2026-11-01 01:10:00 web1 b\nNov  1 01:20:00 db1"
+  expected = "2026-11-01T05:50:00.50Z web1 é\r\n\n\r  at main\n2026-11-01T06:10:00Z web1 b\n"
+    + "2026-11-01T05:18:30Z?ambiguous db1"
+  with_tool(() => {
+    process = start_command("clocks")
+    var rest = input.bytes
+    for size in sizes {
+      piece = rest.first_items(size)
+      process.type_bytes(piece)
+      rest = rest[piece.size..]
+      expect expected.starts_with(output_after(process, 1ms))
+    }
+
+    process.type_bytes(rest)
+    process.close_input()
+    expect process.wait_for_exit(1s) == 0
+    expect process.stdout() == expected
+  })
+}
+
 test "evidence that comes within the wait settles a line" with scenarios {
   with_tool(() => {
     process = start_command("clocks --wait 1m")

@@ -1,16 +1,83 @@
 // Runs the input through a Filter to standard output, as it arrives.
 import io
+import system
 import tasks
-import ./filter { Filter }
+import ./filter { Filter, Sent }
+import ./lines { Line }
 
 pub data OutputLost { cause: io.Error }
 
-// `partial` is the start of a line whose end hasn't come.
-type Pump { filter: Filter, partial: List<u8> = [], output: List<u8> = [] }
+// `partial` is the start of a line whose end hasn't come. `fed` is all the input so far, and
+// `written` is all the output that has gone.
+type Pump {
+  filter: Filter,
+  partial: List<u8> = [],
+  output: List<u8> = [],
+  fed: ProofOnly<List<u8>> = proof_only([]),
+  written: ProofOnly<List<u8>> = proof_only([]),
+}
+  claim @fed == joined(@filter.taken) + @partial and not @partial.has('\n')
+  claim @written + @output == rewritten(@filter.sent)
+  claim are_lines(@filter.taken)
+
+spec fn joined(lines: [Line]) -> [u8] { lines.flat_map(line => line.text) }
+
+spec fn rewritten(sent: [Sent]) -> [u8] { sent.flat_map(each => each.text()) }
+
+spec fn is_ended(text: [u8]) -> Bool { text.size > 0 and text.find('\n') == text.size - 1 }
+
+spec fn are_ended(lines: [Line]) -> Bool {
+  every line in lines { is_ended(line.text) }
+}
+
+// Says that these are cut at each newline and nowhere else.
+spec fn are_lines(lines: [Line]) -> Bool {
+  every at, line in lines {
+    is_ended(line.text) or (at == lines.size - 1 and line.text.size > 0 and not line.text.has('\n'))
+  }
+}
+
+spec data Transcript { sent: List<Sent> }
+
+// Says that the output has each of the input's lines once and in order, and nothing else.
+spec fn is_filtered(input: [u8], output: [u8]) -> Bool {
+  any transcript: Transcript { transcript.leads(input, output) }
+}
+
+spec fn Transcript.leads(self, input: [u8], output: [u8]) -> Bool {
+  opaque
+
+  lines = @sent.map(each => each.line)
+  are_lines(lines) and joined(lines) == input and rewritten(@sent) == output
+}
+
+spec fn has_read_at_most(size: Int) -> Bool {
+  every io.Reader.fill(input, _) returned _ { input.position() + input.buffered().size <= size }
+}
 
 // Returns at the end of the input, or when the task is canceled. Even if a read fails, all that was
 // read before it goes out.
 pub fn pump(take reader: io.Reader, take filter: Filter) {
+  proved require filter.taken.size == 0
+  proved require reader.position() == 0 and reader.end == system.no_limit
+  claim never uses files except [files.read]
+
+  // Every line of the input comes out once, and in order.
+  claim every contents: List<u8> {
+    if succeeds and io.holds(old reader.name, contents) and is_interrupted never returned true {
+      io.printed() is some(output) and is_filtered(contents, output)
+    }
+  }
+
+  // After a signal or a failed read, the same goes for all that was read.
+  claim every contents: List<u8> {
+    if (succeeds or fails io.Error(_)) and io.holds(old reader.name, contents) {
+      io.printed() is some(output) and any size in 0..=contents.size {
+        has_read_at_most(size) and is_filtered(contents[..size], output)
+      }
+    }
+  }
+
   var state = Pump { filter }
   state.read_to_end(edit reader) catch io.Error(e) {
     state.finish()
@@ -21,13 +88,48 @@ pub fn pump(take reader: io.Reader, take filter: Filter) {
 }
 
 fn Pump.read_to_end(edit self, edit reader: io.Reader) {
-  while not tasks.is_canceled() {
-    if @wait_for_input(edit reader) is :ended { return }
-    @feed(reader.buffered())
-    reader.skip(reader.buffered().size)
+  proved require @is_flushed()
+    and @fed.size == 0
+    and @written.size == 0
+    and are_ended(@filter.taken)
+  proved require reader.position() == 0 and reader.end == system.no_limit
+  claim if succeeds or fails io.Error(_) {
+    io.printed() == @written and are_ended(@filter.taken) and has_read_at_most(@fed.size)
+  }
+
+  claim every contents: List<u8> {
+    if io.holds(old reader.name, contents) and (succeeds or fails io.Error(_)) {
+      @fed.is_prefix_of(contents)
+        and if succeeds and is_interrupted never returned true { @fed == contents }
+    }
+  }
+
+  while not is_interrupted() {
+    invariant @is_flushed() and io.printed() == @written and are_ended(@filter.taken)
+    invariant reader.name == old reader.name and reader.end == system.no_limit
+    invariant reader.position() == @fed.size and has_read_at_most(@fed.size)
+    invariant every contents: List<u8> {
+      if io.holds(old reader.name, contents) { @fed.is_prefix_of(contents) }
+    }
+
+    match @wait_for_input(edit reader) {
+      :ended => return
+      :quiet => {}
+      :arrived => {
+        @feed(reader.buffered())
+        reader.skip(reader.buffered().size)
+      }
+    }
+
     @flush()
   }
 }
+
+// A claim can ask about the calls of this, but not about those of std's function.
+fn is_interrupted() -> Bool { tasks.is_canceled() }
+
+// Says that all has been written that can be.
+spec fn Pump.is_flushed(self) -> Bool { @output.size == 0 and @filter.is_within_limits() }
 
 type Input = arrived | quiet | ended
 
@@ -54,34 +156,70 @@ fn fill(edit reader: io.Reader) -> Input {
 
 // Lines keep their endings.
 fn Pump.feed(edit self, chunk: [u8]) {
+  proved require are_ended(@filter.taken)
+  claim @fed == old @fed + chunk and @written == old @written and are_ended(@filter.taken)
+
   var rest = chunk
   while rest.find('\n') is some(end) {
+    invariant @fed + rest == old @fed + chunk and @written == old @written
+    invariant are_ended(@filter.taken)
+    invariant @fed == joined(@filter.taken) + @partial and not @partial.has('\n')
+    invariant @written + @output == rewritten(@filter.sent)
+
+    @fed = proof_only(@fed + rest[..=end])
     @partial.extend(rest[..=end])
     @filter.add(replace(edit @partial, []))
     @drain()
     rest = rest[end + 1..]
   }
 
+  @fed = proof_only(@fed + rest)
   @partial.extend(rest)
 }
 
 fn Pump.finish(edit self) {
+  proved require are_ended(@filter.taken)
+  claim if succeeds {
+    io.printed() is some(rest) and is_filtered(old @fed, old @written + rest)
+  }
+
   if not @partial.is_empty() { @filter.add(replace(edit @partial, [])) }
   @filter.close()
   @flush()
+
+  // This names the transcript that the claim says there is.
+  prove Transcript { sent: @filter.sent }.leads(old @fed, @written)
 }
 
 fn Pump.drain(edit self) {
-  while @filter.next() is some(line) { @output.extend(line) }
+  claim @filter.is_within_limits() and @filter.is_closed() == (old @filter).is_closed()
+  claim @filter.taken == old @filter.taken and @partial == old @partial
+  claim @fed == old @fed and @written == old @written
+
+  while @filter.next() is some(line) {
+    invariant @written + @output == rewritten(@filter.sent)
+    invariant @filter.taken == old @filter.taken
+      and @filter.is_closed() == (old @filter).is_closed()
+
+    @output.extend(line)
+  }
 }
 
 // Writes the lines that are ready. A signal doesn't interrupt that.
 fn Pump.flush(edit self) {
+  claim if succeeds {
+    @is_flushed() and io.printed() is some(more) and @written == old @written + more
+  }
+
+  claim @filter.taken == old @filter.taken and @filter.is_closed() == (old @filter).is_closed()
+  claim @fed == old @fed and @partial == old @partial
+
   @drain()
   if @output.is_empty() { return }
   tasks.uncanceled(forever, () => io.write_stdout(@output)) catch cause {
     fail OutputLost { cause }
   }
 
+  @written = proof_only(@written + @output)
   @output.clear()
 }
