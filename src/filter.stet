@@ -156,6 +156,10 @@ pub fn Filter.next(edit self) -> List<u8>? {
 
 // Counts time against the lines that are waiting.
 pub fn Filter.pass_time(edit self, elapsed: Duration) {
+  claim if (old self).time_left() is some(left) and left > 0s {
+    @waited == old @waited + min(elapsed, left)
+  }
+
   @waited = proof_only(@waited + min(elapsed, max(@time_left() else 0s, 0s)))
   @years.pass_time(elapsed)
   @hours.pass_time(elapsed)

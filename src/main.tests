@@ -1,6 +1,6 @@
 // These tests run the real main on a simulated machine.
 import tasks
-import server/scenarios { CommandResult, HostProcess, run_command, start_command }
+import server/scenarios { CommandResult, HostProcess, run_command, start_command, write_file }
 
 const example_table: Str = embed "../example/clocks.txt"
 
@@ -308,6 +308,31 @@ test "a line with two doubts waits once for each" with scenarios {
     sure = "2026-03-01T17:00:00Z web1 a\n"
     expect output_after(process, 3900ms) == sure
     expect output_after(process, 200ms) == sure + "2026-11-01T05:30:00Z?year?ambiguous web1 b\n"
+  })
+}
+
+test "a busy pipe doesn't keep a doubtful line waiting" with scenarios {
+  with_tool(() => {
+    process = start_command("clocks")
+    process.type_text("2026-11-01 01:30:00 web1 a\n")
+
+    // Neither more doubtful lines nor a line that never ends put its deadline off.
+    more = each("2026-11-01 01:30:00 web1 b\n", "at main\n", "x")
+    for _ in 0..19 {
+      expect output_after(process, 100ms) == ""
+      process.type_text(more)
+    }
+
+    expect output_after(process, 150ms).starts_with("2026-11-01T05:30:00Z?ambiguous web1 a\n")
+  })
+}
+
+test "in a file, lines wait for their evidence however short the wait" with scenarios {
+  with_tool(() => {
+    trace = "    at main\n".repeat(2000)
+    write_file("long", "Nov  1 01:50:00 web1 a\n{trace}2026-11-01 01:10:00 web1 b\n")
+    expected = "2026-11-01T05:50:00Z web1 a\n{trace}2026-11-01T06:10:00Z web1 b\n"
+    expect_output("long --wait 1ms", "", expected)
   })
 }
 

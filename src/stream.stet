@@ -61,6 +61,8 @@ pub fn pump(take reader: io.Reader, take filter: Filter) {
   proved require filter.taken.size == 0
   proved require reader.position() == 0 and reader.end == system.no_limit
   claim never uses files except [files.read]
+  claim never uses fill except [Pump.wait_for_input]
+  claim never uses Stdin except [fill]
 
   // Every line of the input comes out once, and in order.
   claim every contents: List<u8> {
@@ -136,12 +138,37 @@ type Input = arrived | quiet | ended
 // Only time that's spent waiting for a pipe counts against doubtful lines. So neither a slow disk
 // nor a slow reader of the output changes the result.
 fn Pump.wait_for_input(edit self, edit reader: io.Reader) -> Input {
+  // No line that could go out is kept waiting for more input.
+  proved require @is_flushed()
+  claim fill.calls.size <= 1
+
+  // While a line is held, a pipe only gets the time that it has left, and what it took is counted.
+  claim if (old @filter).time_left() is some(left) and (old reader).size() is none {
+    if succeeds {
+      fill_within(left) returned _ and Filter.pass_time.calls.size == 1
+    }
+  } else {
+    Filter.pass_time never called
+  }
+
+  claim before Filter.pass_time(_, elapsed) {
+    Clock.monotonic.calls.map(call => call.result) is [some(start), some(end)]
+      and elapsed == end - start
+  }
+
+  claim before fill_within(_, _) { Clock.monotonic.calls.size == 1 }
+  claim before Clock.monotonic { Clock.monotonic never called or fill_within returned _ }
+
   limit = @filter.time_left() else return fill(edit reader)
   if reader.size() is not none { return fill(edit reader) }
   started = Clock.monotonic()
-  input = tasks.limit_waits(limit, () => fill(edit reader))
+  input = fill_within(limit, edit reader)
   @filter.pass_time(Clock.monotonic() - started)
   input
+}
+
+fn fill_within(limit: Duration, edit reader: io.Reader) -> Input {
+  tasks.limit_waits(limit, () => fill(edit reader))
 }
 
 fn fill(edit reader: io.Reader) -> Input {
