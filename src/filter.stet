@@ -50,6 +50,7 @@ pub type Filter {
   claim are_placed(@hours.history, @taken, @answers, @settings)
   claim @hours.jitter == @settings.jitter.round_up(1s) and @hours.queue.oldest == @sent.size
   claim @lines.size == @hours.size() + @years.queue.size()
+  // Both stages wait as the settings say, until the input ends.
   claim @years.queue.patience == @hours.queue.patience
   claim @years.queue.patience == @settings.patience or @is_closed()
   claim @years.queue.patience.time == @settings.patience.time
@@ -208,34 +209,33 @@ fn year_question(line: Line, settings: Settings) -> Question? {
   }
 }
 
-// Says that a guess stays one, and that a local time comes with its own host and all its readings.
+// Says that a guess stays one, and that a listed host's time comes with that host and all its
+// readings. The only other time that has no doubt is an unlisted host's with an offset.
 spec fn describes(placing: Placing, line: Line, answer: Answer, settings: Settings) -> Bool {
   opaque
 
-  (source, readings) = match placing {
-    :timed(source, readings) => (source, readings)
-    :decided(verdict) => return verdict.is_year_guessed == answer.is_guess
-      and (verdict.moment is none
-        or (answer.date is not none
-          and (line.stamp?.offset is not none or verdict.doubt == :skipped)))
-  }
+  stamp = line.stamp else return placing is :decided(Verdict { moment: none, .. })
+  (some(date), some(time_of_day)) = (answer.date, stamp.clock.time_of_day())
+    else return placing is :decided(verdict)
+      and verdict.moment is none
+      and (verdict.doubt is not none or verdict.is_year_guessed)
 
-  (some(stamp), some(date)) = (line.stamp, answer.date) else return false
-  (some(clock), some(time_of_day)) =
-    (settings.clocks.clock_of(source.host), stamp.clock.time_of_day()) else return false
-  source.host == host_of(line, stamp, settings)
-    and source.is_year_guessed == answer.is_guess
-    and if stamp.offset is some(offset) {
-      readings.first == readings.second
-        and readings.first == date.at(time_of_day) - offset - clock.error
-    } else {
-      date.year is 0 | 9999
-        or clock.shows_between(
-          LocalTime { date, time: time_of_day },
-          readings.first,
-          readings.second,
-        )
+  host = host_of(line, stamp, settings)
+  clock = settings.clocks.clock_of(host)
+  wall = LocalTime { date, time: time_of_day }
+  match placing {
+    :decided(verdict) => verdict.is_year_guessed == answer.is_guess and match stamp.offset {
+      some(offset) => clock is none and verdict.moment == date.at(time_of_day) - offset
+      none => verdict.doubt == :skipped
     }
+    :timed(source, Readings { first, second }) => source
+        == Source { host, is_year_guessed: answer.is_guess }
+      and clock is some(known)
+      and match stamp.offset {
+        some(offset) => first == second and first == date.at(time_of_day) - offset - known.error
+        none => date.year is 0 | 9999 or known.shows_between(wall, first, second)
+      }
+  }
 }
 
 // Works out the moments that a line's timestamp can stand for.

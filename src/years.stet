@@ -77,7 +77,6 @@ pub fn Years.new(patience: Patience, hints: Hints) -> Years {
 // Adds a line. One with no question neither needs nor gives evidence.
 pub fn Years.add(edit self, take question: Question?) {
   claim @queue.continues(old @queue, gone: 0, added: 1)
-
   claim @record.asked == old @record.asked + [old question] and @record.extends(old @record)
 
   answer = question.map(asked => @answer(asked)) else Answer { date: none }
