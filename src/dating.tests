@@ -47,6 +47,8 @@ test "a clock that's far out is compared by its true day" {
 
 test "guesses" {
   expect on(12, 1).guess_after(day("2027-01-05"))?.year == 2026
+  expect on(10, 7).guess_after(day("2027-01-05"))?.year == 2026
+  expect on(10, 6).guess_after(day("2027-01-05"))?.year == 2027
   expect on(11, 1).guess_after(day("2026-03-08"))?.year == 2026
   expect on(1, 1).guess_after(day("2026-06-01"))?.year == 2026
   expect on(1, 7).guess_before(day("2027-01-06"))?.year == 2027

@@ -218,6 +218,16 @@ test "--year still counts after a line from a clock that wasn't set yet" with sc
   ]))
 }
 
+test "a clock that's over a year out still gets its year from other hosts" with scenarios {
+  with_tool(() => {
+    write_file("clocks", "host a UTC fast 9600h\n")
+    expect_lines("", [
+      ("2026-01-01T00:00:00Z", "2026-01-01T00:00:00Z", "other a"),
+      ("Feb  5 00:00:01", "2026-01-01T00:00:01Z", "a b"),
+    ])
+  })
+}
+
 test "a date that can't be given a year stays as it was" with scenarios {
   with_tool(() => expect_lines("--year 2027", [
     ("Feb 28 12:00:00", "2027-02-28T17:00:00Z", "web1 a"),
@@ -308,6 +318,15 @@ test "a line with two doubts waits once for each" with scenarios {
     sure = "2026-03-01T17:00:00Z web1 a\n"
     expect output_after(process, 3900ms) == sure
     expect output_after(process, 200ms) == sure + "2026-11-01T05:30:00Z?year?ambiguous web1 b\n"
+  })
+}
+
+test "a line that nothing can settle any more doesn't wait" with scenarios {
+  with_tool(() => {
+    process = start_command("clocks")
+    process.type_text("2026-11-01 01:30:00 web1 a\n2026-11-01 02:05:00 web1 b\n")
+    expect output_after(process, 100ms)
+      == "2026-11-01T05:30:00Z?ambiguous web1 a\n2026-11-01T07:05:00Z web1 b\n"
   })
 }
 
