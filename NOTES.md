@@ -12,6 +12,9 @@
 - **Are logs merged, or joined end to end?** They're taken to be roughly in time order. If one host's
   log ends on December 31 and the next one's starts on January 1, that's read as New Year. Run such
   logs separately. Likewise, a silence of a whole year can't be seen without another line to show it.
+- **Does `--year` outrank a line's own year?** It's taken to say only where the log starts. So once a
+  line has shown that year or a later one, a date that's far from it is a marked guess. A first line
+  with a wrong year in the future therefore leaves the lines after it marked.
 
 ## Rules that must always hold
 1. Every line comes out once, in the order that it went in.
@@ -50,7 +53,7 @@ Timestamps and hosts:
 - An offset on the line overrides the host's zone, but the clock's error is still corrected. So
   filtering a log twice corrects it twice. With an offset, an unlisted host gets no correction or mark.
 - A clock that's wrong changes to and from daylight saving by its own time.
-- Right after `AM` or `PM`, an offset needs a space, a plus or a colon. `PM-0500` and `PMZ` are hosts.
+- After `AM` or `PM`, an offset needs a space, a plus or a colon. `PM-0500` and `PMZ` are hosts.
 - Abbreviations such as EST aren't read. After a space, one counts as the host's name.
 - Host names ignore ASCII case and a final colon, and otherwise have to match in full.
 - A leap second stays `:60`, unless a clock's error moves it. Then it counts as the second before.

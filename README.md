@@ -71,19 +71,39 @@ passes through unchanged. Marks go right after the timestamp:
 
 ## What's proved, and what's tested
 
-Proved, for calls that return:
-- The filter gives back lines in the order that it took them, and drops or repeats none on the way.
-  Everything before and after the timestamp that it found is unchanged.
-- The fraction that it found is a whole run of digits, and is written digit for digit.
-- If a host's lines are in order to within the jitter, the rule for the repeated hour never settles
-  one at the wrong time.
-- The rule for years gives a line its real date if that's within a week of its host's last sure
-  line, even across New Year (in the years 1 to 9998). It infers no year without evidence.
+These are proved, for runs that don't panic. Each says where its proof stops.
 
-Only tested:
-- Finding timestamps and hosts, reading the table, and converting between zones.
-- Giving those two rules the right lines, and putting their answers and marks on the right lines.
-  That's compared with made-up histories whose true times are known.
-- That a repeated time is settled whenever order allows, and the other rules for years.
-- Reading and writing, the limits on waiting, and that waiting lines go out at the end of the input,
-  on a signal or after a failed read.
+- **Every line comes out once and in order, and nothing else is printed.** That's about the bytes
+  read and written, however they arrive. After a signal or a failed read, it holds for all that was
+  read. It says nothing once a write has failed, or if a file changes while it's read.
+- **Only the timestamp changes.** The text that's replaced has the shape of a timestamp, stands
+  where one may, and cuts no word in two (src/shapes.stet). A message that looks like the end of
+  one, as ` -1234` looks like an offset, counts as part of it. That a timestamp is found at all is
+  only tested.
+- **What replaces it** is the same text, or a time in RFC 3339 in the output's zone, and then its
+  marks. A fraction is copied digit for digit.
+- **A time in the repeated hour is marked `?ambiguous` unless its own host's lines settle it.** It
+  only loses the mark if another of that host's lines could be out of order with its other reading.
+  If all of the host's lines so far are in order to within the jitter, a time with no mark is the
+  right one for its date. This is for the years 1 to 9998, and goes by whole seconds. That it's
+  settled whenever it can be is only tested.
+- **A time is shown without `?year` only if its year has a source:** the line itself, `--year`, or a
+  line that was already sure. That line is within 7 days, or within 182 if it's the same host's or
+  in the same year. Which lines `--year` applies to, and which sure line is used, are only tested.
+- **The rule for years** gives a line its real date if that's within a week of the host's line that
+  the rule is given, even across New Year (in the years 1 to 9998).
+- **A doubtful line holds up the log only briefly.** Whenever the tool waits for input, it has
+  written all that's ready, and holds at most twice `--lookahead` lines. While it holds a line, it
+  asks to wait for a pipe for at most twice `--wait` in all. That those waits end on time is only
+  tested.
+
+Also only tested:
+- Reading the numbers in a timestamp, the host's name, the table and the options. The proofs take
+  these as they were read.
+- Guessed years, leap seconds, allowing for a clock that's days out when dating its lines, and the
+  choice among `?skipped`, `?unknown-host` and `?invalid`.
+- Signals, the exit codes for errors, and that no input makes the tool panic. That a waiting line is
+  still in its queue when it's settled is checked at run time.
+
+src/histories.tests makes up zones, clocks and logs whose true times are known, and compares the
+whole output with them. The scripts in test/ run the built tool on large logs and real pipes.
