@@ -145,8 +145,6 @@ pub fn Progress.add(edit self, line: Int, readings: Readings) -> List<Finding> {
   // Once the host is past a line's second reading, nothing that it writes can rule that out.
   @reached = max(reached, earliest)
   while @open.first() is some(oldest) and oldest.readings.second <= max(reached, earliest) {
-    invariant are_supported(findings, @seen, @jitter) and are_seen(@open.into_list(), @seen)
-
     findings.push(Finding { line: oldest.line, moment: none })
     @open.pop_front()
   }

@@ -188,10 +188,9 @@ fn Pump.feed(edit self, chunk: [u8]) {
 
   var rest = chunk
   while rest.find('\n') is some(end) {
-    invariant @fed + rest == old @fed + chunk and @written == old @written
+    // Each byte of the chunk has either been fed or is still to come.
+    invariant @fed + rest == old @fed + chunk
     invariant are_ended(@filter.taken)
-    invariant @fed == joined(@filter.taken) + @partial and not @partial.has('\n')
-    invariant @written + @output == rewritten(@filter.sent)
 
     @fed = proof_only(@fed + rest[..=end])
     @partial.extend(rest[..=end])

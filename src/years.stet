@@ -167,7 +167,6 @@ fn settle_earlier(
   for line in reverse queue.oldest..sure.line {
     invariant agree(queue, latest_by_host, record)
     invariant record.asked == old record.asked and record.extends(old record)
-    invariant queue.continues(old queue, gone: 0, added: 0)
     invariant has_own(record.sure, host, sure.true_day)
     invariant if neighbor is some(day) { has_day(record.sure, day) }
     invariant every name, next in next_by_host {

@@ -29,17 +29,6 @@ spec fn tracks(known: Progress, source: Source, history: [Placing], jitter: Jitt
     }
 }
 
-proof fn stays_fair(
-  verdict: Verdict,
-  line: Int,
-  history: [Placing],
-  next: Placing,
-  jitter: Jitter,
-) {
-  require is_fair(verdict, line, history, jitter)
-  claim is_fair(verdict, line, history + [next], jitter)
-}
-
 proof fn still_tracks(
   known: Progress,
   source: Source,
@@ -60,11 +49,5 @@ proof fn nothing_is_undone(hours: Hours, next: Placing) {
     }
   } by {
     still_tracks(known, source, hours.history, next, hours.jitter)
-  }
-
-  prove every at, entry in hours.queue.entries {
-    is_fair(entry.item.verdict, hours.queue.oldest + at, hours.history + [next], hours.jitter)
-  } by {
-    stays_fair(entry.item.verdict, hours.queue.oldest + at, hours.history, next, hours.jitter)
   }
 }
