@@ -93,15 +93,15 @@ These are proved, for runs that don't panic. Each says where its proof stops.
 - **The rule for years** gives a line its real date if that's within a week of the host's line that
   the rule is given, even across New Year (in the years 1 to 9998).
 - **A doubtful line holds up the log only briefly.** Whenever the tool waits for input, it has
-  written all that's ready, and holds at most twice `--lookahead` lines. While it holds a line, it
-  asks to wait for a pipe for at most twice `--wait` in all. That those waits end on time is only
-  tested.
+  written all that's ready, and holds at most twice `--lookahead` lines. No line is held through
+  more than twice `--wait` of waiting for a pipe, if each wait ends by the time limit that it's
+  given. That it does is only tested.
 
 Also only tested:
 - Reading the numbers in a timestamp, the host's name, the table and the options. The proofs take
   these as they were read.
-- Guessed years, leap seconds, allowing for a clock that's days out when dating its lines, and the
-  choice among `?skipped`, `?unknown-host` and `?invalid`.
+- Guessed years, leap seconds, allowing for a clock that's days out when dating its lines, the time
+  shown with `?skipped`, and which mark a timestamp gets when it isn't converted.
 - Signals, the exit codes for errors, and that no input makes the tool panic. That a waiting line is
   still in its queue when it's settled is checked at run time.
 

@@ -227,6 +227,8 @@ spec fn describes(placing: Placing, line: Line, answer: Answer, settings: Settin
     :decided(verdict) => verdict.is_year_guessed == answer.is_guess and match stamp.offset {
       some(offset) => clock is none and verdict.moment == date.at(time_of_day) - offset
       none => verdict.doubt == :skipped
+        and clock is some(known)
+        and (date.year is 0 | 9999 or every at: Moment { not known.zone.shows(at, wall) })
     }
     :timed(source, Readings { first, second }) => source
         == Source { host, is_year_guessed: answer.is_guess }
