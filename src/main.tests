@@ -218,6 +218,18 @@ test "--year still counts after a line from a clock that wasn't set yet" with sc
   ]))
 }
 
+test "a host that's silent for a year doesn't take the log back to its last line" with scenarios {
+  with_tool(() => expect_lines("--year 2026", [
+    ("Jun  1 12:00:00", "2026-06-01T16:00:00Z", "web1 a"),
+    ("Jun  2 12:00:00", "2026-06-02T16:00:00Z", "web2 b"),
+    ("Oct  2 12:00:00", "2026-10-02T16:00:00Z", "web2 c"),
+    ("Feb  2 12:00:00", "2027-02-02T17:00:00Z", "web2 d"),
+    ("Jun  2 12:00:00", "2027-06-02T16:00:00Z", "web2 e"),
+    ("Jun  3 12:00:00", "2027-06-03T16:00:00Z", "web1 f"),
+    ("Jun  3 12:00:00", "2027-06-03T10:00:00Z", "mail g"),
+  ]))
+}
+
 test "a clock that's over a year out still gets its year from other hosts" with scenarios {
   with_tool(() => {
     write_file("clocks", "host a UTC fast 9600h\n")
