@@ -1,0 +1,84 @@
+// These tests make up logs that last for years, in which some host writes at least once a week.
+// One source for the year is then enough to date every line. They share no rule with the code.
+import time
+import zone
+import ./clocks { Table }
+import ./filter { Filter, Settings }
+import ./waiting { Patience }
+import ./years { Hints }
+
+type Host = web | db | mail
+
+table Length | days: Int {
+  day        | 1
+  week       | 7
+  season     | 91
+  half_year  | 182
+  year       | 364
+}
+
+// A time in which only this host writes.
+data Stretch { host: Host, length: Length }
+type Stretches = List<Stretch> where it.size <= 8
+type DayOfLeapCycle = Int where 0 <= it < 1461
+
+// A line of the log, and what it should become.
+data Case { written: Text, wanted: Text }
+
+data Entry { host: Host, at: Moment }
+
+fn Entry.case(self, has_year: Bool) -> Case {
+  date = zone.format(if has_year { "%Y-%m-%d" } else { "%b %e" }, @at)
+  Case {
+    written: "{date} 12:00:00 {@host.name}\n",
+    wanted: "{zone.format("%Y-%m-%d", @at)}T12:00:00Z {@host.name}\n",
+  }
+}
+
+fn history(start: DayOfLeapCycle, stretches: Stretches) -> List<Entry> {
+  var now = (time.parse("2024-01-01T12:00:00Z") else panic("it's valid")) + 24h * start
+  var entries = List<Entry>()
+  for stretch in stretches {
+    for _ in 0..stretch.length.days by 7 {
+      entries.push(Entry { host: stretch.host, at: now })
+      now += 24h * min(stretch.length.days, 7)
+    }
+  }
+
+  entries
+}
+
+fn expect_dated(cases: [Case], first_year: Int?) {
+  clocks = Table.parse("host web UTC\nhost db UTC\nhost mail UTC\n")
+  var filter = Filter.new(Settings {
+    clocks,
+    output_zone: clocks.zone_named("UTC") else panic("every table has UTC"),
+    patience: Patience { lines: cases.size, time: 2s },
+    jitter: 5m,
+    hints: Hints { first_year, today: time.Date.of(2050, 6, 1) else panic("it's valid") },
+  })
+
+  for case in cases { filter.add(case.written.bytes) }
+  filter.close()
+  for case in cases { expect filter.next()?.utf8_lossy() == case.wanted }
+}
+
+test "--year dates a whole log, however long each host is silent" (
+  start: DayOfLeapCycle,
+  stretches: Stretches,
+) {
+  entries = history(start, stretches)
+  first = entries.first() else return
+  expect_dated(entries.map(entry => entry.case(has_year: false)), time.date(first.at).year)
+}
+
+test "any one line with a year dates a whole log, however long each host is silent" (
+  start: DayOfLeapCycle,
+  stretches: Stretches,
+  lines_after: u8,
+) {
+  entries = history(start, stretches)
+  if entries.is_empty() { return }
+  dated = entries.size - 1 - Int(lines_after) % entries.size
+  expect_dated(List.filled_by(entries.size, at => entries[at].case(has_year: at == dated)), none)
+}
