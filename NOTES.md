@@ -32,6 +32,8 @@ Years:
   one's year is sure and it's within 7 days either way.
 - Failing that, it may be up to 182 days after its host's previous line. If its host has no sure
   line, it may be that long after the log's previous line, but only in the same year.
+- A host counts as new again once the other hosts' lines have gone on for over 182 days without it.
+  A single jump of more than that isn't counted, since it may be a wrong clock.
 - The same rules run backward from a sure line, to date the guesses that are waiting just before it.
 - `--year` dates the first line that has no year, if the lines before it don't date it, and none of
   them is in that year or a later one. It also confirms the guess for a new host's first line, if

@@ -9,7 +9,7 @@ const close_days = 7
 
 // The longest silence after which a year is still sure. With any more, a stray date and the return
 // from it could both pass for steps forward, and add a year unnoticed.
-const max_silent_days = 182
+pub const max_silent_days = 182
 
 // When guessing, a step back of up to this much is likelier than a step forward to the next year.
 const likely_step_back_days = 90

@@ -2,7 +2,7 @@
 part proofs/years
 
 import time { Date }
-import ./dating { Evidence, YearlessDate }
+import ./dating { Evidence, YearlessDate, max_silent_days }
 import ./waiting { Patience, Queue }
 
 // A line's date. It's none for a line with no usable timestamp, or if no year can even be guessed.
@@ -11,10 +11,13 @@ pub data Answer { date: Date?, is_guess: Bool = false }
 // `year` is the line's own, if it has one.
 pub data Question { host: List<u8>, date: YearlessDate, year: Int? }
 
-data Held { question: Question?, answer: Answer }
+// How many days the log had lasted by some line. Unlike that line's date, it needs no year.
+type Age = Int
+
+data Held { question: Question?, answer: Answer, age: Age }
 
 // A line that later ones are dated from.
-data Sighting { line: Int, true_day: Int, is_guess: Bool }
+data Sighting { line: Int, true_day: Int, is_guess: Bool, age: Age }
 
 // `first_year` is the user's, and `today` is the last resort.
 pub data Hints { first_year: Int?, today: Date }
@@ -59,6 +62,7 @@ pub spec fn Answer.is_honest(self, question: Question?, sure: [Dated]) -> Bool {
 pub type Years {
   hints: Hints,
   pub readonly queue: Queue<Held>,
+  age: Age = 0,
   latest: Sighting? = none,
   latest_by_host: Map<List<u8>, Sighting> = Map(),
   has_started: Bool = false,  // whether the start of the log, which the user's year is for, is past
@@ -83,10 +87,13 @@ pub fn Years.add(edit self, take question: Question?) {
   proof asking(@record, question)
   @record = proof_only(Record { ..@record, asked: @record.asked + [question] })
   if question is some(asked) and answer.date is some(date) {
+    true_day = asked.date.true_day(date)
+    @age += days_since(@latest, true_day)
     sighting = Sighting {
       line: @queue.next_number(),
-      true_day: asked.date.true_day(date),
+      true_day,
       is_guess: answer.is_guess,
+      age: @age,
     }
 
     if not answer.is_guess {
@@ -101,7 +108,7 @@ pub fn Years.add(edit self, take question: Question?) {
     }
   }
 
-  @queue.push(Held { question, answer })
+  @queue.push(Held { question, answer, age: @age })
 }
 
 // Returns the date of the oldest line, if it's ready to go on.
@@ -127,7 +134,7 @@ fn Years.answer(self, asked: Question) -> Answer {
   }
 
   if asked.year is some(year) { return Answer { date: asked.date.in_year(year) } }
-  own = @latest_by_host.get(asked.host)
+  own = if_in_reach(@latest_by_host.get(asked.host), @age)
   evidence = Evidence { side: :before, own: sure_day(own), neighbor: sure_day(@latest) }
   if asked.date.infer(evidence) is some(date) { return Answer { date } }
 
@@ -143,6 +150,19 @@ fn Years.answer(self, asked: Question) -> Answer {
   }
 
   Answer { date: guess, is_guess: true }
+}
+
+// A jump that's too long to be a silence is taken for a wrong clock, and counts for nothing.
+fn days_since(previous: Sighting?, true_day: Int) -> Int {
+  step = true_day - (previous?.true_day else true_day)
+  if step.abs() <= max_silent_days { step } else { 0 }
+}
+
+// A host's line is no evidence once the log has gone on too far without it. A year later, its date
+// would even look close.
+fn if_in_reach(sighting: Sighting?, age: Age) -> Sighting? {
+  seen = try sighting
+  if (age - seen.age).abs() <= max_silent_days { seen } else { none }
 }
 
 fn sure_day(sighting: Sighting?) -> Int? {
@@ -163,32 +183,31 @@ fn settle_earlier(
   claim record.asked == old record.asked and record.extends(old record)
   claim queue.continues(old queue, gone: 0, added: 0)
 
-  var neighbor: Int? = sure.true_day, next_by_host = Map<List<u8>, Int?>()
+  var neighbor: Int? = sure.true_day, next_by_host = Map<List<u8>, Sighting?>()
   for line in reverse queue.oldest..sure.line {
     invariant agree(queue, latest_by_host, record)
     invariant record.asked == old record.asked and record.extends(old record)
     invariant has_own(record.sure, host, sure.true_day)
     invariant if neighbor is some(day) { has_day(record.sure, day) }
     invariant every name, next in next_by_host {
-      if next is some(day) { has_own(record.sure, name, day) }
+      if sure_day(next) is some(day) { has_own(record.sure, name, day) }
     }
 
     edit held = queue.get(line) else panic("the queue has every line from its oldest on")
     asked = held.question else continue
     if not held.answer.is_guess { break }
 
-    own = next_by_host.get_or_insert(
-      asked.host,
-      if asked.host == host { sure.true_day } else { none },
-    )
+    next = next_by_host.get_or_insert(asked.host, if asked.host == host { sure } else { none })
+    own = sure_day(if_in_reach(next, held.age))
     found = asked.date.infer(Evidence { side: :after, own, neighbor })
     neighbor = found.map(date => asked.date.true_day(date))
-    next_by_host[asked.host] = neighbor
-    (some(date), some(true_day)) = (found, neighbor) else continue
+    sighting = neighbor.map(true_day => Sighting { line, true_day, is_guess: false, age: held.age })
+    next_by_host[asked.host] = sighting
+    (some(date), some(settled)) = (found, sighting) else continue
     note_sure(edit record, proof_only(Dated { question: asked, date }))
     held.answer = Answer { date }
     if edit latest_by_host.get(asked.host) is some(latest) and latest.line == line {
-      latest = Sighting { line, true_day, is_guess: false }
+      latest = settled
     }
   }
 }
