@@ -218,6 +218,13 @@ test "--year still counts after a line from a clock that wasn't set yet" with sc
   ]))
 }
 
+test "a line from a clock that wasn't set yet doesn't put the log in 1970" with scenarios {
+  with_tool(() => expect_lines("--year 2026", [
+    ("1970-01-01T00:00:05Z", "1970-01-01T00:00:05Z", "web1 a"),
+    ("Mar 10 12:00:00", "2026-03-10T16:00:00Z", "web1 b"),
+  ]))
+}
+
 test "a host that's silent for a year doesn't take the log back to its last line" with scenarios {
   with_tool(() => expect_lines("--year 2026", [
     ("Jun  1 12:00:00", "2026-06-01T16:00:00Z", "web1 a"),
