@@ -48,6 +48,27 @@ fn history(start: DayOfLeapCycle, stretches: Stretches) -> List<Entry> {
   entries
 }
 
+// What clocks show before they're set.
+table Unset | shows: Str {
+  unix      | "1970-01-01T00:00:05Z"
+  western   | "1969-12-31T19:00:05Z"
+  forgotten | "1970-03-01T08:00:00Z"
+  windows   | "1601-01-01T00:00:00Z"
+  go        | "0001-01-01T00:00:00Z"
+}
+
+// A host writes a line with an unset clock, anywhere in the log.
+data Boot { host: Host, clock: Unset, place: u8 }
+
+fn with_boots(take cases: List<Case>, boots: [Boot]) -> List<Case> {
+  for boot in boots {
+    line = "{boot.clock.shows} {boot.host.name}\n"
+    cases.insert(Int(boot.place) % (cases.size + 1), Case { written: line, wanted: line })
+  }
+
+  cases
+}
+
 fn expect_dated(cases: [Case], first_year: Int?) {
   clocks = Table.parse("host web UTC\nhost db UTC\nhost mail UTC\n")
   var filter = Filter.new(Settings {
@@ -66,19 +87,23 @@ fn expect_dated(cases: [Case], first_year: Int?) {
 test "--year dates a whole log, however long each host is silent" (
   start: DayOfLeapCycle,
   stretches: Stretches,
+  boots: List<Boot>,
 ) {
   entries = history(start, stretches)
   first = entries.first() else return
-  expect_dated(entries.map(entry => entry.case(has_year: false)), time.date(first.at).year)
+  cases = entries.map(entry => entry.case(has_year: false))
+  expect_dated(with_boots(cases, boots), time.date(first.at).year)
 }
 
 test "any one line with a year dates a whole log, however long each host is silent" (
   start: DayOfLeapCycle,
   stretches: Stretches,
   lines_after: u8,
+  boots: List<Boot>,
 ) {
   entries = history(start, stretches)
   if entries.is_empty() { return }
   dated = entries.size - 1 - Int(lines_after) % entries.size
-  expect_dated(List.filled_by(entries.size, at => entries[at].case(has_year: at == dated)), none)
+  cases = List.filled_by(entries.size, at => entries[at].case(has_year: at == dated))
+  expect_dated(with_boots(cases, boots), none)
 }
