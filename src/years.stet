@@ -11,6 +11,14 @@ pub data Answer { date: Date?, is_guess: Bool = false }
 // `year` is the line's own, if it has one.
 pub data Question { host: List<u8>, date: YearlessDate, year: Int? }
 
+// Such a line keeps its own date, but says nothing of when the others were written.
+fn Question.is_from_unset_clock(self) -> Bool {
+  date = @date.in_year(@year else return false) else return false
+  @date.true_day(date) < first_day_of_1971
+}
+
+const first_day_of_1971 = 365
+
 // How many days the log had lasted by some line. Unlike that line's date, it needs no year.
 type Age = Int
 
@@ -86,7 +94,11 @@ pub fn Years.add(edit self, take question: Question?) {
   answer = question.map(asked => @answer(asked)) else Answer { date: none }
   proof asking(@record, question)
   @record = proof_only(Record { ..@record, asked: @record.asked + [question] })
-  if question is some(asked) and answer.date is some(date) {
+  if question is some(asked) and answer.date is some(date) and not answer.is_guess {
+    note_sure(edit @record, proof_only(Dated { question: asked, date }))
+  }
+
+  if question is some(asked) and answer.date is some(date) and not asked.is_from_unset_clock() {
     true_day = asked.date.true_day(date)
     @age += days_since(@latest, true_day)
     sighting = Sighting {
@@ -97,7 +109,6 @@ pub fn Years.add(edit self, take question: Question?) {
     }
 
     if not answer.is_guess {
-      note_sure(edit @record, proof_only(Dated { question: asked, date }))
       settle_earlier(edit @queue, edit @latest_by_host, edit @record, asked.host, sighting)
     }
 
@@ -195,6 +206,7 @@ fn settle_earlier(
 
     edit held = queue.get(line) else panic("the queue has every line from its oldest on")
     asked = held.question else continue
+    if asked.is_from_unset_clock() { continue }
     if not held.answer.is_guess { break }
 
     next = next_by_host.get_or_insert(asked.host, if asked.host == host { sure } else { none })
