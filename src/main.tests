@@ -225,6 +225,13 @@ test "a line from a clock that wasn't set yet doesn't put the log in 1970" with 
   ]))
 }
 
+test "New Year is noticed after a line from a host that isn't listed" with scenarios {
+  with_tool(() => expect_lines("--year 2026", [
+    ("Dec 31 23:00:00", "Dec 31 23:00:00?unknown-host", "other a"),
+    ("Jan  1 01:00:00", "2027-01-01T06:00:00Z", "web1 b"),
+  ]))
+}
+
 test "a host that's silent for a year doesn't take the log back to its last line" with scenarios {
   with_tool(() => expect_lines("--year 2026", [
     ("Jun  1 12:00:00", "2026-06-01T16:00:00Z", "web1 a"),
