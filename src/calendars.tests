@@ -7,7 +7,7 @@ import ./filter { Filter, Settings }
 import ./waiting { Patience }
 import ./years { Hints }
 
-type Host = web | db | mail
+type Host = web | db | mail | unlisted
 
 table Length | days: Int {
   day        | 1
@@ -29,10 +29,13 @@ data Entry { host: Host, at: Moment }
 
 fn Entry.case(self, has_year: Bool) -> Case {
   date = zone.format(if has_year { "%Y-%m-%d" } else { "%b %e" }, @at)
-  Case {
-    written: "{date} 12:00:00 {@host.name}\n",
-    wanted: "{zone.format("%Y-%m-%d", @at)}T12:00:00Z {@host.name}\n",
+  wanted = if @host is :unlisted {
+    "{date} 12:00:00?unknown-host"
+  } else {
+    "{zone.format("%Y-%m-%d", @at)}T12:00:00Z"
   }
+
+  Case { written: "{date} 12:00:00 {@host.name}\n", wanted: "{wanted} {@host.name}\n" }
 }
 
 fn history(start: DayOfLeapCycle, stretches: Stretches) -> List<Entry> {
