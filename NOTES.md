@@ -35,6 +35,7 @@ Years:
 - A host counts as new again once the other hosts' lines have gone on for over 182 days without it.
   A single jump of more than that isn't counted, since it may be a wrong clock.
 - A line that says it's from 1970 or before has a clock that wasn't set, and dates no other line.
+- A line that's marked `?unknown-host` gives and waits for evidence like any other.
 - The same rules run backward from a sure line, to date the guesses that are waiting just before it.
 - `--year` dates the first line that has no year, if the lines before it don't date it, and none of
   them is in that year or a later one. It also confirms the guess for a new host's first line, if

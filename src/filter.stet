@@ -192,14 +192,14 @@ spec fn is_about(question: Question, line: Line, settings: Settings) -> Bool {
     and question.host == host_of(line, stamp, settings)
 }
 
-// Returns none for a line that has no timestamp, or one that no year would make usable.
+// Returns none for a line that has no timestamp, or one that no year would make usable. A time that
+// can't be converted still shows how far the log has got.
 fn year_question(line: Line, settings: Settings) -> Question? {
   claim if result is some(question) { is_about(question, line, settings) }
 
   stamp = try line.stamp
   host = host_of(line, stamp, settings)
   clock = settings.clocks.clock_of(host)
-  if clock is none and stamp.offset is none { return none }
   Day { year, month, day } = stamp.day
   if not stamp.can_exist() { return none }
   Question {
@@ -222,6 +222,10 @@ spec fn describes(placing: Placing, line: Line, answer: Answer, settings: Settin
 
   host = host_of(line, stamp, settings)
   clock = settings.clocks.clock_of(host)
+  if clock is none and stamp.offset is none {
+    return placing == :decided(Verdict { moment: none, doubt: :unknown_host })
+  }
+
   wall = LocalTime { date, time: time_of_day }
   match placing {
     :decided(verdict) => verdict.is_year_guessed == answer.is_guess and match stamp.offset {
@@ -246,11 +250,18 @@ fn place(line: Line, answer: Answer, settings: Settings) -> Placing {
 
   undecided = Verdict { moment: none, is_year_guessed: answer.is_guess }
   stamp = line.stamp else return :decided(undecided)
-  (some(date), some(time_of_day)) = (answer.date, stamp.clock.time_of_day())
-    else return :decided(Verdict { ..undecided, doubt: why_undated(stamp, answer) })
-
   source = Source { host: host_of(line, stamp, settings), is_year_guessed: answer.is_guess }
   clock = settings.clocks.clock_of(source.host)
+  if clock is none and stamp.offset is none and stamp.can_exist() {
+    return :decided(Verdict { moment: none, doubt: :unknown_host })
+  }
+
+  (some(date), some(time_of_day)) = (answer.date, stamp.clock.time_of_day())
+    else return :decided(Verdict {
+      ..undecided,
+      doubt: if answer.is_guess { none } else { :invalid },
+    })
+
   if stamp.offset is some(offset) {
     moment = date.at(time_of_day) - offset - (clock?.error else 0s)
     if clock is none { return :decided(Verdict { ..undecided, moment }) }
@@ -264,11 +275,6 @@ fn place(line: Line, answer: Answer, settings: Settings) -> Placing {
     :skipped(_, by_old_offset) =>
       :decided(Verdict { ..undecided, moment: by_old_offset, doubt: :skipped })
   }
-}
-
-// Returns none if the year is the only doubt.
-fn why_undated(stamp: Stamp, answer: Answer) -> Doubt? {
-  if not stamp.can_exist() { :invalid } else if answer.is_guess { none } else { :unknown_host }
 }
 
 // Says that the rewrite shows the verdict's moment with all of its marks, or else shows no time.
