@@ -84,6 +84,13 @@ test "the output's zone can be chosen" with scenarios {
   })
 }
 
+test "a message that starts with a signed number keeps it" with scenarios {
+  with_tool(() => expect_lines("--host web1", [
+    ("2026-07-01 12:00:00", "2026-07-01T16:00:00Z", "-1234 credits"),
+    ("2026-07-01 12:00:00", "2026-07-01T16:00:00Z", "+2026 rows"),
+  ]))
+}
+
 test "a doubtful time is marked" with scenarios {
   with_tool(() => {
     expect_output("", "2026-11-01 01:30:00.5 web1 a", "2026-11-01T05:30:00.5Z?ambiguous web1 a")
