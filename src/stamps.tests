@@ -72,6 +72,19 @@ test "offsets" {
   expect offset(each("", " -05 degrees", " -12345", " -9900", " Z", " UTCHOST")) is none
 }
 
+test "a signed number after a space is only an offset if a zone could have it" {
+  (sign, furthest_hour) = each(("-", 12), ("+", 14))
+  separator = each("", ":")
+  for hours in 0..100 {
+    for minutes in 0..100 {
+      number = " {sign}{hours.zero_pad(2)}{separator}{minutes.zero_pad(2)}"
+      is_zone = minutes is 0 | 15 | 30 | 45 and (hours, minutes) <= (furthest_hour, 0)
+      expect found("2026-11-01 01:30:00{number} x")
+        == "2026-11-01 01:30:00{if is_zone { number } else { "" }}"
+    }
+  }
+}
+
 fn host(line: Str) -> Text? { host_after(line, try find(line)).utf8_lossy() }
 
 test "the host is the word after the timestamp" {
