@@ -57,6 +57,7 @@ Timestamps and hosts:
 - An offset on the line overrides the host's zone, but the clock's error is still corrected. So
   filtering a log twice corrects it twice. With an offset, an unlisted host gets no correction or mark.
 - A clock that's wrong changes to and from daylight saving by its own time.
+- After a space, a signed number is only an offset if it's a quarter hour from -12:00 to +14:00.
 - After `AM` or `PM`, an offset needs a space, a plus or a colon. `PM-0500` and `PMZ` are hosts.
 - Abbreviations such as EST aren't read. After a space, one counts as the host's name.
 - Host names ignore ASCII case and a final colon, and otherwise have to match in full.

@@ -78,7 +78,7 @@ These are proved, for runs that don't panic. Each says where its proof stops.
   read. It says nothing once a write has failed, or if a file changes while it's read.
 - **Only the timestamp changes.** The text that's replaced has the shape of a timestamp, stands
   where one may, and cuts no word in two (src/shapes.stet). A message that looks like the end of
-  one, as ` -1234` looks like an offset, counts as part of it. That a timestamp is found at all is
+  one, as ` -1000` looks like an offset, counts as part of it. That a timestamp is found at all is
   only tested.
 - **What replaces it** is the same text, or a time in RFC 3339 in the output's zone, and then its
   marks. A fraction is copied digit for digit.

@@ -243,8 +243,14 @@ fn read_offset(edit cursor: Cursor) -> Duration? {
   numeric = read_numeric_offset(edit ahead, needs_minutes: is_spaced and not is_utc)
   if (numeric is none and not is_utc) or ahead.is_inside_token() { return none }
   if is_spaced and ahead.is_inside_name() { return none }
+  if is_spaced and not is_utc and numeric is some(size) and not is_in_use(size) { return none }
   cursor.at = ahead.at
   numeric else 0s
+}
+
+// Tells the offsets that zones have from other numbers, such as a message's "-1234".
+fn is_in_use(offset: Duration) -> Bool {
+  -12h <= offset <= 14h and offset.round_down(15m) == offset
 }
 
 // Reads "-05:00" or "-0500", and "-05" unless it needs minutes.
