@@ -91,6 +91,15 @@ test "a message that starts with a signed number keeps it" with scenarios {
   ]))
 }
 
+test "a time is marked if its zone or its half of the day can't be read" with scenarios {
+  with_tool(() => expect_lines("--host web1", [
+    ("2026-07-01 02:00:00", "2026-07-01 02:00:00?unread", "pm a"),
+    ("2026-07-01 02:00:00", "2026-07-01 02:00:00?unread", "PM-0500 b"),
+    ("2026-07-01 12:00:00", "2026-07-01 12:00:00?unread", "GMT+2 c"),
+    ("Wed Jul  1 12:00:00 2026", "Wed Jul  1 12:00:00 2026?unread", "+0200 d"),
+  ]))
+}
+
 test "a doubtful time is marked" with scenarios {
   with_tool(() => {
     expect_output("", "2026-11-01 01:30:00.5 web1 a", "2026-11-01T05:30:00.5Z?ambiguous web1 a")
