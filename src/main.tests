@@ -100,6 +100,60 @@ test "a time is marked if its zone or its half of the day can't be read" with sc
   ]))
 }
 
+// Ways to write two in the afternoon.
+const afternoons = [
+  "14:00:00",
+  "14:00:00 PM",
+  "02:00:00 PM",
+  "02:00:00PM",
+  "02:00:00 pm",
+  "02:00:00 p.m.",
+  "02:00:00  PM",
+  "02:00:00\u{202f}PM",
+]
+
+// Ways to write a zone, and the hour in UTC when it's two in the afternoon there.
+const zone_spellings = [
+  ("", 18),
+  ("Z", 14),
+  ("UTC", 14),
+  ("utc", 14),
+  ("(GMT)", 14),
+  ("UTC:10.0.0.1(5432)", 14),
+  ("UTC+02", 12),
+  ("GMT+2", 12),
+  ("GMT +2", 12),
+  ("UTC -05:00", 19),
+  ("+0200", 12),
+  ("+2:00", 12),
+  ("-0500", 19),
+  ("-05:00", 19),
+]
+
+test "however a time's ending is written, it's right or stays as it was" with scenarios {
+  (before, after) = each(("2026-07-01 ", ""), ("Wed Jul  1 ", " 2026"))
+  var cases = List<(Text, Int)>()
+  for clock in afternoons {
+    for gap in ["", " ", "  ", "\t"] {
+      for (spelling, hour) in zone_spellings {
+        cases.push(("{before}{clock}{after}{gap}{spelling} web1", hour))
+      }
+    }
+  }
+
+  with_tool(() => {
+    write_file("clocks", example_table + "host * eastern\n")
+    input = cases.map(((line, _)) => "{line}\n").join("")
+    output = run_command("clocks {each("", "--host web1")}", input: input).stdout.lines()
+    expect output.size == cases.size
+    for at, (line, hour) in cases {
+      if not output[at].starts_with("2026-07-01T{hour}:00:00Z") {
+        expect output[at].replace("?unread", "").replace("?unknown-host", "") == line
+      }
+    }
+  })
+}
+
 test "a doubtful time is marked" with scenarios {
   with_tool(() => {
     expect_output("", "2026-11-01 01:30:00.5 web1 a", "2026-11-01T05:30:00.5Z?ambiguous web1 a")
