@@ -58,7 +58,8 @@ Timestamps and hosts:
   filtering a log twice corrects it twice. With an offset, an unlisted host gets no correction or mark.
 - A clock that's wrong changes to and from daylight saving by its own time.
 - After a space, a signed number is only an offset if it's a quarter hour from -12:00 to +14:00.
-- After `AM` or `PM`, an offset needs a space, a plus or a colon. `PM-0500` and `PMZ` are hosts.
+- After `AM` or `PM`, an offset needs a space, a plus or a colon. `PM-0500` and `PMZ` are hosts
+  if the table lists them. Otherwise they're marked `?unread`, as is a zone after ctime's year.
 - Abbreviations such as EST aren't read. After a space, one counts as the host's name.
 - Host names ignore ASCII case and a final colon, and otherwise have to match in full.
 - A leap second stays `:60`, unless a clock's error moves it. Then it counts as the second before.

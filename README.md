@@ -67,6 +67,7 @@ passes through unchanged. Marks go right after the timestamp:
 | `?year` | The year is a guess | In the likeliest year |
 | `?skipped` | The clocks jumped over this time | By the offset before the jump |
 | `?unknown-host` | It's a local time, and its host isn't in the table | As it was written |
+| `?unread` | It seems to go on in a way that isn't read, such as `pm` or `GMT+2` | As it was written |
 | `?invalid` | There's no such date or time | As it was written |
 
 ## What's proved, and what's tested

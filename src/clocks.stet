@@ -140,6 +140,9 @@ pub fn Table.clock_of(self, name: [u8]) -> HostClock? {
   @hosts.get(name) else @hosts.get(any_host.bytes)
 }
 
+// Says whether the host has an entry of its own.
+pub fn Table.lists(self, name: [u8]) -> Bool { name != any_host.bytes and @hosts.has(name) }
+
 // Finds a zone of the table by its name, or makes one from a fixed offset such as +01:00.
 pub fn Table.zone_named(self, name: Str) -> Frozen<Zone>? {
   if @zones.get(name) is some(found) { return found }

@@ -37,6 +37,23 @@ pub fn Cursor.eat_one_of(edit self, choices: [Str]) -> Size? {
   none
 }
 
+// Reads the first of the choices that's there, in upper or lower case.
+pub fn Cursor.eat_any_case(edit self, choices: [Str]) -> Bool {
+  for choice in choices {
+    if @rest().first_items(choice.size).equals_no_case_ascii(choice) {
+      @at += choice.size
+      return true
+    }
+  }
+
+  false
+}
+
+// Java and JavaScript put a narrow space before AM and PM.
+pub fn Cursor.skip_blanks(edit self) {
+  while @eat_one_of([" ", "\t", "\u{202f}"]) is not none {}
+}
+
 pub fn Cursor.skip_digits(edit self) { @at = @text.skip(@at, digits) }
 
 // Reads exactly `width` digits.
@@ -71,4 +88,14 @@ pub fn Cursor.is_inside_token(self) -> Bool {
 // Says whether a host's name, such as "PM-db1" or "UTC.example", could go on from here.
 pub fn Cursor.is_inside_name(self) -> Bool {
   @is_inside_token() or @rest() is ['-' | '_' | '.', 'a'..='z' | 'A'..='Z' | '0'..='9', ..]
+}
+
+// Says whether the word so far is only the start of another, as in "PM-db1" or "pm2". A sign and a
+// digit don't count, since they may start an offset.
+pub fn Cursor.is_inside_word(self) -> Bool {
+  match @rest() {
+    ['-', next, ..] => next.is_letter()
+    ['_' | '.', next, ..] | [next, ..] => next.is_letter() or next.is_digit()
+    [] => false
+  }
 }

@@ -183,6 +183,12 @@ fn host_of(line: Line, stamp: Stamp, settings: Settings) -> List<u8> {
   settings.only_host else stamps.host_after(line.text, stamp).lower_ascii()
 }
 
+// A word such as "PM-05" is only sure to be a host's name if the table lists it.
+fn has_unread_ending(line: Line, stamp: Stamp, clocks: Table) -> Bool {
+  stamps.is_cut_short(line.text, stamp)
+    and not clocks.lists(stamps.host_after(line.text, stamp).lower_ascii())
+}
+
 // Says that the question has the line's own date and host.
 spec fn is_about(question: Question, line: Line, settings: Settings) -> Bool {
   opaque
@@ -226,6 +232,10 @@ spec fn describes(placing: Placing, line: Line, answer: Answer, settings: Settin
     return placing == :decided(Verdict { moment: none, doubt: :unknown_host })
   }
 
+  if has_unread_ending(line, stamp, settings.clocks) {
+    return placing == :decided(Verdict { moment: none, doubt: :unread })
+  }
+
   wall = LocalTime { date, time: time_of_day }
   match placing {
     :decided(verdict) => verdict.is_year_guessed == answer.is_guess and match stamp.offset {
@@ -261,6 +271,10 @@ fn place(line: Line, answer: Answer, settings: Settings) -> Placing {
       ..undecided,
       doubt: if answer.is_guess { none } else { :invalid },
     })
+
+  if has_unread_ending(line, stamp, settings.clocks) {
+    return :decided(Verdict { moment: none, doubt: :unread })
+  }
 
   if stamp.offset is some(offset) {
     moment = date.at(time_of_day) - offset - (clock?.error else 0s)

@@ -21,6 +21,7 @@ pub table Doubt | mark: Str {
   ambiguous     | "?ambiguous"
   skipped       | "?skipped"
   unknown_host  | "?unknown-host"
+  unread        | "?unread"
   invalid       | "?invalid"
 }
 
@@ -52,6 +53,7 @@ spec fn Rewrite.spelled_marks(self) -> [u8] {
     some(:ambiguous) => "?ambiguous"
     some(:skipped) => "?skipped"
     some(:unknown_host) => "?unknown-host"
+    some(:unread) => "?unread"
     some(:invalid) => "?invalid"
   }
 

@@ -100,6 +100,21 @@ test "a time is marked if its zone or its half of the day can't be read" with sc
   ]))
 }
 
+test "a word that only looks like the ending of a time isn't marked" with scenarios {
+  words = ["pm", "PM-05", "pm2", "PM-db1", "amber", "UTC.example", "gmt_2", "Zeus", "-05 degrees"]
+  with_tool(() => {
+    write_file("clocks", "host pm UTC\nhost pm-05 UTC\nhost * UTC\n")
+    expect_lines(
+      "--host a",
+      words.map(word => ("2026-07-01 02:00:00", "2026-07-01T02:00:00Z", word)),
+    )
+    expect_lines("--host a", [
+      ("2026-07-01 14:00:00", "2026-07-01T14:00:00Z", "am a"),
+      ("2026-07-01T14:00:00Z", "2026-07-01T14:00:00Z", "+1000 points"),
+    ])
+  })
+}
+
 // Ways to write two in the afternoon.
 const afternoons = [
   "14:00:00",

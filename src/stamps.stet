@@ -102,6 +102,36 @@ pub fn host_after(line: [u8], stamp: Stamp) -> [u8] {
   word.strip_suffix(":") else word
 }
 
+// Says whether the timestamp seems to go on with a zone or a half of the day, such as "GMT+2" or
+// "pm", that wasn't read. That would make its time wrong.
+pub fn is_cut_short(line: [u8], stamp: Stamp) -> Bool {
+  require stamp.span.end <= line.size
+
+  var cursor = Cursor { text: line, at: stamp.span.end }
+  cursor.skip_blanks()
+  if stamp.offset is not none {
+    return line[..stamp.span.end].last_items(3) is "UTC" | "GMT"
+      and cursor.rest() is ['+' | '-', '0'..='9', ..]
+  }
+
+  if cursor.eat_any_case(["am", "pm", "a.m.", "p.m."]) {
+    if 1 <= stamp.clock.hour <= 12 and not cursor.is_inside_word() { return true }
+    cursor.skip_blanks()
+  }
+
+  starts_with_zone(cursor)
+}
+
+fn starts_with_zone(take cursor: Cursor) -> Bool {
+  if cursor.eat("Z") or cursor.eat_any_case(["utc", "gmt", "(utc", "(gmt"]) {
+    return not cursor.is_inside_word()
+  }
+
+  if cursor.rest() is ['+' | '-', '0'..='9', ':', '0'..='9', ..] { return true }
+  offset = read_numeric_offset(edit cursor, needs_minutes: true) else return false
+  is_in_use(offset) and not cursor.is_inside_name()
+}
+
 fn read_stamp(line: [u8], start: Size) -> Stamp? {
   claim if result is some(stamp) { stamp.fits(line) }
   claim if result is some(stamp) { stamp.span.start == start and stamp.is_timestamp_in(line) }
