@@ -68,6 +68,12 @@ test "a leap second that a clock's error moves counts as the second before" with
   ]))
 }
 
+test "a 60th second that can't be a leap second is invalid" with scenarios {
+  with_tool(() => expect_lines("", [
+    ("2026-07-01 12:34:60", "2026-07-01 12:34:60?invalid", "web1 a"),
+  ]))
+}
+
 test "the output's zone can be chosen" with scenarios {
   with_tool(() => {
     input = "2026-11-01T05:59:59Z a\n2026-11-01T06:00:00Z a\n"
