@@ -138,6 +138,24 @@ test "a time is right unless it's marked, and is only marked for a reason" (
   }
 }
 
+test "a 60th second only exists at the end of a month in UTC, by the host's own clock" {
+  host = each(Host.all)
+  midnight = moment(each("2026-12-01T00:00:00Z", "2027-01-01T00:00:00Z", "2027-03-01T00:00:00Z"))
+  style = each(Style.local, Style.zoned)
+  event = Event { host, gap: :nothing, is_late: false, style, fraction: :zeros }
+  for minutes in [-1440, -300, -60, -1, 0, 1, 60, 300, 1440] {
+    truth = midnight - 1s + 1m * minutes - host.error
+    line = written(event, truth).replace(":59.000", ":60.000")
+    expected = if minutes != 0 {
+      line.replace(" {host.name}", "?invalid {host.name}")
+    } else {
+      wanted(event, truth, "").replace("23:59:59", "23:59:60")
+    }
+
+    expect filtered([line.into_bytes()], 0, none)[0].utf8_lossy() == expected
+  }
+}
+
 const samples = [
   "<34>Nov  1 01:30:00.25 web1 a\n",
   "[Sun Nov 01 01:30:00 PM UTC 2026] db1: a\r\n",
