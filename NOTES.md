@@ -63,6 +63,7 @@ Timestamps and hosts:
 - Abbreviations such as EST aren't read. After a space, one counts as the host's name.
 - Host names ignore ASCII case and a final colon, and otherwise have to match in full.
 - A leap second stays `:60`, unless a clock's error moves it. Then it counts as the second before.
+  A `:60` that isn't at the end of a month in UTC, by its host's clock, is `?invalid`.
 - A time that would come out beyond the years 0 to 9999 stays as it was, marked `?invalid`.
 - A zone is defined above the lines that use it. Its changes are in order, at least two days apart.
 

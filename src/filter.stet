@@ -114,7 +114,7 @@ pub fn Filter.next(edit self) -> List<u8>? {
     number = old @sent.size
     any verdict: Verdict {
       hours.is_fair(verdict, number, @hours.history, @hours.jitter)
-        and conveys(@sent[number].rewrite, verdict, @settings.output_zone)
+        and conveys(@sent[number].rewrite, @sent[number].line, verdict, @settings.output_zone)
     }
   }
 
@@ -292,11 +292,11 @@ fn place(line: Line, answer: Answer, settings: Settings) -> Placing {
 }
 
 // Says that the rewrite shows the verdict's moment with all of its marks, or else shows no time.
-spec fn conveys(rewrite: Rewrite, verdict: Verdict, output_zone: Zone) -> Bool {
+spec fn conveys(rewrite: Rewrite, line: Line, verdict: Verdict, output_zone: Zone) -> Bool {
   has_marks = rewrite.is_year_guessed == verdict.is_year_guessed and rewrite.doubt == verdict.doubt
   moment = verdict.moment else return rewrite.shown is none and has_marks
-  shown =
-    rewrite.shown else return rewrite.doubt == :invalid and is_beyond_calendar(moment, output_zone)
+  may_not_exist = is_beyond_calendar(moment, output_zone) or line.stamp?.clock.second == 60
+  shown = rewrite.shown else return rewrite.doubt == :invalid and may_not_exist
   has_marks and is_local_time(shown, moment, output_zone)
 }
 
@@ -311,21 +311,33 @@ spec fn is_local_time(shown: ZonedTime, moment: Moment, rules: Zone) -> Bool {
 }
 
 fn rewrite_for(line: Line, verdict: Verdict, settings: Settings) -> Rewrite {
-  claim conveys(result, verdict, settings.output_zone)
+  claim conveys(result, line, verdict, settings.output_zone)
   claim if result.shown?.is_leap_second == true { line.stamp?.clock.second == 60 }
 
   Verdict { is_year_guessed, doubt, .. } = verdict
   moment = verdict.moment else return Rewrite { shown: none, is_year_guessed, doubt }
-  shown = in_zone(moment, settings.output_zone, keeps_leap_second(line, settings))
-    else return Rewrite { shown: none, doubt: :invalid }
+  invalid = Rewrite { shown: none, doubt: :invalid }
+  if is_false_leap_second(line, moment, settings) { return invalid }
+
+  // A clock's error moves a leap second to a minute that had none.
+  keeps_leap_second = leap_second_error(line, settings) == 0s
+  shown = in_zone(moment, settings.output_zone, keeps_leap_second) else return invalid
   Rewrite { shown, is_year_guessed, doubt }
 }
 
-// A clock's error moves a leap second to a minute that had none.
-fn keeps_leap_second(line: Line, settings: Settings) -> Bool {
-  stamp = line.stamp else return false
-  if not stamp.clock.is_leap_second() { return false }
-  (settings.clocks.clock_of(host_of(line, stamp, settings))?.error else 0s) == 0s
+// Returns its clock's error if the line shows a 60th second.
+fn leap_second_error(line: Line, settings: Settings) -> Duration? {
+  stamp = try line.stamp
+  if not stamp.clock.is_leap_second() { return none }
+  settings.clocks.clock_of(host_of(line, stamp, settings))?.error else 0s
+}
+
+// A leap second can only follow the last second of a month in UTC, as the host's clock has it.
+fn is_false_leap_second(line: Line, moment: Moment, settings: Settings) -> Bool {
+  on_clock = moment + (leap_second_error(line, settings) else return false)
+  date = time.date(on_clock)
+  date.day != time.days_in_month(date.year, date.month)
+    or on_clock - on_clock.round_down(24h) != 24h - 1s
 }
 
 // Returns none if the year there wouldn't have four digits.
