@@ -216,26 +216,26 @@ fn year_question(line: Line, settings: Settings) -> Question? {
 }
 
 // Says that a guess stays one, and that a listed host's time comes with that host and all its
-// readings. The only other time that has no doubt is an unlisted host's with an offset.
+// readings. The only other time that has no doubt is an unlisted host's with an offset. A timestamp
+// that gets no time has a mark which is true of it.
 spec fn describes(placing: Placing, line: Line, answer: Answer, settings: Settings) -> Bool {
   opaque
 
   stamp = line.stamp else return placing is :decided(Verdict { moment: none, .. })
-  (some(date), some(time_of_day)) = (answer.date, stamp.clock.time_of_day())
-    else return placing is :decided(verdict)
-      and verdict.moment is none
-      and (verdict.doubt is not none or verdict.is_year_guessed)
-
   host = host_of(line, stamp, settings)
   clock = settings.clocks.clock_of(host)
-  if clock is none and stamp.offset is none {
-    return placing == :decided(Verdict { moment: none, doubt: :unknown_host })
+  if placing is :decided(Verdict { moment: none, doubt, is_year_guessed }) {
+    return match doubt {
+      some(:invalid) => not stamp.can_exist()
+      some(:unknown_host) => clock is none and stamp.offset is none
+      some(:unread) => has_unread_ending(line, stamp, settings.clocks)
+      none => answer.date is none and is_year_guessed
+      else => false
+    }
   }
 
-  if has_unread_ending(line, stamp, settings.clocks) {
-    return placing == :decided(Verdict { moment: none, doubt: :unread })
-  }
-
+  (some(date), some(time_of_day)) = (answer.date, stamp.clock.time_of_day()) else return false
+  if has_unread_ending(line, stamp, settings.clocks) { return false }
   wall = LocalTime { date, time: time_of_day }
   match placing {
     :decided(verdict) => verdict.is_year_guessed == answer.is_guess and match stamp.offset {
@@ -262,20 +262,13 @@ fn place(line: Line, answer: Answer, settings: Settings) -> Placing {
   stamp = line.stamp else return :decided(undecided)
   source = Source { host: host_of(line, stamp, settings), is_year_guessed: answer.is_guess }
   clock = settings.clocks.clock_of(source.host)
-  if clock is none and stamp.offset is none and stamp.can_exist() {
-    return :decided(Verdict { moment: none, doubt: :unknown_host })
-  }
+  if not stamp.can_exist() { return left_as_it_was(:invalid) }
+  if clock is none and stamp.offset is none { return left_as_it_was(:unknown_host) }
+  if has_unread_ending(line, stamp, settings.clocks) { return left_as_it_was(:unread) }
 
-  (some(date), some(time_of_day)) = (answer.date, stamp.clock.time_of_day())
-    else return :decided(Verdict {
-      ..undecided,
-      doubt: if answer.is_guess { none } else { :invalid },
-    })
-
-  if has_unread_ending(line, stamp, settings.clocks) {
-    return :decided(Verdict { moment: none, doubt: :unread })
-  }
-
+  // This is February 29, with no leap year to put it in.
+  date = answer.date else return :decided(Verdict { moment: none, is_year_guessed: true })
+  time_of_day = stamp.clock.time_of_day() else panic("the time can exist")
   if stamp.offset is some(offset) {
     moment = date.at(time_of_day) - offset - (clock?.error else 0s)
     if clock is none { return :decided(Verdict { ..undecided, moment }) }
@@ -290,6 +283,8 @@ fn place(line: Line, answer: Answer, settings: Settings) -> Placing {
       :decided(Verdict { ..undecided, moment: by_old_offset, doubt: :skipped })
   }
 }
+
+fn left_as_it_was(doubt: Doubt) -> Placing { :decided(Verdict { moment: none, doubt }) }
 
 // Says that the rewrite shows the verdict's moment with all of its marks, or else shows no time.
 spec fn conveys(rewrite: Rewrite, line: Line, verdict: Verdict, output_zone: Zone) -> Bool {
