@@ -60,6 +60,13 @@ test "a local time is read in its host's zone, and the clock's error is correcte
   })
 }
 
+test "a listed host is corrected even if its name isn't ASCII" with scenarios {
+  with_tool(() => {
+    write_file("clocks", "host сервер UTC fast 1h\n")
+    expect_output("", "2026-07-01T12:00:00Z сервер a", "2026-07-01T11:00:00Z сервер a")
+  })
+}
+
 test "a leap second that a clock's error moves counts as the second before" with scenarios {
   with_tool(() => expect_lines("", [
     ("2016-12-31T23:59:60Z", "2016-12-31T23:59:60Z", "web1 a"),
