@@ -67,6 +67,21 @@ test "a listed host is corrected even if its name isn't ASCII" with scenarios {
   })
 }
 
+test "any name that the table takes finds its own entry" with scenarios {
+  name = each("a", "Z9", "7", "é", "_", "[", "(", "-", ":", "::1") + each("db", "DB.x", "]", "db:")
+  written = name.trim_suffix(":") + each("", ":")
+  with_tool(() => {
+    write_file("clocks", "host {name} UTC fast 1h\nhost * UTC\n")
+    expect_lines("", [
+      ("2026-07-01T12:00:00Z", "2026-07-01T11:00:00Z", "{written} a"),
+      ("2026-07-01 12:00:00", "2026-07-01T11:00:00Z", "{written} b"),
+      ("2026-07-01 12:00:00", "2026-07-01 12:00:00?unknown-host", "[core:error] c"),
+      ("2026-07-01 12:00:00", "2026-07-01 12:00:00?unknown-host", "* d"),
+    ])
+    expect_lines("--host={written}", [("2026-07-01 12:00:00", "2026-07-01T11:00:00Z", "e")])
+  })
+}
+
 test "a leap second that a clock's error moves counts as the second before" with scenarios {
   with_tool(() => expect_lines("", [
     ("2016-12-31T23:59:60Z", "2016-12-31T23:59:60Z", "web1 a"),
