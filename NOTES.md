@@ -61,7 +61,8 @@ Timestamps and hosts:
 - After `AM` or `PM`, an offset needs a space, a plus or a colon. `PM-0500` and `PMZ` are hosts
   if the table lists them. Otherwise they're marked `?unread`, as is a zone after ctime's year.
 - Abbreviations such as EST aren't read. After a space, one counts as the host's name.
-- Host names ignore ASCII case and a final colon, and otherwise have to match in full.
+- Host names ignore ASCII case and a final colon, and otherwise have to match in full. `*` only
+  covers a name that starts with an ASCII letter or a digit.
 - A leap second stays `:60`, unless a clock's error moves it. Then it counts as the second before.
   A `:60` that isn't at the end of a month in UTC, by its host's clock, is `?invalid`.
 - A time that would come out beyond the years 0 to 9999 stays as it was, marked `?invalid`.

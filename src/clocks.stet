@@ -78,7 +78,7 @@ fn Entries.add_change(edit self, name: Str, at: Moment, offset: Duration) {
 }
 
 fn Entries.add_host(edit self, name: Str, zone_name: Str, error: Duration) {
-  key = name.bytes.lower_ascii()
+  key = host_key(name)
   if @hosts.has(key) { fail Mistake.repeated_host }
   if not @zones.has(zone_name) { fail Mistake.unknown_zone }
   @hosts[key] = HostEntry { zone_name, error }
@@ -134,7 +134,17 @@ pub fn HostClock.true_time(self, wall: LocalTime) -> LocalResult {
   }
 }
 
-// `name` is in lower case.
+// Every spelling of a host's name has the same key, in the table, in a log or in an option.
+pub fn host_key(name: [u8]) -> List<u8> { (name.strip_suffix(":") else name).lower_ascii() }
+
+// Returns the key of the host that a line's word names. It's empty for a word such as "[error]",
+// unless that's listed.
+pub fn Table.host_named(self, word: [u8]) -> List<u8> {
+  key = host_key(word)
+  if key is ['a'..='z' | '0'..='9', ..] or @lists(key) { key } else { [] }
+}
+
+// `name` is a key.
 pub fn Table.clock_of(self, name: [u8]) -> HostClock? {
   if name.is_empty() { return none }
   @hosts.get(name) else @hosts.get(any_host.bytes)

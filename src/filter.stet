@@ -3,7 +3,7 @@ part proofs/filter
 
 import time
 import zone { LocalTime, Zone }
-import ./clocks { Table }
+import ./clocks { Table, host_key }
 import ./dating { YearlessDate }
 import ./hours { Hours, Placing, Source, Verdict }
 import ./lines { Doubt, Line, Rewrite, ZonedTime }
@@ -15,7 +15,7 @@ import ./years { Answer, Dated, Hints, Question, Record, Years }
 pub data Settings {
   clocks: Table,
   output_zone: Frozen<Zone>,
-  only_host: List<u8>? = none,  // in lower case
+  only_host: List<u8>? = none,  // as its key
   patience: Patience,
   jitter: Jitter,
   hints: Hints,
@@ -180,13 +180,13 @@ pub fn Filter.close(edit self) {
 }
 
 fn host_of(line: Line, stamp: Stamp, settings: Settings) -> List<u8> {
-  settings.only_host else stamps.host_after(line.text, stamp).lower_ascii()
+  settings.only_host else settings.clocks.host_named(stamps.word_after(line.text, stamp))
 }
 
 // A word such as "PM-05" is only sure to be a host's name if the table lists it.
 fn has_unread_ending(line: Line, stamp: Stamp, clocks: Table) -> Bool {
   stamps.is_cut_short(line.text, stamp)
-    and not clocks.lists(stamps.host_after(line.text, stamp).lower_ascii())
+    and not clocks.lists(host_key(stamps.word_after(line.text, stamp)))
 }
 
 // Says that the question has the line's own date and host.

@@ -4,7 +4,7 @@ import io
 import sockets
 import system
 import time
-import ./clocks { InvalidTable, Table }
+import ./clocks { InvalidTable, Table, host_key }
 import ./filter { Filter, Settings }
 import ./progress { Jitter }
 import ./stream { OutputLost }
@@ -42,7 +42,7 @@ fn read_settings(options: Options) -> Settings {
     message: "--to: {options.to} is neither an offset nor a zone in the table",
   }
 
-  only_host = options.host.map(name => name.bytes.lower_ascii())
+  only_host = options.host.map(name => host_key(name))
   if only_host is some(name) and clocks.clock_of(name) is none {
     fail BadSetup { message: "--host: {name.utf8_lossy()} isn't in the table" }
   }

@@ -90,16 +90,14 @@ fn access_log_start(line: [u8]) -> Size? {
 }
 
 // Returns the word after the timestamp, which is where syslog names the host. It may be empty.
-pub fn host_after(line: [u8], stamp: Stamp) -> [u8] {
+pub fn word_after(line: [u8], stamp: Stamp) -> [u8] {
   require stamp.span.end <= line.size
 
   var cursor = Cursor { text: line, at: stamp.span.end }
   cursor.eat("]")
   cursor.eat(":")
   if not (cursor.eat(" ") or cursor.eat("\t")) { return [] }
-  word = cursor.rest().words().first() else return []
-  if not (word[0].is_letter() or word[0].is_digit()) { return [] }
-  word.strip_suffix(":") else word
+  cursor.rest().words().first() else return []
 }
 
 // Says whether the timestamp seems to go on with a zone or a half of the day, such as "GMT+2" or

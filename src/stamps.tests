@@ -1,4 +1,5 @@
 import zone
+import ./clocks
 
 // Returns the part of the line that is taken for its timestamp.
 fn found(line: Str) -> Text? {
@@ -85,7 +86,9 @@ test "a signed number after a space is only an offset if a zone could have it" {
   }
 }
 
-fn host(line: Str) -> Text? { host_after(line, try find(line)).utf8_lossy() }
+fn host(line: Str) -> Text? {
+  clocks.Table.parse("").host_named(word_after(line, try find(line))).utf8_lossy()
+}
 
 test "the host is the word after the timestamp" {
   expect host(
@@ -96,7 +99,7 @@ test "the host is the word after the timestamp" {
 
 test "a host's name may begin like a part of a timestamp" {
   name = each("PM-db1", "PM-05", "AM-2024", "AMZ", "AM_2", "UTC.example", "GMT-box")
-  expect host("Nov  1 01:30:00 {name} a") == name
+  expect host("Nov  1 01:30:00 {name} a") == name.lower_ascii()
 }
 
 test "text that only begins like a timestamp isn't one" {
