@@ -32,6 +32,10 @@ seconds = [f"01:{34 - i // 60:02}:{59 - i % 60:02}" for i in range(300)]
 log = "".join(f"2026-11-01 {second} a\n" * 500 for second in seconds)
 assert run(log) == "".join(f"2026-11-01T05{second[2:]}Z?ambiguous a\n" * 500 for second in seconds)
 
+# Many lines that wait, and then many with an offset that are a little earlier and settle nothing.
+log = "2026-11-01 01:59:00 a\n" * 70_000 + "2026-11-01T06:58:00Z a\n" * 100_000
+assert run(log) == "2026-11-01T05:59:00Z?ambiguous a\n" * 70_000 + "2026-11-01T06:58:00Z a\n" * 100_000
+
 # One huge line, most of which is its fraction.
 digits = "0123456789" * 2_000_000
 assert run(f"2026-07-01 12:00:00.{digits} a") == f"2026-07-01T16:00:00.{digits}Z a"
