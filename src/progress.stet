@@ -16,11 +16,13 @@ pub data Finding { line: Int, moment: Moment? }
 pub type Jitter = Duration where it >= 0s, "can't be negative"
 
 // `reached` is the latest moment that the host has certainly got to.
+// Only a line from before `settling_limit` can settle an open one, so others needn't search them.
 // `seen` has the readings of all the host's lines so far, by their numbers.
 pub type Progress {
   pub readonly jitter: Jitter,
   reached: Moment? = none,
   open: Deque<Open> = Deque(),
+  settling_limit: Moment? = none,
   pub readonly seen: ProofOnly<SpecMap<Int, Readings>> = proof_only(SpecMap()),
 }
   claim are_seen(@open.into_list(), @seen)
@@ -134,12 +136,19 @@ pub fn Progress.add(edit self, line: Int, readings: Readings) -> List<Finding> {
   reached = @reached else readings.first
   if readings.second < reached - @jitter { return @add_out_of_order(line, readings) }
 
-  var findings = settle_earlier(edit @open, readings.second, @jitter)
+  var findings = List<Finding>()
+  if @settling_limit is some(limit) and readings.second < limit {
+    findings = settle_earlier(edit @open, readings.second, @jitter)
+    @settling_limit = readings.second
+  }
+
   earliest = if readings.first < reached - @jitter { readings.second } else { readings.first }
   if earliest == readings.second {
     findings.push(Finding { line, moment: earliest })
   } else {
     @open.push_back(Open { line, readings })
+    own_limit = readings.second - @jitter
+    @settling_limit = max(@settling_limit else own_limit, own_limit)
   }
 
   // Once the host is past a line's second reading, nothing that it writes can rule that out.
