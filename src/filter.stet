@@ -329,7 +329,8 @@ fn leap_second_error(line: Line, settings: Settings) -> Duration? {
 
 // A leap second can only follow the last second of a month in UTC, as the host's clock has it.
 fn is_false_leap_second(line: Line, moment: Moment, settings: Settings) -> Bool {
-  on_clock = moment + (leap_second_error(line, settings) else return false)
+  error = leap_second_error(line, settings) else return false
+  on_clock = moment + error
   date = time.date(on_clock)
   date.day != time.days_in_month(date.year, date.month)
     or on_clock - on_clock.round_down(24h) != 24h - 1s

@@ -5,6 +5,8 @@ import time { Date }
 import ./dating { Evidence, YearlessDate, max_silent_days }
 import ./waiting { Patience, Queue }
 
+const first_day_of_1971 = 365
+
 // A line's date. It's none for a line with no usable timestamp, or if no year can even be guessed.
 pub data Answer { date: Date?, is_guess: Bool = false }
 
@@ -13,11 +15,10 @@ pub data Question { host: List<u8>, date: YearlessDate, year: Int? }
 
 // Such a line keeps its own date, but says nothing of when the others were written.
 fn Question.is_from_unset_clock(self) -> Bool {
-  date = @date.in_year(@year else return false) else return false
+  year = @year else return false
+  date = @date.in_year(year) else return false
   @date.true_day(date) < first_day_of_1971
 }
-
-const first_day_of_1971 = 365
 
 // How many days the log had lasted by some line. Unlike that line's date, it needs no year.
 type Age = Int
