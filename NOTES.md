@@ -11,10 +11,31 @@
   fractional one would change the fraction's digits.
 - **Are logs merged, or joined end to end?** They're taken to be roughly in time order. If one host's
   log ends on December 31 and the next one's starts on January 1, that's read as New Year. Run such
-  logs separately. Likewise, a silence of a whole year can't be seen without another line to show it.
+  logs separately.
+- **Is a jump of a year a silence, or a wrong clock?** It's taken for a wrong clock. So after web1 on
+  2026-06-01 and web2 on 2027-06-01, with nothing between, web1's `Jun  2` is in 2026 with no mark.
+  Marking it would also mark a good host's lines whenever another's clock has the wrong year.
 - **Does `--year` outrank a line's own year?** It's taken to say only where the log starts. So once a
   line has shown that year or a later one, a date that's far from it is a marked guess. A first line
   with a wrong year in the future therefore leaves the lines after it marked.
+- **Which dates show an unset clock?** Only 1970 and before. A device that starts at 2000-01-01 is
+  believed, and can put the lines near it in 2000 with no mark, despite `--year`. Any line could
+  instead be doubted if it's years from `--year`.
+- **Should a time outside the table's years be marked?** The first and last offsets hold for good,
+  so with a table for 2026, July 2025 is an hour out with no mark. The table could name its range.
+- **Should zone abbreviations be read?** With `--host` or `host *`, `12:00:00 PDT` is read in the
+  host's zone with no mark, and so is a bare ` +02`. They can't be told from `GET` or a message's
+  number unless the table lists them.
+- **Where does a timestamp end, if a message could be its ending?** ` -1000 credits` and an attached
+  `-12-worker` are read as offsets, and a last CSV field `,42` as a fraction. A year after a syslog
+  time with no weekday is left as message. An option that names the log's format would settle these.
+- **Where may an access log's timestamp be?** In the first brackets of any line that isn't indented
+  and has no other timestamp, even if it's only quoted there. A client's address could be required.
+- **May the tool be given its own output?** It doesn't read its marks, so a time with `?year` counts
+  as sure evidence for other lines, and a clock's error is corrected twice.
+- **May old hosts be forgotten?** Each different word after a timestamp is kept as a host, in 100 to
+  250 bytes. If that word is a request's id, memory grows for as long as the run lasts, unless
+  `--host` is given. A limit would cost quiet hosts their evidence.
 
 ## Rules that must always hold
 1. Every line comes out once, in the order that it went in.
@@ -54,12 +75,13 @@ The repeated hour:
 
 Timestamps and hosts:
 - A comma before a fraction becomes a point. Digits between two commas are a CSV field, and stay.
-- An offset on the line overrides the host's zone, but the clock's error is still corrected. So
-  filtering a log twice corrects it twice. With an offset, an unlisted host gets no correction or mark.
+- An offset on the line overrides the host's zone, but the clock's error is still corrected. With
+  an offset, an unlisted host gets no correction or mark.
 - A clock that's wrong changes to and from daylight saving by its own time.
 - After a space, a signed number is only an offset if it's a quarter hour from -12:00 to +14:00.
-- After `AM` or `PM`, an offset needs a space, a plus or a colon. `PM-0500` and `PMZ` are hosts
-  if the table lists them. Otherwise they're marked `?unread`, as is a zone after ctime's year.
+- After `AM` or `PM`, an offset needs a space, a plus or a colon. `PM-0500` and `PMZ` aren't read.
+- `?unread` is for `am`, `pm`, `Z`, `UTC`, `GMT` or an offset that follows a time without being read,
+  as after ctime's year. A word that the table lists is a host, and gets no such mark.
 - Abbreviations such as EST aren't read. After a space, one counts as the host's name.
 - Host names ignore ASCII case and a final colon, and otherwise have to match in full. `*` only
   covers a name that starts with an ASCII letter or a digit.
@@ -70,4 +92,5 @@ Timestamps and hosts:
 
 Waiting:
 - `--wait` counts only time spent waiting for input, so a slow reader of the output changes nothing.
-- SIGINT, SIGTERM and SIGHUP end the input where it is, even inside a line. What was read goes out.
+- SIGINT, SIGTERM and SIGHUP end the input where it is, even inside a line. What was read goes out,
+  and a cut line is read as it stands. Output that isn't taken within 5 seconds of the signal is lost.

@@ -76,7 +76,8 @@ These are proved, for runs that don't panic. Each says where its proof stops.
 
 - **Every line comes out once and in order, and nothing else is printed.** That's about the bytes
   read and written, however they arrive. After a signal or a failed read, it holds for all that was
-  read. It says nothing once a write has failed, or if a file changes while it's read.
+  read. It says nothing once a write has failed, if a file changes while it's read, or if the
+  output's reader stalls for 5 seconds after a signal, which ends the tool.
 - **Only the timestamp changes.** The text that's replaced has the shape of a timestamp, stands
   where one may, and cuts no word in two (src/shapes.stet). A message that looks like the end of
   one, as ` -1000` looks like an offset, counts as part of it. That a timestamp is found at all is
@@ -90,7 +91,8 @@ These are proved, for runs that don't panic. Each says where its proof stops.
   settled whenever it can be is only tested.
 - **A time is shown without `?year` only if its year has a source:** the line itself, `--year`, or a
   line that was already sure. That line is within 7 days, or within 182 if it's the same host's or
-  in the same year. Which lines `--year` applies to, and which sure line is used, are only tested.
+  in the same year. Any sure line in the log would meet the claim. So which one is used, and that
+  it's recent and from a clock that was set, are only tested, as is which lines `--year` applies to.
 - **The rule for years** gives a line its real date if that's within a week of the host's line that
   the rule is given, even across New Year (in the years 1 to 9998).
 - **A doubtful line holds up the log only briefly.** Whenever the tool waits for input, it has
@@ -101,10 +103,13 @@ These are proved, for runs that don't panic. Each says where its proof stops.
 Also only tested:
 - Reading the numbers in a timestamp, the host's name, the table and the options. The proofs take
   these as they were read.
-- Guessed years, leap seconds, allowing for a clock that's days out when dating its lines, the time
-  shown with `?skipped`, and which mark a timestamp gets when it isn't converted.
+- Guessed years, leap seconds, allowing for a clock that's days out when dating its lines, and the
+  time shown with `?skipped`.
+- Which timestamps are `?unread` or `?invalid`. A timestamp that's left as it was is proved to have
+  a mark, but the claims use the code's own tests for those two.
 - Signals, the exit codes for errors, and that no input makes the tool panic. That a waiting line is
   still in its queue when it's settled is checked at run time.
 
 src/histories.tests makes up zones, clocks and logs whose true times are known, and compares the
-whole output with them. The scripts in test/ run the built tool on large logs and real pipes.
+whole output with them. src/calendars.tests does that for logs that last for years. The scripts in
+test/ run the built tool on large logs and real pipes.
