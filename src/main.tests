@@ -4,6 +4,16 @@ import server/scenarios { CommandResult, HostProcess, run_command, start_command
 
 const example_table: Str = embed "../example/clocks.txt"
 
+const table_for_2026 = """
+  zone eastern -05:00
+  change eastern 2026-03-08T07:00:00Z -04:00
+  change eastern 2026-11-01T06:00:00Z -05:00
+  host web1 eastern
+  host db1 eastern fast 90s
+  host gate UTC
+
+  """
+
 const extreme_table = """
   zone z +23:59
   change z 0000-01-01T00:00:00Z -23:59
@@ -215,6 +225,23 @@ fn expect_lines(arguments: Str, cases: [(Str, Str, Str)]) {
     cases.map(((before, _, rest)) => "{before} {rest}\n").join(""),
     cases.map(((_, after, rest)) => "{after} {rest}\n").join(""),
   )
+}
+
+test "a local time is marked if its host wrote it in a year that the table lacks" with scenarios {
+  with_tool(() => {
+    write_file("clocks", table_for_2026)
+    expect_lines("", [
+      ("2025-07-01 12:00:00", "2025-07-01T17:00:00Z?outside-table", "web1 a"),
+      ("2025-12-31 23:59:59.50", "2026-01-01T04:59:59.50Z?outside-table", "web1 b"),
+      ("2026-01-01 00:00:00", "2026-01-01T04:58:30Z", "db1 c"),
+      ("2026-07-01 12:00:00", "2026-07-01T16:00:00Z", "web1 d"),
+      ("2026-12-31 23:59:59", "2027-01-01T04:59:59Z", "web1 e"),
+      ("Jan  1 00:00:01", "2027-01-01T05:00:01Z?outside-table", "web1 f"),
+      ("2027-07-01 12:00:00 -0400", "2027-07-01T16:00:00Z", "web1 g"),
+      ("2027-07-01 16:00:05", "2027-07-01T16:00:05Z", "gate h"),
+      ("2027-07-01 12:00:10", "2027-07-01 12:00:10?unknown-host", "stranger i"),
+    ])
+  })
 }
 
 test "the repeated hour is settled by the same host's lines, and no other's" with scenarios {
