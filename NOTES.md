@@ -21,8 +21,6 @@
 - **Which dates show an unset clock?** Only 1970 and before. A device that starts at 2000-01-01 is
   believed, and can put the lines near it in 2000 with no mark, despite `--year`. Any line could
   instead be doubted if it's years from `--year`.
-- **Should a time outside the table's years be marked?** The first and last offsets hold for good,
-  so with a table for 2026, July 2025 is an hour out with no mark. The table could name its range.
 - **Should zone abbreviations be read?** With `--host` or `host *`, `12:00:00 PDT` is read in the
   host's zone with no mark, and so is a bare ` +02`. They can't be told from `GET` or a message's
   number unless the table lists them.
@@ -46,6 +44,7 @@
 5. A missing year comes from the surrounding lines or from me, and New Year is noticed. A year that
    was only guessed is marked.
 6. A doubtful line holds up the log only briefly.
+7. A local time in a year that its zone doesn't cover never goes out unmarked.
 
 ## Other rules
 Years:

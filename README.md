@@ -48,7 +48,8 @@ be read, and with 3 if output was lost.
     host   db1  eastern fast 90s                  # or slow, in whole seconds
     host   *    UTC                               # every other host, if you like
 
-The last change stays in force for good, so list all that your logs cover.
+A zone covers the years from its first change's to its last change's, by their dates in UTC, or all
+years if it has no changes. In other years its first or last offset is used, and the time is marked.
 
 ## Timestamps
 
@@ -66,6 +67,7 @@ passes through unchanged. Marks go right after the timestamp:
 | `?ambiguous` | It's in a repeated hour, and its host's lines don't say which | The earlier one |
 | `?year` | The year is a guess | In the likeliest year |
 | `?skipped` | The clocks jumped over this time | By the offset before the jump |
+| `?outside-table` | It's a local time, written in a year that its zone doesn't cover. This follows any other mark | By the zone's first or last offset |
 | `?unknown-host` | It's a local time, and its host isn't in the table | As it was written |
 | `?unread` | It seems to go on in a way that isn't read, such as `pm` or `GMT+2` | As it was written |
 | `?invalid` | There's no such date or time | As it was written |

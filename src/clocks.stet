@@ -3,8 +3,11 @@ import time
 import zone { LocalResult, LocalTime, Zone }
 import ./stamps
 
+// The years for which the table has all of a zone's changes. Both ends are included.
+pub data Coverage { first: time.Year, last: time.Year }
+
 // `error` is how far the clock is ahead. It's whole seconds, so correcting it changes no fraction.
-pub data HostClock { zone: Frozen<Zone>, error: Duration }
+pub data HostClock { zone: Frozen<Zone>, coverage: Coverage, error: Duration }
 
 pub type Table { zones: Map<Text, Frozen<Zone>>, hosts: Map<List<u8>, HostClock> }
 
@@ -44,7 +47,8 @@ pub fn Table.parse(text: Str) -> Table {
   for name, entry in entries.zones { built.zones[name] = Frozen.of(entry.build()) }
   for name, entry in entries.hosts {
     rules = built.zones.get(entry.zone_name) else panic("a host's zone is checked as it's read")
-    built.hosts[name] = HostClock { zone: rules, error: entry.error }
+    coverage = entries.zones[entry.zone_name].coverage()
+    built.hosts[name] = HostClock { zone: rules, coverage, error: entry.error }
   }
 
   built
@@ -99,6 +103,13 @@ fn parse_error(text: Str) -> Duration {
 
 fn ZoneEntry.build(self) -> Zone {
   Zone.from_changes(zone_offset(@first), @changes.map(((at, offset)) => (at, zone_offset(offset))))
+}
+
+fn ZoneEntry.coverage(self) -> Coverage {
+  (some((first, _)), some((last, _))) = (@changes.first(), @changes.last())
+    else return Coverage { first: 0, last: 9999 }
+
+  Coverage { first: time.date(first).year, last: time.date(last).year }
 }
 
 fn zone_offset(offset: Duration) -> zone.Offset {

@@ -34,6 +34,19 @@ test "a star stands for every host that isn't listed" {
   expect parsed.clock_of("") is none
 }
 
+fn coverage_of(entries: Str) -> Coverage? {
+  Table.parse("zone z -05:00\nhost a z\n{entries}").clock_of("a")?.coverage
+}
+
+test "a zone covers the years of its changes, by their dates in UTC" {
+  expect coverage_of("") == Coverage { first: 0, last: 9999 }
+  expect coverage_of("change z 2025-12-31T20:00:00-05:00 -04:00")
+    == Coverage { first: 2026, last: 2026 }
+  expect coverage_of(
+    "change z 2020-06-01T00:00:00Z +09:00\nchange z 2027-01-01T02:00:00+09:00 +08:00"
+  ) == Coverage { first: 2020, last: 2026 }
+}
+
 fn mistake_in(entry: Str) -> Mistake? {
   start = "zone z +01:00\nchange z 2026-03-29T01:00:00Z +02:00\n\nhost a z\n"
   _ = Table.parse(start + entry) catch e {

@@ -1,7 +1,7 @@
 // Takes lines in, and gives them back in the same order once their times are decided.
 part proofs/filter
 
-import time
+import time { Date }
 import zone { LocalTime, Zone }
 import ./clocks { Table, host_key }
 import ./dating { YearlessDate }
@@ -28,11 +28,13 @@ pub spec fn Sent.text(self) -> [u8] { @line.with_rewrite(@rewrite) }
 
 // A line passes through `years` and then `hours`, since only its year says whether its hour was
 // repeated. So `hours` has an item for each of the oldest lines, and `years` for each of the rest.
+// `dates` has what `years` gave for the lines that are in `hours`.
 pub type Filter {
   settings: Settings,
   lines: Deque<Line> = Deque(),
   years: Years,
   hours: Hours,
+  dates: Deque<Date?> = Deque(),
   // The time that has been spent waiting, and what that came to as each line arrived. Time beyond
   // what `time_left` asked for is left out, since the filter can't act until it's called.
   waited: ProofOnly<Duration> = proof_only(0s),
@@ -50,6 +52,7 @@ pub type Filter {
   claim are_placed(@hours.history, @taken, @answers, @settings)
   claim @hours.jitter == @settings.jitter.round_up(1s) and @hours.queue.oldest == @sent.size
   claim @lines.size == @hours.size() + @years.queue.size()
+  claim @dates.size == @hours.size() and are_kept(@dates, @answers)
   // Both stages wait as the settings say, until the input ends.
   claim @years.queue.patience == @hours.queue.patience
   claim @years.queue.patience == @settings.patience or @is_closed()
@@ -129,6 +132,14 @@ pub fn Filter.next(edit self) -> List<u8>? {
     }
   }
 
+  // A local time is marked if its zone doesn't cover its year, and no other timestamp is.
+  claim if result is not none {
+    number = old @sent.size
+    Sent { line, rewrite } = @sent[number]
+    rewrite.is_outside_table
+      == (rewrite.shown is not none and is_uncovered(line, @answers[number].date, @settings))
+  }
+
   // It only says that no line is ready if none has to go out yet.
   claim if result is none { @is_within_limits() }
   claim @is_closed() == (old self).is_closed()
@@ -139,18 +150,21 @@ pub fn Filter.next(edit self) -> List<u8>? {
     invariant are_placed(@hours.history, @taken, @answers, @settings)
     invariant @hours.jitter == (old @hours).jitter and @hours.queue.oldest == @sent.size
     invariant @lines.size == @hours.size() + @years.queue.size()
+    invariant @dates.size == @hours.size() and are_kept(@dates, @answers)
     invariant @years.queue.patience == (old @years).queue.patience
     invariant @hours.queue.patience == @years.queue.patience
     invariant every at in 0..@lines.size { @micros_left(at) <= (old self).micros_left(at) }
 
     @answers = proof_only(@answers + [answer])
     @hours.add(place(@lines[@hours.size()], answer, @settings))
+    @dates.push_back(answer.date)
   }
 
   verdict = try @hours.next()
   line = @lines.pop_front() else panic("each verdict has a line")
+  date = @dates.pop_front() else panic("each verdict has a date")
   @arrivals = proof_only(@arrivals[1..])
-  rewrite = rewrite_for(line, verdict, @settings)
+  rewrite = rewrite_for(line, date, verdict, @settings)
   @sent = proof_only(@sent + [Sent { line, rewrite }])
   line.rewritten(rewrite)
 }
@@ -305,8 +319,19 @@ spec fn is_local_time(shown: ZonedTime, moment: Moment, rules: Zone) -> Bool {
     and shown.wall.date.at(shown.wall.time).ms() == moment.ms() + 1000 * offset
 }
 
-fn rewrite_for(line: Line, verdict: Verdict, settings: Settings) -> Rewrite {
+// Says that the line has a local time, and that its date is in a year which its zone doesn't cover.
+spec fn is_uncovered(line: Line, date: Date?, settings: Settings) -> Bool {
+  line.stamp is some(stamp)
+    and stamp.offset is none
+    and settings.clocks.clock_of(host_of(line, stamp, settings)) is some(clock)
+    and date is some(written)
+    and (written.year < clock.coverage.first or written.year > clock.coverage.last)
+}
+
+// `date` is the one that the host wrote, with its year.
+fn rewrite_for(line: Line, date: Date?, verdict: Verdict, settings: Settings) -> Rewrite {
   claim conveys(result, line, verdict, settings.output_zone)
+  claim result.is_outside_table == (result.shown is not none and is_uncovered(line, date, settings))
   claim if result.shown?.is_leap_second == true { line.stamp?.clock.second == 60 }
 
   Verdict { is_year_guessed, doubt, .. } = verdict
@@ -317,7 +342,19 @@ fn rewrite_for(line: Line, verdict: Verdict, settings: Settings) -> Rewrite {
   // A clock's error moves a leap second to a minute that had none.
   keeps_leap_second = leap_second_error(line, settings) == 0s
   shown = in_zone(moment, settings.output_zone, keeps_leap_second) else return invalid
-  Rewrite { shown, is_year_guessed, doubt }
+  Rewrite {
+    shown,
+    is_year_guessed,
+    doubt,
+    is_outside_table: is_outside_table(line, date, settings),
+  }
+}
+
+fn is_outside_table(line: Line, date: Date?, settings: Settings) -> Bool {
+  (some(stamp), some(written)) = (line.stamp, date) else return false
+  if stamp.offset is not none { return false }
+  clock = settings.clocks.clock_of(host_of(line, stamp, settings)) else return false
+  not (clock.coverage.first <= written.year <= clock.coverage.last)
 }
 
 // Returns its clock's error if the line shows a 60th second.

@@ -93,7 +93,10 @@ fn written(event: Event, truth: Moment) -> Text {
 }
 
 fn wanted(event: Event, truth: Moment, mark: Str) -> Text {
-  "{zone.format("%Y-%m-%dT%H:%M:%S", truth)}{event.fraction.text}Z{mark} {event.host.name} x\n"
+  on_clock = truth + event.host.error
+  is_past_table = time.date(on_clock + event.host.offset(on_clock)).year > 2027
+  marks = if is_past_table and event.style is not :zoned { "{mark}?outside-table" } else { mark }
+  "{zone.format("%Y-%m-%dT%H:%M:%S", truth)}{event.fraction.text}Z{marks} {event.host.name} x\n"
 }
 
 // Returns the first moment at which the host's clock showed the same, if it showed it twice.

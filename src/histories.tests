@@ -46,6 +46,12 @@ fn Rules.offset(self, at: Moment) -> Duration {
   if @change() <= at < @change() + 144h { @base.offset + @shift.by } else { @base.offset }
 }
 
+// Returns the mark for a local time in a year that's before both changes or after them.
+fn Rules.coverage_mark(self, shown: Moment) -> Str {
+  (first, last) = (time.date(@change()).year, time.date(@change() + 144h).year)
+  if first <= time.date(shown).year <= last { "" } else { "?outside-table" }
+}
+
 fn offset_text(offset: Duration) -> Text {
   minutes = (offset / 1m).abs()
   "{if offset < 0s { "-" } else { "+" }}{(minutes / 60).zero_pad(2)}:{(minutes % 60).zero_pad(2)}"
@@ -146,6 +152,13 @@ fn World.line(self, written: Written) -> Text {
   "{zone.format(entry.style.pattern, shown)}{entry.fraction()}{suffix} {entry.host.name} x\n"
 }
 
+// Returns the entry's line with this time and mark, and then the mark for its year if it needs one.
+fn World.line_out(self, entry: Entry, at: Moment, mark: Str) -> Text {
+  shown = @shown(entry.host, entry.whole_second())
+  last_mark = if entry.style is :zoned { "" } else { @rules(entry.host).coverage_mark(shown) }
+  "{@rewritten(at, entry.fraction())}{mark}{last_mark} {entry.host.name} x\n"
+}
+
 // Returns each second at which the host would have written the same timestamp, earliest first.
 fn World.readings(self, entry: Entry) -> List<Moment> {
   truth = entry.whole_second()
@@ -178,7 +191,7 @@ fn World.wanted(self, entry: Entry, own: [List<Moment>], place: Int) -> Text {
   is_settled =
     extreme_readings(own, jitter, false)[place] == extreme_readings(own, jitter, true)[place]
   (at, mark) = if is_settled { (entry.whole_second(), "") } else { (own[place][0], "?ambiguous") }
-  "{@rewritten(at, entry.fraction())}{mark} {entry.host.name} x\n"
+  @line_out(entry, at, mark)
 }
 
 fn World.filtered(self, log: [Written], lookahead: Size, first_year: Int?) -> List<Text> {
@@ -305,7 +318,7 @@ test "with no --year, a line is marked unless a line with a year comes in time" 
     readings = world.readings(entry)
     is_marked = readings.size == 2 and output[index].contains("?ambiguous")
     (at, mark) = if is_marked { (readings[0], "?ambiguous") } else { (entry.whole_second(), "") }
-    expect output[index] == "{world.rewritten(at, entry.fraction())}{mark} {entry.host.name} x\n"
+    expect output[index] == world.line_out(entry, at, mark)
   }
 }
 

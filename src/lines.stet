@@ -26,12 +26,18 @@ pub table Doubt | mark: Str {
 }
 
 const year_mark = "?year"
+const coverage_mark = "?outside-table"
 
 // A time as the output's zone shows it. For a leap second, `wall` is the second before.
 pub data ZonedTime { wall: LocalTime, is_leap_second: Bool, offset_minutes: Int }
 
 // What goes in place of a timestamp. If there's no time to show, it stays as it was.
-pub data Rewrite { shown: ZonedTime?, is_year_guessed: Bool = false, doubt: Doubt? = none }
+pub data Rewrite {
+  shown: ZonedTime?,
+  is_year_guessed: Bool = false,
+  doubt: Doubt? = none,
+  is_outside_table: Bool = false,
+}
 
 // The line with its timestamp replaced and marked. All else is copied, and so is the fraction.
 pub spec fn Line.with_rewrite(self, rewrite: Rewrite) -> [u8] {
@@ -57,7 +63,8 @@ spec fn Rewrite.spelled_marks(self) -> [u8] {
     some(:invalid) => "?invalid"
   }
 
-  year.bytes + other.bytes
+  coverage = if @is_outside_table { "?outside-table" } else { "" }
+  year.bytes + other.bytes + coverage.bytes
 }
 
 spec fn ZonedTime.in_rfc3339(self, fraction: [u8]) -> [u8] {
@@ -79,7 +86,8 @@ pub fn Line.rewritten(self, rewrite: Rewrite) -> List<u8> {
 
   year = if rewrite.is_year_guessed { year_mark } else { "" }
   other = rewrite.doubt?.mark else ""
-  concat([@text[..stamp.span.start], written, year, other, @text[stamp.span.end..]])
+  coverage = if rewrite.is_outside_table { coverage_mark } else { "" }
+  concat([@text[..stamp.span.start], written, year, other, coverage, @text[stamp.span.end..]])
 }
 
 fn format(zoned: ZonedTime, fraction: [u8]) -> List<u8> {

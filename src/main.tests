@@ -244,6 +244,35 @@ test "a local time is marked if its host wrote it in a year that the table lacks
   })
 }
 
+test "?outside-table follows any other mark, and never a time that's left as written"
+    with scenarios {
+  with_tool(() => {
+    // This change is in 2026 by UTC, and moves the clocks in 2025.
+    write_file("clocks", "zone z -05:00\nchange z 2026-01-01T01:00:00Z -04:00\nhost * z\n")
+    expect_lines("", [
+      ("2025-12-31 20:30:00", "2026-01-01T01:30:00Z?skipped?outside-table", "w a"),
+      ("2025-12-31 12:34:60", "2025-12-31 12:34:60?invalid", "w b"),
+      ("2025-12-31 02:00:00", "2025-12-31 02:00:00?unread", "pm c"),
+      ("Oct  1 12:00:00", "2025-10-01T17:00:00Z?year?outside-table", "w d"),
+      ("Feb 29 12:00:00", "Feb 29 12:00:00?year", "w e"),
+    ])
+  })
+}
+
+test "a line outside the table's years waits and gives evidence like any other" with scenarios {
+  with_tool(() => {
+    write_file("clocks", "zone z +10:00\nchange z 2026-12-31T14:30:00Z +09:00\nhost a z\n")
+    expect_lines("", [
+      ("Jan  1 00:20:00", "2026-12-31T14:20:00Z?outside-table", "a"),
+      ("2026-12-31 23:40:00", "2026-12-31T14:40:00Z", "a"),
+    ])
+    expect_lines("--lookahead 0", [
+      ("2026-12-30 12:00:00Z", "2026-12-30T12:00:00Z", "a"),
+      ("Jan  1 00:20:00", "2026-12-31T14:20:00Z?ambiguous?outside-table", "a"),
+    ])
+  })
+}
+
 test "the repeated hour is settled by the same host's lines, and no other's" with scenarios {
   with_tool(() => expect_lines("", [
     ("2026-11-01 01:50:00", "2026-11-01T05:50:00Z", "web1 a"),

@@ -14,6 +14,12 @@ spec fn are_honest(answers: [Answer], record: Record) -> Bool {
     and every number, answer in answers { answer.is_honest(record.asked[number], record.sure) }
 }
 
+// Says that these are the dates of the latest answers.
+spec fn are_kept(dates: Deque<Date?>, answers: [Answer]) -> Bool {
+  dates.size <= answers.size
+    and every at in 0..dates.size { dates[at] == answers[answers.size - dates.size + at].date }
+}
+
 spec fn are_placed(
   history: [Placing],
   taken: [Line],
