@@ -88,6 +88,7 @@ Timestamps and hosts:
   A `:60` that isn't at the end of a month in UTC, by its host's clock, is `?invalid`.
 - A time that would come out beyond the years 0 to 9999 stays as it was, marked `?invalid`.
 - A zone is defined above the lines that use it. Its changes are in order, at least two days apart.
+  `UTC` counts as defined, so it may have a `covers` line, but no changes.
 
 Waiting:
 - `--wait` counts only time spent waiting for input, so a slow reader of the output changes nothing.

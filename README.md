@@ -44,12 +44,15 @@ be read, and with 3 if output was lost.
     zone   eastern -05:00                         # the offset before the first change
     change eastern 2026-03-08T07:00:00Z -04:00    # when it changes, and to what
     change eastern 2026-11-01T06:00:00Z -05:00
+    zone   mexico -06:00
+    covers mexico 2023 2040                       # the years for which its changes are all listed
     host   web1 eastern
     host   db1  eastern fast 90s                  # or slow, in whole seconds
     host   *    UTC                               # every other host, if you like
 
 A zone covers the years from its first change's to its last change's, by their dates in UTC, or all
-years if it has no changes. In other years its first or last offset is used, and the time is marked.
+years if it has no changes. One `covers` line may give its first and last year instead, as for a
+zone that gave up daylight saving. A local time in any other year is converted, and marked.
 
 ## Timestamps
 
@@ -67,7 +70,7 @@ passes through unchanged. Marks go right after the timestamp:
 | `?ambiguous` | It's in a repeated hour, and its host's lines don't say which | The earlier one |
 | `?year` | The year is a guess | In the likeliest year |
 | `?skipped` | The clocks jumped over this time | By the offset before the jump |
-| `?outside-table` | It's a local time, written in a year that its zone doesn't cover. This follows any other mark | By the zone's first or last offset |
+| `?outside-table` | It's a local time, written in a year that its zone doesn't cover. This follows any other mark | By the changes that are listed |
 | `?unknown-host` | It's a local time, and its host isn't in the table | As it was written |
 | `?unread` | It seems to go on in a way that isn't read, such as `pm` or `GMT+2` | As it was written |
 | `?invalid` | There's no such date or time | As it was written |

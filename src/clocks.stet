@@ -4,7 +4,7 @@ import zone { LocalResult, LocalTime, Zone }
 import ./stamps
 
 // The years for which the table has all of a zone's changes. Both ends are included.
-pub data Coverage { first: time.Year, last: time.Year }
+pub data Coverage { first: time.Year, last: time.Year } where first <= last
 
 // `error` is how far the clock is ahead. It's whole seconds, so correcting it changes no fraction.
 pub data HostClock { zone: Frozen<Zone>, coverage: Coverage, error: Duration }
@@ -12,12 +12,14 @@ pub data HostClock { zone: Frozen<Zone>, coverage: Coverage, error: Duration }
 pub type Table { zones: Map<Text, Frozen<Zone>>, hosts: Map<List<u8>, HostClock> }
 
 pub table Mistake  | message: Str {
-  unknown_entry    | "expected `zone NAME OFFSET`, `change ZONE TIME OFFSET` or `host NAME ZONE [fast|slow AMOUNT]`"
+  unknown_entry    | "expected `zone NAME OFFSET`, `change ZONE TIME OFFSET`, `covers ZONE FIRST LAST` or `host NAME ZONE [fast|slow AMOUNT]`"
   bad_offset       | "expected an offset such as -05:00"
   bad_time         | "expected a time in whole seconds with an offset, such as 2026-11-01T06:00:00Z"
   bad_error        | "expected an amount in whole seconds, such as 90s or 1h2m"
+  bad_years        | "expected a first and a last year, in order and from 0 to 9999"
   unknown_zone     | "no line above defines this zone"
   repeated_zone    | "this zone is already defined"
+  repeated_covers  | "this zone already has a `covers` line"
   repeated_host    | "this host is already listed"
   change_too_early | "a change has to be at least two days after the zone's previous one"
 }
@@ -29,7 +31,7 @@ const min_time_between_changes = 48h
 
 const any_host = "*"
 
-data ZoneEntry { first: Duration, changes: List<(Moment, Duration)> = [] }
+data ZoneEntry { first: Duration, changes: List<(Moment, Duration)> = [], covers: Coverage? = none }
 data HostEntry { zone_name: Text, error: Duration }
 data Entries { zones: Map<Text, ZoneEntry> = Map(), hosts: Map<List<u8>, HostEntry> = Map() }
 
@@ -59,6 +61,7 @@ fn Entries.add(edit self, words: [Str]) {
     [] => {}
     ["zone", name, offset] => @add_zone(name, parse_offset(offset))
     ["change", name, at, offset] => @add_change(name, parse_time(at), parse_offset(offset))
+    ["covers", name, first, last] => @add_covers(name, parse_coverage(first, last))
     ["host", name, zone_name] => @add_host(name, zone_name, 0s)
     ["host", name, zone_name, "fast", amount] => @add_host(name, zone_name, parse_error(amount))
     ["host", name, zone_name, "slow", amount] => @add_host(name, zone_name, -parse_error(amount))
@@ -81,6 +84,12 @@ fn Entries.add_change(edit self, name: Str, at: Moment, offset: Duration) {
   entry.changes.push((at, offset))
 }
 
+fn Entries.add_covers(edit self, name: Str, coverage: Coverage) {
+  edit entry = @zones.get(name) else fail Mistake.unknown_zone
+  if entry.covers is not none { fail Mistake.repeated_covers }
+  entry.covers = coverage
+}
+
 fn Entries.add_host(edit self, name: Str, zone_name: Str, error: Duration) {
   key = host_key(name)
   if @hosts.has(key) { fail Mistake.repeated_host }
@@ -95,6 +104,17 @@ fn parse_time(text: Str) -> Moment {
   time.parse(text) else fail Mistake.bad_time
 }
 
+fn parse_coverage(first_text: Str, last_text: Str) -> Coverage {
+  (first, last) = (parse_year(first_text), parse_year(last_text))
+  if first > last { fail Mistake.bad_years }
+  Coverage { first, last }
+}
+
+fn parse_year(text: Str) -> time.Year {
+  number = text.parse_digits(10) else fail Mistake.bad_years
+  time.Year.of(number) else fail Mistake.bad_years
+}
+
 fn parse_error(text: Str) -> Duration {
   amount = time.parse_duration(text) else fail Mistake.bad_error
   if amount < 0s or amount.round_down(1s) != amount { fail Mistake.bad_error }
@@ -106,6 +126,7 @@ fn ZoneEntry.build(self) -> Zone {
 }
 
 fn ZoneEntry.coverage(self) -> Coverage {
+  if @covers is some(given) { return given }
   (some((first, _)), some((last, _))) = (@changes.first(), @changes.last())
     else return Coverage { first: 0, last: 9999 }
 

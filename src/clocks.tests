@@ -47,6 +47,13 @@ test "a zone covers the years of its changes, by their dates in UTC" {
   ) == Coverage { first: 2020, last: 2026 }
 }
 
+test "a covers line gives a zone's years, wherever its changes and hosts are" {
+  change = "change z 2026-03-08T07:00:00Z -04:00\n"
+  (first, last) = each((0, 9999), (2022, 2040), (2030, 2030))
+  covers = "covers z {first} {last}\n"
+  expect coverage_of(each(covers, covers + change, change + covers)) == Coverage { first, last }
+}
+
 fn mistake_in(entry: Str) -> Mistake? {
   start = "zone z +01:00\nchange z 2026-03-29T01:00:00Z +02:00\n\nhost a z\n"
   _ = Table.parse(start + entry) catch e {
@@ -69,4 +76,15 @@ test "mistakes are refused with their line" {
   expect mistake_in("host A z") == :repeated_host
   expect mistake_in("change z 2026-03-31T00:59:59Z +01:00") == :change_too_early
   expect mistake_in("change z 2026-03-31T01:00:00Z +01:00") is none
+}
+
+test "a covers line needs a zone that has none yet, and two years in order" {
+  expect mistake_in(each("covers z 2026", "covers z 2026 2027 2028")) == :unknown_entry
+  expect mistake_in("covers y 2026 2027") == :unknown_zone
+  years = each("2027 2026", "-1 2026", "0 10000", "2026 x", "2026.0 2027", "0 99999999999999999999")
+  expect mistake_in("covers z {years}") == :bad_years
+  expect Table.parse("zone z +01:00\ncovers z 1 2\ncovers z 1 2") fails InvalidTable {
+    line_number: 3,
+    mistake: :repeated_covers,
+  }
 }

@@ -244,6 +244,28 @@ test "a local time is marked if its host wrote it in a year that the table lacks
   })
 }
 
+test "a zone can cover years after its last change, and --to needs none" with scenarios {
+  with_tool(() => {
+    write_file(
+      "clocks",
+      table_for_2026 + """
+        zone mexico -06:00
+        change mexico 2022-04-03T08:00:00Z -05:00
+        change mexico 2022-10-30T07:00:00Z -06:00
+        covers mexico 2022 2040
+        host mx mexico
+        """,
+    )
+    expect_lines("--to eastern", [
+      ("2021-07-01 12:00:00", "2021-07-01T13:00:00-05:00?outside-table", "mx a"),
+      ("2022-07-01 12:00:00", "2022-07-01T12:00:00-05:00", "mx b"),
+      ("2040-07-01 12:00:00", "2040-07-01T13:00:00-05:00", "mx c"),
+      ("2041-07-01 12:00:00", "2041-07-01T13:00:00-05:00?outside-table", "mx d"),
+      ("Jun  1 12:00:00", "2041-06-01T13:00:00-05:00?year?outside-table", "mx e"),
+    ])
+  })
+}
+
 test "?outside-table follows any other mark, and never a time that's left as written"
     with scenarios {
   with_tool(() => {
@@ -581,5 +603,11 @@ test "a run that can't start says why" with scenarios {
     expect_refusal("broken log", "broken:2: no line above defines this zone")
     expect_refusal("clocks --to mars", "--to: mars is neither an offset nor a zone in the table")
     expect_refusal("clocks --host web9", "--host: web9 isn't in the table")
+
+    write_file("clocks", table_for_2026 + "covers eastern 2027 2026")
+    expect_refusal(
+      "clocks",
+      "clocks:7: expected a first and a last year, in order and from 0 to 9999",
+    )
   })
 }
