@@ -138,6 +138,13 @@ test "a time is marked if its zone or its half of the day can't be read" with sc
   ]))
 }
 
+test "a time is marked if its zone's abbreviation isn't in the table" with scenarios {
+  with_tool(() => expect_lines("--host web1", [
+    ("2026-07-01 12:00:00", "2026-07-01 12:00:00?unread", "PDT x"),
+    ("2026-11-01 01:30:00", "2026-11-01 01:30:00?unread", "EST x"),
+  ]))
+}
+
 test "a word that only looks like the ending of a time isn't marked" with scenarios {
   words = ["pm", "PM-05", "pm2", "PM-db1", "amber", "UTC.example", "gmt_2", "Zeus", "-05 degrees"]
   with_tool(() => {
