@@ -190,14 +190,47 @@ const zone_spellings = [
   ("-05:00", 19),
 ]
 
+// The abbreviations that the tool has to know of, and their hours ahead of UTC.
+const abbreviations = [
+  ("EST", -5),
+  ("EDT", -4),
+  ("CST", -6),
+  ("CDT", -5),
+  ("MST", -7),
+  ("MDT", -6),
+  ("PST", -8),
+  ("PDT", -7),
+  ("BST", 1),
+  ("CET", 1),
+  ("CEST", 2),
+  ("EET", 2),
+  ("EEST", 3),
+  ("IST", 1),
+  ("MSK", 3),
+  ("JST", 9),
+  ("AEST", 10),
+  ("AEDT", 11),
+]
+
 test "however a time's ending is written, it's right or stays as it was" with scenarios {
   (before, after) = each(("2026-07-01 ", ""), ("Wed Jul  1 ", " 2026"))
+  var names = List<(Text, Int)>()
+  for (name, hours) in abbreviations {
+    for ending in ["", ":", "]"] { names.push((name + ending, 14 - hours)) }
+    names.push(("{name}+02", 12 - hours))
+    names.push(("{name} +2", 12 - hours))
+  }
+
   var cases = List<(Text, Int)>()
   for clock in afternoons {
     for gap in ["", " ", "  ", "\t"] {
       for (spelling, hour) in zone_spellings {
         cases.push(("{before}{clock}{after}{gap}{spelling} web1", hour))
       }
+
+      // An abbreviation only counts as a whole word, which it isn't in "PMEST".
+      if gap == "" and (clock + after).lower_ascii().ends_with("m") { continue }
+      for (name, hour) in names { cases.push(("{before}{clock}{after}{gap}{name} web1", hour)) }
     }
   }
 
@@ -207,7 +240,7 @@ test "however a time's ending is written, it's right or stays as it was" with sc
     output = run_command("clocks {each("", "--host web1")}", input: input).stdout.lines()
     expect output.size == cases.size
     for at, (line, hour) in cases {
-      if not output[at].starts_with("2026-07-01T{hour}:00:00Z") {
+      if not output[at].starts_with("2026-07-01T{hour.zero_pad(2)}:00:00Z") {
         expect output[at].replace("?unread", "").replace("?unknown-host", "") == line
       }
     }
