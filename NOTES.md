@@ -81,7 +81,9 @@ Timestamps and hosts:
 - After `AM` or `PM`, an offset needs a space, a plus or a colon. `PM-0500` and `PMZ` aren't read.
 - `?unread` is for `am`, `pm`, `Z`, `UTC`, `GMT` or an offset that follows a time without being read,
   as after ctime's year. A word that the table lists is a host, and gets no such mark.
-- Abbreviations such as EST aren't read. After a space, one counts as the host's name.
+- It's also for these, as whole words in capitals after a local time: EST, EDT, CST, CDT, MST, MDT,
+  PST, PDT, BST, CET, CEST, EET, EEST, IST, MSK, JST, AEST and AEDT. `(EST)` isn't one.
+- A word that isn't read counts as the host's name, and `?unknown-host` comes before `?unread`.
 - Host names ignore ASCII case and a final colon, and otherwise have to match in full. `*` only
   covers a name that starts with an ASCII letter or a digit.
 - A leap second stays `:60`, unless a clock's error moves it. Then it counts as the second before.

@@ -72,7 +72,7 @@ passes through unchanged. Marks go right after the timestamp:
 | `?skipped` | The clocks jumped over this time | By the offset before the jump |
 | `?outside-table` | It's a local time, written in a year that its zone doesn't cover. This follows any other mark | By the changes that are listed |
 | `?unknown-host` | It's a local time, and its host isn't in the table | As it was written |
-| `?unread` | It seems to go on in a way that isn't read, such as `pm` or `GMT+2` | As it was written |
+| `?unread` | It seems to go on in a way that isn't read, such as `pm`, `GMT+2` or `PDT` | As it was written |
 | `?invalid` | There's no such date or time | As it was written |
 
 ## What's proved, and what's tested

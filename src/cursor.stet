@@ -1,6 +1,8 @@
 // Reads a line from left to right. A read that finds nothing leaves the cursor where it was.
+import unicode
 
 const digits = ascii_set("0123456789")
+const capitals = ascii_set_where(c => c is 'A'..='Z')
 
 pub data Cursor { text: [u8], at: Size } where at <= text.size
 
@@ -74,6 +76,17 @@ pub fn Cursor.pair_after(edit self, separator: [u8]) -> Int? {
   value = try ahead.number(2)
   @at = ahead.at
   value
+}
+
+// Reads a whole word of ASCII capitals. "EST" is only a part of "PMEST", "EST_1" or "ESTÁ".
+pub fn Cursor.capital_word(edit self) -> [u8]? {
+  end = Cursor { text: @text, at: @text.skip(@at, capitals) }
+  if end.at == @at or end.is_inside_word() { return none }
+  if @text.get(@at - 1) is some(previous) and previous.is_letter() { return none }
+  if @text.decode_char(end.at) is some((next, _)) and unicode.is_letter(next) { return none }
+  word = @text[@at..end.at]
+  @at = end.at
+  word
 }
 
 // Says whether a word or a number would be cut in two by stopping here.

@@ -145,6 +145,21 @@ test "a time is marked if its zone's abbreviation isn't in the table" with scena
   ]))
 }
 
+test "other words are message, and so is a name after an offset" with scenarios {
+  words = [
+    "GET /", "ESTABLISHED", "est ici", "Est", "ESTÁ", "EST5EDT", "EST-db1", "PMEST", "NZST", "CET",
+  ]
+  with_tool(() => {
+    write_file("clocks", "host cet UTC\nhost * UTC\n")
+    arguments = each("", "--host a")
+    expect_lines(
+      arguments,
+      words.map(word => ("2026-07-01 02:00:00", "2026-07-01T02:00:00Z", word)),
+    )
+    expect_lines(arguments, [("2026-07-01 02:00:00 -0500", "2026-07-01T07:00:00Z", "EST a")])
+  })
+}
+
 test "a word that only looks like the ending of a time isn't marked" with scenarios {
   words = ["pm", "PM-05", "pm2", "PM-db1", "amber", "UTC.example", "gmt_2", "Zeus", "-05 degrees"]
   with_tool(() => {

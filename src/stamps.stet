@@ -15,6 +15,12 @@ pub data Stamp { span: Span, fraction: Span, day: Day, clock: ClockTime, offset:
 const months = ["Jan", "Feb", "Mar", "Apr", "May", "Jun", "Jul", "Aug", "Sep", "Oct", "Nov", "Dec"]
 const weekdays = ["Mon ", "Tue ", "Wed ", "Thu ", "Fri ", "Sat ", "Sun "]
 
+// These are taken to name a zone, but only a table can say which.
+const common_abbreviations = [
+  "EST", "EDT", "CST", "CDT", "MST", "MDT", "PST", "PDT", "BST", "CET", "CEST", "EET", "EEST",
+  "IST", "MSK", "JST", "AEST", "AEDT",
+]
+
 // Says that the stamp lies in the line, and that its fraction has all the digits after the point.
 pub spec fn Stamp.fits(self, line: [u8]) -> Bool {
   @span.start < @fraction.start
@@ -100,8 +106,8 @@ pub fn word_after(line: [u8], stamp: Stamp) -> [u8] {
   cursor.rest().words().first() else return []
 }
 
-// Says whether the timestamp seems to go on with a zone or a half of the day, such as "GMT+2" or
-// "pm", that wasn't read. That would make its time wrong.
+// Says whether the timestamp seems to go on with a zone or a half of the day, such as "GMT+2",
+// "PDT" or "pm", that wasn't read. That would make its time wrong.
 pub fn is_cut_short(line: [u8], stamp: Stamp) -> Bool {
   require stamp.span.end <= line.size
 
@@ -117,7 +123,12 @@ pub fn is_cut_short(line: [u8], stamp: Stamp) -> Bool {
     cursor.skip_blanks()
   }
 
-  starts_with_zone(cursor)
+  starts_with_abbreviation(cursor) or starts_with_zone(cursor)
+}
+
+fn starts_with_abbreviation(take cursor: Cursor) -> Bool {
+  word = cursor.capital_word() else return false
+  common_abbreviations.any(name => name.bytes == word)
 }
 
 fn starts_with_zone(take cursor: Cursor) -> Bool {
