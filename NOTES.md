@@ -21,9 +21,6 @@
 - **Which dates show an unset clock?** Only 1970 and before. A device that starts at 2000-01-01 is
   believed, and can put the lines near it in 2000 with no mark, despite `--year`. Any line could
   instead be doubted if it's years from `--year`.
-- **Should zone abbreviations be read?** With `--host` or `host *`, `12:00:00 PDT` is read in the
-  host's zone with no mark, and so is a bare ` +02`. They can't be told from `GET` or a message's
-  number unless the table lists them.
 - **Where does a timestamp end, if a message could be its ending?** ` -1000 credits` and an attached
   `-12-worker` are read as offsets, and a last CSV field `,42` as a fraction. A year after a syslog
   time with no weekday is left as message. An option that names the log's format would settle these.
@@ -45,6 +42,7 @@
    was only guessed is marked.
 6. A doubtful line holds up the log only briefly.
 7. A local time in a year that its zone doesn't cover never goes out unmarked.
+8. An abbreviation other than UTC or GMT is only taken out of a line if the table lists it.
 
 ## Other rules
 Years:
@@ -80,9 +78,14 @@ Timestamps and hosts:
 - After a space, a signed number is only an offset if it's a quarter hour from -12:00 to +14:00.
 - After `AM` or `PM`, an offset needs a space, a plus or a colon. `PM-0500` and `PMZ` aren't read.
 - `?unread` is for `am`, `pm`, `Z`, `UTC`, `GMT` or an offset that follows a time without being read,
-  as after ctime's year. A word that the table lists is a host, and gets no such mark.
-- It's also for these, as whole words in capitals after a local time: EST, EDT, CST, CDT, MST, MDT,
-  PST, PDT, BST, CET, CEST, EET, EEST, IST, MSK, JST, AEST and AEDT. `(EST)` isn't one.
+  as after ctime's year. A word that the table lists as a host is one, and gets no such mark.
+- It's also for an abbreviation that follows a local time as a whole word in capitals without being
+  read: a listed one, or EST, EDT, CST, CDT, MST, MDT, PST, PDT, BST, CET, CEST, EET, EEST, IST, MSK,
+  JST, AEST or AEDT. `(EST)`, `PMEST` and `ESTÁ` aren't such words.
+- A listed abbreviation is read wherever a plain ` UTC` is. So `EST +2` is `?unread`, as `UTC +2` is.
+  After an offset, it stays in the message.
+- A weekday's timestamp with an unread word before its year, such as `Sun Nov  1 01:30:00 PDT 2026`,
+  isn't found, so its line passes through with no mark.
 - A word that isn't read counts as the host's name, and `?unknown-host` comes before `?unread`.
 - Host names ignore ASCII case and a final colon, and otherwise have to match in full. `*` only
   covers a name that starts with an ASCII letter or a digit.

@@ -46,6 +46,7 @@ be read, and with 3 if output was lost.
     change eastern 2026-11-01T06:00:00Z -05:00
     zone   mexico -06:00
     covers mexico 2023 2040                       # the years for which its changes are all listed
+    abbreviation EST -05:00                       # read after a time, as its offset
     host   web1 eastern
     host   db1  eastern fast 90s                  # or slow, in whole seconds
     host   *    UTC                               # every other host, if you like
@@ -54,12 +55,16 @@ A zone covers the years from its first change's to its last change's, by their d
 years if it has no changes. One `covers` line may give its first and last year instead, as for a
 zone that gave up daylight saving. A local time in any other year is converted, and marked.
 
+An abbreviation is two to five ASCII capitals, other than `AM`, `PM`, `UTC`, `GMT` or a listed host's
+name.
+
 ## Timestamps
 
 These are read at the start of a line, or after a `[` or syslog's `<34>` there. The host is the next
-word. Each may have a fraction, `AM` or `PM`, and an offset, `Z`, `UTC` or `GMT`.
+word. Each may have a fraction, `AM` or `PM`, and an offset, `Z`, `UTC`, `GMT` or a listed
+abbreviation, which is in capitals after one space.
 
-    Nov  1 01:30:00          Nov  1 2026 01:30:00     Sun Nov  1 01:30:00 2026
+    Nov  1 01:30:00          Nov  1 2026 01:30:00     Sun Nov  1 01:30:00 EST 2026
     2026-11-01T01:30:00      2026-11-01 01:30:00      2026/11/01 01:30:00
 
 An access log's `[01/Nov/2026:01:30:00 -0400]` is read after the client's address. Any other line
@@ -72,7 +77,7 @@ passes through unchanged. Marks go right after the timestamp:
 | `?skipped` | The clocks jumped over this time | By the offset before the jump |
 | `?outside-table` | It's a local time, written in a year that its zone doesn't cover. This follows any other mark | By the changes that are listed |
 | `?unknown-host` | It's a local time, and its host isn't in the table | As it was written |
-| `?unread` | It seems to go on in a way that isn't read, such as `pm`, `GMT+2` or `PDT` | As it was written |
+| `?unread` | It seems to go on in a way that isn't read, such as `pm`, `GMT+2` or an unlisted `PDT` | As it was written |
 | `?invalid` | There's no such date or time | As it was written |
 
 ## What's proved, and what's tested

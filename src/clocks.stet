@@ -1,7 +1,7 @@
 // The table of zones and hosts, which says what each host's clock shows.
 import time
 import zone { LocalResult, LocalTime, Zone }
-import ./stamps
+import ./stamps { Abbreviations }
 
 // The years for which the table has all of a zone's changes. Both ends are included.
 pub data Coverage { first: time.Year, last: time.Year } where first <= last
@@ -9,19 +9,26 @@ pub data Coverage { first: time.Year, last: time.Year } where first <= last
 // `error` is how far the clock is ahead. It's whole seconds, so correcting it changes no fraction.
 pub data HostClock { zone: Frozen<Zone>, coverage: Coverage, error: Duration }
 
-pub type Table { zones: Map<Text, Frozen<Zone>>, hosts: Map<List<u8>, HostClock> }
+pub type Table {
+  zones: Map<Text, Frozen<Zone>>,
+  hosts: Map<List<u8>, HostClock>,
+  pub readonly abbreviations: Abbreviations,
+}
 
-pub table Mistake  | message: Str {
-  unknown_entry    | "expected `zone NAME OFFSET`, `change ZONE TIME OFFSET`, `covers ZONE FIRST LAST` or `host NAME ZONE [fast|slow AMOUNT]`"
-  bad_offset       | "expected an offset such as -05:00"
-  bad_time         | "expected a time in whole seconds with an offset, such as 2026-11-01T06:00:00Z"
-  bad_error        | "expected an amount in whole seconds, such as 90s or 1h2m"
-  bad_years        | "expected a first and a last year, in order and from 0 to 9999"
-  unknown_zone     | "no line above defines this zone"
-  repeated_zone    | "this zone is already defined"
-  repeated_covers  | "this zone already has a `covers` line"
-  repeated_host    | "this host is already listed"
-  change_too_early | "a change has to be at least two days after the zone's previous one"
+pub table Mistake       | message: Str {
+  unknown_entry         | "expected `zone NAME OFFSET`, `change ZONE TIME OFFSET`, `covers ZONE FIRST LAST`, `abbreviation NAME OFFSET` or `host NAME ZONE [fast|slow AMOUNT]`"
+  bad_offset            | "expected an offset such as -05:00"
+  bad_time              | "expected a time in whole seconds with an offset, such as 2026-11-01T06:00:00Z"
+  bad_error             | "expected an amount in whole seconds, such as 90s or 1h2m"
+  bad_years             | "expected a first and a last year, in order and from 0 to 9999"
+  bad_abbreviation      | "expected two to five ASCII capitals, other than AM, PM, UTC and GMT"
+  unknown_zone          | "no line above defines this zone"
+  repeated_zone         | "this zone is already defined"
+  repeated_covers       | "this zone already has a `covers` line"
+  repeated_host         | "this host is already listed"
+  repeated_abbreviation | "this abbreviation is already listed"
+  shared_name           | "a host and an abbreviation can't have the same name"
+  change_too_early      | "a change has to be at least two days after the zone's previous one"
 }
 
 pub data InvalidTable { line_number: Int, mistake: Mistake }
@@ -33,7 +40,12 @@ const any_host = "*"
 
 data ZoneEntry { first: Duration, changes: List<(Moment, Duration)> = [], covers: Coverage? = none }
 data HostEntry { zone_name: Text, error: Duration }
-data Entries { zones: Map<Text, ZoneEntry> = Map(), hosts: Map<List<u8>, HostEntry> = Map() }
+
+data Entries {
+  zones: Map<Text, ZoneEntry> = Map(),
+  hosts: Map<List<u8>, HostEntry> = Map(),
+  abbreviations: Abbreviations = Map(),
+}
 
 pub fn Table.parse(text: Str) -> Table {
   var entries = Entries {}
@@ -45,7 +57,7 @@ pub fn Table.parse(text: Str) -> Table {
     }
   }
 
-  var built = Table { zones: Map(), hosts: Map() }
+  var built = Table { zones: Map(), hosts: Map(), abbreviations: entries.abbreviations }
   for name, entry in entries.zones { built.zones[name] = Frozen.of(entry.build()) }
   for name, entry in entries.hosts {
     rules = built.zones.get(entry.zone_name) else panic("a host's zone is checked as it's read")
@@ -62,6 +74,7 @@ fn Entries.add(edit self, words: [Str]) {
     ["zone", name, offset] => @add_zone(name, parse_offset(offset))
     ["change", name, at, offset] => @add_change(name, parse_time(at), parse_offset(offset))
     ["covers", name, first, last] => @add_covers(name, parse_coverage(first, last))
+    ["abbreviation", name, offset] => @add_abbreviation(name, parse_offset(offset))
     ["host", name, zone_name] => @add_host(name, zone_name, 0s)
     ["host", name, zone_name, "fast", amount] => @add_host(name, zone_name, parse_error(amount))
     ["host", name, zone_name, "slow", amount] => @add_host(name, zone_name, -parse_error(amount))
@@ -90,9 +103,18 @@ fn Entries.add_covers(edit self, name: Str, coverage: Coverage) {
   entry.covers = coverage
 }
 
+fn Entries.add_abbreviation(edit self, name: [u8], offset: Duration) {
+  has_form = 2 <= name.size <= 5 and name.all(letter => letter is 'A'..='Z')
+  if not has_form or name is "AM" | "PM" | "UTC" | "GMT" { fail Mistake.bad_abbreviation }
+  if @abbreviations.has(name) { fail Mistake.repeated_abbreviation }
+  if @hosts.has(host_key(name)) { fail Mistake.shared_name }
+  @abbreviations[name] = offset
+}
+
 fn Entries.add_host(edit self, name: Str, zone_name: Str, error: Duration) {
   key = host_key(name)
   if @hosts.has(key) { fail Mistake.repeated_host }
+  if @abbreviations.has(key.upper_ascii()) { fail Mistake.shared_name }
   if not @zones.has(zone_name) { fail Mistake.unknown_zone }
   @hosts[key] = HostEntry { zone_name, error }
 }

@@ -88,3 +88,23 @@ test "a covers line needs a zone that has none yet, and two years in order" {
     mistake: :repeated_covers,
   }
 }
+
+test "an abbreviation is two to five capitals that name nothing else" {
+  expect mistake_in("abbreviation {each("NZ", "CHADT", "AMT", "UTCX")} +13:45") is none
+  expect mistake_in(each("abbreviation EST", "abbreviation EST -05:00 x")) == :unknown_entry
+  expect mistake_in("abbreviation EST -5") == :bad_offset
+  name = each("Z", "ABCDEF", "Est", "E5T", "ÉT", "EST:", "AM", "PM", "UTC", "GMT")
+  expect mistake_in("abbreviation {name} -05:00") == :bad_abbreviation
+
+  entry = "abbreviation EST -05:00\n"
+  expect Table.parse(entry + entry) fails InvalidTable {
+    line_number: 2,
+    mistake: :repeated_abbreviation,
+  }
+
+  host = "host {each("est", "EST", "Est:")} UTC\n"
+  expect Table.parse(each(entry + host, host + entry)) fails InvalidTable {
+    line_number: 2,
+    mistake: :shared_name,
+  }
+}

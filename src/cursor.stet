@@ -80,6 +80,14 @@ pub fn Cursor.pair_after(edit self, separator: [u8]) -> Int? {
 
 // Reads a whole word of ASCII capitals. "EST" is only a part of "PMEST", "EST_1" or "ESTÁ".
 pub fn Cursor.capital_word(edit self) -> [u8]? {
+  claim @follows(old self)
+  claim match result {
+    some(word) => word == @since(old self)
+      and word.size > 0
+      and every letter in word { 'A' <= letter <= 'Z' }
+    none => @at == old @at
+  }
+
   end = Cursor { text: @text, at: @text.skip(@at, capitals) }
   if end.at == @at or end.is_inside_word() { return none }
   if @text.get(@at - 1) is some(previous) and previous.is_letter() { return none }

@@ -46,6 +46,8 @@ pub type Filter {
 }
   // Each line has either gone out, once and in its turn, or is still held.
   claim @taken == @sent.map(each => each.line) + @lines.into_list()
+  // No abbreviation is taken out of a line unless the table lists it.
+  claim every line in @taken { line.names_only(@settings.clocks.abbreviations) }
   // Each stage has been told the truth about each line.
   claim are_asked(@years.record, @taken, @settings)
   claim are_honest(@answers, @years.record) and @answers.size == @years.queue.oldest
@@ -95,7 +97,7 @@ pub fn Filter.add(edit self, take text: List<u8>) {
   claim @taken[old @taken.size].text == old text and @sent == old @sent
   claim @is_closed() == (old self).is_closed()
 
-  line = Line.new(text)
+  line = Line.new(text, @settings.clocks.abbreviations)
   @years.add(year_question(line, @settings))
   @taken = proof_only(@taken + [line])
   @lines.push_back(line)
@@ -199,7 +201,7 @@ fn host_of(line: Line, stamp: Stamp, settings: Settings) -> List<u8> {
 
 // A word such as "PM-05" is only sure to be a host's name if the table lists it.
 fn has_unread_ending(line: Line, stamp: Stamp, clocks: Table) -> Bool {
-  stamps.is_cut_short(line.text, stamp)
+  stamps.is_cut_short(line.text, stamp, clocks.abbreviations)
     and not clocks.lists(host_key(stamps.word_after(line.text, stamp)))
 }
 

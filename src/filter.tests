@@ -179,7 +179,7 @@ test "a damaged line comes out with nothing but its timestamp changed" {
 
   for index, line in filtered(input, 3, none) {
     before = input[index]
-    if stamps.find(before) is some(stamp) {
+    if stamps.find(before, Map()) is some(stamp) {
       expect line.starts_with(before[..stamp.span.start])
         and line.ends_with(before[stamp.span.end..])
     } else {

@@ -1,19 +1,25 @@
 // A log line, and the only way to change one.
 import zone { LocalTime }
 import ./shapes
-import ./stamps { Stamp }
+import ./stamps { Abbreviations, Stamp }
 
 // The text includes the line's ending, and needn't be UTF-8.
 pub type Line { pub readonly text: List<u8>, pub readonly stamp: Stamp? }
   claim if @stamp is some(stamp) { stamp.fits(@text) }
   claim if @stamp is some(stamp) {
-    stamp.is_timestamp_in(@text) and shapes.may_start_at(@text, stamp.span.start)
+    shapes.may_start_at(@text, stamp.span.start)
+      and any listed: Abbreviations { stamp.is_timestamp_in(@text, listed) }
   }
 
-pub fn Line.new(take text: List<u8>) -> Line {
-  claim result.text == old text
+// Says that the timestamp takes in no zone's name but Z, UTC, GMT or one of these.
+pub spec fn Line.names_only(self, listed: Abbreviations) -> Bool {
+  if @stamp is some(stamp) { stamp.is_timestamp_in(@text, listed) }
+}
 
-  stamp = stamps.find(text)
+pub fn Line.new(take text: List<u8>, listed: Abbreviations) -> Line {
+  claim result.text == old text and result.names_only(listed)
+
+  stamp = stamps.find(text, listed)
   Line { text, stamp }
 }
 

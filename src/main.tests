@@ -145,6 +145,41 @@ test "a time is marked if its zone's abbreviation isn't in the table" with scena
   ]))
 }
 
+const eastern_names = "abbreviation EDT -04:00\nabbreviation EST -05:00\n"
+
+test "a listed abbreviation is a part of the timestamp, and counts as its offset" with scenarios {
+  with_tool(() => {
+    write_file("clocks", table_for_2026 + eastern_names)
+    expect_lines("--host web1", [
+      ("2026-07-01 12:00:00", "2026-07-01 12:00:00?unread", "PDT a"),
+      ("2026-11-01 01:30:00.120 EST", "2026-11-01T06:30:00.120Z", "[7] LOG: b"),
+      ("Sun Nov  1 01:45:00 EST 2026", "2026-11-01T06:45:00Z", "backup done"),
+      ("[2026-11-01 02:00:00 PM EST]", "[2026-11-01T19:00:00Z]", "c"),
+      ("Sun Nov  1 14:05:00 2026", "Sun Nov  1 14:05:00 2026?unread", "EST d"),
+      ("2026-11-01 14:10:00", "2026-11-01T19:10:00Z", "GET /e"),
+      ("2026-11-01 14:11:00", "2026-11-01T19:11:00Z", "ESTABLISHED f"),
+      ("2026-11-01 14:12:00", "2026-11-01T19:12:00Z", "est ici"),
+      ("2026-11-01 20:13:00 +0100", "2026-11-01T19:13:00Z", "CET g"),
+      ("2026-11-01 14:14:00 -0500", "2026-11-01T19:14:00Z", "EST h"),
+    ])
+  })
+}
+
+test "the host is the word after a listed abbreviation, and a listed host is no zone"
+    with scenarios {
+  with_tool(() => {
+    write_file("clocks", table_for_2026 + eastern_names + "host cet eastern\nhost * UTC\n")
+    expect_lines("", [
+      ("2026-07-01 12:00:00 EDT", "2026-07-01T15:58:30Z", "db1 a"),
+      ("2026-07-01 12:00:01", "2026-07-01T16:00:01Z", "CET b"),
+      ("2026-07-01 18:00:02", "2026-07-01 18:00:02?unread", "CEST mail c"),
+      ("2026-11-01 01:50:00 EST", "2026-11-01T06:50:00Z", "web1 d"),
+      ("Nov  1 01:55:00", "2026-11-01T06:55:00Z", "web1 e"),
+      ("2027-07-01 12:00:00 EDT", "2027-07-01T16:00:00Z", "web1 f"),
+    ])
+  })
+}
+
 test "other words are message, and so is a name after an offset" with scenarios {
   words = [
     "GET /", "ESTABLISHED", "est ici", "Est", "ESTÁ", "EST5EDT", "EST-db1", "PMEST", "NZST", "CET",
@@ -230,7 +265,17 @@ const abbreviations = [
 test "however a time's ending is written, it's right or stays as it was" with scenarios {
   (before, after) = each(("2026-07-01 ", ""), ("Wed Jul  1 ", " 2026"))
   var names = List<(Text, Int)>()
-  for (name, hours) in abbreviations {
+  var entries = "host * eastern\n"
+
+  // A name that's listed has to be noticed too, even if it begins like AM.
+  is_listed = each(false, true)
+  others = if is_listed { [("NZDT", 13), ("AMT", -3)][..] } else { [] }
+  for (name, hours) in abbreviations[..] + others {
+    sign = if hours < 0 { "-" } else { "+" }
+    if is_listed {
+      entries.add("abbreviation {name} {sign}{hours.abs().zero_pad(2)}:00\n")
+    }
+
     for ending in ["", ":", "]"] { names.push((name + ending, 14 - hours)) }
     names.push(("{name}+02", 12 - hours))
     names.push(("{name} +2", 12 - hours))
@@ -250,7 +295,7 @@ test "however a time's ending is written, it's right or stays as it was" with sc
   }
 
   with_tool(() => {
-    write_file("clocks", example_table + "host * eastern\n")
+    write_file("clocks", example_table + entries)
     input = cases.map(((line, _)) => "{line}\n").join("")
     output = run_command("clocks {each("", "--host web1")}", input: input).stdout.lines()
     expect output.size == cases.size
@@ -659,6 +704,8 @@ test "a run that can't start says why" with scenarios {
     expect_refusal("clocks --to mars", "--to: mars is neither an offset nor a zone in the table")
     expect_refusal("clocks --host web9", "--host: web9 isn't in the table")
 
+    write_file("clocks", table_for_2026 + eastern_names + "host est eastern")
+    expect_refusal("clocks", "clocks:9: a host and an abbreviation can't have the same name")
     write_file("clocks", table_for_2026 + "covers eastern 2027 2026")
     expect_refusal(
       "clocks",

@@ -72,26 +72,41 @@ pub spec fn is_zone(text: [u8]) -> Bool {
   is_unspaced_zone(text) or (text.size > 0 and text[0] == ' ' and is_unspaced_zone(text[1..]))
 }
 
-spec fn is_zone_or_nothing(text: [u8]) -> Bool { text.size == 0 or is_zone(text) }
+// A space, and then a name in capitals that's listed.
+pub spec fn is_abbreviation(text: [u8], listed: Map<List<u8>, Duration>) -> Bool {
+  text.size > 1
+    and text[0] == ' '
+    and listed.has(text[1..])
+    and every letter in text[1..] { 'A' <= letter <= 'Z' }
+}
 
-pub spec fn is_half_and_zone(text: [u8]) -> Bool {
-  is_zone_or_nothing(text)
-    or (text.size >= 3 and text[..3] is " AM" | " PM" and is_zone_or_nothing(text[3..]))
+spec fn is_zone_or_nothing(text: [u8], listed: Map<List<u8>, Duration>) -> Bool {
+  text.size == 0 or is_zone(text) or is_abbreviation(text, listed)
+}
+
+pub spec fn is_half_and_zone(text: [u8], listed: Map<List<u8>, Duration>) -> Bool {
+  is_zone_or_nothing(text, listed)
+    or (text.size >= 3 and text[..3] is " AM" | " PM" and is_zone_or_nothing(text[3..], listed))
 }
 
 // Says that these are the parts of one timestamp: up to its time, its time, and after its fraction.
 // A year only comes last in ctime's form, which has a weekday and no other year.
-pub spec fn is_timestamp(date: [u8], clock: [u8], end: [u8]) -> Bool {
+pub spec fn is_timestamp(
+  date: [u8],
+  clock: [u8],
+  end: [u8],
+  listed: Map<List<u8>, Duration>,
+) -> Bool {
   has_weekday = date.size >= 4 and is_weekday(date[..4])
   year = end.size - 5
   has_year_last = has_weekday
     and is_month_and_day(date[4..])
     and year >= 0
-    and is_half_and_zone(end[..year])
+    and is_half_and_zone(end[..year], listed)
     and has_shape(end[year..], " ####")
   has_shape(clock, "##:##:##")
     and (is_date(date) or (has_weekday and is_date(date[4..])))
-    and (is_half_and_zone(end) or has_year_last)
+    and (is_half_and_zone(end, listed) or has_year_last)
 }
 
 // Syslog's "<34>".

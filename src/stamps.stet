@@ -12,6 +12,9 @@ pub data ClockTime { hour: Int, minute: Int, second: Int }
 // `fraction` is where the digits after the seconds are. They're never read as a number.
 pub data Stamp { span: Span, fraction: Span, day: Day, clock: ClockTime, offset: Duration? }
 
+// The names of zones that the table lists, and their offsets.
+pub type Abbreviations = Map<List<u8>, Duration>
+
 const months = ["Jan", "Feb", "Mar", "Apr", "May", "Jun", "Jul", "Aug", "Sep", "Oct", "Nov", "Dec"]
 const weekdays = ["Mon ", "Tue ", "Wed ", "Thu ", "Fri ", "Sat ", "Sun "]
 
@@ -29,7 +32,7 @@ pub spec fn Stamp.fits(self, line: [u8]) -> Bool {
 }
 
 // Says that the stamp's span holds a whole timestamp, and nothing else.
-pub spec fn Stamp.is_timestamp_in(self, line: [u8]) -> Bool {
+pub spec fn Stamp.is_timestamp_in(self, line: [u8], listed: Abbreviations) -> Bool {
   opaque
 
   seconds_end = if @fraction.start == @fraction.end { @fraction.start } else { @fraction.start - 1 }
@@ -40,6 +43,7 @@ pub spec fn Stamp.is_timestamp_in(self, line: [u8]) -> Bool {
       line[@span.start..clock],
       line[clock..seconds_end],
       line[@fraction.end..@span.end],
+      listed,
     )
     and shapes.may_end_at(line, @span.end)
 }
@@ -58,15 +62,16 @@ spec fn is_whole_fraction(line: [u8], fraction: Span) -> Bool {
 }
 
 // A timestamp is only looked for where logs put theirs, so that a date in a message is left alone.
-pub fn find(line: [u8]) -> Stamp? {
+pub fn find(line: [u8], listed: Abbreviations) -> Stamp? {
   claim if result is some(stamp) { stamp.fits(line) }
 
   // What's found is a timestamp and none of the message.
   claim if result is some(stamp) {
-    stamp.is_timestamp_in(line) and shapes.may_start_at(line, stamp.span.start)
+    stamp.is_timestamp_in(line, listed) and shapes.may_start_at(line, stamp.span.start)
   }
 
-  read_stamp(line, prefix_size(line)) else read_stamp(line, try access_log_start(line))
+  read_stamp(line, prefix_size(line), listed)
+    else read_stamp(line, try access_log_start(line), listed)
 }
 
 // Measures what may come before a timestamp: a byte-order mark, syslog's "<34>" or "<34>1 ", or
@@ -108,27 +113,29 @@ pub fn word_after(line: [u8], stamp: Stamp) -> [u8] {
 
 // Says whether the timestamp seems to go on with a zone or a half of the day, such as "GMT+2",
 // "PDT" or "pm", that wasn't read. That would make its time wrong.
-pub fn is_cut_short(line: [u8], stamp: Stamp) -> Bool {
+pub fn is_cut_short(line: [u8], stamp: Stamp, listed: Abbreviations) -> Bool {
   require stamp.span.end <= line.size
 
   var cursor = Cursor { text: line, at: stamp.span.end }
   cursor.skip_blanks()
   if stamp.offset is not none {
-    return line[..stamp.span.end].last_items(3) is "UTC" | "GMT"
-      and cursor.rest() is ['+' | '-', '0'..='9', ..]
+    ends_with_name = line[..stamp.span.end].last_items(2) is ['A'..='Z', 'A'..='Z']
+    return ends_with_name and cursor.rest() is ['+' | '-', '0'..='9', ..]
   }
 
+  // A listed name may itself begin with AM or PM.
+  if starts_with_abbreviation(cursor, listed) { return true }
   if cursor.eat_any_case(["am", "pm", "a.m.", "p.m."]) {
     if 1 <= stamp.clock.hour <= 12 and not cursor.is_inside_word() { return true }
     cursor.skip_blanks()
   }
 
-  starts_with_abbreviation(cursor) or starts_with_zone(cursor)
+  starts_with_abbreviation(cursor, listed) or starts_with_zone(cursor)
 }
 
-fn starts_with_abbreviation(take cursor: Cursor) -> Bool {
+fn starts_with_abbreviation(take cursor: Cursor, listed: Abbreviations) -> Bool {
   word = cursor.capital_word() else return false
-  common_abbreviations.any(name => name.bytes == word)
+  listed.has(word) or common_abbreviations.any(name => name.bytes == word)
 }
 
 fn starts_with_zone(take cursor: Cursor) -> Bool {
@@ -141,9 +148,11 @@ fn starts_with_zone(take cursor: Cursor) -> Bool {
   is_in_use(offset) and not cursor.is_inside_name()
 }
 
-fn read_stamp(line: [u8], start: Size) -> Stamp? {
+fn read_stamp(line: [u8], start: Size, listed: Abbreviations) -> Stamp? {
   claim if result is some(stamp) { stamp.fits(line) }
-  claim if result is some(stamp) { stamp.span.start == start and stamp.is_timestamp_in(line) }
+  claim if result is some(stamp) {
+    stamp.span.start == start and stamp.is_timestamp_in(line, listed)
+  }
 
   var cursor = Cursor { text: line, at: start }
   has_weekday = cursor.eat_one_of(weekdays) is not none
@@ -152,7 +161,7 @@ fn read_stamp(line: [u8], start: Size) -> Stamp? {
   fraction = fraction_at(line, cursor.at)
   cursor.at = fraction.end
   clock = read_half_of_day(edit cursor, written_clock)
-  offset = read_offset(edit cursor)
+  offset = read_abbreviation(edit cursor, listed) else read_offset(edit cursor)
   if has_weekday and day.year is none {
     // C's ctime and the date command put the year last.
     if not cursor.eat(" ") { return none }
@@ -265,6 +274,23 @@ fn read_half_of_day(edit cursor: Cursor, clock: ClockTime) -> ClockTime {
   if (ahead.is_inside_name() and not has_offset) or not (1 <= clock.hour <= 12) { return clock }
   cursor.at = ahead.at
   ClockTime { ..clock, hour: clock.hour % 12 + 12 * half }
+}
+
+// Reads a space and a listed name, such as " EST", and returns its offset.
+fn read_abbreviation(edit cursor: Cursor, listed: Abbreviations) -> Duration? {
+  claim cursor.follows(old cursor)
+  claim if result is none {
+    cursor.at == old cursor.at
+  } else {
+    shapes.is_abbreviation(cursor.since(old cursor), listed)
+  }
+
+  var ahead = copy cursor
+  if not ahead.eat(" ") { return none }
+  offset = try listed.get(try ahead.capital_word())
+  if ahead.is_inside_name() { return none }
+  cursor.at = ahead.at
+  offset
 }
 
 // Reads "Z", "UTC", "GMT" or a numeric offset, with or without a space before it.

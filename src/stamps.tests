@@ -1,21 +1,31 @@
 import zone
 import ./clocks
 
+// Most of these begin like something else that a timestamp may end with.
+const listed: Abbreviations = Map.of_pairs([
+  (copy "NZDT".bytes, 13h),
+  (copy "NZ".bytes, 12h),
+  (copy "PMDT".bytes, -2h),
+  (copy "UTCX".bytes, 1h),
+])
+
+fn stamp_in(line: Str) -> Stamp? { find(line, listed) }
+
 // Returns the part of the line that is taken for its timestamp.
 fn found(line: Str) -> Text? {
-  stamp = try find(line)
+  stamp = try stamp_in(line)
   line[stamp.span.start..stamp.span.end]
 }
 
 fn fraction(line: Str) -> Text? {
-  stamp = try find(line)
+  stamp = try stamp_in(line)
   line[stamp.fraction.start..stamp.fraction.end]
 }
 
-fn offset(suffix: Str) -> Duration? { try find("2026-11-01 01:30:00{suffix}")?.offset }
+fn offset(suffix: Str) -> Duration? { try stamp_in("2026-11-01 01:30:00{suffix}")?.offset }
 
 test "a numeric date and time" {
-  stamp = find(each("2026-11-01T02:30:45", "2026-11-01 02:30:45 x", "2026/11/01 02:30:45\n"))
+  stamp = stamp_in(each("2026-11-01T02:30:45", "2026-11-01 02:30:45 x", "2026/11/01 02:30:45\n"))
   expect stamp?.span == Span { start: 0, end: 19 }
   expect stamp?.day == Day { year: 2026, month: 11, day: 1 }
   expect stamp?.clock == ClockTime { hour: 2, minute: 30, second: 45 }
@@ -34,28 +44,28 @@ test "the other ways to write a time, and what may come before one" {
   )
   line = before + written + after
   expect found(line) == written
-  expect find(line)?.day == Day { year: 2026, month: 11, day: 1 }
-  expect find(line)?.clock == ClockTime { hour: 14, minute: 30, second: 45 }
+  expect stamp_in(line)?.day == Day { year: 2026, month: 11, day: 1 }
+  expect stamp_in(line)?.clock == ClockTime { hour: 14, minute: 30, second: 45 }
 }
 
 test "syslog's timestamp has no year" {
   line = each("Nov  1 02:30:45 web1", "Nov 1 02:30:45.5 web1", "<34>Nov 01 02:30:45 2026")
-  expect find(line)?.day == Day { year: none, month: 11, day: 1 }
+  expect stamp_in(line)?.day == Day { year: none, month: 11, day: 1 }
 }
 
 test "February 29 may exist if there's no year" {
-  expect find("Feb 29 00:00:00")?.can_exist() == true
-  expect find(each("Feb 30 00:00:00", "Feb 29 2026 00:00:00"))?.can_exist() == false
+  expect stamp_in("Feb 29 00:00:00")?.can_exist() == true
+  expect stamp_in(each("Feb 30 00:00:00", "Feb 29 2026 00:00:00"))?.can_exist() == false
 }
 
 test "noon and midnight on a 12-hour clock" {
-  expect find("2026-11-01 12:05:00 AM")?.clock.hour == 0
-  expect find("2026-11-01 12:05:00 PM")?.clock.hour == 12
+  expect stamp_in("2026-11-01 12:05:00 AM")?.clock.hour == 0
+  expect stamp_in("2026-11-01 12:05:00 PM")?.clock.hour == 12
 }
 
 test "an offset may come right after AM or PM" {
   line = "2026-11-01 02:30:45 PM{each("-05:00", "+14", "+0545")}"
-  expect found(line) == line and find(line)?.clock.hour == 14
+  expect found(line) == line and stamp_in(line)?.clock.hour == 14
 }
 
 test "fractions" {
@@ -73,6 +83,24 @@ test "offsets" {
   expect offset(each("", " -05 degrees", " -12345", " -9900", " Z", " UTCHOST")) is none
 }
 
+test "a listed name is read in just the places where a plain UTC is" {
+  name = each("NZDT", "NZ", "PMDT", "UTCX")
+  start = each("2026-11-01 01:30:00", "Nov  1 01:30:00.5 PM", "[Sun Nov  1 01:30:00")
+  for end in [
+    "", "\n", "]", ": a", ", a", ". A", " 2026", " 2026 a", " a", "x", "5", "-a", "_1", ".a", ":1",
+  ] {
+    with_utc = found("{start} UTC{end}")
+    expect found("{start} {name}{end}") == with_utc.map(text => text.replace("UTC", name))
+  }
+}
+
+test "a name is only read if it's listed, whole, in capitals and after one space" {
+  ending =
+    each(" EST", " NZD", " NZDTX", " NZÁ", " nzdt", "  NZDT", "\tNZDT", " NZDT+02", " (NZDT)")
+  expect found("2026-11-01 01:30:00{ending} a") == "2026-11-01 01:30:00"
+  expect found("2026-11-01 01:30:00 +1300 NZDT a") == "2026-11-01 01:30:00 +1300"
+}
+
 test "a signed number after a space is only an offset if a zone could have it" {
   (sign, furthest_hour) = each(("-", 12), ("+", 14))
   separator = each("", ":")
@@ -87,7 +115,7 @@ test "a signed number after a space is only an offset if a zone could have it" {
 }
 
 fn host(line: Str) -> Text? {
-  clocks.Table.parse("").host_named(word_after(line, try find(line))).utf8_lossy()
+  clocks.Table.parse("").host_named(word_after(line, try stamp_in(line))).utf8_lossy()
 }
 
 test "the host is the word after the timestamp" {
@@ -149,6 +177,10 @@ table Suffix | text: Str    | offset: Duration? {
   compact    | " +0545"     | 345m
   hours      | "+14"        | 14h
   gmt        | " GMT-08:00" | -8h
+  long_name  | " NZDT"      | 13h
+  short_name | " NZ"        | 12h
+  like_pm    | " PMDT"      | -2h
+  like_utc   | " UTCX"      | 1h
 }
 
 // Most of these begin like something that a timestamp may end with.
@@ -189,7 +221,7 @@ test "any timestamp is found whole, with its values and without its message" (
   expect found(line) == written
   expect fraction(line) == places
 
-  stamp = find(line) else panic("it was just found")
+  stamp = stamp_in(line) else panic("it was just found")
   date = time.date(at)
   year = if form.has_year { date.year } else { none }
   expect stamp.day == Day { year, month: date.month, day: date.day }
