@@ -516,6 +516,27 @@ test "a line from a clock that wasn't set yet doesn't put the log in 1970" with 
   ]))
 }
 
+test "a line from a clock that was reset doesn't take the log back from --year" with scenarios {
+  with_tool(() => {
+    write_file("clocks", table_for_2026)
+    expect_lines("--year 2026", [
+      ("2000-01-01 00:00:09", "2000-01-01T00:00:09Z", "gate boot"),
+      ("Mar 10 12:00:00", "2026-03-10T16:00:00Z", "web1 a"),
+      ("Mar 10 16:00:05", "2026-03-10T16:00:05Z", "gate b"),
+      ("2013-03-09 00:00:04", "2013-03-09T00:00:04Z", "gate boot"),
+      ("Mar 10 16:10:00", "2026-03-10T16:10:00Z", "gate c"),
+    ])
+
+    // The year just before is still believed.
+    expect_lines("--year 2026", [
+      ("2025-12-30 23:00:00", "2025-12-30T23:00:00Z", "gate a"),
+      ("2024-12-30 23:10:00", "2024-12-30T23:10:00Z", "gate b"),
+      ("Dec 31 23:30:00", "2025-12-31T23:30:00Z", "gate c"),
+      ("Jan  1 00:30:00", "2026-01-01T00:30:00Z", "gate d"),
+    ])
+  })
+}
+
 test "New Year is noticed after a line from a host that isn't listed" with scenarios {
   with_tool(() => expect_lines("--year 2026", [
     ("Dec 31 23:00:00", "Dec 31 23:00:00?unknown-host", "other a"),
