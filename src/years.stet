@@ -39,7 +39,13 @@ pub spec data Record { first_year: Int?, asked: List<Question?>, sure: List<Date
 
 spec fn Dated.true_day(self) -> Int { time.epoch_day(@date) - @question.date.days_ahead }
 
-// Says that the year is the line's own, or the user's, or that of a nearby line in `earlier`.
+// Says that the line's own year is two or more before the user's.
+spec fn Question.predates(self, first_year: Int?) -> Bool {
+  @year is some(year) and first_year is some(first) and first - year >= 2
+}
+
+// Says that the year is the line's own, or the user's, or that of a nearby line in `earlier` which
+// doesn't predate the log.
 spec fn Dated.is_founded(self, earlier: [Dated], first_year: Int?) -> Bool {
   opaque
 
@@ -48,6 +54,7 @@ spec fn Dated.is_founded(self, earlier: [Dated], first_year: Int?) -> Bool {
   if year is not none { return year == @date.year }
   first_year == @date.year or any other in earlier {
     written.is_near(@date, other.true_day(), is_same_host: other.question.host == host)
+      and not other.question.predates(first_year)
   }
 }
 
@@ -91,6 +98,12 @@ pub fn Years.new(patience: Patience, hints: Hints) -> Years {
 pub fn Years.add(edit self, take question: Question?) {
   claim @queue.continues(old @queue, gone: 0, added: 1)
   claim @record.asked == old @record.asked + [old question] and @record.extends(old @record)
+
+  // A line that predates the log settles no line, and leaves nothing for a later one to go by.
+  claim if old question is some(asked) and asked.predates(@hints.first_year) {
+    identical(self, Years { ..old self, queue: @queue, record: @record })
+      and every at, entry in old @queue.entries { @queue.entries[at] == entry }
+  }
 
   answer = question.map(asked => @answer(asked)) else Answer { date: none }
   proof asking(@record, question)

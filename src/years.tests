@@ -45,3 +45,46 @@ test "a guess goes by its host's previous line before the log's" {
 test "the user's year doesn't take a log back from a later one" {
   expect years_of(["a 2027-03-01", "b 02-01"], first_year: 2026) == "2027 2027?"
 }
+
+type Host = a | b | c
+type DayOfYear = Int where 0 <= it < 365
+type YearsOn = Int where -1 <= it <= 1
+type YearsBack = Int where 2 <= it <= 60
+
+// A line of a log that's said to start in 2026. Its dates needn't make sense.
+type Written = yearless | dated(YearsOn) | reset(YearsBack)
+data Entry { host: Host, day: DayOfYear, written: Written }
+type Entries = List<Entry> where it.size <= 40
+
+fn Entry.line(self) -> Text {
+  date = time.date(Moment.epoch() + 24h * @day)
+  year = match @written {
+    :yearless => ""
+    :dated(years) => "{2026 + years}-"
+    :reset(years) => "{2026 - years}-"
+  }
+
+  "{@host.name} {year}{date.month}-{date.day}"
+}
+
+fn years_from_2026(entries: [Entry]) -> Text {
+  lines = entries.map(entry => entry.line())
+  years_of(lines.map(line => line[..]), first_year: 2026)
+}
+
+test "a line from years before the user's keeps its year, and changes no other's" (
+  entries: Entries,
+) {
+  others = entries.filter(entry => entry.written is not :reset(_))
+  without = years_from_2026(others)
+  var wanted = without.words().map(word => "{word}")
+  for at, entry in entries {
+    if entry.written is :reset(years) { wanted.insert(at, "{2026 - years}") }
+  }
+
+  expect years_from_2026(entries) == wanted.join(" ")
+}
+
+test "without the user's year, a clock that was reset to after 1970 is believed" {
+  expect years_of(["a 2000-01-01", "b 03-10"]) == "2000 2000"
+}
