@@ -18,9 +18,6 @@
 - **Does `--year` outrank a line's own year?** It's taken to say only where the log starts. So once a
   line has shown that year or a later one, a date that's far from it is a marked guess. A first line
   with a wrong year in the future therefore leaves the lines after it marked.
-- **Which dates show an unset clock?** Only 1970 and before. A device that starts at 2000-01-01 is
-  believed, and can put the lines near it in 2000 with no mark, despite `--year`. Any line could
-  instead be doubted if it's years from `--year`.
 - **Where does a timestamp end, if a message could be its ending?** ` -1000 credits` and an attached
   `-12-worker` are read as offsets, and a last CSV field `,42` as a fraction. A year after a syslog
   time with no weekday is left as message. An option that names the log's format would settle these.
@@ -43,6 +40,7 @@
 6. A doubtful line holds up the log only briefly.
 7. A local time in a year that its zone doesn't cover never goes out unmarked.
 8. An abbreviation other than UTC or GMT is only taken out of a line if the table lists it.
+9. A line from two or more years before `--year` changes no other line's year.
 
 ## Other rules
 Years:
@@ -53,6 +51,7 @@ Years:
 - A host counts as new again once the other hosts' lines have gone on for over 182 days without it.
   A single jump of more than that isn't counted, since it may be a wrong clock.
 - A line that says it's from 1970 or before has a clock that wasn't set, and dates no other line.
+  So has one whose written year is two or more before `--year`, whatever its clock's known error.
 - A line that's marked `?unknown-host` gives and waits for evidence like any other.
 - The same rules run backward from a sure line, to date the guesses that are waiting just before it.
 - `--year` dates the first line that has no year, if the lines before it don't date it, and none of

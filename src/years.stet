@@ -14,8 +14,11 @@ pub data Answer { date: Date?, is_guess: Bool = false }
 pub data Question { host: List<u8>, date: YearlessDate, year: Int? }
 
 // Such a line keeps its own date, but says nothing of when the others were written.
-fn Question.is_from_unset_clock(self) -> Bool {
+fn Question.is_from_unset_clock(self, first_year: Int?) -> Bool {
   year = @year else return false
+
+  // A log may begin with a few lines from the year before the user's.
+  if first_year is some(first) and year < first - 1 { return true }
   date = @date.in_year(year) else return false
   @date.true_day(date) < first_day_of_1971
 }
@@ -86,8 +89,8 @@ pub type Years {
 }
   claim @record.is_sound() and @record.first_year == @hints.first_year
   claim @record.asked.size == @queue.oldest + @queue.size() and are_honest(@queue, @record)
-  claim if sure_day(@latest) is some(day) { has_day(@record.sure, day) }
-  claim are_sighted(@latest_by_host, @record.sure)
+  claim if sure_day(@latest) is some(day) { has_day(@record, day) }
+  claim are_sighted(@latest_by_host, @record)
 
 pub fn Years.new(patience: Patience, hints: Hints) -> Years {
   spec record = Record { first_year: hints.first_year, asked: [], sure: [] }
@@ -112,7 +115,9 @@ pub fn Years.add(edit self, take question: Question?) {
     note_sure(edit @record, proof_only(Dated { question: asked, date }))
   }
 
-  if question is some(asked) and answer.date is some(date) and not asked.is_from_unset_clock() {
+  if question is some(asked)
+      and answer.date is some(date)
+      and not asked.is_from_unset_clock(@hints.first_year) {
     true_day = asked.date.true_day(date)
     @age += days_since(@latest, true_day)
     sighting = Sighting {
@@ -123,7 +128,14 @@ pub fn Years.add(edit self, take question: Question?) {
     }
 
     if not answer.is_guess {
-      settle_earlier(edit @queue, edit @latest_by_host, edit @record, asked.host, sighting)
+      settle_earlier(
+        edit @queue,
+        edit @latest_by_host,
+        edit @record,
+        asked.host,
+        sighting,
+        @hints.first_year,
+      )
     }
 
     @latest = sighting
@@ -202,8 +214,9 @@ fn settle_earlier(
   edit record: ProofOnly<Record>,
   host: [u8],
   sure: Sighting,
+  first_year: Int?,
 ) {
-  proved require agree(queue, latest_by_host, record) and has_own(record.sure, host, sure.true_day)
+  proved require agree(queue, latest_by_host, record) and has_own(record, host, sure.true_day)
   claim agree(queue, latest_by_host, record)
   claim record.asked == old record.asked and record.extends(old record)
   claim queue.continues(old queue, gone: 0, added: 0)
@@ -212,15 +225,15 @@ fn settle_earlier(
   for line in reverse queue.oldest..sure.line {
     invariant agree(queue, latest_by_host, record)
     invariant record.asked == old record.asked and record.extends(old record)
-    invariant has_own(record.sure, host, sure.true_day)
-    invariant if neighbor is some(day) { has_day(record.sure, day) }
+    invariant has_own(record, host, sure.true_day)
+    invariant if neighbor is some(day) { has_day(record, day) }
     invariant every name, next in next_by_host {
-      if sure_day(next) is some(day) { has_own(record.sure, name, day) }
+      if sure_day(next) is some(day) { has_own(record, name, day) }
     }
 
     edit held = queue.get(line) else panic("the queue has every line from its oldest on")
     asked = held.question else continue
-    if asked.is_from_unset_clock() { continue }
+    if asked.is_from_unset_clock(first_year) { continue }
     if not held.answer.is_guess { break }
 
     next = next_by_host.get_or_insert(asked.host, if asked.host == host { sure } else { none })

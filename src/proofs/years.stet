@@ -5,16 +5,22 @@ pub spec fn Record.extends(self, earlier: Record) -> Bool {
   @first_year == earlier.first_year and every dated in earlier.sure { @sure.has(dated) }
 }
 
-spec fn has_day(sure: [Dated], day: Int) -> Bool {
-  any dated in sure { dated.true_day() == day }
+spec fn has_day(record: Record, day: Int) -> Bool {
+  any dated in record.sure {
+    dated.true_day() == day and not dated.question.predates(record.first_year)
+  }
 }
 
-spec fn has_own(sure: [Dated], host: [u8], day: Int) -> Bool {
-  any dated in sure { dated.question.host == host and dated.true_day() == day }
+spec fn has_own(record: Record, host: [u8], day: Int) -> Bool {
+  any dated in record.sure {
+    dated.question.host == host
+      and dated.true_day() == day
+      and not dated.question.predates(record.first_year)
+  }
 }
 
-spec fn are_sighted(latest_by_host: Map<List<u8>, Sighting>, sure: [Dated]) -> Bool {
-  every host, seen in latest_by_host { seen.is_guess or has_own(sure, host, seen.true_day) }
+spec fn are_sighted(latest_by_host: Map<List<u8>, Sighting>, record: Record) -> Bool {
+  every host, seen in latest_by_host { seen.is_guess or has_own(record, host, seen.true_day) }
 }
 
 spec fn are_honest(queue: Queue<Held>, record: Record) -> Bool {
@@ -25,7 +31,7 @@ spec fn are_honest(queue: Queue<Held>, record: Record) -> Bool {
 }
 
 spec fn agree(queue: Queue<Held>, latest_by_host: Map<List<u8>, Sighting>, record: Record) -> Bool {
-  record.is_sound() and are_honest(queue, record) and are_sighted(latest_by_host, record.sure)
+  record.is_sound() and are_honest(queue, record) and are_sighted(latest_by_host, record)
 }
 
 proof fn asking(record: Record, question: Question?) {
