@@ -1,33 +1,7 @@
 # Notes
 
 ## Open questions
-- **Is a short gap evidence?** When 00:59:58 is followed by 01:00:01, the second line is very likely
-  in the first of the two hours, but the host may have been silent for an hour. Only the order of a
-  host's lines counts as evidence here, so such a line is marked unless a later one settles it.
-  On a live pipe, that marks most of the first hour, though with the right time.
-- **How far out of order can a host's lines be?** Five minutes is assumed (`--jitter`). A bigger step
-  back inside the repeated hour is taken for the clock change, even if it was only a late line.
-- **Does a clock's error change?** Each host has one error for all time, in whole seconds, since a
-  fractional one would change the fraction's digits.
-- **Are logs merged, or joined end to end?** They're taken to be roughly in time order. If one host's
-  log ends on December 31 and the next one's starts on January 1, that's read as New Year. Run such
-  logs separately.
-- **Is a jump of a year a silence, or a wrong clock?** It's taken for a wrong clock. So after web1 on
-  2026-06-01 and web2 on 2027-06-01, with nothing between, web1's `Jun  2` is in 2026 with no mark.
-  Marking it would also mark a good host's lines whenever another's clock has the wrong year.
-- **Does `--year` outrank a line's own year?** It's taken to say only where the log starts. So once a
-  line has shown that year or a later one, a date that's far from it is a marked guess. A first line
-  with a wrong year in the future therefore leaves the lines after it marked.
-- **Where does a timestamp end, if a message could be its ending?** ` -1000 credits` and an attached
-  `-12-worker` are read as offsets, and a last CSV field `,42` as a fraction. A year after a syslog
-  time with no weekday is left as message. An option that names the log's format would settle these.
-- **Where may an access log's timestamp be?** In the first brackets of any line that isn't indented
-  and has no other timestamp, even if it's only quoted there. A client's address could be required.
-- **May the tool be given its own output?** It doesn't read its marks, so a time with `?year` counts
-  as sure evidence for other lines, and a clock's error is corrected twice.
-- **May old hosts be forgotten?** Each different word after a timestamp is kept as a host, in 100 to
-  250 bytes. If that word is a request's id, memory grows for as long as the run lasts, unless
-  `--host` is given. A limit would cost quiet hosts their evidence.
+None.
 
 ## Rules that must always hold
 1. Every line comes out once, in the order that it went in.
@@ -44,19 +18,23 @@
 
 ## Other rules
 Years:
+- Logs are taken to be merged roughly in time order. If one host's log ends on December 31 and the
+  next one's starts on January 1, that's read as New Year, so run such logs separately.
 - A line takes its year from its host's previous line, or else from the log's previous line, if that
   one's year is sure and it's within 7 days either way.
 - Failing that, it may be up to 182 days after its host's previous line. If its host has no sure
   line, it may be that long after the log's previous line, but only in the same year.
 - A host counts as new again once the other hosts' lines have gone on for over 182 days without it.
-  A single jump of more than that isn't counted, since it may be a wrong clock.
+  A single jump of more than that isn't counted, since it may be a wrong clock. So after web1 on
+  2026-06-01 and web2 on 2027-06-01, with nothing between, web1's `Jun  2` is in 2026 with no mark.
 - A line that says it's from 1970 or before has a clock that wasn't set, and dates no other line.
-  So has one whose written year is two or more before `--year`, whatever its clock's known error.
+  The rule for two years before `--year` goes by the written year, whatever the clock's known error.
 - A line that's marked `?unknown-host` gives and waits for evidence like any other.
 - The same rules run backward from a sure line, to date the guesses that are waiting just before it.
 - `--year` dates the first line that has no year, if the lines before it don't date it, and none of
   them is in that year or a later one. It also confirms the guess for a new host's first line, if
-  they agree.
+  they agree. It doesn't outrank a later year: a first line with a wrong year in the future leaves
+  the dates that are far from it marked.
 - A guess puts a line from 90 days before to 182 days after its host's previous line, or the log's,
   or else in that line's year. With no previous line, it's the latest such date up to tomorrow.
 - Lines dated from a guess are guesses too. So after a jump, a host's lines are marked until there's
@@ -64,6 +42,9 @@ Years:
 - February 29 with no leap year to put it in stays as it was, marked `?year`.
 
 The repeated hour:
+- Only the order of a host's lines is evidence, and a short gap isn't. So 01:00:01 after 00:59:58 is
+  marked unless a later line settles it. On a live pipe, that marks most of the first hour.
+- A step back of more than `--jitter` is taken for the clock change, even if it was only a late line.
 - Order is judged by whole seconds, so `--jitter` is rounded up to a whole second.
 - A line that's out of order however it's read settles nothing, and its host's waiting lines go out
   marked.
@@ -73,8 +54,17 @@ Timestamps and hosts:
 - A comma before a fraction becomes a point. Digits between two commas are a CSV field, and stay.
 - An offset on the line overrides the host's zone, but the clock's error is still corrected. With
   an offset, an unlisted host gets no correction or mark.
+- Each host has one error for all time.
 - A clock that's wrong changes to and from daylight saving by its own time.
 - After a space, a signed number is only an offset if it's a quarter hour from -12:00 to +14:00.
+  A bare ` +02` is message, and gets no mark.
+- A message that could be a timestamp's ending is read as one: ` -1000 credits` and an attached
+  `-12-worker` as offsets, and a last CSV field `,42` as a fraction. A year after a syslog time with
+  no weekday is message.
+- An access log's timestamp is read in the first brackets of any line that isn't indented and has no
+  other timestamp.
+- Marks in the input aren't read, so a time with `?year` counts as sure evidence for other lines.
+- No host is forgotten, so a quiet one keeps its evidence.
 - After `AM` or `PM`, an offset needs a space, a plus or a colon. `PM-0500` and `PMZ` aren't read.
 - `?unread` is for `am`, `pm`, `Z`, `UTC`, `GMT` or an offset that follows a time without being read,
   as after ctime's year. A word that the table lists as a host is one, and gets no such mark.

@@ -33,6 +33,9 @@ It reads FILE, or standard input, which may be a live pipe.
 | `--wait TIME` | How long a doubtful line waits, when the input is a pipe | `2s` |
 | `--jitter TIME` | How far out of order one host's lines may be | `5m` |
 
+A line that says it's from 1970 or before, or from two or more years before `--year`, is taken to
+come from a clock that was reset. It keeps its own date, and dates no other line.
+
 The lines behind a doubtful one wait with it. It may wait once for its year and once for its hour.
 For a file with over 100,000 lines in an hour, raise `--lookahead`.
 
@@ -80,6 +83,17 @@ passes through unchanged. Marks go right after the timestamp:
 | `?unread` | It seems to go on in a way that isn't read, such as `pm`, `GMT+2` or an unlisted `PDT` | As it was written |
 | `?invalid` | There's no such date or time | As it was written |
 
+## Limits
+
+- A covered year needs all of its changes listed. If one is missing, times are wrong with no mark.
+- Eighteen common abbreviations, which NOTES.md names, make a time `?unread` if they aren't listed.
+  Other abbreviations that aren't listed are ignored, so the time is read in its host's zone.
+- Without `--year`, a clock reset to after 1970 is believed, and can give its year to other lines.
+- An access log's date is read even if it's only quoted.
+- The tool's own output isn't fit to be its input: marks aren't read, and a clock's error is
+  corrected twice.
+- Memory grows with each different word that's taken for a host, unless `--host` is given.
+
 ## What's proved, and what's tested
 
 These are proved, for runs that don't panic. Each says where its proof stops.
@@ -92,17 +106,26 @@ These are proved, for runs that don't panic. Each says where its proof stops.
   where one may, and cuts no word in two (src/shapes.stet). A message that looks like the end of
   one, as ` -1000` looks like an offset, counts as part of it. That a timestamp is found at all is
   only tested.
-- **What replaces it** is the same text, or a time in RFC 3339 in the output's zone, and then its
-  marks. A fraction is copied digit for digit.
+- **An abbreviation other than `UTC` or `GMT` is only taken out of a line if the table lists it.**
+  That a listed one is read, and gives its offset, is only tested.
+- **What replaces the timestamp** is the same text, or a time in RFC 3339 in the output's zone, and
+  then its marks. A fraction is copied digit for digit.
 - **A time in the repeated hour is marked `?ambiguous` unless its own host's lines settle it.** It
   only loses the mark if another of that host's lines could be out of order with its other reading.
   If all of the host's lines so far are in order to within the jitter, a time with no mark is the
   right one for its date. This is for the years 1 to 9998, and goes by whole seconds. That it's
   settled whenever it can be is only tested.
+- **A local time that's converted is marked `?outside-table` if its zone doesn't cover the year that
+  its host wrote,** or that was worked out for it. No other timestamp gets that mark. Working out a
+  zone's years from the table is only tested.
 - **A time is shown without `?year` only if its year has a source:** the line itself, `--year`, or a
   line that was already sure. That line is within 7 days, or within 182 if it's the same host's or
-  in the same year. Any sure line in the log would meet the claim. So which one is used, and that
-  it's recent and from a clock that was set, are only tested, as is which lines `--year` applies to.
+  in the same year, and doesn't say it's from two or more years before `--year`. Any other sure line
+  in the log would meet the claim. So which one is used, and that it's recent and from after 1970,
+  are only tested, as is which lines `--year` applies to.
+- **A line that says it's from two or more years before `--year` dates no line as it arrives,** and
+  leaves nothing for a later guess to go by. That it doesn't keep a later line from dating those
+  before it is only tested.
 - **The rule for years** gives a line its real date if that's within a week of the host's line that
   the rule is given, even across New Year (in the years 1 to 9998).
 - **A doubtful line holds up the log only briefly.** Whenever the tool waits for input, it has
@@ -121,5 +144,6 @@ Also only tested:
   still in its queue when it's settled is checked at run time.
 
 src/histories.tests makes up zones, clocks and logs whose true times are known, and compares the
-whole output with them. src/calendars.tests does that for logs that last for years. The scripts in
-test/ run the built tool on large logs and real pipes.
+whole output with them. src/calendars.tests does that for logs that last for years, and
+src/seasons.tests for years that the table lacks. The scripts in test/ run the built tool on large
+logs and real pipes.
