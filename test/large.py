@@ -6,7 +6,7 @@ import time
 
 CHANGE = 1793512800  # 2026-11-01T06:00:00Z, when eastern clocks go back
 with open("clocks", "w") as table:
-    table.write("zone e -04:00\nchange e 2026-11-01T06:00:00Z -05:00\nhost * e\n")
+    table.write("zone e -04:00\nchange e 2026-11-01T06:00:00Z -05:00\nabbreviation EST -05:00\nhost * e\n")
 
 
 def run(log, *options):
@@ -35,6 +35,16 @@ assert run(log) == "".join(f"2026-11-01T05{second[2:]}Z?ambiguous a\n" * 500 for
 # Many lines that wait, and then many with an offset that are a little earlier and settle nothing.
 log = "2026-11-01 01:59:00 a\n" * 70_000 + "2026-11-01T06:58:00Z a\n" * 100_000
 assert run(log) == "2026-11-01T05:59:00Z?ambiguous a\n" * 70_000 + "2026-11-01T06:58:00Z a\n" * 100_000
+
+# A guess waits behind many lines from a reset clock, until a line with an abbreviation dates it.
+log = "Mar  1 2026 12:00:00 a\nDec  1 12:00:00 a\n" + "2000-01-01 00:00:09 a\n" * 90_000
+expected = "2026-03-01T16:00:00Z a\n2026-12-01T17:00:00Z a\n" + "2000-01-01T04:00:09Z?outside-table a\n" * 90_000
+log += "2026-12-02 12:00:00 EST a\n" * 90_000
+assert run(log, "--year", "2026") == expected + "2026-12-02T17:00:00Z a\n" * 90_000
+
+# A huge word of capitals is no abbreviation.
+word = "EST" * 5_000_000
+assert run(f"2026-07-01 12:00:00 {word}") == f"2026-07-01T16:00:00Z {word}"
 
 # One huge line, most of which is its fraction.
 digits = "0123456789" * 2_000_000
