@@ -223,9 +223,8 @@ fn Pump.drain(edit self) {
   claim @fed == old @fed and @written == old @written
 
   while @filter.next() is some(line) {
+    // Each line that has left the filter has either been written or is about to be.
     invariant @written + @output == rewritten(@filter.sent)
-    invariant @filter.taken == old @filter.taken
-      and @filter.is_closed() == (old @filter).is_closed()
 
     @output.extend(line)
   }

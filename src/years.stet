@@ -225,7 +225,6 @@ fn settle_earlier(
   for line in reverse queue.oldest..sure.line {
     invariant agree(queue, latest_by_host, record)
     invariant record.asked == old record.asked and record.extends(old record)
-    invariant has_own(record, host, sure.true_day)
     invariant if neighbor is some(day) { has_day(record, day) }
     invariant every name, next in next_by_host {
       if sure_day(next) is some(day) { has_own(record, name, day) }

@@ -29,25 +29,11 @@ spec fn tracks(known: Progress, source: Source, history: [Placing], jitter: Jitt
     }
 }
 
-proof fn still_tracks(
-  known: Progress,
-  source: Source,
-  history: [Placing],
-  next: Placing,
-  jitter: Jitter,
-) {
-  require tracks(known, source, history, jitter)
-  require not (next is :timed(from, _) and from == source)
-  claim tracks(known, source, history + [next], jitter)
-}
-
 proof fn nothing_is_undone(hours: Hours, next: Placing) {
   claim are_fair(hours.queue, hours.history + [next], hours.jitter)
   claim every source, known in hours.sources {
     if not (next is :timed(from, _) and from == source) {
       tracks(known, source, hours.history + [next], hours.jitter)
     }
-  } by {
-    still_tracks(known, source, hours.history, next, hours.jitter)
   }
 }
