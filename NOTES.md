@@ -4,17 +4,22 @@
 None.
 
 ## Rules that must always hold
-1. Every line comes out once, in the order that it went in.
-2. Nothing in a line changes except its timestamp and the doubt mark.
+1. Every line comes out once, in the order that it has in its file.
+2. Nothing in a line changes except its timestamp and the doubt mark. A merge may add `--label`'s
+   name and tab, and a newline between a file's last line and a line that follows it.
 3. Fractions of a second come out digit for digit.
 4. A time in the repeated hour is settled by that host's own lines or marked ambiguous. If a host's
    lines are in order, a time without a mark is the right one.
 5. A missing year comes from the surrounding lines or from me, and New Year is noticed. A year that
    was only guessed is marked.
-6. A doubtful line holds up the log only briefly.
+6. A doubtful line holds up the log only briefly. In a merge, only `--lookahead` limits that.
 7. A local time in a year that its zone doesn't cover never goes out unmarked.
 8. An abbreviation other than UTC or GMT is only taken out of a line if the table lists it.
 9. A line from two or more years before `--year` changes no other line's year.
+10. In a merge, each file's lines come out once and in their order, just as that file alone gives
+    them, apart from the label and the last newline.
+11. If each file's records are in time order, so are the merge's.
+12. No line of another file comes inside a record.
 
 ## Other rules
 Years:
@@ -88,3 +93,12 @@ Waiting:
 - `--wait` counts only time spent waiting for input, so a slow reader of the output changes nothing.
 - SIGINT, SIGTERM and SIGHUP end the input where it is, even inside a line. What was read goes out,
   and a cut line is read as it stands. Output that isn't taken within 5 seconds of the signal is lost.
+
+Merging:
+- A FILE that's a folder counts as one that can't be opened, so nothing is written.
+- Every `--host` has to be in the table, even one that the next replaces before any FILE. Without
+  `--merge`, only the last `--host` and `--year` count, wherever they stand.
+- A `--host` or `--year` before TABLE applies from the first FILE. A second `-` is a bad option.
+- `--wait` is accepted, and does nothing.
+- A file is only read when its next line is needed. So after a signal or a failed read, one that
+  wasn't reached gives no lines, and each of the others may end with a cut line.
