@@ -84,7 +84,9 @@ fn expect_dated(cases: [Case], first_year: Int?) {
 
   for case in cases { filter.add(case.written.bytes) }
   filter.close()
-  for case in cases { expect filter.next()?.utf8_lossy() == case.wanted }
+  for case in cases {
+    expect filter.next()?.rewritten().utf8_lossy() == case.wanted
+  }
 }
 
 test "--year dates a whole log, however long each host is silent" (

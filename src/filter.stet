@@ -6,6 +6,7 @@ import zone { LocalTime, Zone }
 import ./clocks { Table, host_key }
 import ./dating { YearlessDate }
 import ./hours { Hours, Placing, Source, Verdict }
+import ./instants { Instant }
 import ./lines { Doubt, Line, Rewrite, ZonedTime }
 import ./progress { Jitter, Readings }
 import ./stamps { Day, Stamp }
@@ -22,9 +23,23 @@ pub data Settings {
 }
 
 // A line that has gone out, and how it was changed.
-pub spec data Sent { line: Line, rewrite: Rewrite }
+pub data Sent { line: Line, rewrite: Rewrite }
 
 pub spec fn Sent.text(self) -> [u8] { @line.with_rewrite(@rewrite) }
+
+pub fn Sent.rewritten(self) -> List<u8> {
+  claim result == @text()
+
+  @line.rewritten(@rewrite)
+}
+
+// Returns the time that the rewritten timestamp stands for, or none if no time was converted.
+pub fn Sent.instant(self) -> Instant? {
+  ZonedTime { wall, is_leap_second, offset_minutes } = try @rewrite.shown
+  fraction = (try @line.stamp).fraction
+  second = wall.date.at(wall.time) - 1m * offset_minutes
+  Instant(second, is_leap_second, @line.text[fraction.start..fraction.end])
+}
 
 // A line passes through `years` and then `hours`, since only its year says whether its hour was
 // repeated. So `hours` has an item for each of the oldest lines, and `years` for each of the rest.
@@ -104,13 +119,11 @@ pub fn Filter.add(edit self, take text: List<u8>) {
   @arrivals = proof_only(@arrivals + [@waited])
 }
 
-// Returns the oldest line, rewritten, if it's ready to go out.
-pub fn Filter.next(edit self) -> List<u8>? {
+// Returns the oldest line and its rewrite, if it's ready to go out.
+pub fn Filter.next(edit self) -> Sent? {
   // Only the oldest line leaves, and only by being returned.
   claim @taken == old @taken and match result {
-    some(output) => @sent.size == old @sent.size + 1
-      and @sent == old @sent + [@sent[old @sent.size]]
-      and output == @sent[old @sent.size].text()
+    some(ready) => @sent == old @sent + [ready]
     none => @sent == old @sent
   }
 
@@ -167,8 +180,9 @@ pub fn Filter.next(edit self) -> List<u8>? {
   date = @dates.pop_front() else panic("each verdict has a date")
   @arrivals = proof_only(@arrivals[1..])
   rewrite = rewrite_for(line, date, verdict, @settings)
-  @sent = proof_only(@sent + [Sent { line, rewrite }])
-  line.rewritten(rewrite)
+  ready = Sent { line, rewrite }
+  @sent = proof_only(@sent + [ready])
+  ready
 }
 
 // Counts time against the lines that are waiting.

@@ -5,27 +5,30 @@ const example_table: Str = embed "../example/clocks.txt"
 
 fn moment(text: Str) -> Moment { time.parse(text) else panic("a test's time is valid") }
 
-fn filtered(input: [List<u8>], lookahead: Size, first_year: Int?) -> List<List<u8>> {
+fn example_filter(output_zone: Str, lookahead: Size, first_year: Int?) -> Filter {
   clocks = Table.parse(example_table)
-  var filter = Filter.new(Settings {
+  Filter.new(Settings {
     clocks,
-    output_zone: clocks.zone_named("UTC") else panic("every table has UTC"),
+    output_zone: clocks.zone_named(output_zone) else panic("a test's zone is valid"),
     patience: Patience { lines: lookahead, time: 2s },
     jitter: 5m,
     hints: Hints { first_year, today: time.date(moment("2031-06-01T00:00:00Z")) },
   })
+}
 
+fn filtered(input: [List<u8>], lookahead: Size, first_year: Int?) -> List<List<u8>> {
+  var filter = example_filter("UTC", lookahead, first_year)
   var output = List<List<u8>>()
   for count, line in input {
     filter.add(line)
-    while filter.next() is some(ready) { output.push(ready) }
+    while filter.next() is some(ready) { output.push(ready.rewritten()) }
 
     // A line waits at most once for its year and once for its hour.
     expect count + 1 - output.size <= 2 * lookahead
   }
 
   filter.close()
-  while filter.next() is some(ready) { output.push(ready) }
+  while filter.next() is some(ready) { output.push(ready.rewritten()) }
   expect output.size == input.size
   output
 }
@@ -186,4 +189,28 @@ test "a damaged line comes out with nothing but its timestamp changed" {
       expect line == before
     }
   }
+}
+
+fn instant_of(line: Str, output_zone: Str) -> Instant? {
+  var filter = example_filter(output_zone, 0, none)
+  filter.add(line.bytes)
+  (filter.next() else panic("no line waits")).instant()
+}
+
+test "a line's instant is what its rewritten timestamp stands for, in any zone" {
+  (line, second, is_leap_second, digits) = each(
+    ("2026-07-01 12:01:30,250 db1", "2026-07-01T16:00:00Z", false, "25"),
+    ("2026-11-01 01:30:00 web1", "2026-11-01T05:30:00Z", false, ""),
+    ("2026-03-08 02:30:00 web1", "2026-03-08T07:30:00Z", false, ""),
+    ("Jan  1 00:00:00 web1", "2031-01-01T05:00:00Z", false, ""),
+    ("2016-12-31T23:59:60.5Z web1", "2016-12-31T23:59:59Z", true, "5"),
+    ("2016-12-31T23:59:60.5Z db1", "2016-12-31T23:58:29Z", false, "5"),
+  )
+  expect instant_of(line, each("UTC", "eastern", "-00:30"))
+    == Instant(moment(second), is_leap_second, digits)
+}
+
+test "a line whose timestamp is left as written has no instant" {
+  line = each("at main", "2026-07-01 12:00:00 stranger", "2026-02-30 12:00:00 web1")
+  expect instant_of(line, "UTC") is none
 }

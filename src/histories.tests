@@ -208,11 +208,11 @@ fn World.filtered(self, log: [Written], lookahead: Size, first_year: Int?) -> Li
   var output = List<Text>()
   for written in log {
     filter.add(@line(written).into_bytes())
-    while filter.next() is some(ready) { output.push(ready.utf8_lossy()) }
+    while filter.next() is some(ready) { output.push(ready.rewritten().utf8_lossy()) }
   }
 
   filter.close()
-  while filter.next() is some(ready) { output.push(ready.utf8_lossy()) }
+  while filter.next() is some(ready) { output.push(ready.rewritten().utf8_lossy()) }
   output
 }
 

@@ -77,7 +77,7 @@ test "a time is right in the years that the table lists, and marked in all other
       offset = if is_mid_year and is_known { place.in_july } else { place.at_new_year }
       converted = zone.format("%Y-%m-%dT%H:%M:%SZ", shown - offset - error.ahead)
       mark = if is_known { "" } else { "?outside-table" }
-      expect filter.next()?.utf8_lossy() == "{converted}{mark} a\n"
+      expect filter.next()?.rewritten().utf8_lossy() == "{converted}{mark} a\n"
     }
   }
 }

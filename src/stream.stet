@@ -226,7 +226,7 @@ fn Pump.drain(edit self) {
     // Each line that has left the filter has either been written or is about to be.
     invariant @written + @output == rewritten(@filter.sent)
 
-    @output.extend(line)
+    @output.extend(line.rewritten())
   }
 }
 
