@@ -2,40 +2,16 @@
 import io
 import system
 import tasks
+import ./feeder { Feeder, are_lines, joined }
 import ./filter { Filter, Sent }
-import ./lines { Line }
 
 pub data OutputLost { cause: io.Error }
 
-// `partial` is the start of a line whose end hasn't come. `fed` is all the input so far, and
 // `written` is all the output that has gone.
-type Pump {
-  filter: Filter,
-  partial: List<u8> = [],
-  output: List<u8> = [],
-  fed: ProofOnly<List<u8>> = proof_only([]),
-  written: ProofOnly<List<u8>> = proof_only([]),
-}
-  claim @fed == joined(@filter.taken) + @partial and not @partial.has('\n')
-  claim @written + @output == rewritten(@filter.sent)
-  claim are_lines(@filter.taken)
-
-spec fn joined(lines: [Line]) -> [u8] { lines.flat_map(line => line.text) }
+type Pump { feeder: Feeder, output: List<u8> = [], written: ProofOnly<List<u8>> = proof_only([]) }
+  claim @written + @output == rewritten(@feeder.filter.sent)
 
 spec fn rewritten(sent: [Sent]) -> [u8] { sent.flat_map(each => each.text()) }
-
-spec fn is_ended(text: [u8]) -> Bool { text.size > 0 and text.find('\n') == text.size - 1 }
-
-spec fn are_ended(lines: [Line]) -> Bool {
-  every line in lines { is_ended(line.text) }
-}
-
-// Says that these are cut at each newline and nowhere else.
-spec fn are_lines(lines: [Line]) -> Bool {
-  every at, line in lines {
-    is_ended(line.text) or (at == lines.size - 1 and line.text.size > 0 and not line.text.has('\n'))
-  }
-}
 
 spec data Transcript { sent: List<Sent> }
 
@@ -80,7 +56,7 @@ pub fn pump(take reader: io.Reader, take filter: Filter) {
     }
   }
 
-  var state = Pump { filter }
+  var state = Pump { feeder: Feeder.new(filter) }
   state.read_to_end(edit reader) catch io.Error(e) {
     state.finish()
     fail e
@@ -91,27 +67,27 @@ pub fn pump(take reader: io.Reader, take filter: Filter) {
 
 fn Pump.read_to_end(edit self, edit reader: io.Reader) {
   proved require @is_flushed()
-    and @fed.size == 0
+    and @feeder.fed.size == 0
     and @written.size == 0
-    and are_ended(@filter.taken)
+    and not @feeder.is_closed
   proved require reader.position() == 0 and reader.end == system.no_limit
   claim if succeeds or fails io.Error(_) {
-    io.printed() == @written and are_ended(@filter.taken) and has_read_at_most(@fed.size)
+    io.printed() == @written and not @feeder.is_closed and has_read_at_most(@feeder.fed.size)
   }
 
   claim every contents: List<u8> {
     if io.holds(old reader.name, contents) and (succeeds or fails io.Error(_)) {
-      @fed.is_prefix_of(contents)
-        and if succeeds and is_interrupted never returned true { @fed == contents }
+      @feeder.fed.is_prefix_of(contents)
+        and if succeeds and is_interrupted never returned true { @feeder.fed == contents }
     }
   }
 
   while not is_interrupted() {
-    invariant @is_flushed() and io.printed() == @written and are_ended(@filter.taken)
+    invariant @is_flushed() and io.printed() == @written and not @feeder.is_closed
     invariant reader.name == old reader.name and reader.end == system.no_limit
-    invariant reader.position() == @fed.size and has_read_at_most(@fed.size)
+    invariant reader.position() == @feeder.fed.size and has_read_at_most(@feeder.fed.size)
     invariant every contents: List<u8> {
-      if io.holds(old reader.name, contents) { @fed.is_prefix_of(contents) }
+      if io.holds(old reader.name, contents) { @feeder.fed.is_prefix_of(contents) }
     }
 
     match @wait_for_input(edit reader) {
@@ -131,7 +107,7 @@ fn Pump.read_to_end(edit self, edit reader: io.Reader) {
 fn is_interrupted() -> Bool { tasks.is_canceled() }
 
 // Says that all has been written that can be.
-spec fn Pump.is_flushed(self) -> Bool { @output.size == 0 and @filter.is_within_limits() }
+spec fn Pump.is_flushed(self) -> Bool { @output.size == 0 and @feeder.filter.is_within_limits() }
 
 type Input = arrived | quiet | ended
 
@@ -143,7 +119,7 @@ fn Pump.wait_for_input(edit self, edit reader: io.Reader) -> Input {
   claim fill.calls.size <= 1
 
   // While a line is held, a pipe only gets the time that it has left, and what it took is counted.
-  claim if (old @filter).time_left() is some(left) and (old reader).size() is none {
+  claim if (old @feeder.filter).time_left() is some(left) and (old reader).size() is none {
     if succeeds {
       fill_within(left) returned _ and Filter.pass_time.calls.size == 1
     }
@@ -159,11 +135,11 @@ fn Pump.wait_for_input(edit self, edit reader: io.Reader) -> Input {
   claim before fill_within(_, _) { Clock.monotonic.calls.size == 1 }
   claim before Clock.monotonic { Clock.monotonic never called or fill_within returned _ }
 
-  limit = @filter.time_left() else return fill(edit reader)
+  limit = @feeder.filter.time_left() else return fill(edit reader)
   if reader.size() is not none { return fill(edit reader) }
   started = Clock.monotonic()
   input = fill_within(limit, edit reader)
-  @filter.pass_time(Clock.monotonic() - started)
+  @feeder.pass_time(Clock.monotonic() - started)
   input
 }
 
@@ -181,50 +157,43 @@ fn fill(edit reader: io.Reader) -> Input {
   if size == 0 { :ended } else { :arrived }
 }
 
-// Lines keep their endings.
 fn Pump.feed(edit self, chunk: [u8]) {
-  proved require are_ended(@filter.taken)
-  claim @fed == old @fed + chunk and @written == old @written and are_ended(@filter.taken)
+  proved require not @feeder.is_closed
+  claim @feeder.fed == old @feeder.fed + chunk
+    and @written == old @written
+    and not @feeder.is_closed
 
   var rest = chunk
-  while rest.find('\n') is some(end) {
+  while not rest.is_empty() {
     // Each byte of the chunk has either been fed or is still to come.
-    invariant @fed + rest == old @fed + chunk
-    invariant are_ended(@filter.taken)
+    invariant @feeder.fed + rest == old @feeder.fed + chunk
+    invariant not @feeder.is_closed
 
-    @fed = proof_only(@fed + rest[..=end])
-    @partial.extend(rest[..=end])
-    @filter.add(replace(edit @partial, []))
+    rest = rest[@feeder.feed(rest)..]
     @drain()
-    rest = rest[end + 1..]
   }
-
-  @fed = proof_only(@fed + rest)
-  @partial.extend(rest)
 }
 
 fn Pump.finish(edit self) {
-  proved require are_ended(@filter.taken)
+  proved require not @feeder.is_closed
   claim if succeeds {
-    io.printed() is some(rest) and is_filtered(old @fed, old @written + rest)
+    io.printed() is some(rest) and is_filtered(old @feeder.fed, old @written + rest)
   }
 
-  if not @partial.is_empty() { @filter.add(replace(edit @partial, [])) }
-  @filter.close()
+  @feeder.close()
   @flush()
 
   // This names the transcript that the claim says there is.
-  prove Transcript { sent: @filter.sent }.leads(old @fed, @written)
+  prove Transcript { sent: @feeder.filter.sent }.leads(old @feeder.fed, @written)
 }
 
 fn Pump.drain(edit self) {
-  claim @filter.is_within_limits() and @filter.is_closed() == (old @filter).is_closed()
-  claim @filter.taken == old @filter.taken and @partial == old @partial
-  claim @fed == old @fed and @written == old @written
+  claim @feeder.filter.is_within_limits() and @feeder.is_closed == old @feeder.is_closed
+  claim @feeder.fed == old @feeder.fed and @written == old @written
 
-  while @filter.next() is some(line) {
+  while @feeder.next() is some(line) {
     // Each line that has left the filter has either been written or is about to be.
-    invariant @written + @output == rewritten(@filter.sent)
+    invariant @written + @output == rewritten(@feeder.filter.sent)
 
     @output.extend(line.rewritten())
   }
@@ -236,8 +205,7 @@ fn Pump.flush(edit self) {
     @is_flushed() and io.printed() is some(more) and @written == old @written + more
   }
 
-  claim @filter.taken == old @filter.taken and @filter.is_closed() == (old @filter).is_closed()
-  claim @fed == old @fed and @partial == old @partial
+  claim @feeder.fed == old @feeder.fed and @feeder.is_closed == old @feeder.is_closed
 
   @drain()
   if @output.is_empty() { return }
