@@ -1,11 +1,14 @@
 // oneclock [OPTIONS] TABLE [FILE]
+// oneclock --merge [OPTIONS] TABLE FILE...
 import cli
 import io
 import sockets
 import system
 import time
 import ./clocks { InvalidTable, Table, host_key }
+import ./feeder { Feeder }
 import ./filter { Filter, Settings }
+import ./merge { Source }
 import ./progress { Jitter }
 import ./stream { OutputLost }
 import ./waiting { Patience, Wait }
@@ -13,26 +16,34 @@ import ./years { Hints }
 
 // Rewrites the timestamps of a log into one zone and format.
 data Options {
-  table_file: cli.File,       // the zone changes, and each host's zone and clock error
-  file: cli.FileOrDash?,      // the log, which is standard input by default
+  table_file: cli.File,  // the zone changes, and each host's zone and clock error
+  arguments: List<Argument>,
+  merge: Bool,                // merge the FILEs by time, each with the --host and --year before it
   to: Text = "UTC",           // the zone to write: one from the table, or an offset such as +01:00
-  host: Text?,                // the host that wrote every line, for a log that doesn't name it
-  year: time.Year?,           // the year in which the log starts, if no line says
   lookahead: Size = 100_000,  // how many more lines a doubtful line waits for
   wait: Wait = 2s,            // how long a doubtful line waits, when the input is a pipe
   jitter: Jitter = 5m,        // how far out of order one host's lines may be
 }
+  where merge or arguments.count(each => each is :file(_)) <= 1,
+    "too many arguments for TABLE [FILE]: expected at most 2",
+    not merge or arguments.any(each => each is :file(_)), "--merge needs a FILE",
+    not merge or arguments.last() is not some(:host(_)), "--host has no FILE after it",
+    not merge or arguments.last() is not some(:year(_)), "--year has no FILE after it",
+    arguments.count(each => each is :file(file) and file.text() == "-") <= 1,
+    "only one FILE may be -"
 
-Options is cli.Cli {
-  table_file as "TABLE",
-  file as "FILE",
-  to as "--to ZONE",
-  host as "--host NAME",
-  year as "--year YEAR"
-}
+// In a merge, the order of these matters.
+type Argument =
+  | file(cli.FileOrDash)  // the log, which is standard input by default, or the logs to merge
+  | host(Text)            // the host that wrote every line, for a log that doesn't name it
+  | year(time.Year)       // the year in which the log starts, if no line says
+
+Options is cli.Cli { table_file as "TABLE", to as "--to ZONE" }
+Argument is cli.Cli { file as "FILE", host as "--host NAME", year as "--year YEAR" }
 
 type BadSetup { message: Text }
 
+// Returns the settings for a log that has no --host or --year.
 fn read_settings(options: Options) -> Settings {
   clocks = Table.parse(io.read_text(options.table_file.path())) catch InvalidTable(e) {
     fail BadSetup { message: "{options.table_file}:{e.line_number}: {e.mistake.message}" }
@@ -42,26 +53,74 @@ fn read_settings(options: Options) -> Settings {
     message: "--to: {options.to} is neither an offset nor a zone in the table",
   }
 
-  only_host = options.host.map(name => host_key(name))
-  if only_host is some(name) and clocks.clock_of(name) is none {
-    fail BadSetup { message: "--host: {name.utf8_lossy()} isn't in the table" }
+  patience = Patience { lines: options.lookahead, time: options.wait }
+  hints = Hints { first_year: none, today: time.date(Clock.now()) }
+  Settings { clocks, output_zone, patience, jitter: options.jitter, hints }
+}
+
+fn listed_host(name: Str, clocks: Table) -> List<u8> {
+  key = host_key(name)
+  if clocks.clock_of(key) is none {
+    fail BadSetup { message: "--host: {key.utf8_lossy()} isn't in the table" }
   }
 
-  patience = Patience { lines: options.lookahead, time: options.wait }
-  hints = Hints { first_year: options.year, today: time.date(Clock.now()) }
-  Settings { clocks, output_zone, only_host, patience, jitter: options.jitter, hints }
+  key
+}
+
+// With one log, the last --host and the last --year count, wherever they stand.
+fn run_alone(arguments: [Argument], take settings: Settings) {
+  var file: cli.FileOrDash? = none, host: Text? = none
+  for argument in arguments {
+    match argument {
+      :file(named) => file = named
+      :host(name) => host = name
+      :year(year) => settings.hints.first_year = year
+    }
+  }
+
+  if host is some(name) { settings.only_host = listed_host(name, settings.clocks) }
+  stream.pump(io.reader_or_stdin(file?.path()), Filter.new(settings))
+}
+
+fn open_sources(arguments: [Argument], take settings: Settings) -> List<Source> {
+  var sources = List<Source>()
+  for argument in arguments {
+    match argument {
+      :file(file) =>
+        sources.push(Source { reader: open_log(file), feeder: Feeder.new(Filter.new(settings)) })
+      :host(name) => settings.only_host = listed_host(name, settings.clocks)
+      :year(year) => settings.hints.first_year = year
+    }
+  }
+
+  sources
+}
+
+// A folder can be opened, and would only fail at its first read, once other logs' lines were out.
+fn open_log(file: cli.FileOrDash) -> io.Reader {
+  reader = io.reader_or_stdin(file.path())
+  if file.path() is some(path) and io.stat(path)?.kind == :folder {
+    fail io.error(path, :is_folder)
+  }
+
+  reader
 }
 
 fn run(options: Options) {
-  filter = Filter.new(read_settings(options))
-  stream.pump(io.reader_or_stdin(options.file?.path()), filter)
+  settings = read_settings(options)
+  if options.merge {
+    merge.merge(open_sources(options.arguments, settings))
+  } else {
+    run_alone(options.arguments, settings)
+  }
 }
 
 fn run_and_report(options: Options) -> u8 {
-  // The output is the pump's alone, and success means that it ran to its end.
-  claim never uses Stdout except [stream.pump]
-  claim stream.pump.calls.size <= 1
-  claim if result == 0 { stream.pump returned _ }
+  // The output is the pump's or the merge's alone, and success means that it ran to its end.
+  claim never uses Stdout except [stream.pump, merge.merge]
+  claim stream.pump.calls.size + merge.merge.calls.size <= 1
+  claim if options.merge { stream.pump never called } else { merge.merge never called }
+  claim if result == 0 { stream.pump returned _ or merge.merge returned _ }
 
   run(options) catch failure {
     return match failure {

@@ -734,3 +734,140 @@ test "a run that can't start says why" with scenarios {
     )
   })
 }
+
+const merge_table = example_table + "host utc1 UTC\n"
+
+fn write_lines(name: Str, lines: [Str]) { write_file(name, lines.join("\n") + "\n") }
+
+test "in a merge, no file gives evidence to another, and the order is by true time" with scenarios {
+  with_tool(() => {
+    write_lines("a.log", ["2026-11-01 01:50:00 web1 a1", "2026-11-01 01:10:00 web1 a2"])
+    write_lines("b.log", ["2026-11-01 01:30:00 web1 b1"])
+    write_lines("c.log", ["2026-11-01 05:55:00 utc1 c1", "2026-11-01 06:20:00 utc1 c2"])
+    write_file("clocks", merge_table)
+    expect_output(
+      "--merge --to eastern a.log b.log c.log",
+      "",
+      """
+        2026-11-01T01:30:00-04:00?ambiguous web1 b1
+        2026-11-01T01:50:00-04:00 web1 a1
+        2026-11-01T01:55:00-04:00 utc1 c1
+        2026-11-01T01:10:00-05:00 web1 a2
+        2026-11-01T01:20:00-05:00 utc1 c2
+
+        """,
+    )
+  })
+}
+
+test "a merge goes by whole fractions and leap seconds" with scenarios {
+  with_tool(() => {
+    write_file("clocks", merge_table)
+    write_lines("a.log", [
+      "2026-12-31 23:59:58.50 a1",
+      "2026-12-31 23:59:58.5000000001 a2",
+      "2026-12-31 23:59:60.1 a3",
+      "2027-01-01 00:00:00.000 a4",
+    ])
+    write_lines("b.log", [
+      "2026-12-31 23:59:58.5 b1",
+      "2026-12-31 23:59:59.9 b2",
+      "2026-12-31 23:59:60.9 b3",
+      "2027-01-01 00:00:00 b4",
+    ])
+    expect_output(
+      "--merge --host utc1 a.log b.log",
+      "",
+      """
+        2026-12-31T23:59:58.50Z a1
+        2026-12-31T23:59:58.5Z b1
+        2026-12-31T23:59:58.5000000001Z a2
+        2026-12-31T23:59:59.9Z b2
+        2026-12-31T23:59:60.1Z a3
+        2026-12-31T23:59:60.9Z b3
+        2027-01-01T00:00:00.000Z a4
+        2027-01-01T00:00:00Z b4
+
+        """,
+    )
+  })
+}
+
+test "a merge keeps records whole, and adds a newline only between lines" with scenarios {
+  with_tool(() => {
+    write_file("clocks", merge_table)
+    write_file(
+      "a.log",
+      """
+        start of a
+        2026-07-01 10:00:05 utc1 a1
+        2026-07-01 10:00:09 stranger a2
+        2026-07-01 10:00:01 utc1 a3
+        """,
+    )
+    write_file("empty.log", "")
+    write_file("b.log", "start of b\n2026-07-01 10:00:03 utc1 b1\n2026-07-01 10:00:07 utc1 b2")
+    write_file("notes.txt", "no times here")
+    expect_output(
+      "--merge a.log empty.log b.log notes.txt",
+      "",
+      """
+        start of a
+        start of b
+        no times here
+        2026-07-01T10:00:03Z utc1 b1
+        2026-07-01T10:00:05Z utc1 a1
+        2026-07-01 10:00:09?unknown-host stranger a2
+        2026-07-01T10:00:01Z utc1 a3
+        2026-07-01T10:00:07Z utc1 b2
+        """,
+    )
+    expect_output("--merge notes.txt empty.log", "", "no times here")
+  })
+}
+
+test "a merge waits for a pipe as long as it takes, and writes what's ready first" with scenarios {
+  with_tool(() => {
+    process = start_command("--merge --wait 1ms clocks log -")
+    process.type_text("start\n2026-11-01 01:50:00 web1 b\n")
+    expect output_after(process, 1h) == "start\n"
+    process.type_text("2026-11-01 01:10:00 web1 c\n")
+    settled = "start\n2026-11-01T05:50:00Z web1 b\n2026-11-01T06:10:00Z web1 c\n"
+    expect output_after(process, 1h) == settled
+    process.close_input()
+    expect process.wait_for_exit(1s) == 0
+    expect process.stdout() == settled + "2026-11-01T06:30:00Z a\n"
+  })
+}
+
+test "a merge that can't start writes nothing, and says why" with scenarios {
+  with_tool(() => {
+    write_file("a.log", "start of a\n2026-07-01 12:00:00 x\n")
+    for (arguments, message) in [
+      ("a.log missing.log", "\"missing.log\": no such file or folder"),
+      ("a.log .", "\".\": it's a folder"),
+      ("a.log --host web9 log", "--host: web9 isn't in the table"),
+      ("--host web9 --host web1 a.log", "--host: web9 isn't in the table"),
+      ("a.log --host web1", "--host has no FILE after it (see --help)"),
+      ("a.log --year 2026 --to UTC", "--year has no FILE after it (see --help)"),
+      ("- a.log -", "only one FILE may be - (see --help)"),
+      ("", "--merge needs a FILE (see --help)"),
+    ] {
+      expect_refusal("--merge --host web1 clocks {arguments}", message)
+    }
+  })
+}
+
+test "without --merge there's one FILE, and the last --host and --year count" with scenarios {
+  with_tool(() => {
+    write_file("a.log", "start of a\n2026-07-01 12:00:00 x\n")
+    expect_output("a.log --host web1", "", "start of a\n2026-07-01T16:00:00Z x\n")
+    expect_lines("--host web9 --year 2020 - --host web1 --year 2026", [
+      ("Jul  1 12:00:00", "2026-07-01T16:00:00Z", "x"),
+    ])
+    expect_refusal(
+      "clocks a.log log",
+      "too many arguments for TABLE [FILE]: expected at most 2 (see --help)",
+    )
+  })
+}

@@ -1,0 +1,66 @@
+// Runs several inputs through a Filter each, and writes their lines as one timeline.
+import io
+import ./feeder { Feeder }
+import ./stream
+import ./timeline { Entry, Timeline }
+
+pub data Source { reader: io.Reader, feeder: Feeder }
+
+// `output` is what's still to be written. `owes_newline` says that the latest line had none.
+type Merge {
+  sources: List<Source>,
+  timeline: Timeline,
+  output: List<u8> = [],
+  owes_newline: Bool = false,
+}
+
+// Output is written before each read. This bounds it when many held lines are let out with none.
+const batch_size = 65_536
+
+// Returns when all the inputs have ended.
+pub fn merge(take sources: List<Source>) {
+  var state = Merge { timeline: Timeline.new(sources.size), sources }
+  while state.timeline.wanted is some(file) {
+    next = state.next_line(file)
+    if state.timeline.advance(next) is some(entry) { state.print(entry) }
+    if state.output.size >= batch_size { state.flush() }
+  }
+
+  state.flush()
+}
+
+// Returns none at the file's end. Its filter is never told that time has passed, so a slow pipe
+// gives the same lines as a file.
+fn Merge.next_line(edit self, file: Size) -> Entry? {
+  loop {
+    edit source = @sources[file]
+    if source.feeder.next() is some(line) {
+      return Entry { file, time: line.instant(), text: line.rewritten() }
+    }
+
+    if source.feeder.is_closed { return none }
+    if source.reader.buffered().is_empty() {
+      @flush()
+      @read_more(file)
+    } else {
+      source.reader.skip(source.feeder.feed(source.reader.buffered()))
+    }
+  }
+}
+
+fn Merge.read_more(edit self, file: Size) {
+  edit source = @sources[file]
+  if source.reader.fill(1) == 0 { source.feeder.close() }
+}
+
+fn Merge.print(edit self, entry: Entry) {
+  if @owes_newline { @output.push('\n') }
+  @output.extend(entry.text)
+  @owes_newline = not entry.text.ends_with("\n")
+}
+
+fn Merge.flush(edit self) {
+  if @output.is_empty() { return }
+  stream.write(@output)
+  @output.clear()
+}
