@@ -18,14 +18,16 @@ import ./years { Hints }
 data Options {
   table_file: cli.File,  // the zone changes, and each host's zone and clock error
   arguments: List<Argument>,
-  merge: Bool,                // merge the FILEs by time, each with the --host and --year before it
-  to: Text = "UTC",           // the zone to write: one from the table, or an offset such as +01:00
+  merge: Bool,  // merge the FILEs by time, each with the --host and --year before it
+  label: Bool,  // in a merge, start each line with its --host, or else its FILE, and a tab
+  to: Text = "UTC",  // the zone to write: one from the table, or an offset such as +01:00
   lookahead: Size = 100_000,  // how many more lines a doubtful line waits for
-  wait: Wait = 2s,            // how long a doubtful line waits, when the input is a pipe
-  jitter: Jitter = 5m,        // how far out of order one host's lines may be
+  wait: Wait = 2s,  // how long a doubtful line waits, when the input is a pipe
+  jitter: Jitter = 5m,  // how far out of order one host's lines may be
 }
   where merge or arguments.count(each => each is :file(_)) <= 1,
     "too many arguments for TABLE [FILE]: expected at most 2",
+    merge or not label, "--label needs --merge",
     not merge or arguments.any(each => each is :file(_)), "--merge needs a FILE",
     not merge or arguments.last() is not some(:host(_)), "--host has no FILE after it",
     not merge or arguments.last() is not some(:year(_)), "--year has no FILE after it",
@@ -82,13 +84,19 @@ fn run_alone(arguments: [Argument], take settings: Settings) {
   stream.pump(io.reader_or_stdin(file?.path()), Filter.new(settings))
 }
 
-fn open_sources(arguments: [Argument], take settings: Settings) -> List<Source> {
-  var sources = List<Source>()
+fn open_sources(arguments: [Argument], take settings: Settings, has_labels: Bool) -> List<Source> {
+  var sources = List<Source>(), host: Text? = none
   for argument in arguments {
     match argument {
-      :file(file) =>
-        sources.push(Source { reader: open_log(file), feeder: Feeder.new(Filter.new(settings)) })
-      :host(name) => settings.only_host = listed_host(name, settings.clocks)
+      :file(file) => sources.push(Source {
+        reader: open_log(file),
+        feeder: Feeder.new(Filter.new(settings)),
+        label: if has_labels { system.raw_name_bytes("{host else file.text()}\t") } else { [] },
+      })
+      :host(name) => {
+        settings.only_host = listed_host(name, settings.clocks)
+        host = name
+      }
       :year(year) => settings.hints.first_year = year
     }
   }
@@ -109,7 +117,7 @@ fn open_log(file: cli.FileOrDash) -> io.Reader {
 fn run(options: Options) {
   settings = read_settings(options)
   if options.merge {
-    merge.merge(open_sources(options.arguments, settings))
+    merge.merge(open_sources(options.arguments, settings, options.label))
   } else {
     run_alone(options.arguments, settings)
   }

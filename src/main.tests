@@ -871,3 +871,61 @@ test "without --merge there's one FILE, and the last --host and --year count" wi
     )
   })
 }
+
+test "--label names each line's host, or else its file" with scenarios {
+  with_tool(() => {
+    write_lines("syslog", ["Jul  1 12:00:04 web2 haproxy: web1 is down"])
+    write_lines("app.log", [
+      "2026-07-01 12:00:01,250 ERROR query failed",
+      "java.sql.SQLException: closed",
+      "\tat Pool.get(Pool.java:7)",
+      "",
+      "2026-07-01 12:00:05,000 INFO retrying",
+    ])
+    write_lines("access.log", [
+      `10.0.0.7 - - [01/Jul/2026:12:00:01 -0400] "GET /a" 200`,
+      `10.0.0.2 - - [01/Jul/2026:12:00:02 -0400] "GET /b" 500`,
+    ])
+    write_lines("pg.log", [
+      "2026-07-01 12:01:30 FATAL: out of memory",
+      "2026-07-01 12:01:33 LOG: restarting",
+    ])
+    expected = """
+      db1\t2026-07-01T16:00:00Z FATAL: out of memory
+      web1\t10.0.0.7 - - [2026-07-01T16:00:01Z] "GET /a" 200
+      web1\t2026-07-01T16:00:01.250Z ERROR query failed
+      web1\tjava.sql.SQLException: closed
+      web1\t\tat Pool.get(Pool.java:7)
+      web1\t
+      web1\t10.0.0.2 - - [2026-07-01T16:00:02Z] "GET /b" 500
+      db1\t2026-07-01T16:00:03Z LOG: restarting
+      syslog\t2026-07-01T16:00:04Z web2 haproxy: web1 is down
+      web1\t2026-07-01T16:00:05.000Z INFO retrying
+
+      """
+    files = "syslog --host web1 app.log access.log --host db1 pg.log"
+    expect_output("--merge --label --year 2026 {files}", "", expected)
+  })
+}
+
+test "--host and --year apply to the files after them, and a label is as typed" with scenarios {
+  with_tool(() => {
+    write_lines("new.log", ["Jan  1 00:00:02 web1 rotated"])
+    write_lines("app.log", ["Dec 31 23:59:59 closing the books", "Jan  1 00:00:03 books closed"])
+    input = "Dec 31 23:59:58 web1 last job\nJan  1 00:00:01 web1 first job\n"
+    expected = """
+      -\t2027-01-01T04:59:58Z web1 last job
+      WEB2\t2027-01-01T04:59:59Z closing the books
+      -\t2027-01-01T05:00:01Z web1 first job
+      new.log\t2027-01-01T05:00:02Z web1 rotated
+      WEB2\t2027-01-01T05:00:03Z books closed
+
+      """
+    files = "--year 2027 new.log --year 2026 - --host WEB2 app.log"
+    expect_output("--merge {files} --label", input, expected)
+  })
+}
+
+test "--label is refused without --merge" with scenarios {
+  with_tool(() => expect_refusal("--label clocks log", "--label needs --merge (see --help)"))
+}

@@ -4,7 +4,8 @@ import ./feeder { Feeder }
 import ./stream
 import ./timeline { Entry, Timeline }
 
-pub data Source { reader: io.Reader, feeder: Feeder }
+// `label` goes in front of each of its lines, and may be empty.
+pub data Source { reader: io.Reader, feeder: Feeder, label: List<u8> }
 
 // `output` is what's still to be written. `owes_newline` says that the latest line had none.
 type Merge {
@@ -55,6 +56,7 @@ fn Merge.read_more(edit self, file: Size) {
 
 fn Merge.print(edit self, entry: Entry) {
   if @owes_newline { @output.push('\n') }
+  @output.extend(@sources[entry.file].label)
   @output.extend(entry.text)
   @owes_newline = not entry.text.ends_with("\n")
 }
