@@ -929,3 +929,33 @@ test "--host and --year apply to the files after them, and a label is as typed" 
 test "--label is refused without --merge" with scenarios {
   with_tool(() => expect_refusal("--label clocks log", "--label needs --merge (see --help)"))
 }
+
+test "a signal ends every input of a merge where it is, and what was read goes out" with scenarios {
+  with_tool(() => {
+    write_lines("a.log", ["2026-11-01T05:00:00Z a1", "2026-11-01T06:00:00Z a2", "  at main"])
+    process = start_command("--merge clocks a.log -")
+    process.type_text("2026-11-01T04:00:00Z b1\n2026-11-01 01:30:00 web1 b2\nhalf")
+    expect output_after(process, 1m) == "2026-11-01T04:00:00Z b1\n"
+    process.signal(:term)
+    expect process.wait_for_exit(1s) == 143
+    expect process.stderr() == ""
+    expect process.stdout() == """
+      2026-11-01T04:00:00Z b1
+      2026-11-01T05:00:00Z a1
+      2026-11-01T05:30:00Z?ambiguous web1 b2
+      half
+      2026-11-01T06:00:00Z a2
+        at main
+
+      """
+  })
+}
+
+test "a reader that goes away ends a merge quietly" with scenarios {
+  with_tool(() => {
+    process = start_command("--merge clocks log log")
+    process.close_output()
+    expect process.wait_for_exit(1m) == 141
+    expect process.stderr() == ""
+  })
+}

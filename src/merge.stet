@@ -13,12 +13,14 @@ type Merge {
   timeline: Timeline,
   output: List<u8> = [],
   owes_newline: Bool = false,
+  failed_read: io.Error? = none,
 }
 
 // Output is written before each read. This bounds it when many held lines are let out with none.
 const batch_size = 65_536
 
-// Returns when all the inputs have ended.
+// Returns when all the inputs have ended. A signal or a failed read ends each of them where it is,
+// and all that was read still goes out.
 pub fn merge(take sources: List<Source>) {
   var state = Merge { timeline: Timeline.new(sources.size), sources }
   while state.timeline.wanted is some(file) {
@@ -28,6 +30,7 @@ pub fn merge(take sources: List<Source>) {
   }
 
   state.flush()
+  if state.failed_read is some(cause) { fail cause }
 }
 
 // Returns none at the file's end. Its filter is never told that time has passed, so a slow pipe
@@ -51,7 +54,13 @@ fn Merge.next_line(edit self, file: Size) -> Entry? {
 
 fn Merge.read_more(edit self, file: Size) {
   edit source = @sources[file]
-  if source.reader.fill(1) == 0 { source.feeder.close() }
+  if @failed_read is not none or stream.is_interrupted() { return source.feeder.close() }
+  input = stream.fill(edit source.reader) catch cause {
+    @failed_read = cause
+    return
+  }
+
+  if input is :ended { source.feeder.close() }
 }
 
 fn Merge.print(edit self, entry: Entry) {

@@ -104,12 +104,12 @@ fn Pump.read_to_end(edit self, edit reader: io.Reader) {
 }
 
 // A claim can ask about the calls of this, but not about those of std's function.
-fn is_interrupted() -> Bool { tasks.is_canceled() }
+pub fn is_interrupted() -> Bool { tasks.is_canceled() }
 
 // Says that all has been written that can be.
 spec fn Pump.is_flushed(self) -> Bool { @output.size == 0 and @feeder.filter.is_within_limits() }
 
-type Input = arrived | quiet | ended
+pub type Input = arrived | quiet | ended
 
 // Only time that's spent waiting for a pipe counts against doubtful lines. So neither a slow disk
 // nor a slow reader of the output changes the result.
@@ -147,7 +147,7 @@ fn fill_within(limit: Duration, edit reader: io.Reader) -> Input {
   tasks.limit_waits(limit, () => fill(edit reader))
 }
 
-fn fill(edit reader: io.Reader) -> Input {
+pub fn fill(edit reader: io.Reader) -> Input {
   size = reader.fill(1) catch e {
     // A file is :busy if it has been cut short, and a pipe if the time limit has passed.
     if e.reason is :canceled or (e.reason is :busy and reader.size() is none) { return :quiet }

@@ -4,6 +4,7 @@ import os
 import signal
 import socket
 import subprocess
+import time
 
 signal.alarm(50)
 with open("clocks", "w") as table:
@@ -48,3 +49,21 @@ assert tool.stdout.readline() == b"first\n"
 ours.close()
 assert tool.stdout.read() == b"2026-11-01T05:30:00Z?ambiguous a x\n"
 assert tool.wait() == 2
+
+# A merge waits for a named pipe that has no writer yet, and beyond --wait for evidence. A failed
+# read of another input then ends that pipe too, though it's still open.
+ours, theirs = socket.socketpair()
+theirs.send(b"unread")
+tool = start("--merge", "--wait", "1ms", "fifo", "-", stdin=theirs)
+ours.send(b"2026-11-01T05:00:00Z b1\n2026-11-01 01:55:00 a b2")
+time.sleep(0.2)
+with open("fifo", "wb", buffering=0) as pipe:
+    pipe.write(b"2026-11-01 01:50:00 a a1\n")
+    time.sleep(0.2)
+    pipe.write(b"2026-11-01 01:10:00 a a2\nhalf")
+    assert tool.stdout.readline() == b"2026-11-01T05:00:00Z b1\n"
+    ours.close()
+    assert tool.stdout.read() == (
+        b"2026-11-01T05:50:00Z a a1\n2026-11-01T05:55:00Z?ambiguous a b2\n2026-11-01T06:10:00Z a a2\nhalf"
+    )
+    assert tool.wait() == 2
