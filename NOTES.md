@@ -102,3 +102,5 @@ Merging:
 - `--wait` is accepted, and does nothing.
 - A file is only read when its next line is needed. So after a signal or a failed read, one that
   wasn't reached gives no lines, and each of the others may end with a cut line.
+- After a signal, a merge has 5 seconds for each FILE to write what it holds. It gives up sooner if
+  its output's reader stalls for about 5 seconds.

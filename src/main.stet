@@ -146,9 +146,11 @@ fn run_and_report(options: Options) -> u8 {
 fn main() -> u8 {
   options = cli.read<Options>("oneclock") catch e { return cli.report(e) }
 
-  // A signal ends the input, so that the lines which are waiting still go out.
+  // A signal ends the input, so that the lines which are waiting still go out. Each log may hold
+  // as many as it would alone, so each gets as long.
+  grace = 5s * max(options.arguments.count(each => each is :file(_)), 1)
   (exit_code, received) =
-    sockets.until_signal([:int, :term, :hup], 5s, () => run_and_report(options))
+    sockets.until_signal([:int, :term, :hup], grace, () => run_and_report(options))
   if received is some(signal) { Signals.exit_with_signal(signal) }
   exit_code
 }

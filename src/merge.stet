@@ -1,7 +1,8 @@
 // Runs several inputs through a Filter each, and writes their lines as one timeline.
 import io
+import tasks
 import ./feeder { Feeder }
-import ./stream
+import ./stream { OutputLost }
 import ./timeline { Entry, Timeline }
 
 // `label` goes in front of each of its lines, and may be empty.
@@ -72,6 +73,16 @@ fn Merge.print(edit self, entry: Entry) {
 
 fn Merge.flush(edit self) {
   if @output.is_empty() { return }
-  stream.write(@output)
+  write(@output) catch cause { fail OutputLost { cause } }
   @output.clear()
+}
+
+// After a signal, a merge goes on for as long as each batch is taken within 5 seconds. That's also
+// what `as_cleanup` gives a write that's under way when the signal comes.
+fn write(batch: [u8]) {
+  if stream.is_interrupted() {
+    tasks.uncanceled(5s, () => io.write_stdout(batch))
+  } else {
+    as_cleanup(() => io.write_stdout(batch))
+  }
 }

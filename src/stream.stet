@@ -199,7 +199,7 @@ fn Pump.drain(edit self) {
   }
 }
 
-// Writes the lines that are ready.
+// Writes the lines that are ready. A signal doesn't interrupt that.
 fn Pump.flush(edit self) {
   claim if succeeds {
     @is_flushed() and io.printed() is some(more) and @written == old @written + more
@@ -209,12 +209,10 @@ fn Pump.flush(edit self) {
 
   @drain()
   if @output.is_empty() { return }
-  write(@output)
+  tasks.uncanceled(forever, () => io.write_stdout(@output)) catch cause {
+    fail OutputLost { cause }
+  }
+
   @written = proof_only(@written + @output)
   @output.clear()
-}
-
-// A signal doesn't interrupt this.
-pub fn write(output: [u8]) {
-  tasks.uncanceled(forever, () => io.write_stdout(output)) catch cause { fail OutputLost { cause } }
 }
