@@ -959,3 +959,80 @@ test "a reader that goes away ends a merge quietly" with scenarios {
     expect process.stderr() == ""
   })
 }
+
+// These depend on each other for their years and hours, and some are never converted.
+table Sample  | text: Str {
+  first_hour  | "2026-11-01 01:50:00 web1 a"
+  second_hour | "2026-11-01 01:10:00.50 web1 b\r"
+  yearless    | "Nov  1 01:10:00.5 web1 c"
+  late        | "Nov  1 01:51:30 db1 d"
+  zoned       | "2026-11-01T06:10:00.05Z web1 e"
+  stranger    | "2026-11-01 01:00:00 stranger f"
+  trace       | "  at main"
+  blank       | ""
+}
+
+data SampleLog { lines: List<Sample>, is_cut: Bool } where lines.size <= 12
+type SampleLogs = List<SampleLog> where 1 <= it.size <= 4
+type Lookahead = Int where 0 <= it <= 3
+
+fn SampleLog.text(self) -> Text {
+  whole = @lines.map(line => "{line.text}\n").join("")
+  if @is_cut { whole.trim_suffix("\n") } else { whole }
+}
+
+data Labeled { time: Moment?, text: Text }
+
+// Merges what each file gives alone, going by the times that are written there.
+fn merged_by_hand(outputs: [Text], labels: [Text]) -> Text {
+  var lines = List<Text>(), unsent = List<List<Labeled>>()
+  for file, output in outputs {
+    var rest = output[..], labeled = List<Labeled>()
+    while not rest.is_empty() {
+      line = rest.first_bytes(rest.find_or_end('\n') + 1)
+      rest = rest[line.size..]
+      labeled.push(Labeled {
+        time: time.parse(line.cut(' ').0.cut('?').0),
+        text: "{labels[file]}\t{line}",
+      })
+    }
+
+    while labeled.first() is some(Labeled { time: none, .. }) { lines.push(labeled.remove(0).text) }
+    if not labeled.is_empty() { unsent.push(labeled) }
+  }
+
+  while unsent.find_min_by(file => file[0].time else panic("it's a record")) is some(at) {
+    size = 1 + (unsent[at][1..].find_where(line => line.time is not none) else unsent[at].size - 1)
+    for _ in 0..size { lines.push(unsent[at].remove(0).text) }
+    unsent.retain(file => not file.is_empty())
+  }
+
+  last = lines.pop() else return ""
+  lines.map(line => line.trim_suffix("\n") + "\n").join("") + last
+}
+
+test "a merge has what each file gives alone, even from a slow pipe" (
+  logs: SampleLogs,
+  lookahead: Lookahead,
+  piece_size: PieceSize,
+) with scenarios {
+  options = "clocks --to eastern --wait 1ms --lookahead {lookahead}"
+  with_tool(() => {
+    var names = List<Text>(), alone = List<Text>()
+    for at, log in logs {
+      write_file("log{at}", log.text())
+      names.push(if at == logs.size / 2 { "-" } else { "log{at}" })
+      alone.push(run_command("{options} log{at}").stdout)
+    }
+
+    process = start_command("--merge --label {options} {names.join(" ")}")
+    for piece in logs[logs.size / 2].text().bytes.chunks(piece_size) {
+      _ = tasks.sleep(1s)
+      process.type_bytes(piece)
+    }
+
+    process.close_input()
+    expect process.wait_for_exit(1s) == 0
+    expect process.stdout() == merged_by_hand(alone, names)
+  })
+}
