@@ -1,7 +1,8 @@
 # oneclock
 
 A filter that rewrites mixed log timestamps as RFC 3339 in one zone. It works out missing years and
-the hour that happens twice in fall from the surrounding lines, and marks what it can't settle.
+the hour that happens twice in fall from the surrounding lines, and marks what it can't settle. It
+can also merge several logs into one timeline.
 
     $ stet build -o tmp/oneclock
     $ head -4 example/mixed.log
@@ -21,6 +22,7 @@ was in. db1 wrote nothing else, so its line is marked.
 ## Running it
 
     oneclock [OPTIONS] TABLE [FILE]
+    oneclock --merge [OPTIONS] TABLE FILE...
 
 It reads FILE, or standard input, which may be a live pipe.
 
@@ -32,6 +34,8 @@ It reads FILE, or standard input, which may be a live pipe.
 | `--lookahead N` | How many more lines a doubtful line waits for | 100000 |
 | `--wait TIME` | How long a doubtful line waits, when the input is a pipe | `2s` |
 | `--jitter TIME` | How far out of order one host's lines may be | `5m` |
+| `--merge` | Merge the FILEs by time | |
+| `--label` | In a merge, start each line with its file's `--host`, or else its FILE, and a tab | |
 
 A line that says it's from 1970 or before, or from two or more years before `--year`, is taken to
 come from a clock that was reset. It keeps its own date, and dates no other line.
@@ -41,6 +45,35 @@ For a file with over 100,000 lines in an hour, raise `--lookahead`.
 
 It exits with 0 even if lines were marked, with 2 for a bad option, a bad table or input that can't
 be read, and with 3 if output was lost.
+
+## Merging logs
+
+    $ cd example
+    $ ../tmp/oneclock --merge --label --year 2026 clocks.txt syslog \
+        --host web1 app.log access.log --host db1 pg.log
+    db1	2026-07-01T16:00:00Z FATAL: out of memory
+    web1	10.0.0.7 - - [2026-07-01T16:00:01Z] "GET /a" 200
+    web1	2026-07-01T16:00:01.250Z ERROR query failed
+    web1	java.sql.SQLException: closed
+    web1		at Pool.get(Pool.java:7)
+    web1	
+    web1	10.0.0.2 - - [2026-07-01T16:00:02Z] "GET /b" 500
+    db1	2026-07-01T16:00:03Z LOG: restarting
+    syslog	2026-07-01T16:00:04Z web2 haproxy: web1 is down
+    web1	2026-07-01T16:00:05.000Z INFO retrying
+
+Each file is converted and marked as if it were run alone, so none gives evidence to another.
+`--host` and `--year` each apply to every FILE after them, until given again. Any FILE may be a pipe,
+and one may be `-`. A pipe gives the same answer as a file, so `--wait` does nothing.
+
+A record is a line whose timestamp is converted, with its file's following lines up to the next such
+line. Lines that come before their file's first record go out first, file by file. Then, again and
+again, the earliest of the files' next records goes out. That's by the moment that its timestamp
+stands for, marked or not, to the last digit. A tie goes to the file that's named first, and a file
+that's out of order isn't sorted. A last line with no newline gets one only if another line follows.
+
+A bad option, an unknown `--host` or a FILE that can't be opened gives exit 2, with nothing written.
+A signal or a failed read ends every input where it is, and all that was read goes out, merged.
 
 ## The table
 
@@ -93,6 +126,15 @@ passes through unchanged. Marks go right after the timestamp:
 - The tool's own output isn't fit to be its input: marks aren't read, and a clock's error is
   corrected twice.
 - Memory grows with each different word that's taken for a host, unless `--host` is given.
+- Merged or not, `Sun Nov  1 01:30:00 PDT 2026` passes through with no mark unless PDT is listed.
+
+In a merge:
+- `--year` has to be right for each file, so one that starts after New Year needs its own.
+- A line that's dated too late holds back the rest of its file.
+- A quiet pipe holds up the merge, so it's for logs that end.
+- Files are merged as they're read, but each may hold up to twice `--lookahead` lines behind a
+  doubtful one. A hundred files of a million lines took 13 MB with `--year`, and 5 GB when every
+  line's year was a guess. So give `--year` for logs that have none, or lower `--lookahead`.
 
 ## What's proved, and what's tested
 
