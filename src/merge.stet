@@ -1,19 +1,17 @@
 // Runs several inputs through a Filter each, and writes their lines as one timeline.
 import io
-import tasks
 import ./feeder { Feeder }
-import ./stream { OutputLost }
+import ./printer { Printer }
+import ./stream
 import ./timeline { Entry, Timeline }
 
 // `label` goes in front of each of its lines, and may be empty.
 pub data Source { reader: io.Reader, feeder: Feeder, label: List<u8> }
 
-// `output` is what's still to be written. `owes_newline` says that the latest line had none.
 type Merge {
   sources: List<Source>,
   timeline: Timeline,
-  output: List<u8> = [],
-  owes_newline: Bool = false,
+  printer: Printer,
   failed_read: io.Error? = none,
 }
 
@@ -23,14 +21,15 @@ const batch_size = 65_536
 // Returns when all the inputs have ended. A signal or a failed read ends each of them where it is,
 // and all that was read still goes out.
 pub fn merge(take sources: List<Source>) {
-  var state = Merge { timeline: Timeline.new(sources.size), sources }
+  printer = Printer.new(sources.map(source => source.label))
+  var state = Merge { timeline: Timeline.new(sources.size), sources, printer }
   while state.timeline.wanted is some(file) {
     next = state.next_line(file)
-    if state.timeline.advance(next) is some(entry) { state.print(entry) }
-    if state.output.size >= batch_size { state.flush() }
+    if state.timeline.advance(next) is some(entry) { state.printer.print(entry) }
+    if state.printer.output.size >= batch_size { state.printer.flush() }
   }
 
-  state.flush()
+  state.printer.flush()
   if state.failed_read is some(cause) { fail cause }
 }
 
@@ -45,7 +44,7 @@ fn Merge.next_line(edit self, file: Size) -> Entry? {
 
     if source.feeder.is_closed { return none }
     if source.reader.buffered().is_empty() {
-      @flush()
+      @printer.flush()
       @read_more(file)
     } else {
       source.reader.skip(source.feeder.feed(source.reader.buffered()))
@@ -62,27 +61,4 @@ fn Merge.read_more(edit self, file: Size) {
   }
 
   if input is :ended { source.feeder.close() }
-}
-
-fn Merge.print(edit self, entry: Entry) {
-  if @owes_newline { @output.push('\n') }
-  @output.extend(@sources[entry.file].label)
-  @output.extend(entry.text)
-  @owes_newline = not entry.text.ends_with("\n")
-}
-
-fn Merge.flush(edit self) {
-  if @output.is_empty() { return }
-  write(@output) catch cause { fail OutputLost { cause } }
-  @output.clear()
-}
-
-// After a signal, a merge goes on for as long as each batch is taken within 5 seconds. That's also
-// what `as_cleanup` gives a write that's under way when the signal comes.
-fn write(batch: [u8]) {
-  if stream.is_interrupted() {
-    tasks.uncanceled(5s, () => io.write_stdout(batch))
-  } else {
-    as_cleanup(() => io.write_stdout(batch))
-  }
 }
