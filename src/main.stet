@@ -117,7 +117,8 @@ fn open_log(file: cli.FileOrDash) -> io.Reader {
 fn run(options: Options) {
   settings = read_settings(options)
   if options.merge {
-    merge.merge(open_sources(options.arguments, settings, options.label))
+    var sources = open_sources(options.arguments, settings, options.label)
+    merge.merge(edit sources)
   } else {
     run_alone(options.arguments, settings)
   }
