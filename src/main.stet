@@ -6,7 +6,6 @@ import sockets
 import system
 import time
 import ./clocks { InvalidTable, Table, host_key }
-import ./feeder { Feeder }
 import ./filter { Filter, Settings }
 import ./merge { Source }
 import ./progress { Jitter }
@@ -85,14 +84,19 @@ fn run_alone(arguments: [Argument], take settings: Settings) {
 }
 
 fn open_sources(arguments: [Argument], take settings: Settings, has_labels: Bool) -> List<Source> {
+  claim if succeeds {
+    every source in result { source.is_new() }
+  }
+
   var sources = List<Source>(), host: Text? = none
   for argument in arguments {
+    invariant every source in sources { source.is_new() }
+
     match argument {
-      :file(file) => sources.push(Source {
-        reader: open_log(file),
-        feeder: Feeder.new(Filter.new(settings)),
-        label: if has_labels { system.raw_name_bytes("{host else file.text()}\t") } else { [] },
-      })
+      :file(file) => {
+        label = if has_labels { system.raw_name_bytes("{host else file.text()}\t") } else { [] }
+        sources.push(Source.new(open_log(file), Filter.new(settings), label))
+      }
       :host(name) => {
         settings.only_host = listed_host(name, settings.clocks)
         host = name

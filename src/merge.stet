@@ -1,13 +1,42 @@
 // Runs several inputs through a Filter each, and writes their lines as one timeline.
 import io
-import ./feeder { Feeder }
+import system
+import ./feeder { Feeder, are_lines, joined }
 import ./filter { Filter, Sent }
 import ./printer { Printer, labeled }
 import ./stream
 import ./timeline { Entry, Timeline, are_earliest_first, are_records_whole, from_file }
 
 // `label` goes in front of each of its lines, and may be empty.
-pub data Source { reader: io.Reader, feeder: Feeder, label: List<u8> }
+pub type Source { reader: io.Reader, feeder: Feeder, label: List<u8> }
+  claim @reader.position() == @feeder.fed.size and @reader.end == system.no_limit
+  claim if @feeder.is_closed { @reader.buffered().size == 0 }
+
+pub fn Source.new(take reader: io.Reader, take filter: Filter, take label: List<u8>) -> Source {
+  proved require filter.taken.size == 0
+  proved require reader.position() == 0 and reader.buffered().size == 0
+  proved require reader.end == system.no_limit
+  claim result.is_new()
+
+  Source { reader, feeder: Feeder.new(filter), label }
+}
+
+pub spec fn Source.is_new(self) -> Bool { @input().size == 0 and not @feeder.is_closed }
+
+// All that has been read.
+spec fn Source.input(self) -> [u8] { @feeder.fed + @reader.buffered() }
+
+// Says that the filter has given each line of all that was read, once and in order.
+spec fn Source.is_spent(self) -> Bool {
+  lines = @feeder.filter.sent.map(each => each.line)
+  @feeder.is_closed and are_lines(lines) and joined(lines) == @input()
+}
+
+// Says that what was read is the start of the contents, and all of them if the input has ended
+// with nothing to cut it short.
+spec fn Source.has_read(self, contents: [u8], is_uncut: Bool) -> Bool {
+  @input().is_prefix_of(contents) and if @feeder.is_closed and is_uncut { @input() == contents }
+}
 
 // Output is written before each read. This bounds it when many held lines are let out with none.
 const batch_size = 65_536
@@ -37,7 +66,29 @@ spec fn are_entries_for(entries: [Entry], sent: [Sent]) -> Bool {
 // Returns when all the inputs have ended. A signal or a failed read ends each of them where it is,
 // and all that was read still goes out.
 pub fn merge(edit sources: List<Source>) {
-  proved require every source in sources { source.feeder.filter.sent.size == 0 }
+  proved require every source in sources { source.is_new() }
+  claim never uses files except [files.read]
+  claim stream.pump never called
+  claim sources.size == old sources.size
+  claim every file in 0..sources.size { sources[file].label == (old sources)[file].label }
+
+  // No filter is told that time has passed, so a slow pipe gives the same lines as a file.
+  claim Filter.pass_time never called
+
+  // Each input is read to its end, unless there's a signal or a failed read.
+  claim every file in 0..sources.size {
+    every contents: List<u8> {
+      if (succeeds or fails io.Error(_)) and io.holds((old sources)[file].reader.name, contents) {
+        sources[file].has_read(contents, succeeds and stream.is_interrupted never returned true)
+      }
+    }
+  }
+
+  // All that was read goes through its own filter, and then out.
+  claim if succeeds or fails io.Error(_) {
+    every source in sources { source.is_spent() }
+  }
+
   claim if succeeds or fails io.Error(_) {
     io.printed() is some(output)
       and any transcript: Transcript { transcript.leads(sources, output) }
@@ -48,6 +99,25 @@ pub fn merge(edit sources: List<Source>) {
   while timeline.wanted is some(file) {
     invariant sources.size == timeline.file_count and printer.labels.size == sources.size
     invariant every at in 0..sources.size { printer.labels[at] == sources[at].label }
+    invariant every at in 0..sources.size {
+      sources[at].reader.name == (old sources)[at].reader.name
+    }
+
+    invariant every at in 0..sources.size {
+      if timeline.ended.has(at) { sources[at].is_spent() }
+    }
+
+    invariant every at in 0..sources.size {
+      every contents: List<u8> {
+        if io.holds(sources[at].reader.name, contents) {
+          sources[at].has_read(
+            contents,
+            failed_read is none and stream.is_interrupted never returned true,
+          )
+        }
+      }
+    }
+
     invariant printer.taken == timeline.sent and io.printed() == printer.written
     invariant every at in 0..sources.size {
       are_entries_for(from_file(timeline.taken, at), sources[at].feeder.filter.sent)
@@ -66,10 +136,19 @@ pub fn merge(edit sources: List<Source>) {
   if failed_read is some(cause) { fail cause }
 }
 
-// Returns none at the file's end. Its filter is never told that time has passed, so a slow pipe
-// gives the same lines as a file.
+// Returns none at the file's end. Before it waits for input, it writes what the printer has.
 fn Source.next_line(edit self, edit printer: Printer, edit failed_read: io.Error?) -> Sent? {
-  claim @label == old @label
+  claim @label == old @label and @reader.name == old @reader.name
+  claim if old failed_read is not none { failed_read is not none }
+  claim if succeeds and (old self).is_spent() { result is none }
+  claim every contents: List<u8> {
+    if succeeds and io.holds(@reader.name, contents) {
+      is_uncut = failed_read is none and stream.is_interrupted never returned true
+      (if (old self).has_read(contents, false) { @has_read(contents, false) })
+        and if is_uncut and (old self).has_read(contents, true) { @has_read(contents, true) }
+    }
+  }
+
   claim printer.taken == old printer.taken and printer.labels == old printer.labels
   claim if succeeds {
     io.printed() is some(more) and printer.written == old printer.written + more
@@ -78,12 +157,24 @@ fn Source.next_line(edit self, edit printer: Printer, edit failed_read: io.Error
   claim if succeeds {
     match result {
       some(line) => @feeder.filter.sent == old @feeder.filter.sent + [line]
-      none => @feeder.filter.sent == old @feeder.filter.sent
+      none => @feeder.filter.sent == old @feeder.filter.sent and @is_spent()
     }
   }
 
   loop {
-    invariant @feeder.filter.sent == old @feeder.filter.sent
+    invariant @feeder.filter.sent == old @feeder.filter.sent and @reader.name == old @reader.name
+    invariant if old failed_read is not none { failed_read is not none }
+    invariant if (old self).is_spent() { @is_spent() }
+    invariant @reader.position() == @feeder.fed.size and @reader.end == system.no_limit
+    invariant if @feeder.is_closed { @reader.buffered().size == 0 }
+    invariant every contents: List<u8> {
+      if io.holds(@reader.name, contents) {
+        is_uncut = failed_read is none and stream.is_interrupted never returned true
+        (if (old self).has_read(contents, false) { @has_read(contents, false) })
+          and if is_uncut and (old self).has_read(contents, true) { @has_read(contents, true) }
+      }
+    }
+
     invariant printer.taken == old printer.taken and printer.labels == old printer.labels
     invariant io.printed() is some(more) and printer.written == old printer.written + more
 
@@ -99,6 +190,16 @@ fn Source.next_line(edit self, edit printer: Printer, edit failed_read: io.Error
 }
 
 fn Source.read_more(edit self, edit failed_read: io.Error?) {
+  proved require @reader.buffered().size == 0 and not @feeder.is_closed
+  claim @label == old @label and @reader.name == old @reader.name
+  claim @feeder.filter.sent == old @feeder.filter.sent
+  claim if old failed_read is not none { failed_read is not none }
+  claim every contents: List<u8> {
+    if io.holds(@reader.name, contents) and (old self).has_read(contents, false) {
+      @has_read(contents, failed_read is none and stream.is_interrupted never returned true)
+    }
+  }
+
   if failed_read is not none or stream.is_interrupted() { return @feeder.close() }
   input = stream.fill(edit @reader) catch cause {
     failed_read = cause

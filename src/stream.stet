@@ -148,6 +148,8 @@ fn fill_within(limit: Duration, edit reader: io.Reader) -> Input {
 }
 
 pub fn fill(edit reader: io.Reader) -> Input {
+  claim if fails or result is not :arrived { reader.buffered().size == 0 }
+
   size = reader.fill(1) catch e {
     // A file is :busy if it has been cut short, and a pipe if the time limit has passed.
     if e.reason is :canceled or (e.reason is :busy and reader.size() is none) { return :quiet }
