@@ -140,10 +140,17 @@ In a merge:
 
 These are proved, for runs that don't panic. Each says where its proof stops.
 
-- **Every line comes out once and in order, and nothing else is printed.** That's about the bytes
-  read and written, however they arrive. After a signal or a failed read, it holds for all that was
-  read. It says nothing once a write has failed, if a file changes while it's read, or if the
-  output's reader stalls for 5 seconds after a signal, which ends the tool.
+- **Every line comes out once and in its file's order, and nothing else is printed,** apart from a
+  merge's labels and a newline where two lines would run together. That's about the bytes read and
+  written, however they arrive. After a signal or a failed read, it holds for all that was read. It
+  says nothing once a write has failed, if a file changes while it's read, or if the output isn't
+  taken in time after a signal, which ends the tool.
+- **In a merge, no line of another file comes inside a record.** Lines before their file's first
+  record go first, file by file. Then the earliest of the files' next records always goes out, with
+  a tie to the file that's named first. **So if each file's records are in time order, so are the
+  merge's.** The proof takes the files, their labels and each line's time as it's given them. That
+  those match the command line and the rewritten timestamps is only tested. So is that each file is
+  converted just as it would be alone, though the rules below for a line are proved for both.
 - **Only the timestamp changes.** The text that's replaced has the shape of a timestamp, stands
   where one may, and cuts no word in two (src/shapes.stet). A message that looks like the end of
   one, as ` -1000` looks like an offset, counts as part of it. That a timestamp is found at all is
@@ -170,10 +177,12 @@ These are proved, for runs that don't panic. Each says where its proof stops.
   before it is only tested.
 - **The rule for years** gives a line its real date if that's within a week of the host's line that
   the rule is given, even across New Year (in the years 1 to 9998).
-- **A doubtful line holds up the log only briefly.** Whenever the tool waits for input, it has
-  written all that's ready, and holds at most twice `--lookahead` lines. No line is held through
-  more than twice `--wait` of waiting for a pipe, if each wait ends by the time limit that it's
-  given. That it does is only tested.
+- **Without `--merge`, a doubtful line holds up the log only briefly.** Whenever the tool waits for
+  input, it has written all that's ready, and holds at most twice `--lookahead` lines. No line is
+  held through more than twice `--wait` of waiting for a pipe, if each wait ends by the time limit
+  that it's given. That it does is only tested.
+- **In a merge, no time counts against a doubtful line.** That `--lookahead` still limits its wait,
+  and that files are merged as they're read, are only tested.
 
 Also only tested:
 - Reading the numbers in a timestamp, the host's name, the table and the options. The proofs take
@@ -187,5 +196,5 @@ Also only tested:
 
 src/histories.tests makes up zones, clocks and logs whose true times are known, and compares the
 whole output with them. src/calendars.tests does that for logs that last for years, and
-src/seasons.tests for years that the table lacks. The scripts in test/ run the built tool on large
-logs and real pipes.
+src/seasons.tests for years that the table lacks. src/main.tests compares merges with a plain merge
+of what each file gives alone. The scripts in test/ run the built tool on large logs and real pipes.
