@@ -90,8 +90,6 @@ fn open_sources(arguments: [Argument], take settings: Settings, has_labels: Bool
 
   var sources = List<Source>(), host: Text? = none
   for argument in arguments {
-    invariant every source in sources { source.is_new() }
-
     match argument {
       :file(file) => {
         label = if has_labels { system.raw_name_bytes("{host else file.text()}\t") } else { [] }

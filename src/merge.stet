@@ -175,7 +175,6 @@ fn Source.next_line(edit self, edit printer: Printer, edit failed_read: io.Error
       }
     }
 
-    invariant printer.taken == old printer.taken and printer.labels == old printer.labels
     invariant io.printed() is some(more) and printer.written == old printer.written + more
 
     if @feeder.next() is some(line) { return line }

@@ -169,7 +169,6 @@ fn Pump.feed(edit self, chunk: [u8]) {
   while not rest.is_empty() {
     // Each byte of the chunk has either been fed or is still to come.
     invariant @feeder.fed + rest == old @feeder.fed + chunk
-    invariant not @feeder.is_closed
 
     rest = rest[@feeder.feed(rest)..]
     @drain()

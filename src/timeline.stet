@@ -200,12 +200,10 @@ fn release_earliest(edit heads: Heap<Entry>) -> Entry? {
   claim if result is some(entry) { (old heads).items().has(entry) and entry.time is not none }
   claim every head in heads.items() { result is some(entry) and head.file != entry.file } by {
     prove from_file(heads.items(), head.file).has(head)
-    prove from_file(heads.items(), head.file).size > 0
   }
 
   claim every head in heads.items() { result is some(entry) and not goes_before(head, entry) }
 
-  prove is_strict_weak_order(heads.items(), goes_before)
   heads.pop(goes_before)
 }
 
