@@ -1,13 +1,17 @@
 # Notes
 
 ## Open questions
-None.
+- Should `--digits N` shorten a fraction that has more than N digits? It was asked to write N digits,
+  but no example has a longer fraction, and SPEC.md and rule 3 keep fractions digit for digit. So
+  with `--digits 3`, `.123456` and `.250000` come out whole, and those lines don't line up. An N as
+  large as the longest fraction lines them all up, if that's at most 9. To cut or round would need
+  rule 3 to change.
 
 ## Rules that must always hold
 1. Every line comes out once, in the order that it has in its file.
 2. Nothing in a line changes except its timestamp and the doubt mark. A merge may add `--label`'s
    name and tab, and a newline between a file's last line and a line that follows it.
-3. Fractions of a second come out digit for digit.
+3. Fractions of a second come out digit for digit. `--digits` only adds zeros after them.
 4. A time in the repeated hour is settled by that host's own lines or marked ambiguous. If a host's
    lines are in order, a time without a mark is the right one.
 5. A missing year comes from the surrounding lines or from me, and New Year is noticed. A year that
@@ -20,6 +24,7 @@ None.
     them, apart from the label and the last newline.
 11. If each file's records are in time order, so are the merge's.
 12. No line of another file comes inside a record.
+13. `--digits` changes no line's marks, and no line's place in the output.
 
 ## Other rules
 Years:
