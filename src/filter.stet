@@ -16,6 +16,7 @@ import ./years { Answer, Dated, Hints, Question, Record, Years }
 pub data Settings {
   clocks: Table,
   output_zone: Frozen<Zone>,
+  min_digits: Size = 0,         // after the point, in a time that's converted
   only_host: List<u8>? = none,  // as its key
   patience: Patience,
   jitter: Jitter,
@@ -153,6 +154,11 @@ pub fn Filter.next(edit self) -> Sent? {
     Sent { line, rewrite } = @sent[number]
     rewrite.is_outside_table
       == (rewrite.shown is not none and is_uncovered(line, @answers[number].date, @settings))
+  }
+
+  // Every time that's shown gets the digits that were asked for.
+  claim if result is some(ready) and ready.rewrite.shown is not none {
+    ready.rewrite.min_digits == @settings.min_digits
   }
 
   // It only says that no line is ready if none has to go out yet.
@@ -349,6 +355,7 @@ fn rewrite_for(line: Line, date: Date?, verdict: Verdict, settings: Settings) ->
   claim conveys(result, line, verdict, settings.output_zone)
   claim result.is_outside_table == (result.shown is not none and is_uncovered(line, date, settings))
   claim if result.shown?.is_leap_second == true { line.stamp?.clock.second == 60 }
+  claim if result.shown is not none { result.min_digits == settings.min_digits }
 
   Verdict { is_year_guessed, doubt, .. } = verdict
   moment = verdict.moment else return Rewrite { shown: none, is_year_guessed, doubt }
@@ -360,6 +367,7 @@ fn rewrite_for(line: Line, date: Date?, verdict: Verdict, settings: Settings) ->
   shown = in_zone(moment, settings.output_zone, keeps_leap_second) else return invalid
   Rewrite {
     shown,
+    min_digits: settings.min_digits,
     is_year_guessed,
     doubt,
     is_outside_table: is_outside_table(line, date, settings),

@@ -40,6 +40,7 @@ pub data ZonedTime { wall: LocalTime, is_leap_second: Bool, offset_minutes: Int 
 // What goes in place of a timestamp. If there's no time to show, it stays as it was.
 pub data Rewrite {
   shown: ZonedTime?,
+  min_digits: Size = 0,  // A shown time's fraction is filled out to this many with zeros.
   is_year_guessed: Bool = false,
   doubt: Doubt? = none,
   is_outside_table: Bool = false,
@@ -51,11 +52,20 @@ pub spec fn Line.with_rewrite(self, rewrite: Rewrite) -> [u8] {
 
   Stamp { span, fraction, .. } = @stamp else return @text
   written = match rewrite.shown {
-    some(zoned) => zoned.in_rfc3339(@text[fraction.start..fraction.end])
+    some(zoned) =>
+      zoned.in_rfc3339(filled_out(@text[fraction.start..fraction.end], rewrite.min_digits))
     none => @text[span.start..span.end]
   }
 
   @text[..span.start] + written + rewrite.spelled_marks() + @text[span.end..]
+}
+
+spec fn filled_out(fraction: [u8], min_digits: Int) -> [u8] {
+  // No digit is lost or changed, and those that are added leave the time as it was.
+  claim result.size == max(fraction.size, min_digits) and fraction.is_prefix_of(result)
+  claim every at in fraction.size..result.size { result[at] == '0' }
+
+  fraction + range_list(fraction.size, max(fraction.size, min_digits)).map(_ => u8('0'))
 }
 
 spec fn Rewrite.spelled_marks(self) -> [u8] {
@@ -85,7 +95,7 @@ pub fn Line.rewritten(self, rewrite: Rewrite) -> List<u8> {
 
   stamp = @stamp else return @text
   written = if rewrite.shown is some(zoned) {
-    format(zoned, @text[stamp.fraction.start..stamp.fraction.end])
+    format(zoned, @text[stamp.fraction.start..stamp.fraction.end], rewrite.min_digits)
   } else {
     copy @text[stamp.span.start..stamp.span.end]
   }
@@ -96,15 +106,16 @@ pub fn Line.rewritten(self, rewrite: Rewrite) -> List<u8> {
   concat([@text[..stamp.span.start], written, year, other, coverage, @text[stamp.span.end..]])
 }
 
-fn format(zoned: ZonedTime, fraction: [u8]) -> List<u8> {
-  claim result == zoned.in_rfc3339(fraction)
+fn format(zoned: ZonedTime, fraction: [u8], min_digits: Size) -> List<u8> {
+  claim result == zoned.in_rfc3339(filled_out(fraction, min_digits))
 
   clock = zoned.wall.time
   second = if zoned.is_leap_second { 60 } else { clock.second }
   whole =
     "{zoned.wall.date}T{clock.hour.zero_pad(2)}:{clock.minute.zero_pad(2)}:{second.zero_pad(2)}"
-  point = if fraction.is_empty() { "" } else { "." }
-  concat([whole, point, fraction, format_offset(zoned.offset_minutes)])
+  point = if fraction.is_empty() and min_digits == 0 { "" } else { "." }
+  zeros = List.filled(max(min_digits - fraction.size, 0), u8('0'))
+  concat([whole, point, fraction, zeros, format_offset(zoned.offset_minutes)])
 }
 
 fn format_offset(minutes: Int) -> Text {

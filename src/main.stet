@@ -20,6 +20,7 @@ data Options {
   merge: Bool,  // merge the FILEs by time, each with the --host and --year before it
   label: Bool,  // in a merge, start each line with its --host, or else its FILE, and a tab
   to: Text = "UTC",  // the zone to write: one from the table, or an offset such as +01:00
+  digits: Digits?,  // pad converted times with zeros to at least N digits after the point
   lookahead: Size = 100_000,  // how many more lines a doubtful line waits for
   wait: Wait = 2s,  // how long a doubtful line waits, when the input is a pipe
   jitter: Jitter = 5m,  // how far out of order one host's lines may be
@@ -32,6 +33,8 @@ data Options {
     not merge or arguments.last() is not some(:year(_)), "--year has no FILE after it",
     arguments.count(each => each is :file(file) and file.text() == "-") <= 1,
     "only one FILE may be -"
+
+type Digits = Int where 1 <= it <= 9
 
 // In a merge, the order of these matters.
 type Argument =
@@ -56,7 +59,8 @@ fn read_settings(options: Options) -> Settings {
 
   patience = Patience { lines: options.lookahead, time: options.wait }
   hints = Hints { first_year: none, today: time.date(Clock.now()) }
-  Settings { clocks, output_zone, patience, jitter: options.jitter, hints }
+  min_digits = options.digits else 0
+  Settings { clocks, output_zone, min_digits, patience, jitter: options.jitter, hints }
 }
 
 fn listed_host(name: Str, clocks: Table) -> List<u8> {
