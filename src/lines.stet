@@ -95,7 +95,9 @@ pub fn Line.rewritten(self, rewrite: Rewrite) -> List<u8> {
 
   stamp = @stamp else return @text
   written = if rewrite.shown is some(zoned) {
-    format(zoned, @text[stamp.fraction.start..stamp.fraction.end], rewrite.min_digits)
+    fraction = @text[stamp.fraction.start..stamp.fraction.end]
+    missing = rewrite.min_digits - fraction.size
+    if missing > 0 { format(zoned, with_zeros(fraction, missing)) } else { format(zoned, fraction) }
   } else {
     copy @text[stamp.span.start..stamp.span.end]
   }
@@ -106,16 +108,23 @@ pub fn Line.rewritten(self, rewrite: Rewrite) -> List<u8> {
   concat([@text[..stamp.span.start], written, year, other, coverage, @text[stamp.span.end..]])
 }
 
-fn format(zoned: ZonedTime, fraction: [u8], min_digits: Size) -> List<u8> {
-  claim result == zoned.in_rfc3339(filled_out(fraction, min_digits))
+fn with_zeros(fraction: [u8], count: Size) -> List<u8> {
+  claim result == filled_out(fraction, fraction.size + count)
+
+  var digits = copy fraction
+  digits.grow_by(count, '0')
+  digits
+}
+
+fn format(zoned: ZonedTime, fraction: [u8]) -> List<u8> {
+  claim result == zoned.in_rfc3339(fraction)
 
   clock = zoned.wall.time
   second = if zoned.is_leap_second { 60 } else { clock.second }
   whole =
     "{zoned.wall.date}T{clock.hour.zero_pad(2)}:{clock.minute.zero_pad(2)}:{second.zero_pad(2)}"
-  point = if fraction.is_empty() and min_digits == 0 { "" } else { "." }
-  zeros = List.filled(max(min_digits - fraction.size, 0), u8('0'))
-  concat([whole, point, fraction, zeros, format_offset(zoned.offset_minutes)])
+  point = if fraction.is_empty() { "" } else { "." }
+  concat([whole, point, fraction, format_offset(zoned.offset_minutes)])
 }
 
 fn format_offset(minutes: Int) -> Text {
