@@ -967,6 +967,7 @@ table Sample  | text: Str {
   yearless    | "Nov  1 01:10:00.5 web1 c"
   late        | "Nov  1 01:51:30 db1 d"
   zoned       | "2026-11-01T06:10:00.05Z web1 e"
+  fine        | "2026-11-01T06:10:00.5004Z web1 g"
   stranger    | "2026-11-01 01:00:00 stranger f"
   trace       | "  at main"
   blank       | ""
@@ -1141,5 +1142,29 @@ test "--digits takes only a whole number from 1 to 9" with scenarios {
       run_command("{each("", "--merge")} clocks log --digits {value}")
     expect exit_code == 2 and stdout == "" and stderr.contains("--digits")
     expect run_command("--help").stdout.contains("--digits N")
+  })
+}
+
+// Pads a line of the output that has its time in UTC. No sample's message has a Z.
+fn padded_by_hand(line: Str, digits: Int) -> Text {
+  (stamp, some(rest)) = line.cut('Z') else return line
+  (whole, fraction) = stamp.cut('.')
+  "{whole}.{(fraction else "").pad_end(digits, '0')}Z{rest}"
+}
+
+test "--digits only adds zeros, and changes no line's marks or place" (
+  logs: SampleLogs,
+  lookahead: Lookahead,
+  digits: Digits,
+) with scenarios {
+  with_tool(() => {
+    names = List.filled_by(logs.size, at => "log{at}")
+    for at, log in logs { write_file(names[at], log.text()) }
+    for files in ["log0", "--merge --label {names.join(" ")}"] {
+      arguments = "--lookahead {lookahead} {files}"
+      plain = run_command("clocks {arguments}").stdout
+      expected = plain.split('\n').map(line => padded_by_hand(line, digits)).join("\n")
+      expect_output("--digits {digits} {arguments}", "", expected)
+    }
   })
 }

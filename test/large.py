@@ -26,6 +26,7 @@ for second in range(CHANGE - 3 * 3600, CHANGE + 2 * 3600):
         log.append(f"{local}.{host:03} web{host} app[1]: hello\n")
         expected.append(f"{utc}.{host:03}Z web{host} app[1]: hello\n")
 assert run("".join(log), "--year", "2026") == "".join(expected)
+assert run("".join(log), "--year", "2026", "--digits", "9") == "".join(expected).replace("Z", "000000Z")
 
 # A full queue of lines that step back, but never by enough to settle anything.
 seconds = [f"01:{34 - i // 60:02}:{59 - i % 60:02}" for i in range(300)]
@@ -48,4 +49,5 @@ assert run(f"2026-07-01 12:00:00 {word}") == f"2026-07-01T16:00:00Z {word}"
 
 # One huge line, most of which is its fraction.
 digits = "0123456789" * 2_000_000
-assert run(f"2026-07-01 12:00:00.{digits} a") == f"2026-07-01T16:00:00.{digits}Z a"
+for options in [], ["--digits", "3"]:
+    assert run(f"2026-07-01 12:00:00.{digits} a", *options) == f"2026-07-01T16:00:00.{digits}Z a"
