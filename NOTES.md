@@ -61,6 +61,7 @@ The repeated hour:
 - Lines whose year is a guess are evidence only for each other. A line can have both marks.
 
 Timestamps and hosts:
+- If `--digits` is given more than once, only the last is read, as with `--lookahead`.
 - A comma before a fraction becomes a point. Digits between two commas are a CSV field, and stay.
 - An offset on the line overrides the host's zone, but the clock's error is still corrected. With
   an offset, an unlisted host gets no correction or mark.

@@ -29,6 +29,7 @@ It reads FILE, or standard input, which may be a live pipe.
 | Option | Meaning | Default |
 |-|-|-|
 | `--to ZONE` | The zone to write: one from the table, or an offset such as `+01:00` | `UTC` |
+| `--digits N` | Pad converted times with zeros to at least N digits after the point, from 1 to 9 | |
 | `--host NAME` | The host that wrote every line, for a log that doesn't name it | |
 | `--year YEAR` | The year in which the log starts, if no line says | |
 | `--lookahead N` | How many more lines a doubtful line waits for | 100000 |
@@ -45,6 +46,21 @@ For a file with over 100,000 lines in an hour, raise `--lookahead`.
 
 It exits with 0 even if lines were marked, with 2 for a bad option, a bad table or input that can't
 be read, and with 3 if output was lost.
+
+## Lining up the times
+
+    $ head -4 example/mixed.log | tmp/oneclock --digits 4 example/clocks.txt
+    2026-11-01T05:40:12.2500Z web1 sshd[412]: session opened
+    2026-11-01T05:45:00.1200Z mail queue flushed
+    2026-11-01T05:50:00.0000Z?ambiguous db1 checkpoint complete
+    2026-11-01T06:05:03.0000Z web1 app[77]: request failed
+
+`--digits` applies to every timestamp that's converted, marked or not, and in a merge to every file.
+One that's left as it was written isn't padded. It changes no line's marks or place.
+
+A longer fraction is never cut or rounded, so with `--digits 3` the second line keeps its `.1200`.
+For times that line up, and that compare as text at one offset, make N as large as the longest
+fraction.
 
 ## Merging logs
 
@@ -158,7 +174,9 @@ These are proved, for runs that don't panic. Each says where its proof stops.
 - **An abbreviation other than `UTC` or `GMT` is only taken out of a line if the table lists it.**
   That a listed one is read, and gives its offset, is only tested.
 - **What replaces the timestamp** is the same text, or a time in RFC 3339 in the output's zone, and
-  then its marks. A fraction is copied digit for digit.
+  then its marks. A fraction is copied digit for digit. In a converted time, zeros follow it only to
+  make up the number that `--digits` asks for, and always do if it's shorter. That `--digits`
+  changes no line's marks or place is only tested.
 - **A time in the repeated hour is marked `?ambiguous` unless its own host's lines settle it.** It
   only loses the mark if another of that host's lines could be out of order with its other reading.
   If all of the host's lines so far are in order to within the jitter, a time with no mark is the
@@ -197,4 +215,5 @@ Also only tested:
 src/histories.tests makes up zones, clocks and logs whose true times are known, and compares the
 whole output with them. src/calendars.tests does that for logs that last for years, and
 src/seasons.tests for years that the table lacks. src/main.tests compares merges with a plain merge
-of what each file gives alone. The scripts in test/ run the built tool on large logs and real pipes.
+of what each file gives alone, and runs with `--digits` with those without. The scripts in test/ run
+the built tool on large logs and real pipes.
