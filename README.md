@@ -154,61 +154,68 @@ In a merge:
 
 ## What's proved, and what's tested
 
-These are proved, for runs that don't panic. Each says where its proof stops.
+The rules below are proved, for runs that don't panic. They all share two gaps:
 
+- **Finding a timestamp is only tested.** One that's missed passes through with no mark, and no rule
+  about times or marks applies to it.
+- **Reading is only tested:** a timestamp's numbers and zone, the host's name, the table and the
+  options. The proofs take these as they were read, so a time that's misread can be wrong with no
+  mark. REVIEWS.md has examples of both gaps.
+
+Lines:
 - **Every line comes out once and in its file's order, and nothing else is printed,** apart from a
-  merge's labels and a newline where two lines would run together. That's about the bytes read and
-  written, however they arrive. After a signal or a failed read, it holds for all that was read. It
-  says nothing once a write has failed, if a file changes while it's read, or if the output isn't
-  taken in time after a signal, which ends the tool.
-- **In a merge, no line of another file comes inside a record.** Lines before their file's first
-  record go first, file by file. Then the earliest of the files' next records always goes out, with
-  a tie to the file that's named first. **So if each file's records are in time order, so are the
-  merge's.** The proof takes the files, their labels and each line's time as it's given them. That
-  those match the command line and the rewritten timestamps is only tested. So is that each file is
-  converted just as it would be alone, though the rules below for a line are proved for both.
-- **Only the timestamp changes.** The text that's replaced has the shape of a timestamp, stands
-  where one may, and cuts no word in two (src/shapes.stet). A message that looks like the end of
-  one, as ` -1000` looks like an offset, counts as part of it. That a timestamp is found at all is
-  only tested.
+  merge's labels and a newline where two lines would run together. After a signal or a failed read,
+  that holds for all that was read. It doesn't cover a failed write, a file that changes while it's
+  read, or output that isn't taken in time after a signal.
+- **Only text that looks like a timestamp changes,** and only where one may stand (src/shapes.stet).
+  That can include the start of a message: ` -1000` looks like an offset, and a CSV field
+  `,555-1234` like a fraction and an offset.
 - **An abbreviation other than `UTC` or `GMT` is only taken out of a line if the table lists it.**
-  That a listed one is read, and gives its offset, is only tested.
-- **What replaces the timestamp** is the same text, or a time in RFC 3339 in the output's zone, and
-  then its marks. A fraction is copied digit for digit. In a converted time, zeros follow it only to
-  make up the number that `--digits` asks for, and always do if it's shorter. That `--digits`
-  changes no line's marks or place is only tested.
-- **A time in the repeated hour is marked `?ambiguous` unless its own host's lines settle it.** It
-  only loses the mark if another of that host's lines could be out of order with its other reading.
-  If all of the host's lines so far are in order to within the jitter, a time with no mark is the
-  right one for its date. This is for the years 1 to 9998, and goes by whole seconds. That it's
-  settled whenever it can be is only tested.
-- **A local time that's converted is marked `?outside-table` if its zone doesn't cover the year that
-  its host wrote,** or that was worked out for it. No other timestamp gets that mark. Working out a
-  zone's years from the table is only tested.
+- **A timestamp stays as it was and gets a mark, or becomes RFC 3339 in the output's zone.** Which
+  ones stay, as `?unread`, `?invalid` or a February 29 with `?year`, is only tested.
+- **A fraction is copied digit for digit.** In a converted time, a short one gets just enough zeros
+  to make up `--digits`. That digits after a comma count as a fraction is only tested. So is that
+  `--digits` changes no line's marks or place.
+
+Hours, in the years 1 to 9998:
+- **A time in the repeated hour is marked `?ambiguous` unless its own host's lines settle it.** That
+  it's settled whenever it can be is only tested.
+- **If a host's lines are in order, to within `--jitter`, a time with no mark is in the right
+  hour.** Order goes by whole seconds. One line that's later than `--jitter` allows can put times in
+  the wrong hour with no mark.
+
+Years:
+- **A converted local time is marked `?outside-table` if its host's zone doesn't cover its year,**
+  and no other timestamp is. Working out a zone's years from the table is only tested.
 - **A time is shown without `?year` only if its year has a source:** the line itself, `--year`, or a
-  line that was already sure. That line is within 7 days, or within 182 if it's the same host's or
-  in the same year, and doesn't say it's from two or more years before `--year`. Any other sure line
-  in the log would meet the claim. So which one is used, and that it's recent and from after 1970,
-  are only tested, as is which lines `--year` applies to.
-- **A line that says it's from two or more years before `--year` dates no line as it arrives,** and
-  leaves nothing for a later guess to go by. That it doesn't keep a later line from dating those
-  before it is only tested.
-- **The rule for years** gives a line its real date if that's within a week of the host's line that
-  the rule is given, even across New Year (in the years 1 to 9998).
-- **Without `--merge`, a doubtful line holds up the log only briefly.** Whenever the tool waits for
-  input, it has written all that's ready, and holds at most twice `--lookahead` lines. No line is
-  held through more than twice `--wait` of waiting for a pipe, if each wait ends by the time limit
-  that it's given. That it does is only tested.
-- **In a merge, no time counts against a doubtful line.** That `--lookahead` still limits its wait,
-  and that files are merged as they're read, are only tested.
+  nearby line whose year has one. Nearby means within 7 days, or within 182 if that line is the same
+  host's or in the same year. This doesn't prove the year right, since `--year` would do for any
+  line, and so would a nearby date anywhere in the log. Choosing the source is only tested, and
+  REVIEWS.md has logs for which it goes wrong.
+- **Given a host's line whose year is sure, a date within a week of it gets the right year,** even
+  across New Year (in the years 1 to 9998). Finding that line is only tested.
+- **A line from two or more years before `--year` gives its year to no other line.** That it doesn't
+  get in the way of other evidence, and that a line from 1970 is ignored too, are only tested.
+
+Waiting:
+- **Without `--merge`, at most twice `--lookahead` lines are held** when the tool waits for input.
+  **None is held through more than twice `--wait` of waiting for a pipe,** if each wait ends on
+  time. That waits do, and that a line with no doubt goes out without waiting, are only tested.
+- **In a merge, no line stops waiting because of the time that has passed.** That `--lookahead`
+  still limits its wait, and that files are merged as they're read, are only tested.
+
+Merging:
+- **No line of another file comes inside a record.** Lines before their file's first record go
+  first, file by file.
+- **The earliest of the files' next records always goes out,** with a tie to the file that's named
+  first. So if each file's records are in time order, so are the merge's.
+- The rules for lines, hours and years are proved for a merge too. It's only tested that each file
+  comes out just as it would alone, that its label and place match the command line, and that
+  records start at the converted timestamps and are ordered by the times that those show.
 
 Also only tested:
-- Reading the numbers in a timestamp, the host's name, the table and the options. The proofs take
-  these as they were read.
 - Guessed years, leap seconds, allowing for a clock that's days out when dating its lines, and the
   time shown with `?skipped`.
-- Which timestamps are `?unread` or `?invalid`. A timestamp that's left as it was is proved to have
-  a mark, but the claims use the code's own tests for those two.
 - Signals, the exit codes for errors, and that no input makes the tool panic. That a waiting line is
   still in its queue when it's settled is checked at run time.
 
