@@ -82,3 +82,91 @@ Others:
 - A last CSV field, as in `12:00:06,42`, becomes a fraction. A real fraction before a comma, as in
   `12:00:00,250,INFO`, isn't read, so `--digits 3` gives `….000Z,250,INFO`.
 - `--digits 3` leaves `.123456` whole, so such lines don't line up. NOTES.md has that question.
+
+## 2027-01-07, second review, at 2c47c9e
+
+Three more bugs, the last a small one. The code hasn't changed since the review above, so its two
+are still open. The examples were run on the built tool, with `example/clocks.txt` as the table.
+
+**What was tried,** where the first review didn't look. What may stand right after a time, its zone
+or its `PM`, including other languages. A table of 598 real zones from 1980 to 2044, with 365,795
+lines around their changes and four `--to` zones, against Python's zoneinfo. 48,000 short histories
+in the repeated hour at six jitters, against a search of every reading: each time was settled just
+when it could be. 6,000 logs without most of their years, some with rebooting or wrong clocks. Odd
+tables, options and file names. Terminals, sockets, named pipes opened late, input that was partly
+read already, closed or nonblocking streams, and a stop and resume. Nothing panicked, was slow or
+lost a line.
+
+### Bug 1: an offset, `UTC` or `PM` is ignored, with no mark, if a field is joined to it
+
+With `--host web1`:
+
+| Input | Right time | What came out |
+|-|-|-|
+| `2026-07-01 19:00:00 +0200:412:up` | 17:00 UTC | `2026-07-01T23:00:00Z +0200:412:up` |
+| `2026-07-01 19:00:00 +0200-INFO-up` | 17:00 UTC | `2026-07-01T23:00:00Z +0200-INFO-up` |
+| `2026-07-01 19:00:00 +0200.250 up` | 17:00 UTC | `2026-07-01T23:00:00Z +0200.250 up` |
+| `2026-07-01 07:00:00 PM.250 up` | 23:00 UTC | `2026-07-01T11:00:00Z PM.250 up` |
+| `2026-07-01 07:00:00 PM-INFO-up` | 23:00 UTC | `2026-07-01T11:00:00Z PM-INFO-up` |
+| `2026-07-01 19:00:00 UTC-INFO-up` | 19:00 UTC | `2026-07-01T23:00:00Z UTC-INFO-up` |
+
+Each should get the right time, or else stay as it was with `?unread`. NOTES.md gives that mark to
+"`am`, `pm`, `Z`, `UTC`, `GMT` or an offset that follows a time without being read". `PM:1234` and
+`UTC:10.0.0.7` do get it, and `19:00:00+0200-INFO` and `19:00:00 +0200|INFO` are read.
+
+The first five rows are the output of Python's `logging`, with formats such as
+`%(asctime)s-%(levelname)s-%(message)s` and `%(asctime)s.%(msecs)03d`. So every afternoon line of
+such a 12-hour log is 12 hours early. The tests want `PM-db1` left alone as a possible host, even
+with `--host`, so the owner may have to decide the last two rows. No host looks like the first three.
+
+### Bug 2: a word with an accent after `AM`, `PM`, `am` or `Z` is taken for the time's ending
+
+With `--host web1`:
+
+| Input | Right answer | What came out |
+|-|-|-|
+| `2026-07-01 12:00:00 AMÉRICA down` | `2026-07-01T16:00:00Z AMÉRICA down` | `2026-07-01T04:00:00ZÉRICA down` |
+| `2026-07-01 09:00:00 AMÉLIE login` | `2026-07-01T13:00:00Z AMÉLIE login` | `2026-07-01T13:00:00ZÉLIE login` |
+| `2026-07-01 12:00:00 Zähler 5` | `2026-07-01T16:00:00Z Zähler 5` | `2026-07-01 12:00:00?unread Zähler 5` |
+
+The first two lose the start of their message, against SPEC.md's "only the timestamp and its doubt
+mark may change", and the first is 12 hours out with no mark. `Zürich`, `América` and `amélioration`
+go like the third, so an ordinary line isn't converted. `AMERICA`, `Zugriff` and `ESTÁ` are right.
+
+A host's name is cut too. With `host AMÉLIE-PC berlin` added to the table, `--year 2026` and no
+`--host`, `Jul  1 12:00:00 AMÉLIE-PC x` should be at 10:00 UTC. It came out as
+`Jul  1 12:00:00 AM?unknown-hostÉLIE-PC x`.
+
+### Bug 3: on a pipe, a line is marked `?ambiguous` although its evidence came in time
+
+    $ (echo '2026-11-01 01:50:00 web1 a'; sleep 0.3; echo 'Mar  3 12:00:00 gate b'
+       echo '2026-11-01 01:05:00 web1 c'; sleep 3) | oneclock example/clocks.txt
+    2026-11-01T05:50:00Z?ambiguous web1 a
+    2027-03-03T12:02:00Z?year gate b
+    2026-11-01T06:05:00Z web1 c
+
+The first line should have no mark. SPEC.md has a doubtful line go out marked "if none arrives", and
+web1's step back arrived 0.3 seconds into a 2-second wait. Without gate's line, or without the
+pauses, it's settled. The harm is only a needless mark.
+
+### For the owner to decide
+
+README.md or NOTES.md allows each of these, and the first review doesn't list them. All but the last
+give a wrong time with no mark.
+
+- **A clock that's months out can give a good host the wrong year for good.** With `--year 2026`,
+  take `Jan 20` web1, `Oct 10` gate, `Apr 15` web1, `Jan  3` gate, `Apr 15` mail, `Apr 16` web1 and
+  `Apr 16` mail. gate is 102 days slow. Both of mail's lines are in 2027, among web1's in 2026.
+- **A reboot in syslog's form is read as New Year.** With `--year 2026`, gate's `Jul 10`, `Jan  1`
+  and `Jul 10` put the second line in 2027 unmarked, and the third in 2027 with `?year`. In a merge,
+  the rest of that file comes after all of the other files' 2026.
+- **A message that starts with `PM`.** With `--host`, the kernel's `09:00:00 PM: suspend entry` loses
+  its `PM` and moves 12 hours. `GMT Daylight Time`, Windows's name for British summer time, is UTC.
+- **`--host` can't be turned off in a merge.** In `--host web1 app.log syslog`, syslog's lines from
+  mail are read in web1's zone, six hours out, though they name a listed host.
+- **`host *` hides mistakes.** `--host mial` is accepted. So is `host web* berlin`, which isn't a
+  pattern, so web3 gets the zone of `*`. Syslog's `last message repeated` is from a host "last".
+- **An abbreviation has one meaning for all hosts.** With India's `IST` listed, an Irish host's
+  `IST` is four and a half hours out.
+- **A log that's only partly converted.** In Postgres's `%t:%r:` prefix, as on Amazon RDS, `UTC::@:`
+  is converted and `UTC:10.0.0.7(5432):` is `?unread`. `12:00:00,123:412:up` isn't found or marked.
