@@ -112,3 +112,16 @@ test "any one line with a year dates a whole log, however long each host is sile
   cases = List.filled_by(entries.size, at => entries[at].case(has_year: at == dated))
   expect_dated(with_boots(cases, boots), none)
 }
+
+test "--year dates a daily log in which a host comes back after a gap, with a new one" {
+  start = time.parse("2026-10-01T12:00:00Z") else panic("it's valid")
+  var entries: List<Entry> = [Entry { host: :web, at: start }]
+  for day in 0..=178 { entries.push(Entry { host: :db, at: start + 24h * day }) }
+  for day in 189..365 {
+    for host in [Host.web, Host.mail, Host.db] {
+      entries.push(Entry { host, at: start + 24h * day })
+    }
+  }
+
+  expect_dated(entries.map(entry => entry.case(has_year: false)), 2026)
+}

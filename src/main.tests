@@ -502,6 +502,40 @@ test "--year doesn't undo a New Year that comes after a line with a year" with s
   ]))
 }
 
+test "--year doesn't take a log back a year once a line is in the next" with scenarios {
+  start = [
+    ("Oct 15 12:00:00", "2026-10-15T16:00:00Z", "web1 a"),
+    ("2027-01-08 12:00:00", "2027-01-08T17:00:00Z", "web2 b"),
+  ]
+  with_tool(() => {
+    expect_lines(
+      "--year 2026",
+      start[..] + [
+        ("May 26 12:00:00", "2027-05-26T16:00:00Z", "web1 c"),
+        ("May 27 12:00:00", "2027-05-27T10:00:00Z", "mail d"),
+        ("May 28 12:00:00", "2027-05-28T16:00:00Z", "web2 e"),
+        ("May 29 12:00:00", "2027-05-29T16:00:00Z", "web1 f"),
+      ],
+    )
+    expect_lines(
+      "--year 2026",
+      start[..] + [
+        ("May 26 12:00:00", "2026-05-26T16:00:00Z?year", "web1 c"),
+        ("May 27 12:00:00", "2026-05-27T10:00:00Z?year", "mail d"),
+      ],
+    )
+  })
+}
+
+test "--year dates each of two logs that cross New Year and are joined end to end" with scenarios {
+  with_tool(() => expect_lines("--year 2026 --digits 3", [
+    ("Dec 20 12:00:00", "2026-12-20T17:00:00.000Z", "web1 a"),
+    ("Jan  5 12:00:00.123456", "2027-01-05T17:00:00.123456Z", "web1 b"),
+    ("Dec 20 12:00:00.9999", "2026-12-20T17:00:00.9999Z", "web2 c"),
+    ("Jan  5 12:00:00", "2027-01-05T17:00:00.000Z", "web2 d"),
+  ]))
+}
+
 test "--year still counts after a line from a clock that wasn't set yet" with scenarios {
   with_tool(() => expect_lines("--year 2026", [
     ("1970-01-01T00:00:05Z", "1970-01-01T00:00:05Z", "web1 a"),
