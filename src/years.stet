@@ -47,15 +47,26 @@ spec fn Question.predates(self, first_year: Int?) -> Bool {
   @year is some(year) and first_year is some(first) and first - year >= 2
 }
 
-// Says that the year is the line's own, or the user's, or that of a nearby line in `earlier` which
-// doesn't predate the log.
+// Says that the line is in a year after the user's, by a clock that was set.
+spec fn Dated.is_after_year(self, first_year: Int?) -> Bool {
+  first_year is some(first)
+    and @date.year > first
+    and (@question.year is none or @true_day() >= 365)
+}
+
+// Says that the year is the line's own, or that of a nearby line in `earlier` which doesn't predate
+// the log. Or else it's the user's, and doesn't take the log over 90 days back from a later year.
 spec fn Dated.is_founded(self, earlier: [Dated], first_year: Int?) -> Bool {
   opaque
 
   Question { host, date: written, year } = @question
   if @date.month != written.month or @date.day != written.day { return false }
   if year is not none { return year == @date.year }
-  first_year == @date.year or any other in earlier {
+  is_users = first_year == @date.year and every other in earlier {
+    if other.is_after_year(first_year) { other.true_day() - @true_day() <= 90 }
+  }
+
+  is_users or any other in earlier {
     written.is_near(@date, other.true_day(), is_same_host: other.question.host == host)
       and not other.question.predates(first_year)
   }

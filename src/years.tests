@@ -88,3 +88,43 @@ test "a line from years before the user's keeps its year, and changes no other's
 test "without the user's year, a clock that was reset to after 1970 is believed" {
   expect years_of(["a 2000-01-01", "b 03-10"]) == "2000 2000"
 }
+
+// Ways for a log to be sure that it has reached January 5, 2027, and the years that its lines get.
+table Reached | lines: Str                     | years: Str {
+  written     | "a 2027-01-05"                 | "2027"
+  inferred    | "a 12-20,a 01-05"              | "2026 2027"
+  settled     | "a 06-01,a 01-05,a 2026-12-30" | "2026 2027 2026"
+  left_again  | "a 2027-01-05,a 2027-01-01"    | "2027 2027"
+}
+
+// Says what becomes of lines that follow those, each of which is so many days before January 5.
+fn years_after(reached: Reached, more: [(Str, Int)]) -> Text {
+  start = Moment.epoch() + 24h * (Date.of(2027, 1, 5) else panic("it's valid")).day_number()
+  var lines = reached.lines.split(',').map(line => "{line}")
+  for (prefix, days_back) in more {
+    date = time.date(start - 24h * days_back)
+    lines.push("{prefix}{date.month}-{date.day}")
+  }
+
+  years_of(lines.map(line => line[..]), first_year: 2026).trim_prefix("{reached.years} ")
+}
+
+test "the user's year confirms a guess only up to 90 days before a line in a later year" {
+  reached = each(Reached.all)
+  for back in 30..360 {
+    mark = if back > 90 { "?" } else { "" }
+    expect years_after(reached, [("b 2026-", back - 20), ("c ", back)]) == "2026 2026{mark}"
+  }
+}
+
+test "nor does it reach further back through a guess that it confirms" {
+  reached = each(Reached.all)
+  for back in 80..=110 {
+    mark = if back > 90 { "?" } else { "" }
+    start = [("b 2026-", 40), ("b ", back)]
+    expect years_after(reached, start[..] + [("c ", 70)]) == "2026 2026{mark} 2026"
+
+    // A line that has its own year still settles it.
+    expect years_after(reached, start[..] + [("c 2026-", 70)]) == "2026 2026 2026"
+  }
+}
