@@ -25,6 +25,8 @@
 11. If each file's records are in time order, so are the merge's.
 12. No line of another file comes inside a record.
 13. `--digits` changes no line's marks, and no line's place in the output.
+14. `--year` never puts an unmarked line more than 90 days before an earlier line that's surely in a
+    later year.
 
 ## Other rules
 Years:
@@ -45,6 +47,9 @@ Years:
   them is in that year or a later one. It also confirms the guess for a new host's first line, if
   they agree. It doesn't outrank a later year: a first line with a wrong year in the future leaves
   the dates that are far from it marked.
+- Once a line is sure of a year after `--year`, a date more than 90 days before the furthest such
+  line isn't confirmed. Other lines may still settle it, except that a line which `--year` has just
+  confirmed settles no waiting guess that far back.
 - A guess puts a line from 90 days before to 182 days after its host's previous line, or the log's,
   or else in that line's year. With no previous line, it's the latest such date up to tomorrow.
 - Lines dated from a guess are guesses too. So after a jump, a host's lines are marked until there's

@@ -7,8 +7,12 @@ import ./waiting { Patience, Queue }
 
 const first_day_of_1971 = 365
 
+// How far the user's year may take the log back from a later year, as when logs are joined.
+const max_days_back = 90
+
 // A line's date. It's none for a line with no usable timestamp, or if no year can even be guessed.
-pub data Answer { date: Date?, is_guess: Bool = false }
+// `is_users` says that only the user's year makes it sure.
+pub data Answer { date: Date?, is_guess: Bool = false, is_users: Bool = false }
 
 // `year` is the line's own, if it has one.
 pub data Question { host: List<u8>, date: YearlessDate, year: Int? }
@@ -96,12 +100,13 @@ pub type Years {
   latest: Sighting? = none,
   latest_by_host: Map<List<u8>, Sighting> = Map(),
   has_started: Bool = false,  // whether the start of the log, which the user's year is for, is past
+  floor: Int? = none,  // the first day that the user's year may give, once a later year is sure
   pub readonly record: ProofOnly<Record>,
 }
   claim @record.is_sound() and @record.first_year == @hints.first_year
   claim @record.asked.size == @queue.oldest + @queue.size() and are_honest(@queue, @record)
   claim if sure_day(@latest) is some(day) { has_day(@record, day) }
-  claim are_sighted(@latest_by_host, @record)
+  claim are_sighted(@latest_by_host, @record) and is_high_enough(@floor, @record)
 
 pub fn Years.new(patience: Patience, hints: Hints) -> Years {
   spec record = Record { first_year: hints.first_year, asked: [], sure: [] }
@@ -139,12 +144,17 @@ pub fn Years.add(edit self, take question: Question?) {
     }
 
     if not answer.is_guess {
+      // The user's year reaches no further back through the guesses that this line settles.
+      earliest = if answer.is_users { @floor } else { none }
+      raise_floor(edit @floor, date, true_day, @hints.first_year)
       settle_earlier(
         edit @queue,
         edit @latest_by_host,
+        edit @floor,
         edit @record,
         asked.host,
         sighting,
+        earliest,
         @hints.first_year,
       )
     }
@@ -194,11 +204,24 @@ fn Years.answer(self, asked: Question) -> Answer {
 
   // The user's year dates the start of the log, and confirms a guess for a new host's first line.
   if @hints.first_year is some(year) and asked.date.in_year(year) is some(date) {
-    if not @has_started or (own is none and guess == date) { return Answer { date } }
+    applies = not @has_started or (own is none and guess == date)
+    if applies and not is_before(asked.date.true_day(date), @floor) {
+      return Answer { date, is_users: true }
+    }
   }
 
   Answer { date: guess, is_guess: true }
 }
+
+// Takes account of a line whose year has become sure.
+fn raise_floor(edit floor: Int?, date: Date, true_day: Int, first_year: Int?) {
+  if first_year is some(first) and date.year > first {
+    own_floor = true_day - max_days_back
+    floor = max(floor else own_floor, own_floor)
+  }
+}
+
+fn is_before(day: Int, limit: Int?) -> Bool { limit is some(first) and day < first }
 
 // A jump that's too long to be a silence is taken for a wrong clock, and counts for nothing.
 fn days_since(previous: Sighting?, true_day: Int) -> Int {
@@ -218,23 +241,26 @@ fn sure_day(sighting: Sighting?) -> Int? {
 }
 
 // Goes back from a line whose year is sure to the previous such line, and dates the guesses between
-// them from the lines after each. So no line is visited twice.
+// them from the lines after each. So no line is visited twice. None gets a day before `earliest`.
 fn settle_earlier(
   edit queue: Queue<Held>,
   edit latest_by_host: Map<List<u8>, Sighting>,
+  edit floor: Int?,
   edit record: ProofOnly<Record>,
   host: [u8],
   sure: Sighting,
+  earliest: Int?,
   first_year: Int?,
 ) {
   proved require agree(queue, latest_by_host, record) and has_own(record, host, sure.true_day)
-  claim agree(queue, latest_by_host, record)
+  proved require first_year == record.first_year and is_high_enough(floor, record)
+  claim agree(queue, latest_by_host, record) and is_high_enough(floor, record)
   claim record.asked == old record.asked and record.extends(old record)
   claim queue.continues(old queue, gone: 0, added: 0)
 
   var neighbor: Int? = sure.true_day, next_by_host = Map<List<u8>, Sighting?>()
   for line in reverse queue.oldest..sure.line {
-    invariant agree(queue, latest_by_host, record)
+    invariant agree(queue, latest_by_host, record) and is_high_enough(floor, record)
     invariant record.asked == old record.asked and record.extends(old record)
     invariant if neighbor is some(day) { has_day(record, day) }
     invariant every name, next in next_by_host {
@@ -250,10 +276,12 @@ fn settle_earlier(
     own = sure_day(if_in_reach(next, held.age))
     found = asked.date.infer(Evidence { side: :after, own, neighbor })
     neighbor = found.map(date => asked.date.true_day(date))
+    if neighbor is some(day) and is_before(day, earliest) { neighbor = none }
     sighting = neighbor.map(true_day => Sighting { line, true_day, is_guess: false, age: held.age })
     next_by_host[asked.host] = sighting
     (some(date), some(settled)) = (found, sighting) else continue
     note_sure(edit record, proof_only(Dated { question: asked, date }))
+    raise_floor(edit floor, date, settled.true_day, first_year)
     held.answer = Answer { date }
     if edit latest_by_host.get(asked.host) is some(latest) and latest.line == line {
       latest = settled

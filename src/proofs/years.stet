@@ -23,6 +23,14 @@ spec fn are_sighted(latest_by_host: Map<List<u8>, Sighting>, record: Record) -> 
   every host, seen in latest_by_host { seen.is_guess or has_own(record, host, seen.true_day) }
 }
 
+spec fn is_high_enough(floor: Int?, record: Record) -> Bool {
+  every dated in record.sure {
+    if dated.is_after_year(record.first_year) {
+      floor is some(day) and dated.true_day() - day <= 90
+    }
+  }
+}
+
 spec fn are_honest(queue: Queue<Held>, record: Record) -> Bool {
   queue.oldest + queue.size() <= record.asked.size and every at, entry in queue.entries {
     entry.item.question == record.asked[queue.oldest + at]
@@ -44,7 +52,7 @@ fn note_sure(edit record: ProofOnly<Record>, dated: ProofOnly<Dated>) {
   proved require record.is_sound() and record.asked.has(dated.question)
   proved require dated.is_founded(record.sure, record.first_year)
   claim record.is_sound() and record.asked == old record.asked and record.extends(old record)
-  claim record.sure.has(dated)
+  claim record.sure == old record.sure + [dated] and record.sure.has(dated)
 
   record = proof_only(Record { ..record, sure: record.sure + [dated] })
 }
