@@ -210,6 +210,37 @@ test "a word that only looks like the ending of a time isn't marked" with scenar
   })
 }
 
+test "a time is marked if a field is joined to its zone or its half of the day" with scenarios {
+  with_tool(() => {
+    write_file("clocks", example_table + "abbreviation CEST +02:00\n")
+    expect_lines("--host web1", [
+      ("2026-07-01 19:00:00", "2026-07-01 19:00:00?unread", "+0200:412:up"),
+      ("2026-07-01 19:00:00", "2026-07-01 19:00:00?unread", "+0200-INFO-up"),
+      ("2026-07-01 19:00:00", "2026-07-01 19:00:00?unread", "+0200.250 up"),
+      ("2026-07-01 07:00:00", "2026-07-01 07:00:00?unread", "PM.250 up"),
+      ("2026-07-01 07:00:00", "2026-07-01 07:00:00?unread", "PM-INFO-up"),
+      ("2026-07-01 19:00:00", "2026-07-01 19:00:00?unread", "UTC-INFO-up"),
+      ("2026-07-01 19:00:00", "2026-07-01 19:00:00?unread", "CEST_INFO_up"),
+      ("2026-07-01 12:00:00", "2026-07-01 12:00:00?unread", "(PDT) x"),
+      ("2026-07-01 12:00:00", "2026-07-01T16:00:00Z", "pm-utils ran"),
+      ("2026-07-01 12:00:01", "2026-07-01T16:00:01Z", "-1234.50 credits"),
+      ("2026-07-01 19:00:00 +0200:INFO:up", "2026-07-01T17:00:00Z:INFO:up", ""),
+      ("2026-07-01 07:00:00 PM:INFO:up", "2026-07-01T23:00:00Z:INFO:up", ""),
+    ])
+  })
+}
+
+test "a word such as PM-db1 is only a host if the table lists it by name" with scenarios {
+  with_tool(() => {
+    write_file("clocks", example_table + "host PM-db1 berlin\nhost * UTC\n")
+    expect_lines("--year 2026", [
+      ("Jul  1 09:00:00", "2026-07-01T07:00:00Z", "PM-db1 a"),
+      ("Jul  1 09:00:01", "Jul  1 09:00:01?unread", "PM-INFO-up b"),
+      ("Jul  1 12:00:00", "2026-07-01T12:00:00Z", "pm-db2 d"),
+    ])
+  })
+}
+
 // Ways to write two in the afternoon.
 const afternoons = [
   "14:00:00",
