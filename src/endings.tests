@@ -1,0 +1,135 @@
+// These tests put together what may follow a time, and check the whole line that comes out. They
+// share no rule with the code.
+import time
+import ./clocks { Table }
+import ./filter { Filter, Settings }
+import ./waiting { Patience }
+import ./years { Hints }
+
+const example_table: Str = embed "../example/clocks.txt"
+
+// web1 is four hours behind UTC on the day that these tests use.
+fn settings(host: Str? = "web1", entries: Str = "") -> Settings {
+  clocks = Table.parse(example_table + "abbreviation NZST +12:00\n" + entries)
+  Settings {
+    clocks,
+    output_zone: clocks.zone_named("UTC") else panic("every table has UTC"),
+    only_host: host.map(name => copy name.bytes),
+    patience: Patience { lines: 0, time: 2s },
+    jitter: 5m,
+    hints: Hints { first_year: none, today: time.Date.of(2050, 6, 1) else panic("it's valid") },
+  }
+}
+
+fn filtered(line: Str, given: Settings) -> Text {
+  var filter = Filter.new(given)
+  filter.add(line.bytes)
+  (filter.next() else panic("no line waits")).rewritten().utf8_lossy()
+}
+
+// Endings for 07:00:00, and the hour in UTC that each makes it. One with none is never read.
+const endings: [(Str, Int?); 11] = [
+  ("AM", 11),
+  ("PM", 23),
+  ("UTC", 7),
+  ("GMT", 7),
+  ("NZST", 19),
+  ("PDT", none),
+  ("+0200", 5),
+  ("+02:00", 5),
+  ("-1200", 19),
+  ("UTC+02", 5),
+  ("GMT-05:00", 12),
+]
+
+test "an ending with a field joined to it is read or marked, whatever is known of the host" {
+  given = each(settings(), settings(none, "host * eastern\n"), settings(none))
+  (ending, hour) = each(endings)
+  start = each("2026-07-01 07:00:00", "2026-07-01 07:00:00.5", "Wed Jul  1 07:00:00 2026")
+  for gap in [" ", "  ", "\t", "\u{202f}"] {
+    for joiner in ["-", ".", ":", "_"] {
+      for field in ["INFO-up", "412:up", "250 up", "db1", "é", "[main]"] {
+        rest = "{gap}{ending}{joiner}{field}"
+        output = filtered(start + rest, given)
+
+        // These are the places where an ending can't be a part of a name or a number.
+        is_read = gap == " "
+          and not start.starts_with("Wed")
+          and (field is "é" | "[main]" or (joiner == ":" and not field[0].is_digit()))
+        if is_read and hour is some(utc) {
+          has_zone = ending is not ("AM" | "PM")
+          fraction = start[19..]
+          if has_zone or given.only_host is not none {
+            expect output[10..] == "T{utc.zero_pad(2)}:00:00{fraction}Z{joiner}{field}"
+          } else {
+            expect output == "{start} {ending}?unknown-host{joiner}{field}"
+          }
+        } else {
+          expect output == "{start}?unread{rest}"
+        }
+      }
+    }
+  }
+}
+
+test "so is one that has no space before it" {
+  given = each(settings(), settings(none))
+  start = each("2026-07-01 07:00:00", "2026-07-01T07:00:00.5")
+  for ending in endings.map(((text, _)) => text) + ["Z", "+02", "-1234"] {
+    for field in [":412:up", ".250 up", "-7"] {
+      expect filtered(start + ending + field, given) == "{start}?unread{ending}{field}"
+    }
+  }
+
+  expect filtered("{start} PM+0200:412", given) == "{start} PM?unread+0200:412"
+}
+
+test "a zone with a field joined to it is marked after PM too" {
+  zone = each("+0200", "UTC", "NZST", "PDT")
+  expect filtered("2026-07-01 07:00:00 PM {zone}-up", settings())
+    == "2026-07-01 07:00:00 PM?unread {zone}-up"
+  expect filtered("2026-07-01 19:00:00 PM {zone}-up", settings())
+    == "2026-07-01 19:00:00?unread PM {zone}-up"
+}
+
+test "a joined word isn't marked if it's a listed host, or if it starts with no ending" {
+  host = each("web1", none)
+  for word in ["PM-db1", "UTC.example", "NZST_1", "EST-db1", "+0200-a"] {
+    expect filtered("2026-07-01 07:00:00 {word} up", settings(host, "host {word} eastern\n"))
+      == "2026-07-01T11:00:00Z {word} up"
+  }
+
+  given = settings(host, "host * eastern\n")
+  for word in [
+    "pm-utils", "Pm.x", "utc-x", "est-x", "GET-x", "AMZ-db1", "PMEST-x", "Z-x", "ESTX_1",
+  ] {
+    expect filtered("2026-07-01 07:00:00 {word}", given) == "2026-07-01T11:00:00Z {word}"
+  }
+
+  for word in ["-1234.50", "+1415-x", "+02-x", "+02000.5", "-12.50"] {
+    expect filtered("2026-07-01 07:00:00 {word}", settings()) == "2026-07-01T11:00:00Z {word}"
+  }
+}
+
+test "a joined PM only counts after an hour from 1 to 12, and no joined word does after a zone" {
+  for hour in 0..20 {
+    start = "2026-07-01 {hour.zero_pad(2)}:00:00"
+    converted = "2026-07-01T{(hour + 4).zero_pad(2)}:00:00Z"
+    wanted = if 1 <= hour <= 12 { "{start}?unread" } else { converted }
+    expect filtered("{start} PM-INFO", settings()) == "{wanted} PM-INFO"
+    expect filtered("{start} -0400 EDT-INFO", settings()) == "{converted} EDT-INFO"
+  }
+}
+
+test "an abbreviation in parentheses is marked just where UTC is" {
+  given = each(settings(), settings(none))
+  name = each("PDT", "NZST")
+  for start in ["07:00:00 ", "07:00:00", "07:00:00 PM ", "19:00:00 PM", "07:00:00 +0200 "] {
+    for end in [") x", "+2)", " time)", "X)", "-db1)"] {
+      expect filtered("2026-07-01 {start}({name}{end}", given)
+        == filtered("2026-07-01 {start}(UTC{end}", given).replace("UTC", name)
+    }
+  }
+
+  expect filtered("2026-07-01 07:00:00 (est. 5m)", settings()) == "2026-07-01T11:00:00Z (est. 5m)"
+}
