@@ -86,12 +86,17 @@ Timestamps and hosts:
   as after ctime's year. A word that the table lists as a host is one, and gets no such mark.
 - It's also for an abbreviation that follows a local time as a whole word in capitals without being
   read: a listed one, or EST, EDT, CST, CDT, MST, MDT, PST, PDT, BST, CET, CEST, EET, EEST, IST, MSK,
-  JST, AEST or AEDT. `(EST)`, `PMEST` and `ESTÁ` aren't such words.
+  JST, AEST or AEDT. `(EST)` is marked too, but `PMEST` and `ESTÁ` aren't such words.
+- It's also for an ending that isn't read because `-`, `.`, `:` or `_` joins more text to it: an
+  offset that would be read alone, `AM` or `PM` after an hour from 1 to 12, or `UTC`, `GMT` or such an
+  abbreviation, all in capitals. That holds with no space before it too, where `Z` counts as an
+  offset. `host *` doesn't make such a word a host. After a zone that was read, it's message.
 - A listed abbreviation is read wherever a plain ` UTC` is. So `EST +2` is `?unread`, as `UTC +2` is.
   After an offset, it stays in the message.
 - A weekday's timestamp with an unread word before its year, such as `Sun Nov  1 01:30:00 PDT 2026`,
   isn't found, so its line passes through with no mark.
-- A word that isn't read counts as the host's name, and `?unknown-host` comes before `?unread`.
+- A word that isn't read counts as the host's name, and `?unknown-host` comes before `?unread`,
+  except for an ending that has more text joined to it.
 - Host names ignore ASCII case and a final colon, and otherwise have to match in full. `*` only
   covers a name that starts with an ASCII letter or a digit.
 - A leap second stays `:60`, unless a clock's error moves it. Then it counts as the second before.

@@ -129,7 +129,7 @@ passes through unchanged. Marks go right after the timestamp:
 | `?skipped` | The clocks jumped over this time | By the offset before the jump |
 | `?outside-table` | It's a local time, written in a year that its zone doesn't cover. This follows any other mark | By the changes that are listed |
 | `?unknown-host` | It's a local time, and its host isn't in the table | As it was written |
-| `?unread` | It seems to go on in a way that isn't read, such as `pm`, `GMT+2` or an unlisted `PDT` | As it was written |
+| `?unread` | It seems to go on in a way that isn't read, such as `pm`, `GMT+2`, `(PDT)`, an unlisted `PDT`, or `PM.250` and `+0200:412` with their joined fields | As it was written |
 | `?invalid` | There's no such date or time | As it was written |
 
 ## Limits
@@ -137,6 +137,7 @@ passes through unchanged. Marks go right after the timestamp:
 - A covered year needs all of its changes listed. If one is missing, times are wrong with no mark.
 - Eighteen common abbreviations, which NOTES.md names, make a time `?unread` if they aren't listed.
   Other abbreviations that aren't listed are ignored, so the time is read in its host's zone.
+- A host whose name starts like a time's ending, such as `PM-db1`, has to be listed by name.
 - Without `--year`, a clock reset to after 1970 is believed, and can give its year to other lines.
 - An access log's date is read even if it's only quoted.
 - The tool's own output isn't fit to be its input: marks aren't read, and a clock's error is

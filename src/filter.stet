@@ -9,7 +9,7 @@ import ./hours { Hours, Placing, Source, Verdict }
 import ./instants { Instant }
 import ./lines { Doubt, Line, Rewrite, ZonedTime }
 import ./progress { Jitter, Readings }
-import ./stamps { Day, Stamp }
+import ./stamps { Day, Stamp, Unread }
 import ./waiting { Patience }
 import ./years { Answer, Dated, Hints, Question, Record, Years }
 
@@ -156,6 +156,11 @@ pub fn Filter.next(edit self) -> Sent? {
       == (rewrite.shown is not none and is_uncovered(line, @answers[number].date, @settings))
   }
 
+  // A timestamp that ends inside a word or a number is never replaced.
+  claim if result is some(ready) and ready.line.stamp?.runs_on == true {
+    ready.rewrite.shown is none
+  }
+
   // Every time that's shown gets the digits that were asked for.
   claim if result is some(ready) and ready.rewrite.shown is not none {
     ready.rewrite.min_digits == @settings.min_digits
@@ -220,9 +225,10 @@ fn host_of(line: Line, stamp: Stamp, settings: Settings) -> List<u8> {
 }
 
 // A word such as "PM-05" is only sure to be a host's name if the table lists it.
-fn has_unread_ending(line: Line, stamp: Stamp, clocks: Table) -> Bool {
-  stamps.is_cut_short(line.text, stamp, clocks.abbreviations)
-    and not clocks.lists(host_key(stamps.word_after(line.text, stamp)))
+fn unread_ending(line: Line, stamp: Stamp, clocks: Table) -> Unread? {
+  ending = try stamps.unread_ending(line.text, stamp, clocks.abbreviations)
+  is_host = not stamp.runs_on and clocks.lists(host_key(stamps.word_after(line.text, stamp)))
+  if is_host { none } else { ending }
 }
 
 // Says that the question has the line's own date and host.
@@ -264,14 +270,14 @@ spec fn describes(placing: Placing, line: Line, answer: Answer, settings: Settin
     return match doubt {
       some(:invalid) => not stamp.can_exist()
       some(:unknown_host) => clock is none and stamp.offset is none
-      some(:unread) => has_unread_ending(line, stamp, settings.clocks)
+      some(:unread) => unread_ending(line, stamp, settings.clocks) is not none
       none => answer.date is none and is_year_guessed
       else => false
     }
   }
 
   (some(date), some(time_of_day)) = (answer.date, stamp.clock.time_of_day()) else return false
-  if has_unread_ending(line, stamp, settings.clocks) { return false }
+  if stamp.runs_on or unread_ending(line, stamp, settings.clocks) is not none { return false }
   wall = LocalTime { date, time: time_of_day }
   match placing {
     :decided(verdict) => verdict.is_year_guessed == answer.is_guess and match stamp.offset {
@@ -299,8 +305,12 @@ fn place(line: Line, answer: Answer, settings: Settings) -> Placing {
   source = Source { host: host_of(line, stamp, settings), is_year_guessed: answer.is_guess }
   clock = settings.clocks.clock_of(source.host)
   if not stamp.can_exist() { return left_as_it_was(:invalid) }
-  if clock is none and stamp.offset is none { return left_as_it_was(:unknown_host) }
-  if has_unread_ending(line, stamp, settings.clocks) { return left_as_it_was(:unread) }
+  unread = unread_ending(line, stamp, settings.clocks)
+  if clock is none and stamp.offset is none and unread != :joined {
+    return left_as_it_was(:unknown_host)
+  }
+
+  if unread is not none { return left_as_it_was(:unread) }
 
   // This is February 29, with no leap year to put it in.
   date = answer.date else return :decided(Verdict { moment: none, is_year_guessed: true })

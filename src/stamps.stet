@@ -10,13 +10,28 @@ pub data Day { year: Int?, month: Int, day: Int }
 pub data ClockTime { hour: Int, minute: Int, second: Int }
 
 // `fraction` is where the digits after the seconds are. They're never read as a number.
-pub data Stamp { span: Span, fraction: Span, day: Day, clock: ClockTime, offset: Duration? }
+// A stamp that `runs_on` is followed by an unread ending with nothing between, as in "+0200:412".
+pub data Stamp {
+  span: Span,
+  fraction: Span,
+  day: Day,
+  clock: ClockTime,
+  offset: Duration?,
+  runs_on: Bool,
+}
+
+// A zone or a half of the day that follows a timestamp, and wasn't read.
+pub type Unread =
+  | loose   // as in "pm", "PDT" or "GMT+2"
+  | joined  // to more text, as in "PM.250" or "UTC-INFO"
 
 // The names of zones that the table lists, and their offsets.
 pub type Abbreviations = Map<List<u8>, Duration>
 
 const months = ["Jan", "Feb", "Mar", "Apr", "May", "Jun", "Jul", "Aug", "Sep", "Oct", "Nov", "Dec"]
 const weekdays = ["Mon ", "Tue ", "Wed ", "Thu ", "Fri ", "Sat ", "Sun "]
+
+const longest_ending = "UTC+02:00".size
 
 // These are taken to name a zone, but only a table can say which.
 const common_abbreviations = [
@@ -31,7 +46,8 @@ pub spec fn Stamp.fits(self, line: [u8]) -> Bool {
     and is_whole_fraction(line, @fraction)
 }
 
-// Says that the stamp's span holds a whole timestamp, and nothing else.
+// Says that the stamp's span holds a whole timestamp, and nothing else. Unless it runs on, it cuts
+// no word or number in two.
 pub spec fn Stamp.is_timestamp_in(self, line: [u8], listed: Abbreviations) -> Bool {
   opaque
 
@@ -45,7 +61,7 @@ pub spec fn Stamp.is_timestamp_in(self, line: [u8], listed: Abbreviations) -> Bo
       line[@fraction.end..@span.end],
       listed,
     )
-    and shapes.may_end_at(line, @span.end)
+    and (@runs_on or shapes.may_end_at(line, @span.end))
 }
 
 spec fn is_digit_at(line: [u8], at: Int) -> Bool { 0 <= at < line.size and '0' <= line[at] <= '9' }
@@ -111,31 +127,66 @@ pub fn word_after(line: [u8], stamp: Stamp) -> [u8] {
   cursor.rest().words().first() else return []
 }
 
-// Says whether the timestamp seems to go on with a zone or a half of the day, such as "GMT+2",
-// "PDT" or "pm", that wasn't read. That would make its time wrong.
-pub fn is_cut_short(line: [u8], stamp: Stamp, listed: Abbreviations) -> Bool {
+// Finds an ending that the timestamp seems to go on with, which would make its time wrong.
+pub fn unread_ending(line: [u8], stamp: Stamp, listed: Abbreviations) -> Unread? {
   require stamp.span.end <= line.size
+  claim if stamp.runs_on { result == :joined }
 
+  if stamp.runs_on { return :joined }
   var cursor = Cursor { text: line, at: stamp.span.end }
   cursor.skip_blanks()
-  if stamp.offset is not none {
-    ends_with_name = line[..stamp.span.end].last_items(2) is ['A'..='Z', 'A'..='Z']
-    return ends_with_name and cursor.rest() is ['+' | '-', '0'..='9', ..]
-  }
+  if stamp.offset is none { return unread_ending_at(cursor, stamp.clock.hour, listed) }
+  ends_with_name = line[..stamp.span.end].last_items(2) is ['A'..='Z', 'A'..='Z']
+  if ends_with_name and cursor.rest() is ['+' | '-', '0'..='9', ..] { :loose } else { none }
+}
+
+fn unread_ending_at(take cursor: Cursor, hour: Int, listed: Abbreviations) -> Unread? {
+  if starts_with_joined_ending(cursor.rest(), hour, listed, is_spaced: true) { return :joined }
 
   // A listed name may itself begin with AM or PM.
-  if starts_with_abbreviation(cursor, listed) { return true }
-  if cursor.eat_any_case(["am", "pm", "a.m.", "p.m."]) {
-    if 1 <= stamp.clock.hour <= 12 and not cursor.is_inside_word() { return true }
+  if starts_with_abbreviation(cursor, listed) { return :loose }
+  if cursor.eat_any_case(["am", "pm", "a.m.", "p.m."]) and not cursor.is_inside_word() {
+    if 1 <= hour <= 12 { return :loose }
     cursor.skip_blanks()
+    if starts_with_joined_ending(cursor.rest(), hour, listed, is_spaced: true) { return :joined }
   }
 
-  starts_with_abbreviation(cursor, listed) or starts_with_zone(cursor)
+  if starts_with_abbreviation(cursor, listed) or starts_with_zone(cursor) { :loose } else { none }
+}
+
+fn starts_with_joined_ending(
+  text: [u8],
+  hour: Int,
+  listed: Abbreviations,
+  is_spaced: Bool,
+) -> Bool {
+  if text is not ['A'..='Z' | '+' | '-', ..] { return false }
+  for size in 1..min(text.size, longest_ending + 1) {
+    if text[size..] is ['-' | '.' | ':' | '_', next, ..]
+        and not next.is_space()
+        and is_ending(text[..size], hour, listed, is_spaced) {
+      return true
+    }
+  }
+
+  false
+}
+
+// Says whether the word would be taken for a time's zone or half of the day if it stood alone.
+fn is_ending(word: [u8], hour: Int, listed: Abbreviations, is_spaced: Bool) -> Bool {
+  if word is "AM" | "PM" { return 1 <= hour <= 12 }
+  var cursor = Cursor { text: word, at: 0 }
+  is_abbreviation(word, listed)
+    or (read_zone(edit cursor, is_spaced) is not none and cursor.rest().is_empty())
+}
+
+fn is_abbreviation(word: [u8], listed: Abbreviations) -> Bool {
+  listed.has(word) or common_abbreviations.any(name => name.bytes == word)
 }
 
 fn starts_with_abbreviation(take cursor: Cursor, listed: Abbreviations) -> Bool {
-  word = cursor.capital_word() else return false
-  listed.has(word) or common_abbreviations.any(name => name.bytes == word)
+  cursor.eat("(")
+  cursor.capital_word() is some(word) and is_abbreviation(word, listed)
 }
 
 fn starts_with_zone(take cursor: Cursor) -> Bool {
@@ -162,14 +213,20 @@ fn read_stamp(line: [u8], start: Size, listed: Abbreviations) -> Stamp? {
   cursor.at = fraction.end
   clock = read_half_of_day(edit cursor, written_clock)
   offset = read_abbreviation(edit cursor, listed) else read_offset(edit cursor)
+  runs_on = cursor.is_inside_token()
   if has_weekday and day.year is none {
     // C's ctime and the date command put the year last.
     if not cursor.eat(" ") { return none }
     day.year = try cursor.number(4)
+    if cursor.is_inside_token() { return none }
   }
 
-  if cursor.is_inside_token() { return none }
-  Stamp { span: Span { start, end: cursor.at }, fraction, day, clock, offset }
+  if runs_on
+      and not starts_with_joined_ending(cursor.rest(), clock.hour, listed, is_spaced: false) {
+    return none
+  }
+
+  Stamp { span: Span { start, end: cursor.at }, fraction, day, clock, offset, runs_on }
 }
 
 // Reads a date, and the separator between it and the time.
@@ -293,7 +350,7 @@ fn read_abbreviation(edit cursor: Cursor, listed: Abbreviations) -> Duration? {
   offset
 }
 
-// Reads "Z", "UTC", "GMT" or a numeric offset, with or without a space before it.
+// Reads a zone, with or without a space before it.
 fn read_offset(edit cursor: Cursor) -> Duration? {
   claim cursor.follows(old cursor)
   claim if result is none {
@@ -304,6 +361,17 @@ fn read_offset(edit cursor: Cursor) -> Duration? {
 
   var ahead = copy cursor
   is_spaced = ahead.eat(" ")
+  offset = try read_zone(edit ahead, is_spaced)
+  cursor.at = ahead.at
+  offset
+}
+
+// Reads "Z", "UTC", "GMT" or a numeric offset. Less counts as one if it comes after a space.
+fn read_zone(edit cursor: Cursor, is_spaced: Bool) -> Duration? {
+  claim cursor.follows(old cursor)
+  claim if result is not none { shapes.is_unspaced_zone(cursor.since(old cursor)) }
+
+  var ahead = copy cursor
   is_utc = ahead.eat("UTC") or ahead.eat("GMT") or (not is_spaced and ahead.eat("Z"))
   numeric = read_numeric_offset(edit ahead, needs_minutes: is_spaced and not is_utc)
   if (numeric is none and not is_utc) or ahead.is_inside_token() { return none }
