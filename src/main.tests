@@ -239,6 +239,23 @@ test "a word such as PM-db1 is only a host if the table lists it by name" with s
   })
 }
 
+test "a word with an accent isn't taken for a time's ending" with scenarios {
+  with_tool(() => {
+    write_file("clocks", example_table + "host AMÉLIE-PC berlin\nhost * UTC\n")
+    expect_lines("--host web1", [
+      ("2026-07-01 09:00:00", "2026-07-01T13:00:00Z", "AMÉLIE login"),
+      ("2026-07-01 12:00:00", "2026-07-01T16:00:00Z", "AMÉRICA down"),
+      ("2026-07-01 12:00:01", "2026-07-01T16:00:01Z", "Zähler 5"),
+      ("2026-07-01 12:00:02", "2026-07-01T16:00:02Z", "amélioration"),
+      ("2026-07-01 12:00:03", "2026-07-01T16:00:03Z", "UTCé x"),
+      ("2026-07-01 07:00:00 PM—up", "2026-07-01T23:00:00Z—up", ""),
+      ("2026-07-01 07:00:01 PM启动", "2026-07-01T23:00:01Z启动", ""),
+      ("2026-07-01 07:00:02 PM", "2026-07-01T23:00:02Z", "Émile"),
+    ])
+    expect_lines("--year 2026", [("Jul  1 12:00:00", "2026-07-01T10:00:00Z", "AMÉLIE-PC c")])
+  })
+}
+
 // Ways to write two in the afternoon.
 const afternoons = [
   "14:00:00",
