@@ -1,6 +1,7 @@
 // These tests put together what may follow a time, and check the whole line that comes out. They
 // share no rule with the code.
 import time
+import unicode
 import ./clocks { Table }
 import ./filter { Filter, Settings }
 import ./waiting { Patience }
@@ -132,4 +133,40 @@ test "an abbreviation in parentheses is marked just where UTC is" {
   }
 
   expect filtered("2026-07-01 07:00:00 (est. 5m)", settings()) == "2026-07-01T11:00:00Z (est. 5m)"
+}
+
+// The letters from À on that are an ASCII letter with accents, and some that are their own.
+fn accented_letters() -> List<Text> {
+  var letters: List<Text> = ["ß", "æ", "Ø", "ł", "đ", "ı", "œ", "Þ", "ə"]
+  for code in 0xc0..0x2000 {
+    letter = "{Char.of(u32(code)) else panic("it's below the surrogates")}"
+    if unicode.nfd(letter)[0].is_letter() { letters.push(letter) }
+  }
+
+  letters
+}
+
+const ending_words = ["AM", "PM", "am", "pm", "Am", "Z", "UTC", "GMT", "utc", "(GMT", "NZST", "EST"]
+
+test "an accented letter continues a word as a plain one does" {
+  (given, letters) = (settings(), accented_letters())
+  word = each(ending_words)
+  for start in ["07:00:00 ", "07:00:00", "07:00:00,5", "07:00:00 PM ", "19:00:00  "] {
+    plain = filtered("2026-07-01 {start}{word}x up", given)
+    for letter in letters {
+      expect filtered("2026-07-01 {start}{word}{letter} up", given) == plain.replace("x", letter)
+    }
+  }
+}
+
+test "any other character ends a word, and no letter continues a number" {
+  given = settings()
+  for next in ["—", "启", "×", "÷", "°", "µ", "Я", "λ", "\u{a0}", "🙂"] {
+    expect filtered("2026-07-01 07:00:00 PM{next}", given) == "2026-07-01T23:00:00Z{next}"
+    expect filtered("2026-07-01 07:00:00Z{next}", given) == "2026-07-01T07:00:00Z{next}"
+    expect filtered("2026-07-01 07:00:00 pm{next}", given) == "2026-07-01 07:00:00?unread pm{next}"
+  }
+
+  expect filtered("2026-07-01 07:00:00é", given) == "2026-07-01T11:00:00Zé"
+  expect filtered("2026-07-01 07:00:00 +0200é", given) == "2026-07-01T05:00:00Zé"
 }
