@@ -91,6 +91,8 @@ Timestamps and hosts:
   offset that would be read alone, `AM` or `PM` after an hour from 1 to 12, or `UTC`, `GMT` or such an
   abbreviation, all in capitals. That holds with no space before it too, where `Z` counts as an
   offset. `host *` doesn't make such a word a host. After a zone that was read, it's message.
+- A Latin letter in UTF-8 from `À` to `ỿ`, such as `É` or `ß`, continues `AM`, `PM`, `Z`, `UTC` or
+  `GMT` as a plain letter does, in any case. Other characters end the word, so `PM启动` is read.
 - A listed abbreviation is read wherever a plain ` UTC` is. So `EST +2` is `?unread`, as `UTC +2` is.
   After an offset, it stays in the message.
 - A weekday's timestamp with an unread word before its year, such as `Sun Nov  1 01:30:00 PDT 2026`,

@@ -97,11 +97,24 @@ pub fn Cursor.capital_word(edit self) -> [u8]? {
   word
 }
 
+// Says whether a Latin letter beyond ASCII comes next. The range leaves out such as "º" and "Ａ".
+pub fn Cursor.is_at_accented_letter(self) -> Bool {
+  @rest() is [0xc3..=0xe1, ..]
+    and @text.decode_char(@at) is some((next, _))
+    and next is 'À'..='ỿ'
+    and unicode.script(next) is :latin
+}
+
+// Says whether a word goes on from here with an accent, as "AMÉRICA" does after "AM".
+fn Cursor.continues_with_accent(self) -> Bool {
+  @is_at_accented_letter() and @text.get(@at - 1) is some(previous) and previous.is_letter()
+}
+
 // Says whether a word or a number would be cut in two by stopping here.
 pub fn Cursor.is_inside_token(self) -> Bool {
   match @rest() {
     [':' | '.' | '+' | '-', next, ..] => next.is_digit()
-    [next, ..] => next.is_digit() or next.is_letter()
+    [next, ..] => next.is_digit() or next.is_letter() or @continues_with_accent()
     [] => false
   }
 }
@@ -116,7 +129,8 @@ pub fn Cursor.is_inside_name(self) -> Bool {
 pub fn Cursor.is_inside_word(self) -> Bool {
   match @rest() {
     ['-', next, ..] => next.is_letter()
-    ['_' | '.', next, ..] | [next, ..] => next.is_letter() or next.is_digit()
+    ['_' | '.', next, ..] => next.is_letter() or next.is_digit()
+    [next, ..] => next.is_letter() or next.is_digit() or @continues_with_accent()
     [] => false
   }
 }

@@ -161,7 +161,7 @@ test "an accented letter continues a word as a plain one does" {
 
 test "any other character ends a word, and no letter continues a number" {
   given = settings()
-  for next in ["—", "启", "×", "÷", "°", "µ", "Я", "λ", "\u{a0}", "🙂"] {
+  for next in ["—", "启", "×", "÷", "°", "µ", "º", "Ａ", "Я", "λ", "\u{a0}", "🙂"] {
     expect filtered("2026-07-01 07:00:00 PM{next}", given) == "2026-07-01T23:00:00Z{next}"
     expect filtered("2026-07-01 07:00:00Z{next}", given) == "2026-07-01T07:00:00Z{next}"
     expect filtered("2026-07-01 07:00:00 pm{next}", given) == "2026-07-01 07:00:00?unread pm{next}"
