@@ -256,6 +256,28 @@ test "a word with an accent isn't taken for a time's ending" with scenarios {
   })
 }
 
+test "a CSV field that starts with a digit stays, and its time is converted" with scenarios {
+  cases = [
+    ("2026-07-01 12:00:01,42.5,ok", "2026-07-01T16:00:01Z,42.5,ok"),
+    ("2026-07-01 12:00:02,3f2a9c,GET", "2026-07-01T16:00:02Z,3f2a9c,GET"),
+    ("2026-07-01 12:00:03,555-1234,call", "2026-07-01T16:00:03Z,555-1234,call"),
+    ("2026-07-01 12:00:04,2026-06-30,due", "2026-07-01T16:00:04Z,2026-06-30,due"),
+    ("2026-07-01 12:00:05,123-1234-INFO", "2026-07-01T16:00:05Z,123-1234-INFO"),
+    ("2026-07-01 18:00:06,250+0200,INFO", "2026-07-01T16:00:06.250Z,INFO"),
+    ("2026-07-01 16:00:07,250Z,INFO", "2026-07-01T16:00:07.250Z,INFO"),
+    ("2026-07-01 12:00:08,404 Not Found,x", "2026-07-01T16:00:08.404Z Not Found,x"),
+    ("2026-07-01 12:00:09,123-INFO-up", "2026-07-01T16:00:09.123Z-INFO-up"),
+    ("2026-11-01 01:30:00,10.0.0.7,GET", "2026-11-01T05:30:00Z?ambiguous,10.0.0.7,GET"),
+  ]
+  with_tool(
+    () => expect_output(
+      "--host web1",
+      cases.map(((before, _)) => "{before}\n").join(""),
+      cases.map(((_, after)) => "{after}\n").join(""),
+    )
+  )
+}
+
 // Ways to write two in the afternoon.
 const afternoons = [
   "14:00:00",
@@ -903,6 +925,31 @@ test "a merge keeps records whole, and adds a newline only between lines" with s
         """,
     )
     expect_output("--merge notes.txt empty.log", "", "no times here")
+  })
+}
+
+test "in a merge, a CSV line starts a record whatever its second field" with scenarios {
+  with_tool(() => {
+    write_lines("hits.csv", [
+      "time,id,method",
+      "2026-07-01 12:00:01,f32a9c,GET",
+      "2026-07-01 12:00:03,3f2a9c,GET",
+      "2026-07-01 12:00:05,10.0.0.7",
+    ])
+    write_lines("mail.log", ["2026-07-01 18:00:02,500 queued", "2026-07-01 18:00:04 sent"])
+    expect_output(
+      "--merge --host web1 hits.csv --host mail mail.log",
+      "",
+      """
+        time,id,method
+        2026-07-01T16:00:01Z,f32a9c,GET
+        2026-07-01T16:00:02.500Z queued
+        2026-07-01T16:00:03Z,3f2a9c,GET
+        2026-07-01T16:00:04Z sent
+        2026-07-01T16:00:05Z,10.0.0.7
+
+        """,
+    )
   })
 }
 
