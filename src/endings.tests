@@ -2,6 +2,7 @@
 // share no rule with the code.
 import time
 import unicode
+import zone
 import ./clocks { Table }
 import ./filter { Filter, Settings }
 import ./waiting { Patience }
@@ -86,11 +87,11 @@ test "so is one that has no space before it" {
 }
 
 test "a zone with a field joined to it is marked after PM too" {
-  zone = each("+0200", "UTC", "NZST", "PDT")
-  expect filtered("2026-07-01 07:00:00 PM {zone}-up", settings())
-    == "2026-07-01 07:00:00 PM?unread {zone}-up"
-  expect filtered("2026-07-01 19:00:00 PM {zone}-up", settings())
-    == "2026-07-01 19:00:00?unread PM {zone}-up"
+  name = each("+0200", "UTC", "NZST", "PDT")
+  expect filtered("2026-07-01 07:00:00 PM {name}-up", settings())
+    == "2026-07-01 07:00:00 PM?unread {name}-up"
+  expect filtered("2026-07-01 19:00:00 PM {name}-up", settings())
+    == "2026-07-01 19:00:00?unread PM {name}-up"
 }
 
 test "a joined word isn't marked if it's a listed host, or if it starts with no ending" {
@@ -169,4 +170,92 @@ test "any other character ends a word, and no letter continues a number" {
 
   expect filtered("2026-07-01 07:00:00é", given) == "2026-07-01T11:00:00Zé"
   expect filtered("2026-07-01 07:00:00 +0200é", given) == "2026-07-01T05:00:00Zé"
+}
+
+// What CSV fields are made of. No run of these spells a zone's name or a half of the day.
+table Piece | text: Str {
+  digit     | "7"
+  zero      | "0"
+  zone_hour | "05"
+  letter    | "f"
+  capital   | "Q"
+  accent    | "é"
+  point     | "."
+  colon     | ":"
+  minus     | "-"
+  plus      | "+"
+  space     | " "
+  comma     | ","
+}
+
+type Pieces = List<Piece> where it.size <= 8
+
+test "digits after a comma are a field if they run on, and nothing after them is lost" (
+  number: u16,
+  pieces: Pieces,
+) {
+  rest = pieces.map(piece => piece.text).join("") + ",x"
+  first = rest.char_list()[0]
+
+  // More digits are another number's case, and the next test has the signed ones.
+  is_signed = rest.bytes is ['+' | '-', '0'..='9', ..] | [' ', '+' | '-', '0'..='9', ..]
+  if first.is_digit() or is_signed or rest.starts_with("  ") { return }
+  is_field = first is ',' | 'f' | 'Q' | 'é' or (first is '.' | ':' and rest[1].is_digit())
+  wanted = if is_field { "Z,{number}{rest}" } else { ".{number}Z{rest}" }
+  expect filtered("2026-07-01 07:00:00,{number}{rest}", settings()) == "2026-07-01T11:00:00{wanted}"
+}
+
+test "after a comma's digits, a signed number is a zone if it has a colon or a zone could have it" {
+  given = settings()
+  (sign, direction, furthest_hour) = each(("-", 1, 12), ("+", -1, 14))
+  written = time.parse("2026-07-01T07:00:00Z") else panic("it's valid")
+  for hours in 0..30 {
+    for minutes in 0..70 {
+      at = written + (1h * hours + 1m * minutes) * direction
+      as_zone = "{zone.format("%Y-%m-%dT%H:%M:%S", at)}.555Z"
+      is_used = minutes is 0 | 15 | 30 | 45 and (hours, minutes) <= (furthest_hour, 0)
+      (hh, mm) = (hours.zero_pad(2), minutes.zero_pad(2))
+      for (number, is_zone) in [
+        ("{hh}{mm},x", is_used),
+        ("{hh}:{mm},x", hours < 24),
+        ("{hh},x", hours <= furthest_hour),
+        ("{hh}{mm}7,x", false),
+        ("{hh}{mm}f,x", false),
+        ("{hh}-{mm},x", false),
+      ] {
+        if number == "{hh},x" and minutes > 0 { continue }
+        wanted = if not is_zone {
+          "2026-07-01T11:00:00Z,555{sign}{number}"
+        } else if minutes < 60 {
+          "{as_zone},x"
+        } else {
+          "2026-07-01 07:00:00,555?unread{sign}{number}"
+        }
+
+        expect filtered("2026-07-01 07:00:00,555{sign}{number}", given) == wanted
+      }
+    }
+  }
+}
+
+test "a comma's digits that run on into an ending are a fraction, and it's read or marked" {
+  start = "2026-07-01 07:00:00,250"
+  (ending, hour) = each(endings[..] + [("Z", 7), ("pm", none), ("GMT+2", none), ("+2:00", none)])
+  for field in ["", " up", ",INFO", "-INFO", ":412:up", ".5"] {
+    output = filtered(start + ending + field, settings())
+    if hour is some(utc) and not output.contains("?") {
+      expect output[10..] == "T{utc.zero_pad(2)}:00:00.250Z{field}"
+    } else if ending == "pm" and field is "-INFO" | ".5" {
+      // In lower case, that's only the start of a word.
+      expect output == "2026-07-01T11:00:00Z,250{ending}{field}"
+    } else {
+      expect output == "{start}?unread{ending}{field}"
+    }
+  }
+}
+
+test "a field may have the letters of an ending in it" {
+  field = each("3Z9f", "3Zähler", "5AMP", "5PM2", "1UTCX", "2ESTATE", "4NZ", "5amps")
+  expect filtered("2026-07-01 07:00:00,{field},x", settings()) == "2026-07-01T11:00:00Z,{field},x"
+  expect filtered("2026-07-01 14:00:00,5PM,x", settings()) == "2026-07-01T18:00:00Z,5PM,x"
 }
