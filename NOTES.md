@@ -27,6 +27,7 @@
 13. `--digits` changes no line's marks, and no line's place in the output.
 14. `--year` never puts an unmarked line more than 90 days before an earlier line that's surely in a
     later year.
+15. No word or field after a timestamp loses any text, except where README.md gives the limit.
 
 ## Other rules
 Years:
@@ -67,16 +68,18 @@ The repeated hour:
 
 Timestamps and hosts:
 - If `--digits` is given more than once, only the last is read, as with `--lookahead`.
-- A comma before a fraction becomes a point. Digits between two commas are a CSV field, and stay.
+- A comma before a fraction becomes a point. Digits after the seconds' comma are a CSV field, and
+  stay, if they run on into a comma or a Latin letter, or into a point, colon or sign and a digit.
+- They're still a fraction if they run on into the time's zone or half of the day, which is read, or
+  else marked `?unread` as in `,250PM`. There, a signed number with no colon is only a zone if it's a
+  quarter hour from -12:00 to +14:00. A bare `-06` with more digits joined to it, as in a date, isn't.
 - An offset on the line overrides the host's zone, but the clock's error is still corrected. With
   an offset, an unlisted host gets no correction or mark.
 - Each host has one error for all time.
 - A clock that's wrong changes to and from daylight saving by its own time.
 - After a space, a signed number is only an offset if it's a quarter hour from -12:00 to +14:00.
   A bare ` +02` is message, and gets no mark.
-- A message that could be a timestamp's ending is read as one: ` -1000 credits` and an attached
-  `-12-worker` as offsets, and a last CSV field `,42` as a fraction. A year after a syslog time with
-  no weekday is message.
+- A year after a syslog time with no weekday is message.
 - An access log's timestamp is read in the first brackets of any line that isn't indented and has no
   other timestamp.
 - Marks in the input aren't read, so a time with `?year` counts as sure evidence for other lines.
@@ -98,7 +101,7 @@ Timestamps and hosts:
 - A weekday's timestamp with an unread word before its year, such as `Sun Nov  1 01:30:00 PDT 2026`,
   isn't found, so its line passes through with no mark.
 - A word that isn't read counts as the host's name, and `?unknown-host` comes before `?unread`,
-  except for an ending that has more text joined to it.
+  except for an ending that has more text joined to it, or that a comma's digits run on into.
 - Host names ignore ASCII case and a final colon, and otherwise have to match in full. `*` only
   covers a name that starts with an ASCII letter or a digit.
 - A leap second stays `:60`, unless a clock's error moves it. Then it counts as the second before.

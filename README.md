@@ -137,6 +137,15 @@ passes through unchanged. Marks go right after the timestamp:
 - A covered year needs all of its changes listed. If one is missing, times are wrong with no mark.
 - Eighteen common abbreviations, which NOTES.md names, make a time `?unread` if they aren't listed.
   Other abbreviations that aren't listed are ignored, so the time is read in its host's zone.
+- Text that can't be told from a timestamp's ending is read as one, and leaves the message:
+  - A CSV field that starts with digits stays whole in `,42,`, `,42.5`, `,3f2a` and `,555-1234`. But
+    if its digits end the line, or a space or other punctuation follows them, they're a fraction. So
+    `,404 Not Found,x` becomes `.404Z Not Found,x`, and `,42` and `,123-INFO` go the same way.
+  - So are digits that run on into what could be a zone, as in `,555-1000`, `,2026-06,` or `,3Z,`.
+  - A signed number that could be an offset is one, as in ` -1000 credits`. Right after a time, a
+    point's fraction, `Z`, `UTC` or `GMT`, any up to 23:59 could be, as in `-12-worker` or `UTC-1234`.
+  - A message that starts with `AM`, `PM`, `UTC`, `GMT` or a listed abbreviation loses that word, as
+    `PM: suspend` does. Only a Latin letter, in ASCII or UTF-8, makes it the start of a longer one.
 - A host whose name starts like a time's ending, such as `PM-db1`, has to be listed by name.
 - Without `--year`, a clock reset to after 1970 is believed, and can give its year to other lines.
 - An access log's date is read even if it's only quoted.
@@ -170,7 +179,7 @@ Lines:
   read, or output that isn't taken in time after a signal.
 - **Only text that looks like a timestamp changes,** and only where one may stand (src/shapes.stet).
   That can include the start of a message: ` -1000` looks like an offset, and a CSV field
-  `,555-1234` like a fraction and an offset.
+  `,555-1234` like a fraction and an offset. That only the text under Limits is taken is only tested.
 - **An abbreviation other than `UTC` or `GMT` is only taken out of a line if the table lists it.**
 - **A timestamp stays as it was and gets a mark, or becomes RFC 3339 in the output's zone.** Which
   ones stay, as `?unread`, `?invalid` or a February 29 with `?year`, is only tested.

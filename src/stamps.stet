@@ -23,7 +23,7 @@ pub data Stamp {
 // A zone or a half of the day that follows a timestamp, and wasn't read.
 pub type Unread =
   | loose   // as in "pm", "PDT" or "GMT+2"
-  | joined  // to more text, as in "PM.250" or "UTC-INFO"
+  | joined  // to other text, as in "PM.250", "UTC-INFO" or ",250PM"
 
 // The names of zones that the table lists, and their offsets.
 pub type Abbreviations = Map<List<u8>, Duration>
@@ -209,7 +209,7 @@ fn read_stamp(line: [u8], start: Size, listed: Abbreviations) -> Stamp? {
   has_weekday = cursor.eat_one_of(weekdays) is not none
   var day = try read_day(edit cursor)
   written_clock = try read_clock(edit cursor)
-  fraction = fraction_at(line, cursor.at)
+  fraction = fraction_at(line, cursor.at, written_clock.hour, listed)
   cursor.at = fraction.end
   clock = read_half_of_day(edit cursor, written_clock)
   offset = read_abbreviation(edit cursor, listed) else read_offset(edit cursor)
@@ -221,9 +221,11 @@ fn read_stamp(line: [u8], start: Size, listed: Abbreviations) -> Stamp? {
     if cursor.is_inside_token() { return none }
   }
 
-  if runs_on
-      and not starts_with_joined_ending(cursor.rest(), clock.hour, listed, is_spaced: false) {
-    return none
+  // Digits after a comma only got to be a fraction if what they run on into is an ending.
+  if runs_on and not (cursor.at == fraction.end and line[fraction.start - 1] == ',') {
+    if not starts_with_joined_ending(cursor.rest(), clock.hour, listed, is_spaced: false) {
+      return none
+    }
   }
 
   Stamp { span: Span { start, end: cursor.at }, fraction, day, clock, offset, runs_on }
@@ -306,8 +308,7 @@ fn read_clock(edit cursor: Cursor) -> ClockTime? {
 }
 
 // Returns the digits of the fraction that follows seconds which end at `at`, or an empty span.
-// Digits between two commas are a field of a CSV line.
-fn fraction_at(line: [u8], at: Size) -> Span {
+fn fraction_at(line: [u8], at: Size, hour: Int, listed: Abbreviations) -> Span {
   claim at <= result.start and is_whole_fraction(line, result)
   claim result.start == if result.start == result.end { at } else { at + 1 }
 
@@ -315,8 +316,30 @@ fn fraction_at(line: [u8], at: Size) -> Span {
   if line.get(at) is not some('.' | ',') { return nothing }
   var cursor = Cursor { text: line, at: at + 1 }
   cursor.skip_digits()
-  is_field = line[at] == ',' and line.get(cursor.at) == ','
-  if cursor.at == at + 1 or is_field { nothing } else { Span { start: at + 1, end: cursor.at } }
+  if cursor.at == at + 1 or (line[at] == ',' and is_csv_field(cursor, hour, listed)) {
+    return nothing
+  }
+
+  Span { start: at + 1, end: cursor.at }
+}
+
+// Says whether the digits after a comma, which end at the cursor, are a field or the start of one.
+fn is_csv_field(cursor: Cursor, hour: Int, listed: Abbreviations) -> Bool {
+  if cursor.rest().starts_with(",") { return true }
+  goes_on = cursor.is_inside_token() or cursor.is_at_accented_letter()
+  goes_on and not has_ending_after_digits(cursor, hour, listed)
+}
+
+// This is stricter than after a point, since ",555-1234" and ",2026-06-30" are fields.
+fn has_ending_after_digits(cursor: Cursor, hour: Int, listed: Abbreviations) -> Bool {
+  var ahead = copy cursor
+  if read_offset(edit ahead) is some(offset) and is_in_use(offset) { return true }
+  if unread_ending_at(cursor, hour, listed) is not none { return true }
+  match cursor.rest() {
+    ['Z', ..] => starts_with_joined_ending(cursor.rest(), hour, listed, is_spaced: false)
+    ['+' | '-', _, _, ':', '0'..='9', ..] => cursor.rest()[1..3].parse_digits(10) is some(0..=23)
+    else => false
+  }
 }
 
 // Reads " AM" or " PM" if it's there, and returns the time on a 24-hour clock.
