@@ -751,6 +751,21 @@ test "evidence that comes within the wait settles a line" with scenarios {
   })
 }
 
+test "evidence counts even if it's behind another host's line that waits" with scenarios {
+  with_tool(() => {
+    process = start_command("clocks")
+    process.type_text("2026-11-01 01:50:00 web1 a\n")
+    expect output_after(process, 300ms) == ""
+    process.type_text("Mar  3 12:00:00 gate b\n2026-11-01 01:05:00 web1 c\n")
+    expect output_after(process, 3s) == """
+      2026-11-01T05:50:00Z web1 a
+      2027-03-03T12:02:00Z?year gate b
+      2026-11-01T06:05:00Z web1 c
+
+      """
+  })
+}
+
 test "a line with two doubts waits once for each" with scenarios {
   with_tool(() => {
     process = start_command("clocks")
