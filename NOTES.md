@@ -112,6 +112,8 @@ Timestamps and hosts:
 
 Waiting:
 - `--wait` counts only time spent waiting for input, so a slow reader of the output changes nothing.
+- A line in the repeated hour also waits for every line that came within `--wait` of it to get its
+  year, whichever host wrote that. Later evidence that has come by then counts too.
 - SIGINT, SIGTERM and SIGHUP end the input where it is, even inside a line. What was read goes out,
   and a cut line is read as it stands. Output that isn't taken within 5 seconds of the signal is lost.
 

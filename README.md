@@ -42,6 +42,8 @@ A line that says it's from 1970 or before, or from two or more years before `--y
 come from a clock that was reset. It keeps its own date, and dates no other line.
 
 The lines behind a doubtful one wait with it. It may wait once for its year and once for its hour.
+On a pipe, evidence that comes within `--wait` of a line counts, even behind a line that's waiting,
+and no line is held for more than twice `--wait`.
 For a file with over 100,000 lines in an hour, raise `--lookahead`.
 
 It exits with 0 even if lines were marked, with 2 for a bad option, a bad table or input that can't
@@ -210,7 +212,8 @@ Years:
 Waiting:
 - **Without `--merge`, at most twice `--lookahead` lines are held** when the tool waits for input.
   **None is held through more than twice `--wait` of waiting for a pipe,** if each wait ends on
-  time. That waits do, and that a line with no doubt goes out without waiting, are only tested.
+  time. That waits do, that evidence which comes in time counts, and that a line with no doubt goes
+  out without waiting, are only tested.
 - **In a merge, no line stops waiting because of the time that has passed.** That `--lookahead`
   still limits its wait, and that files are merged as they're read, are only tested.
 

@@ -53,8 +53,8 @@ pub type Filter {
   dates: Deque<Date?> = Deque(),
   // The time that has been spent waiting, and what that came to as each line arrived. Time beyond
   // what `time_left` asked for is left out, since the filter can't act until it's called.
-  waited: ProofOnly<Duration> = proof_only(0s),
-  arrivals: ProofOnly<List<Duration>> = proof_only([]),
+  waited: Duration = 0s,
+  arrivals: Deque<Duration> = Deque(),
   // Every line so far, the dates that `years` has given, and the lines that have gone out.
   pub readonly taken: ProofOnly<List<Line>> = proof_only([]),
   answers: ProofOnly<List<Answer>> = proof_only([]),
@@ -80,8 +80,13 @@ pub type Filter {
     @waited.micros() - @arrivals[at].micros() + @micros_left(at)
       <= 2 * @settings.patience.time.micros()
   }
+  claim every at in 0..@arrivals.size {
+    0s <= @arrivals[at] <= @waited
+      and every earlier in 0..at { @arrivals[earlier] <= @arrivals[at] }
+  }
+  claim @waited >= 0s
 
-// How many more microseconds the line at a position may be held.
+// How many more microseconds the line at a position may be held by its deadlines.
 spec fn Filter.micros_left(self, at: Int) -> Int {
   claim result >= 0
 
@@ -117,7 +122,7 @@ pub fn Filter.add(edit self, take text: List<u8>) {
   @years.add(year_question(line, @settings))
   @taken = proof_only(@taken + [line])
   @lines.push_back(line)
-  @arrivals = proof_only(@arrivals + [@waited])
+  @arrivals.push_back(@waited)
 }
 
 // Returns the oldest line and its rewrite, if it's ready to go out.
@@ -186,10 +191,12 @@ pub fn Filter.next(edit self) -> Sent? {
     @dates.push_back(answer.date)
   }
 
-  verdict = try @hours.next()
+  verdict = try @hours.next(has_more_time: @awaits_years())
   line = @lines.pop_front() else panic("each verdict has a line")
   date = @dates.pop_front() else panic("each verdict has a date")
-  @arrivals = proof_only(@arrivals[1..])
+  @arrivals.pop_front()
+  prove every at in 0..@lines.size { @arrivals[at] == (old @arrivals)[at + 1] }
+  prove every at in 0..@lines.size { @micros_left(at) <= (old self).micros_left(at + 1) }
   rewrite = rewrite_for(line, date, verdict, @settings)
   ready = Sent { line, rewrite }
   @sent = proof_only(@sent + [ready])
@@ -202,14 +209,23 @@ pub fn Filter.pass_time(edit self, elapsed: Duration) {
     @waited == old @waited + min(elapsed, left)
   }
 
-  @waited = proof_only(@waited + min(elapsed, max(@time_left() else 0s, 0s)))
+  @waited += min(elapsed, max(@time_left() else 0s, 0s))
   @years.pass_time(elapsed)
   @hours.pass_time(elapsed)
 }
 
 // Returns how soon `next` should be tried again if no line comes, or none if no line is waiting.
 pub fn Filter.time_left(self) -> Duration? {
+  if @awaits_years() { return @years.time_left() }
   [@years.time_left(), @hours.time_left()].filter_map(left => left).min()
+}
+
+// Says whether the next line to leave `years` came within the wait of the oldest line, which is
+// just when it will leave within twice that. It may be evidence, so `hours` has to wait for it.
+fn Filter.awaits_years(self) -> Bool {
+  left = @years.time_left() else return false
+  wait = @settings.patience.time
+  @waited - @arrivals[0] - wait <= wait - left
 }
 
 // Says that the input has ended, so that `next` returns all the lines that are left.

@@ -141,11 +141,12 @@ pub fn Hours.add(edit self, take placing: Placing) {
   }
 }
 
-// Returns the verdict on the oldest line, if it's ready to go out.
-pub fn Hours.next(edit self) -> Verdict? {
+// Returns the verdict on the oldest line, if it's ready to go out. If it `has_more_time`, only the
+// number of lines behind it can end its wait.
+pub fn Hours.next(edit self, has_more_time: Bool) -> Verdict? {
   claim if result is some(verdict) { is_fair(verdict, old @queue.oldest, @history, @jitter) }
 
-  held = try @queue.pop(oldest => oldest.open_in is not none)
+  held = try @queue.pop(oldest => oldest.open_in is not none, has_more_time)
   if held.open_in is some(source) {
     edit known = @sources.get(source) else panic("an open line's source is tracked")
     known.give_up_oldest()

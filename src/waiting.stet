@@ -26,9 +26,10 @@ pub spec fn Queue.micros_left(self, at: Int) -> Int {
   max(entry.deadline.micros() - @now.micros(), 0)
 }
 
-// Says that the queue is empty, or is within both of its limits.
-pub spec fn Queue.is_within_limits(self) -> Bool {
-  @entries.size == 0 or (@entries.size <= @patience.lines and @micros_left(0) > 0)
+// Says that the queue is empty, or is within its limits.
+pub spec fn Queue.is_within_limits(self, has_more_time: Bool) -> Bool {
+  @entries.size == 0
+    or (@entries.size <= @patience.lines and (@micros_left(0) > 0 or has_more_time))
 }
 
 pub fn Queue.new(patience: Patience) -> Queue<T> { Queue { patience } }
@@ -43,12 +44,13 @@ pub fn Queue.push(edit self, take item: T) {
 
 pub fn Queue.get(self, number: Int) -> edit T? { (try @entries.get(number - @oldest)).item }
 
-// Removes the oldest item, unless it's doubtful and can still wait.
-pub fn Queue.pop(edit self, is_doubtful: fn(T) -> Bool) -> T? {
-  claim if result is none { @is_within_limits() }
+// Removes the oldest item, unless it's doubtful and can still wait. If it `has_more_time`, its
+// deadline doesn't count.
+pub fn Queue.pop(edit self, is_doubtful: fn(T) -> Bool, has_more_time: Bool = false) -> T? {
+  claim if result is none { @is_within_limits(has_more_time) }
 
   first = try @entries.first()
-  can_wait = @entries.size <= @patience.lines and @now < first.deadline
+  can_wait = @entries.size <= @patience.lines and (@now < first.deadline or has_more_time)
   if is_doubtful(first.item) and can_wait { return none }
   @oldest += 1
   Entry { item, .. } = try @entries.pop_front()
