@@ -84,6 +84,11 @@ test "so is one that has no space before it" {
   }
 
   expect filtered("{start} PM+0200:412", given) == "{start} PM?unread+0200:412"
+
+  // With nothing to join the rest to an ending, there's no timestamp.
+  for rest in ["+02:00x", "+0200x", "UTCx", "PM up", ":123", "+5:30"] {
+    expect filtered(start + rest, given) == start + rest
+  }
 }
 
 test "a zone with a field joined to it is marked after PM too" {

@@ -162,14 +162,19 @@ fn starts_with_joined_ending(
 ) -> Bool {
   if text is not ['A'..='Z' | '+' | '-', ..] { return false }
   for size in 1..min(text.size, longest_ending + 1) {
-    if text[size..] is ['-' | '.' | ':' | '_', next, ..]
-        and not next.is_space()
-        and is_ending(text[..size], hour, listed, is_spaced) {
-      return true
-    }
+    if is_joint(text, size) and is_ending(text[..size], hour, listed, is_spaced) { return true }
   }
 
   false
+}
+
+// Says whether the byte at `at` joins more text to what's before it. The colon in "+02:00" doesn't.
+fn is_joint(text: [u8], at: Size) -> Bool {
+  ['-' | '.' | ':' | '_', next, ..] = text[at..] else return false
+  is_in_offset = at >= 3
+    and text[at - 3..] is ['+' | '-', _, _, ':', '0'..='5', '0'..='9', ..]
+    and text.get(at + 3) is not some('0'..='9')
+  not next.is_space() and not is_in_offset
 }
 
 // Says whether the word would be taken for a time's zone or half of the day if it stood alone.
