@@ -53,7 +53,7 @@ pub fn Cursor.eat_any_case(edit self, choices: [Str]) -> Bool {
 
 // Java and JavaScript put a narrow space before AM and PM.
 pub fn Cursor.skip_blanks(edit self) {
-  while @eat_one_of([" ", "\t", "\u{202f}"]) is not none {}
+  while @eat(" ") or @eat("\t") or @eat("\u{202f}") {}
 }
 
 pub fn Cursor.skip_digits(edit self) { @at = @text.skip(@at, digits) }

@@ -175,6 +175,7 @@ pub fn Filter.next(edit self) -> Sent? {
   claim if result is none { @is_within_limits() }
   claim @is_closed() == (old self).is_closed()
 
+  if @lines.is_empty() { return none }
   while @years.next() is some(answer) {
     invariant @years.record == (old @years).record
     invariant are_honest(@answers, @years.record) and @answers.size == @years.queue.oldest

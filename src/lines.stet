@@ -99,13 +99,14 @@ pub fn Line.rewritten(self, rewrite: Rewrite) -> List<u8> {
     missing = rewrite.min_digits - fraction.size
     if missing > 0 { format(zoned, with_zeros(fraction, missing)) } else { format(zoned, fraction) }
   } else {
-    copy @text[stamp.span.start..stamp.span.end]
+    List<u8>()
   }
 
+  kept = if rewrite.shown is none { stamp.span.end } else { stamp.span.start }
   year = if rewrite.is_year_guessed { year_mark } else { "" }
   other = rewrite.doubt?.mark else ""
   coverage = if rewrite.is_outside_table { coverage_mark } else { "" }
-  concat([@text[..stamp.span.start], written, year, other, coverage, @text[stamp.span.end..]])
+  concat([@text[..kept], written, year, other, coverage, @text[stamp.span.end..]])
 }
 
 fn with_zeros(fraction: [u8], count: Size) -> List<u8> {
@@ -124,7 +125,11 @@ fn format(zoned: ZonedTime, fraction: [u8]) -> List<u8> {
   whole =
     "{zoned.wall.date}T{clock.hour.zero_pad(2)}:{clock.minute.zero_pad(2)}:{second.zero_pad(2)}"
   point = if fraction.is_empty() { "" } else { "." }
-  concat([whole, point, fraction, format_offset(zoned.offset_minutes)])
+  var text = whole.into_bytes()
+  text.extend(point)
+  text.extend(fraction)
+  text.extend(format_offset(zoned.offset_minutes))
+  text
 }
 
 fn format_offset(minutes: Int) -> Text {

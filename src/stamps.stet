@@ -31,6 +31,7 @@ pub type Abbreviations = Map<List<u8>, Duration>
 const months = ["Jan", "Feb", "Mar", "Apr", "May", "Jun", "Jul", "Aug", "Sep", "Oct", "Nov", "Dec"]
 const weekdays = ["Mon ", "Tue ", "Wed ", "Thu ", "Fri ", "Sat ", "Sun "]
 
+const halves_of_day = ["am", "pm", "a.m.", "p.m."]
 const longest_ending = "UTC+02:00".size
 
 // These are taken to name a zone, but only a table can say which.
@@ -134,24 +135,31 @@ pub fn unread_ending(line: [u8], stamp: Stamp, listed: Abbreviations) -> Unread?
 
   if stamp.runs_on { return :joined }
   var cursor = Cursor { text: line, at: stamp.span.end }
+  ends_with_name = line[..stamp.span.end] is [.., 'A'..='Z', 'A'..='Z']
+  if stamp.offset is not none and not ends_with_name { return none }
   cursor.skip_blanks()
   if stamp.offset is none { return unread_ending_at(cursor, stamp.clock.hour, listed) }
-  ends_with_name = line[..stamp.span.end].last_items(2) is ['A'..='Z', 'A'..='Z']
-  if ends_with_name and cursor.rest() is ['+' | '-', '0'..='9', ..] { :loose } else { none }
+  if cursor.rest() is ['+' | '-', '0'..='9', ..] { :loose } else { none }
 }
 
 fn unread_ending_at(take cursor: Cursor, hour: Int, listed: Abbreviations) -> Unread? {
+  // Most lines go on with a word that can't be an ending.
+  if cursor.rest() is not ['A'..='Z' | 'a' | 'p' | 'u' | 'g' | '(' | '+' | '-', ..] { return none }
   if starts_with_joined_ending(cursor.rest(), hour, listed, is_spaced: true) { return :joined }
 
   // A listed name may itself begin with AM or PM.
   if starts_with_abbreviation(cursor, listed) { return :loose }
-  if cursor.eat_any_case(["am", "pm", "a.m.", "p.m."]) and not cursor.is_inside_word() {
-    if 1 <= hour <= 12 { return :loose }
-    cursor.skip_blanks()
-    if starts_with_joined_ending(cursor.rest(), hour, listed, is_spaced: true) { return :joined }
+  if cursor.rest() is ['a' | 'p' | 'A' | 'P', ..] and cursor.eat_any_case(halves_of_day) {
+    if not cursor.is_inside_word() {
+      if 1 <= hour <= 12 { return :loose }
+      cursor.skip_blanks()
+      if starts_with_joined_ending(cursor.rest(), hour, listed, is_spaced: true) { return :joined }
+    }
+
+    if starts_with_abbreviation(cursor, listed) { return :loose }
   }
 
-  if starts_with_abbreviation(cursor, listed) or starts_with_zone(cursor) { :loose } else { none }
+  if starts_with_zone(cursor) { :loose } else { none }
 }
 
 fn starts_with_joined_ending(
@@ -211,7 +219,7 @@ fn read_stamp(line: [u8], start: Size, listed: Abbreviations) -> Stamp? {
   }
 
   var cursor = Cursor { text: line, at: start }
-  has_weekday = cursor.eat_one_of(weekdays) is not none
+  has_weekday = cursor.rest() is ['A'..='Z', ..] and cursor.eat_one_of(weekdays) is not none
   var day = try read_day(edit cursor)
   written_clock = try read_clock(edit cursor)
   fraction = fraction_at(line, cursor.at, written_clock.hour, listed)
@@ -338,7 +346,7 @@ fn is_csv_field(cursor: Cursor, hour: Int, listed: Abbreviations) -> Bool {
 // This is stricter than after a point, since ",555-1234" and ",2026-06-30" are fields.
 fn has_ending_after_digits(cursor: Cursor, hour: Int, listed: Abbreviations) -> Bool {
   var ahead = copy cursor
-  if read_offset(edit ahead) is some(offset) and is_in_use(offset) { return true }
+  if read_zone(edit ahead, is_spaced: false) is some(offset) and is_in_use(offset) { return true }
   if unread_ending_at(cursor, hour, listed) is not none { return true }
   match cursor.rest() {
     ['Z', ..] => starts_with_joined_ending(cursor.rest(), hour, listed, is_spaced: false)
@@ -395,7 +403,7 @@ fn read_offset(edit cursor: Cursor) -> Duration? {
 }
 
 // Reads "Z", "UTC", "GMT" or a numeric offset. Less counts as one if it comes after a space.
-fn read_zone(edit cursor: Cursor, is_spaced: Bool) -> Duration? {
+inline fn read_zone(edit cursor: Cursor, is_spaced: Bool) -> Duration? {
   claim cursor.follows(old cursor)
   claim if result is not none { shapes.is_unspaced_zone(cursor.since(old cursor)) }
 

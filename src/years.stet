@@ -258,6 +258,7 @@ fn settle_earlier(
   claim record.asked == old record.asked and record.extends(old record)
   claim queue.continues(old queue, gone: 0, added: 0)
 
+  if queue.size() == 0 { return }
   var neighbor: Int? = sure.true_day, next_by_host = Map<List<u8>, Sighting?>()
   for line in reverse queue.oldest..sure.line {
     invariant agree(queue, latest_by_host, record) and is_high_enough(floor, record)
