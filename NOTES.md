@@ -1,17 +1,21 @@
 # Notes
 
 ## Open questions
-- Should `--digits N` shorten a fraction that has more than N digits? It was asked to write N digits,
-  but no example has a longer fraction, and SPEC.md and rule 3 keep fractions digit for digit. So
-  with `--digits 3`, `.123456` and `.250000` come out whole, and those lines don't line up. An N as
-  large as the longest fraction lines them all up, if that's at most 9. To cut or round would need
-  rule 3 to change.
+- How far does rule 14 reach? It's taken to be about the lines that `--year` confirms, and the
+  waiting guesses that those settle. A line that's dated from its own host's or a nearby line counts
+  as settled by other lines, even if their year came from `--year`. So after web1's `Jun  1` and
+  web2's `2027-06-01`, web1's `Jun  2` is in 2026 with no mark. To mark it would let one stray date
+  in the future mark the rest of a log.
+- Should a joined ending such as `PM-db1` be `?unknown-host` when there's no `--host` and nothing in
+  the table covers it? It's `?unread`, since that was asked for with or without `--host`. A lone
+  `PDT` or `pm` there is `?unknown-host`.
 
 ## Rules that must always hold
 1. Every line comes out once, in the order that it has in its file.
 2. Nothing in a line changes except its timestamp and the doubt mark. A merge may add `--label`'s
    name and tab, and a newline between a file's last line and a line that follows it.
-3. Fractions of a second come out digit for digit. `--digits` only adds zeros after them.
+3. Fractions of a second come out digit for digit. `--digits` only adds zeros after them, and never
+   cuts or rounds a longer one.
 4. A time in the repeated hour is settled by that host's own lines or marked ambiguous. If a host's
    lines are in order, a time without a mark is the right one.
 5. A missing year comes from the surrounding lines or from me, and New Year is noticed. A year that
@@ -71,8 +75,9 @@ Timestamps and hosts:
 - A comma before a fraction becomes a point. Digits after the seconds' comma are a CSV field, and
   stay, if they run on into a comma or a Latin letter, or into a point, colon or sign and a digit.
 - They're still a fraction if they run on into the time's zone or half of the day, which is read, or
-  else marked `?unread` as in `,250PM`. There, a signed number with no colon is only a zone if it's a
-  quarter hour from -12:00 to +14:00. A bare `-06` with more digits joined to it, as in a date, isn't.
+  else marked `?unread` as in `,250PM`. There, a signed number with no colon is only a zone if it's
+  a quarter hour from -12:00 to +14:00. A bare `-06` with more digits joined to it, as in a date,
+  isn't.
 - An offset on the line overrides the host's zone, but the clock's error is still corrected. With
   an offset, an unlisted host gets no correction or mark.
 - Each host has one error for all time.
@@ -91,8 +96,8 @@ Timestamps and hosts:
   read: a listed one, or EST, EDT, CST, CDT, MST, MDT, PST, PDT, BST, CET, CEST, EET, EEST, IST, MSK,
   JST, AEST or AEDT. `(EST)` is marked too, but `PMEST` and `ESTÁ` aren't such words.
 - It's also for an ending that isn't read because `-`, `.`, `:` or `_` joins more text to it: an
-  offset that would be read alone, `AM` or `PM` after an hour from 1 to 12, or `UTC`, `GMT` or such an
-  abbreviation, all in capitals. That holds with no space before it too, where `Z` counts as an
+  offset that would be read alone, `AM` or `PM` after an hour from 1 to 12, or `UTC`, `GMT` or such
+  an abbreviation, all in capitals. That holds with no space before it too, where `Z` counts as an
   offset. `host *` doesn't make such a word a host. After a zone that was read, it's message.
 - A Latin letter in UTF-8 from `À` to `ỿ`, such as `É` or `ß`, continues `AM`, `PM`, `Z`, `UTC` or
   `GMT` as a plain letter does, in any case. Other characters end the word, so `PM启动` is read.

@@ -41,10 +41,13 @@ It reads FILE, or standard input, which may be a live pipe.
 A line that says it's from 1970 or before, or from two or more years before `--year`, is taken to
 come from a clock that was reset. It keeps its own date, and dates no other line.
 
+Once a line is sure of a year after `--year`, that option confirms no date more than 90 days before
+it. Such a date is marked `?year` unless other lines settle it.
+
 The lines behind a doubtful one wait with it. It may wait once for its year and once for its hour.
-On a pipe, evidence that comes within `--wait` of a line counts, even behind a line that's waiting,
-and no line is held for more than twice `--wait`.
-For a file with over 100,000 lines in an hour, raise `--lookahead`.
+On a pipe, evidence that comes within `--wait` of a line counts as it would in a file, and no line
+is held for more than twice `--wait`. For a file with over 100,000 lines in an hour, raise
+`--lookahead`.
 
 It exits with 0 even if lines were marked, with 2 for a bad option, a bad table or input that can't
 be read, and with 3 if output was lost.
@@ -145,7 +148,8 @@ passes through unchanged. Marks go right after the timestamp:
     `,404 Not Found,x` becomes `.404Z Not Found,x`, and `,42` and `,123-INFO` go the same way.
   - So are digits that run on into what could be a zone, as in `,555-1000`, `,2026-06,` or `,3Z,`.
   - A signed number that could be an offset is one, as in ` -1000 credits`. Right after a time, a
-    point's fraction, `Z`, `UTC` or `GMT`, any up to 23:59 could be, as in `-12-worker` or `UTC-1234`.
+    point's fraction, `Z`, `UTC` or `GMT`, any up to 23:59 could be, as in `-12-worker` or
+    `UTC-1234`.
   - A message that starts with `AM`, `PM`, `UTC`, `GMT` or a listed abbreviation loses that word, as
     `PM: suspend` does. Only a Latin letter, in ASCII or UTF-8, makes it the start of a longer one.
 - A host whose name starts like a time's ending, such as `PM-db1`, has to be listed by name.
@@ -181,7 +185,8 @@ Lines:
   read, or output that isn't taken in time after a signal.
 - **Only text that looks like a timestamp changes,** and only where one may stand (src/shapes.stet).
   That can include the start of a message: ` -1000` looks like an offset, and a CSV field
-  `,555-1234` like a fraction and an offset. That only the text under Limits is taken is only tested.
+  `,555-1234` like a fraction and an offset. Which text is taken, as Limits gives it, is only
+  tested.
 - **An abbreviation other than `UTC` or `GMT` is only taken out of a line if the table lists it.**
 - **A timestamp stays as it was and gets a mark, or becomes RFC 3339 in the output's zone.** Which
   ones stay, as `?unread`, `?invalid` or a February 29 with `?year`, is only tested.
@@ -201,9 +206,11 @@ Years:
   and no other timestamp is. Working out a zone's years from the table is only tested.
 - **A time is shown without `?year` only if its year has a source:** the line itself, `--year`, or a
   nearby line whose year has one. Nearby means within 7 days, or within 182 if that line is the same
-  host's or in the same year. This doesn't prove the year right, since `--year` would do for any
-  line, and so would a nearby date anywhere in the log. Choosing the source is only tested, and
-  REVIEWS.md has logs for which it goes wrong.
+  host's or in the same year. This doesn't prove the year right, since a nearby date anywhere in the
+  log would do. Choosing the source is only tested, and REVIEWS.md has logs for which it goes wrong.
+- **`--year` isn't the source for a date more than 90 days before a line that's already sure of a
+  later year,** leaving out lines from 1970 or before. A nearby line still may be. That a line which
+  `--year` confirms settles no waiting guess that far back is only tested.
 - **Given a host's line whose year is sure, a date within a week of it gets the right year,** even
   across New Year (in the years 1 to 9998). Finding that line is only tested.
 - **A line from two or more years before `--year` gives its year to no other line.** That it doesn't
@@ -234,6 +241,7 @@ Also only tested:
 
 src/histories.tests makes up zones, clocks and logs whose true times are known, and compares the
 whole output with them. src/calendars.tests does that for logs that last for years, and
-src/seasons.tests for years that the table lacks. src/main.tests compares merges with a plain merge
-of what each file gives alone, and runs with `--digits` with those without. The scripts in test/ run
-the built tool on large logs and real pipes.
+src/seasons.tests for years that the table lacks. src/endings.tests puts together what may follow a
+time, and src/filter.tests compares pipes with files. src/main.tests compares merges with a plain
+merge of what each file gives alone, and runs with `--digits` with those without. The scripts in
+test/ run the built tool on large logs and real pipes.

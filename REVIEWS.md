@@ -1,5 +1,8 @@
 # Reviews
 
+The five bugs below have since been fixed, apart from `,404 Not Found,x`, which README.md gives as a
+limit. So has the unmarked `(EST)`, and a long fraction is to stay whole. The other points stand.
+
 ## 2027-01-07, at 00dd1c4
 
 Two bugs. Every example here was run on the built tool, with `example/clocks.txt` as the table.
