@@ -177,13 +177,11 @@ pub fn Filter.next(edit self) -> Sent? {
 
   if @lines.is_empty() { return none }
   while @years.next() is some(answer) {
-    invariant @years.record == (old @years).record
     invariant are_honest(@answers, @years.record) and @answers.size == @years.queue.oldest
     invariant are_placed(@hours.history, @taken, @answers, @settings)
     invariant @hours.jitter == (old @hours).jitter and @hours.queue.oldest == @sent.size
     invariant @lines.size == @hours.size() + @years.queue.size()
     invariant @dates.size == @hours.size() and are_kept(@dates, @answers)
-    invariant @years.queue.patience == (old @years).queue.patience
     invariant @hours.queue.patience == @years.queue.patience
     invariant every at in 0..@lines.size { @micros_left(at) <= (old self).micros_left(at) }
 

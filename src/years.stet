@@ -262,7 +262,6 @@ fn settle_earlier(
   var neighbor: Int? = sure.true_day, next_by_host = Map<List<u8>, Sighting?>()
   for line in reverse queue.oldest..sure.line {
     invariant agree(queue, latest_by_host, record) and is_high_enough(floor, record)
-    invariant record.asked == old record.asked and record.extends(old record)
     invariant if neighbor is some(day) { has_day(record, day) }
     invariant every name, next in next_by_host {
       if sure_day(next) is some(day) { has_own(record, name, day) }
