@@ -1,15 +1,5 @@
 # Notes
 
-## Open questions
-- How far does rule 14 reach? It's taken to be about the lines that `--year` confirms, and the
-  waiting guesses that those settle. A line that's dated from its own host's or a nearby line counts
-  as settled by other lines, even if their year came from `--year`. So after web1's `Jun  1` and
-  web2's `2027-06-01`, web1's `Jun  2` is in 2026 with no mark. To mark it would let one stray date
-  in the future mark the rest of a log.
-- Should a joined ending such as `PM-db1` be `?unknown-host` when there's no `--host` and nothing in
-  the table covers it? It's `?unread`, since that was asked for with or without `--host`. A lone
-  `PDT` or `pm` there is `?unknown-host`.
-
 ## Rules that must always hold
 1. Every line comes out once, in the order that it has in its file.
 2. Nothing in a line changes except its timestamp and the doubt mark. A merge may add `--label`'s
@@ -29,8 +19,9 @@
 11. If each file's records are in time order, so are the merge's.
 12. No line of another file comes inside a record.
 13. `--digits` changes no line's marks, and no line's place in the output.
-14. `--year` never puts an unmarked line more than 90 days before an earlier line that's surely in a
-    later year.
+14. A line that `--year` confirms is never more than 90 days before an earlier line that's surely in
+    a later year, and nor is a waiting guess that it settles. A line that's dated from its own host's
+    or a nearby line may be, even if their year came from `--year`.
 15. No word or field after a timestamp loses any text, except where README.md gives the limit.
 
 ## Other rules
@@ -106,7 +97,8 @@ Timestamps and hosts:
 - A weekday's timestamp with an unread word before its year, such as `Sun Nov  1 01:30:00 PDT 2026`,
   isn't found, so its line passes through with no mark.
 - A word that isn't read counts as the host's name, and `?unknown-host` comes before `?unread`,
-  except for an ending that has more text joined to it, or that a comma's digits run on into.
+  except for an ending that has more text joined to it, or that a comma's digits run on into. So
+  from an unlisted host, `PM-db1` is `?unread`, and a lone `PDT` or `pm` is `?unknown-host`.
 - Host names ignore ASCII case and a final colon, and otherwise have to match in full. `*` only
   covers a name that starts with an ASCII letter or a digit.
 - A leap second stays `:60`, unless a clock's error moves it. Then it counts as the second before.
