@@ -122,6 +122,25 @@ test "the output's zone can be chosen" with scenarios {
   })
 }
 
+test "every form is rewritten at the offset that --to gives, but an indented one isn't"
+    with scenarios {
+  input = """
+      2026/07/01 12:00:00 web1 a
+      <34>Jul  1 18:00:01 mail: b
+      <34>1 2026-07-01T15:58:02.5Z gate c
+        2026-07-01 12:00:04 web1 is quoted
+      Jul  1 2026 12:01:33 DB1 d
+      """
+  expected = """
+      2026-07-01T21:30:00+05:30 web1 a
+      <34>2026-07-01T21:30:01+05:30 mail: b
+      <34>1 2026-07-01T21:30:02.5+05:30 gate c
+        2026-07-01 12:00:04 web1 is quoted
+      2026-07-01T21:30:03+05:30 DB1 d
+      """
+  with_tool(() => expect_output("--to +05:30", input, expected))
+}
+
 test "a message that starts with a signed number keeps it" with scenarios {
   with_tool(() => expect_lines("--host web1", [
     ("2026-07-01 12:00:00", "2026-07-01T16:00:00Z", "-1234 credits"),
@@ -256,8 +275,17 @@ test "a word with an accent isn't taken for a time's ending" with scenarios {
   })
 }
 
+// Each case is a whole line, and what it should become.
+fn expect_whole_lines(arguments: Str, cases: [(Str, Str)]) {
+  expect_output(
+    arguments,
+    cases.map(((before, _)) => "{before}\n").join(""),
+    cases.map(((_, after)) => "{after}\n").join(""),
+  )
+}
+
 test "a CSV field that starts with a digit stays, and its time is converted" with scenarios {
-  cases = [
+  with_tool(() => expect_whole_lines("--host web1", [
     ("2026-07-01 12:00:01,42.5,ok", "2026-07-01T16:00:01Z,42.5,ok"),
     ("2026-07-01 12:00:02,3f2a9c,GET", "2026-07-01T16:00:02Z,3f2a9c,GET"),
     ("2026-07-01 12:00:03,555-1234,call", "2026-07-01T16:00:03Z,555-1234,call"),
@@ -268,14 +296,36 @@ test "a CSV field that starts with a digit stays, and its time is converted" wit
     ("2026-07-01 12:00:08,404 Not Found,x", "2026-07-01T16:00:08.404Z Not Found,x"),
     ("2026-07-01 12:00:09,123-INFO-up", "2026-07-01T16:00:09.123Z-INFO-up"),
     ("2026-11-01 01:30:00,10.0.0.7,GET", "2026-11-01T05:30:00Z?ambiguous,10.0.0.7,GET"),
-  ]
-  with_tool(
-    () => expect_output(
-      "--host web1",
-      cases.map(((before, _)) => "{before}\n").join(""),
-      cases.map(((_, after)) => "{after}\n").join(""),
-    )
-  )
+  ]))
+}
+
+test "an odd ending is read, is marked, stays in the message or hides its timestamp"
+    with scenarios {
+  with_tool(() => expect_whole_lines("--host web1", [
+    ("2026-07-01 19:00:00+0200:412:up", "2026-07-01 19:00:00?unread+0200:412:up"),
+    ("2026-07-01 07:00:00,250PM up", "2026-07-01 07:00:00,250?unreadPM up"),
+    ("2026-07-01 07:00:00PM up", "2026-07-01 07:00:00PM up"),
+    ("2026-07-01 07:00:00+02:00x", "2026-07-01 07:00:00+02:00x"),
+    ("2026-07-01 19:00:00 PM-INFO", "2026-07-01T23:00:00Z PM-INFO"),
+    ("2026-07-01 07:00:00 UTC +2", "2026-07-01 07:00:00 UTC?unread +2"),
+    ("2026-07-01 07:00:00 +0200 +2 points", "2026-07-01T05:00:00Z +2 points"),
+    ("2026-07-01 07:00:00 GMT+2 x", "2026-07-01 07:00:00?unread GMT+2 x"),
+    ("2026-07-01 07:00:00 p.m. x", "2026-07-01 07:00:00?unread p.m. x"),
+    ("2026-07-01 07:00:00 pm2 up", "2026-07-01T11:00:00Z pm2 up"),
+    ("2026-07-01 07:00:00 PM-05:00 x", "2026-07-02T00:00:00Z x"),
+    ("2026-07-01 07:00:00,555-1000,x", "2026-07-01T17:00:00.555Z,x"),
+  ]))
+}
+
+test "from an unlisted host, only a joined ending is marked ?unread" with scenarios {
+  with_tool(() => expect_whole_lines("", [
+    ("2026-07-01 07:00:00 PM-db1 a", "2026-07-01 07:00:00?unread PM-db1 a"),
+    ("2026-07-01 07:00:00 PDT b", "2026-07-01 07:00:00?unknown-host PDT b"),
+    ("2026-07-01 07:00:00 (PDT) c", "2026-07-01 07:00:00?unknown-host (PDT) c"),
+    ("2026-07-01 07:00:00,250PM d", "2026-07-01 07:00:00,250?unreadPM d"),
+    ("2026-07-01 07:00:00,42.5,e", "2026-07-01 07:00:00?unknown-host,42.5,e"),
+    ("2026-02-30 07:00:00 PM-db1 f", "2026-02-30 07:00:00?invalid PM-db1 f"),
+  ]))
 }
 
 // Ways to write two in the afternoon.
@@ -502,6 +552,16 @@ test "the jitter says how big a step back has to be" with scenarios {
   ]))
 }
 
+test "a step back of just the jitter settles nothing, and one of a second more does"
+    with scenarios {
+  with_tool(() => expect_lines("--jitter 10m", [
+    ("2026-11-01 01:30:00", "2026-11-01T05:30:00Z?ambiguous", "web1 a"),
+    ("2026-11-01 01:30:01", "2026-11-01T05:28:31Z", "db1 b"),
+    ("2026-11-01 01:20:00", "2026-11-01T05:20:00Z?ambiguous", "web1 c"),
+    ("2026-11-01 01:20:00", "2026-11-01T06:18:30Z", "db1 d"),
+  ]))
+}
+
 test "a step back within a jitter of under a second isn't taken for the change" with scenarios {
   with_tool(() => expect_lines("--jitter 500ms", [
     ("2026-11-01 01:30:01.1", "2026-11-01T05:30:01.1Z?ambiguous", "web1 a"),
@@ -595,6 +655,24 @@ test "--year doesn't take a log back a year once a line is in the next" with sce
   })
 }
 
+test "--year confirms a date 90 days before a line in a later year, but not 91" with scenarios {
+  with_tool(() => expect_lines("--year 2026", [
+    ("2027-01-05 12:00:00", "2027-01-05T17:00:00Z", "web1 a"),
+    ("2026-10-20 12:00:00", "2026-10-20T16:00:00Z", "web2 b"),
+    ("Oct  7 18:00:00", "2026-10-07T16:00:00Z", "mail c"),
+    ("2026-10-20 12:00:01", "2026-10-20T16:00:01Z", "web2 d"),
+    ("Oct  6 12:00:00", "2026-10-06T12:02:00Z?year", "gate e"),
+  ]))
+}
+
+test "a stray date a year ahead doesn't mark a line that its own host dates" with scenarios {
+  with_tool(() => expect_lines("--year 2026", [
+    ("Jun  1 12:00:00", "2026-06-01T16:00:00Z", "web1 a"),
+    ("2027-06-01 12:00:00", "2027-06-01T16:00:00Z", "web2 a year fast"),
+    ("Jun  2 12:00:00", "2026-06-02T16:00:00Z", "web1 c"),
+  ]))
+}
+
 test "--year dates each of two logs that cross New Year and are joined end to end" with scenarios {
   with_tool(() => expect_lines("--year 2026 --digits 3", [
     ("Dec 20 12:00:00", "2026-12-20T17:00:00.000Z", "web1 a"),
@@ -666,6 +744,17 @@ test "a clock that's over a year out still gets its year from other hosts" with 
       ("Feb  5 00:00:01", "2026-01-01T00:00:01Z", "a b"),
     ])
   })
+}
+
+test "a line from 1970 doesn't stop a later line from dating those before it" with scenarios {
+  with_tool(() => expect_lines("", [
+    ("Dec 31 23:59:59", "2027-01-01T04:59:59Z", "web1 a"),
+    ("1970-01-01T00:00:05Z", "1970-01-01T00:00:05Z", "web1 boot"),
+    ("Jan  1 00:00:30", "2027-01-01T04:59:00Z", "db1 b"),
+    ("2027-01-02 12:00:00", "2027-01-02T17:00:00Z", "web1 c"),
+    ("Feb 28 12:00:00", "2027-02-28T17:00:00Z", "web1 d"),
+    ("Feb 29 12:00:00", "Feb 29 12:00:00?year", "web1 e"),
+  ]))
 }
 
 test "a date that can't be given a year stays as it was" with scenarios {
