@@ -78,23 +78,18 @@ pub fn Cursor.pair_after(edit self, separator: [u8]) -> Int? {
   value
 }
 
-// Reads a whole word of ASCII capitals. "EST" is only a part of "PMEST", "EST_1" or "ESTÁ".
-pub fn Cursor.capital_word(edit self) -> [u8]? {
-  claim @follows(old self)
-  claim match result {
-    some(word) => word == @since(old self)
-      and word.size > 0
-      and every letter in word { 'A' <= letter <= 'Z' }
-    none => @at == old @at
-  }
+// Reads any ASCII capitals that come next.
+pub fn Cursor.capitals(edit self) -> [u8] {
+  claim @follows(old self) and result == @since(old self)
+  claim every letter in result { 'A' <= letter <= 'Z' }
 
-  end = Cursor { text: @text, at: @text.skip(@at, capitals) }
-  if end.at == @at or end.is_inside_word() { return none }
-  if @text.get(@at - 1) is some(previous) and previous.is_letter() { return none }
-  if @text.decode_char(end.at) is some((next, _)) and unicode.is_letter(next) { return none }
-  word = @text[@at..end.at]
-  @at = end.at
-  word
+  start = @at
+  @at = @text.skip(@at, capitals)
+  @text[start..@at]
+}
+
+pub fn Cursor.is_after_letter(self) -> Bool {
+  @text.get(@at - 1) is some(previous) and previous.is_letter()
 }
 
 // Says whether a Latin letter beyond ASCII comes next. The range leaves out such as "º" and "Ａ".
@@ -105,32 +100,35 @@ pub fn Cursor.is_at_accented_letter(self) -> Bool {
     and unicode.script(next) is :latin
 }
 
-// Says whether a word goes on from here with an accent, as "AMÉRICA" does after "AM".
-fn Cursor.continues_with_accent(self) -> Bool {
-  @is_at_accented_letter() and @text.get(@at - 1) is some(previous) and previous.is_letter()
+// Where the text that has been read ends depends on what it's taken for. Each row is something that
+// may come next, and each column says whether that would be more of the same:
+// - A timestamp may have a field joined to it, as in "12:00:00-INFO", but splits no word or number.
+// - A host's name may have any of those parts, as in "PM-db1" or "PM-05".
+// - A word such as "pm" or "GMT" ends before a number that may be its offset, as in "GMT+2".
+// - An abbreviation is such a word, except that a letter of any script goes on with it.
+pub table Sequel  | in_timestamp: Bool | in_host_name: Bool | in_word: Bool | in_abbreviation: Bool {
+  letter_or_digit | true               | true               | true          | true
+  decimals        | true               | true               | true          | true
+  joined_number   | true               | true               | false         | false
+  joined_name     | false              | true               | true          | true
+  other_letter    | false              | false              | false         | true
+  boundary        | false              | false              | false         | false
 }
 
-// Says whether a word or a number would be cut in two by stopping here.
-pub fn Cursor.is_inside_token(self) -> Bool {
+pub fn Cursor.sequel(self) -> Sequel {
   match @rest() {
-    [':' | '.' | '+' | '-', next, ..] => next.is_digit()
-    [next, ..] => next.is_digit() or next.is_letter() or @continues_with_accent()
-    [] => false
+    ['a'..='z' | 'A'..='Z' | '0'..='9', ..] => :letter_or_digit
+    ['.', '0'..='9', ..] => :decimals
+    [':' | '+' | '-', '0'..='9', ..] => :joined_number
+    ['-' | '_' | '.', 'a'..='z' | 'A'..='Z' | '0'..='9', ..] => :joined_name
+    [0x80..=0xff, ..] => @sequel_beyond_ascii()
+    else => :boundary
   }
 }
 
-// Says whether a host's name, such as "PM-db1" or "UTC.example", could go on from here.
-pub fn Cursor.is_inside_name(self) -> Bool {
-  @is_inside_token() or @rest() is ['-' | '_' | '.', 'a'..='z' | 'A'..='Z' | '0'..='9', ..]
-}
-
-// Says whether the word so far is only the start of another, as in "PM-db1" or "pm2". A sign and a
-// digit don't count, since they may start an offset.
-pub fn Cursor.is_inside_word(self) -> Bool {
-  match @rest() {
-    ['-', next, ..] => next.is_letter()
-    ['_' | '.', next, ..] => next.is_letter() or next.is_digit()
-    [next, ..] => next.is_letter() or next.is_digit() or @continues_with_accent()
-    [] => false
-  }
+// An accented letter goes on with a word, as in "AMÉRICA", but not with a number.
+fn Cursor.sequel_beyond_ascii(self) -> Sequel {
+  if @is_after_letter() and @is_at_accented_letter() { return :letter_or_digit }
+  is_letter = @text.decode_char(@at) is some((next, _)) and unicode.is_letter(next)
+  if is_letter { :other_letter } else { :boundary }
 }

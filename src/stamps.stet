@@ -150,7 +150,7 @@ fn unread_ending_at(take cursor: Cursor, hour: Int, listed: Abbreviations) -> Un
   // A listed name may itself begin with AM or PM.
   if starts_with_abbreviation(cursor, listed) { return :loose }
   if cursor.rest() is ['a' | 'p' | 'A' | 'P', ..] and cursor.eat_any_case(halves_of_day) {
-    if not cursor.is_inside_word() {
+    if not cursor.sequel().in_word {
       if 1 <= hour <= 12 { return :loose }
       cursor.skip_blanks()
       if starts_with_joined_ending(cursor.rest(), hour, listed, is_spaced: true) { return :joined }
@@ -199,17 +199,17 @@ fn is_abbreviation(word: [u8], listed: Abbreviations) -> Bool {
 
 fn starts_with_abbreviation(take cursor: Cursor, listed: Abbreviations) -> Bool {
   cursor.eat("(")
-  cursor.capital_word() is some(word) and is_abbreviation(word, listed)
+  read_capital_word(edit cursor) is some(word) and is_abbreviation(word, listed)
 }
 
 fn starts_with_zone(take cursor: Cursor) -> Bool {
   if cursor.eat("Z") or cursor.eat_any_case(["utc", "gmt", "(utc", "(gmt"]) {
-    return not cursor.is_inside_word()
+    return not cursor.sequel().in_word
   }
 
   if cursor.rest() is ['+' | '-', '0'..='9', ':', '0'..='9', ..] { return true }
   offset = read_numeric_offset(edit cursor, needs_minutes: true) else return false
-  is_in_use(offset) and not cursor.is_inside_name()
+  is_in_use(offset) and not cursor.sequel().in_host_name
 }
 
 fn read_stamp(line: [u8], start: Size, listed: Abbreviations) -> Stamp? {
@@ -226,12 +226,12 @@ fn read_stamp(line: [u8], start: Size, listed: Abbreviations) -> Stamp? {
   cursor.at = fraction.end
   clock = read_half_of_day(edit cursor, written_clock)
   offset = read_abbreviation(edit cursor, listed) else read_offset(edit cursor)
-  runs_on = cursor.is_inside_token()
+  runs_on = cursor.sequel().in_timestamp
   if has_weekday and day.year is none {
     // C's ctime and the date command put the year last.
     if not cursor.eat(" ") { return none }
     day.year = try cursor.number(4)
-    if cursor.is_inside_token() { return none }
+    if cursor.sequel().in_timestamp { return none }
   }
 
   // Digits after a comma only got to be a fraction if what they run on into is an ending.
@@ -339,7 +339,7 @@ fn fraction_at(line: [u8], at: Size, hour: Int, listed: Abbreviations) -> Span {
 // Says whether the digits after a comma, which end at the cursor, are a field or the start of one.
 fn is_csv_field(cursor: Cursor, hour: Int, listed: Abbreviations) -> Bool {
   if cursor.rest().starts_with(",") { return true }
-  goes_on = cursor.is_inside_token() or cursor.is_at_accented_letter()
+  goes_on = cursor.sequel().in_timestamp or cursor.is_at_accented_letter()
   goes_on and not has_ending_after_digits(cursor, hour, listed)
 }
 
@@ -364,7 +364,10 @@ fn read_half_of_day(edit cursor: Cursor, clock: ClockTime) -> ClockTime {
 
   // "PM-05" may be a host, but no name goes on as "PM+01" or "PM-05:00" does.
   has_offset = ahead.rest() is ['+', ..] | ['-', _, _, ':', '0'..='9', ..]
-  if (ahead.is_inside_name() and not has_offset) or not (1 <= clock.hour <= 12) { return clock }
+  if (ahead.sequel().in_host_name and not has_offset) or not (1 <= clock.hour <= 12) {
+    return clock
+  }
+
   cursor.at = ahead.at
   ClockTime { ..clock, hour: clock.hour % 12 + 12 * half }
 }
@@ -380,10 +383,27 @@ fn read_abbreviation(edit cursor: Cursor, listed: Abbreviations) -> Duration? {
 
   var ahead = copy cursor
   if not ahead.eat(" ") { return none }
-  offset = try listed.get(try ahead.capital_word())
-  if ahead.is_inside_name() { return none }
+  offset = try listed.get(try read_capital_word(edit ahead))
+  if ahead.sequel().in_host_name { return none }
   cursor.at = ahead.at
   offset
+}
+
+// Reads a whole word of ASCII capitals. "EST" is only a part of "PMEST", "EST_1" or "ESTÁ".
+fn read_capital_word(edit cursor: Cursor) -> [u8]? {
+  claim cursor.follows(old cursor)
+  claim match result {
+    some(word) => word == cursor.since(old cursor)
+      and word.size > 0
+      and every letter in word { 'A' <= letter <= 'Z' }
+    none => cursor.at == old cursor.at
+  }
+
+  var ahead = copy cursor
+  word = ahead.capitals()
+  if word.is_empty() or cursor.is_after_letter() or ahead.sequel().in_abbreviation { return none }
+  cursor.at = ahead.at
+  word
 }
 
 // Reads a zone, with or without a space before it.
@@ -410,8 +430,8 @@ inline fn read_zone(edit cursor: Cursor, is_spaced: Bool) -> Duration? {
   var ahead = copy cursor
   is_utc = ahead.eat("UTC") or ahead.eat("GMT") or (not is_spaced and ahead.eat("Z"))
   numeric = read_numeric_offset(edit ahead, needs_minutes: is_spaced and not is_utc)
-  if (numeric is none and not is_utc) or ahead.is_inside_token() { return none }
-  if is_spaced and ahead.is_inside_name() { return none }
+  if (numeric is none and not is_utc) or ahead.sequel().in_timestamp { return none }
+  if is_spaced and ahead.sequel().in_host_name { return none }
   if is_spaced and not is_utc and numeric is some(size) and not is_in_use(size) { return none }
   cursor.at = ahead.at
   numeric else 0s
