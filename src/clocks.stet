@@ -1,6 +1,7 @@
 // The table of zones and hosts, which says what each host's clock shows.
 import time
 import zone { LocalResult, LocalTime, Zone }
+import ./offsets
 import ./stamps { Abbreviations }
 
 // The years for which the table has all of a zone's changes. Both ends are included.
@@ -119,7 +120,7 @@ fn Entries.add_host(edit self, name: Str, zone_name: Str, error: Duration) {
   @hosts[key] = HostEntry { zone_name, error }
 }
 
-fn parse_offset(text: Str) -> Duration { stamps.parse_offset(text) else fail Mistake.bad_offset }
+fn parse_offset(text: Str) -> Duration { offsets.parse(text) else fail Mistake.bad_offset }
 
 fn parse_time(text: Str) -> Moment {
   if text.has('.') { fail Mistake.bad_time }
@@ -210,5 +211,5 @@ pub fn Table.lists(self, name: [u8]) -> Bool { name != any_host.bytes and @hosts
 // Finds a zone of the table by its name, or makes one from a fixed offset such as +01:00.
 pub fn Table.zone_named(self, name: Str) -> Frozen<Zone>? {
   if @zones.get(name) is some(found) { return found }
-  Frozen.of(ZoneEntry { first: try stamps.parse_offset(name) }.build())
+  Frozen.of(ZoneEntry { first: try offsets.parse(name) }.build())
 }

@@ -1,6 +1,7 @@
 // Finds the timestamp in a log line, and takes it apart.
 import time
 import ./cursor { Cursor }
+import ./offsets
 import ./shapes
 
 pub data Span { start: Size, end: Size } where start <= end
@@ -32,7 +33,6 @@ const months = ["Jan", "Feb", "Mar", "Apr", "May", "Jun", "Jul", "Aug", "Sep", "
 const weekdays = ["Mon ", "Tue ", "Wed ", "Thu ", "Fri ", "Sat ", "Sun "]
 
 const halves_of_day = ["am", "pm", "a.m.", "p.m."]
-const longest_ending = "UTC+02:00".size
 
 // These are taken to name a zone, but only a table can say which.
 const common_abbreviations = [
@@ -139,13 +139,13 @@ pub fn unread_ending(line: [u8], stamp: Stamp, listed: Abbreviations) -> Unread?
   if stamp.offset is not none and not ends_with_name { return none }
   cursor.skip_blanks()
   if stamp.offset is none { return unread_ending_at(cursor, stamp.clock.hour, listed) }
-  if cursor.rest() is ['+' | '-', '0'..='9', ..] { :loose } else { none }
+  if offsets.starts_with_signed_digit(cursor.rest()) { :loose } else { none }
 }
 
 fn unread_ending_at(take cursor: Cursor, hour: Int, listed: Abbreviations) -> Unread? {
   // Most lines go on with a word that can't be an ending.
   if cursor.rest() is not ['A'..='Z' | 'a' | 'p' | 'u' | 'g' | '(' | '+' | '-', ..] { return none }
-  if starts_with_joined_ending(cursor.rest(), hour, listed, is_spaced: true) { return :joined }
+  if is_at_joined_ending(cursor, hour, listed, is_spaced: true) { return :joined }
 
   // A listed name may itself begin with AM or PM.
   if starts_with_abbreviation(cursor, listed) { return :loose }
@@ -153,7 +153,7 @@ fn unread_ending_at(take cursor: Cursor, hour: Int, listed: Abbreviations) -> Un
     if not cursor.sequel().in_word {
       if 1 <= hour <= 12 { return :loose }
       cursor.skip_blanks()
-      if starts_with_joined_ending(cursor.rest(), hour, listed, is_spaced: true) { return :joined }
+      if is_at_joined_ending(cursor, hour, listed, is_spaced: true) { return :joined }
     }
 
     if starts_with_abbreviation(cursor, listed) { return :loose }
@@ -162,35 +162,38 @@ fn unread_ending_at(take cursor: Cursor, hour: Int, listed: Abbreviations) -> Un
   if starts_with_zone(cursor) { :loose } else { none }
 }
 
-fn starts_with_joined_ending(
-  text: [u8],
+// Says whether an ending that would count if it stood alone comes next, with more text joined to
+// it.
+fn is_at_joined_ending(
+  take cursor: Cursor,
   hour: Int,
   listed: Abbreviations,
   is_spaced: Bool,
 ) -> Bool {
-  if text is not ['A'..='Z' | '+' | '-', ..] { return false }
-  for size in 1..min(text.size, longest_ending + 1) {
-    if is_joint(text, size) and is_ending(text[..size], hour, listed, is_spaced) { return true }
+  name = cursor.capitals()
+  if name is "AM" | "PM" { return 1 <= hour <= 12 and is_at_joint(cursor) }
+  if name is "UTC" | "GMT" or (name == "Z" and not is_spaced) {
+    return is_at_joint(cursor) or is_at_joined_offset(cursor, is_spaced: false)
   }
 
-  false
+  if name.is_empty() { return is_at_joined_offset(cursor, is_spaced) }
+  is_at_joint(cursor) and is_abbreviation(name, listed)
 }
 
-// Says whether the byte at `at` joins more text to what's before it. The colon in "+02:00" doesn't.
-fn is_joint(text: [u8], at: Size) -> Bool {
-  ['-' | '.' | ':' | '_', next, ..] = text[at..] else return false
-  is_in_offset = at >= 3
-    and text[at - 3..] is ['+' | '-', _, _, ':', '0'..='5', '0'..='9', ..]
-    and text.get(at + 3) is not some('0'..='9')
-  not next.is_space() and not is_in_offset
+fn is_at_joined_offset(take cursor: Cursor, is_spaced: Bool) -> Bool {
+  var whole = copy cursor
+  if offsets.read(edit whole, needs_minutes: is_spaced) is some(offset)
+      and whole.rest() is not ['0'..='9', ..] {
+    return is_at_joint(whole) and (not is_spaced or offsets.is_in_use(offset))
+  }
+
+  // What follows the colon in "+02:412" or "+02:75" can't be minutes, so it's a field.
+  not is_spaced and offsets.read_hours(edit cursor) is not none and is_at_joint(cursor)
 }
 
-// Says whether the word would be taken for a time's zone or half of the day if it stood alone.
-fn is_ending(word: [u8], hour: Int, listed: Abbreviations, is_spaced: Bool) -> Bool {
-  if word is "AM" | "PM" { return 1 <= hour <= 12 }
-  var cursor = Cursor { text: word, at: 0 }
-  is_abbreviation(word, listed)
-    or (read_zone(edit cursor, is_spaced) is not none and cursor.rest().is_empty())
+// Says whether more text is joined to what has been read.
+fn is_at_joint(cursor: Cursor) -> Bool {
+  cursor.rest() is ['-' | '.' | ':' | '_', next, ..] and not next.is_space()
 }
 
 fn is_abbreviation(word: [u8], listed: Abbreviations) -> Bool {
@@ -207,9 +210,9 @@ fn starts_with_zone(take cursor: Cursor) -> Bool {
     return not cursor.sequel().in_word
   }
 
-  if cursor.rest() is ['+' | '-', '0'..='9', ':', '0'..='9', ..] { return true }
-  offset = read_numeric_offset(edit cursor, needs_minutes: true) else return false
-  is_in_use(offset) and not cursor.sequel().in_host_name
+  if offsets.colon_in(cursor.rest()) == :after_one_digit { return true }
+  offset = offsets.read(edit cursor, needs_minutes: true) else return false
+  offsets.is_in_use(offset) and not cursor.sequel().in_host_name
 }
 
 fn read_stamp(line: [u8], start: Size, listed: Abbreviations) -> Stamp? {
@@ -236,9 +239,7 @@ fn read_stamp(line: [u8], start: Size, listed: Abbreviations) -> Stamp? {
 
   // Digits after a comma only got to be a fraction if what they run on into is an ending.
   if runs_on and not (cursor.at == fraction.end and line[fraction.start - 1] == ',') {
-    if not starts_with_joined_ending(cursor.rest(), clock.hour, listed, is_spaced: false) {
-      return none
-    }
+    if not is_at_joined_ending(cursor, clock.hour, listed, is_spaced: false) { return none }
   }
 
   Stamp { span: Span { start, end: cursor.at }, fraction, day, clock, offset, runs_on }
@@ -346,13 +347,13 @@ fn is_csv_field(cursor: Cursor, hour: Int, listed: Abbreviations) -> Bool {
 // This is stricter than after a point, since ",555-1234" and ",2026-06-30" are fields.
 fn has_ending_after_digits(cursor: Cursor, hour: Int, listed: Abbreviations) -> Bool {
   var ahead = copy cursor
-  if read_zone(edit ahead, is_spaced: false) is some(offset) and is_in_use(offset) { return true }
-  if unread_ending_at(cursor, hour, listed) is not none { return true }
-  match cursor.rest() {
-    ['Z', ..] => starts_with_joined_ending(cursor.rest(), hour, listed, is_spaced: false)
-    ['+' | '-', _, _, ':', '0'..='9', ..] => cursor.rest()[1..3].parse_digits(10) is some(0..=23)
-    else => false
+  if read_zone(edit ahead, is_spaced: false) is some(offset) and offsets.is_in_use(offset) {
+    return true
   }
+
+  if unread_ending_at(cursor, hour, listed) is not none { return true }
+  if offsets.colon_in(cursor.rest()) == :after_hours { return true }
+  cursor.rest().starts_with("Z") and is_at_joined_ending(cursor, hour, listed, is_spaced: false)
 }
 
 // Reads " AM" or " PM" if it's there, and returns the time on a 24-hour clock.
@@ -363,7 +364,8 @@ fn read_half_of_day(edit cursor: Cursor, clock: ClockTime) -> ClockTime {
   half = ahead.eat_one_of([" AM", " PM"]) else return clock
 
   // "PM-05" may be a host, but no name goes on as "PM+01" or "PM-05:00" does.
-  has_offset = ahead.rest() is ['+', ..] | ['-', _, _, ':', '0'..='9', ..]
+  has_offset = ahead.rest().starts_with("+")
+    or offsets.colon_in(ahead.rest()) is some(:after_hours | :after_other)
   if (ahead.sequel().in_host_name and not has_offset) or not (1 <= clock.hour <= 12) {
     return clock
   }
@@ -429,45 +431,15 @@ inline fn read_zone(edit cursor: Cursor, is_spaced: Bool) -> Duration? {
 
   var ahead = copy cursor
   is_utc = ahead.eat("UTC") or ahead.eat("GMT") or (not is_spaced and ahead.eat("Z"))
-  numeric = read_numeric_offset(edit ahead, needs_minutes: is_spaced and not is_utc)
+  numeric = offsets.read(edit ahead, needs_minutes: is_spaced and not is_utc)
   if (numeric is none and not is_utc) or ahead.sequel().in_timestamp { return none }
   if is_spaced and ahead.sequel().in_host_name { return none }
-  if is_spaced and not is_utc and numeric is some(size) and not is_in_use(size) { return none }
-  cursor.at = ahead.at
-  numeric else 0s
-}
-
-// Tells the offsets that zones have from other numbers, such as a message's "-1234".
-fn is_in_use(offset: Duration) -> Bool {
-  -12h <= offset <= 14h and offset.round_down(15m) == offset
-}
-
-// Reads "-05:00" or "-0500", and "-05" unless it needs minutes.
-fn read_numeric_offset(edit cursor: Cursor, needs_minutes: Bool) -> Duration? {
-  claim cursor.follows(old cursor)
-  claim if result is none {
-    cursor.at == old cursor.at
-  } else {
-    shapes.is_offset(cursor.since(old cursor))
+  if is_spaced and not is_utc and numeric is some(size) and not offsets.is_in_use(size) {
+    return none
   }
 
-  var ahead = copy cursor
-  is_west = ahead.rest().starts_with("-")
-  hours = try ahead.pair_after(if is_west { "-" } else { "+" })
-  written_minutes = ahead.pair_after(":") else ahead.number(2)
-  if needs_minutes and written_minutes is none { return none }
-  minutes = written_minutes else 0
-  if hours > 23 or minutes > 59 { return none }
   cursor.at = ahead.at
-  size = 1h * hours + 1m * minutes
-  if is_west { -size } else { size }
-}
-
-// Parses a text that is nothing but an offset, such as "-05:00".
-pub fn parse_offset(text: [u8]) -> Duration? {
-  var cursor = Cursor { text, at: 0 }
-  offset = try read_numeric_offset(edit cursor, needs_minutes: true)
-  if cursor.rest().is_empty() { offset } else { none }
+  numeric else 0s
 }
 
 // Says whether there's such a date and time. With no year, February 29 may exist.
