@@ -9,7 +9,7 @@ import ./hours { Hours, Placing, Source, Verdict }
 import ./instants { Instant }
 import ./lines { Doubt, Line, Rewrite, ZonedTime }
 import ./progress { Jitter, Readings }
-import ./stamps { Day, Stamp, Unread }
+import ./stamps { Day, Stamp }
 import ./waiting { Patience }
 import ./years { Answer, Dated, Hints, Question, Record, Years }
 
@@ -162,7 +162,7 @@ pub fn Filter.next(edit self) -> Sent? {
   }
 
   // A timestamp that ends inside a word or a number is never replaced.
-  claim if result is some(ready) and ready.line.stamp?.runs_on == true {
+  claim if result is some(ready) and ready.line.stamp?.unread == :attached {
     ready.rewrite.shown is none
   }
 
@@ -239,11 +239,14 @@ fn host_of(line: Line, stamp: Stamp, settings: Settings) -> List<u8> {
   settings.only_host else settings.clocks.host_named(stamps.word_after(line.text, stamp))
 }
 
-// A word such as "PM-05" is only sure to be a host's name if the table lists it.
-fn unread_ending(line: Line, stamp: Stamp, clocks: Table) -> Unread? {
-  ending = try stamps.unread_ending(line.text, stamp, clocks.abbreviations)
-  is_host = not stamp.runs_on and clocks.lists(host_key(stamps.word_after(line.text, stamp)))
-  if is_host { none } else { ending }
+// Says whether the timestamp's unread ending is one, and not its host's name. A word such as
+// "PM-05" is only sure to be a host's name if the table lists it.
+fn is_unread(line: Line, stamp: Stamp, clocks: Table) -> Bool {
+  match stamp.unread {
+    none => false
+    some(:attached) => true
+    some(:loose | :joined) => not clocks.lists(host_key(stamps.word_after(line.text, stamp)))
+  }
 }
 
 // Says that the question has the line's own date and host.
@@ -285,14 +288,14 @@ spec fn describes(placing: Placing, line: Line, answer: Answer, settings: Settin
     return match doubt {
       some(:invalid) => not stamp.can_exist()
       some(:unknown_host) => clock is none and stamp.offset is none
-      some(:unread) => unread_ending(line, stamp, settings.clocks) is not none
+      some(:unread) => is_unread(line, stamp, settings.clocks)
       none => answer.date is none and is_year_guessed
       else => false
     }
   }
 
   (some(date), some(time_of_day)) = (answer.date, stamp.clock.time_of_day()) else return false
-  if stamp.runs_on or unread_ending(line, stamp, settings.clocks) is not none { return false }
+  if stamp.unread == :attached or is_unread(line, stamp, settings.clocks) { return false }
   wall = LocalTime { date, time: time_of_day }
   match placing {
     :decided(verdict) => verdict.is_year_guessed == answer.is_guess and match stamp.offset {
@@ -320,12 +323,15 @@ fn place(line: Line, answer: Answer, settings: Settings) -> Placing {
   source = Source { host: host_of(line, stamp, settings), is_year_guessed: answer.is_guess }
   clock = settings.clocks.clock_of(source.host)
   if not stamp.can_exist() { return left_as_it_was(:invalid) }
-  unread = unread_ending(line, stamp, settings.clocks)
-  if clock is none and stamp.offset is none and unread != :joined {
-    return left_as_it_was(:unknown_host)
+  is_unknown = clock is none and stamp.offset is none
+  if is_unread(line, stamp, settings.clocks) {
+    // With no host to go by, a loose word such as "PDT" may be the name of an unlisted one.
+    return left_as_it_was(
+      if is_unknown and stamp.unread == :loose { :unknown_host } else { :unread }
+    )
   }
 
-  if unread is not none { return left_as_it_was(:unread) }
+  if is_unknown { return left_as_it_was(:unknown_host) }
 
   // This is February 29, with no leap year to put it in.
   date = answer.date else return :decided(Verdict { moment: none, is_year_guessed: true })

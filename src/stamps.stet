@@ -11,20 +11,21 @@ pub data Day { year: Int?, month: Int, day: Int }
 pub data ClockTime { hour: Int, minute: Int, second: Int }
 
 // `fraction` is where the digits after the seconds are. They're never read as a number.
-// A stamp that `runs_on` is followed by an unread ending with nothing between, as in "+0200:412".
+// `unread` is an ending that follows the stamp, and isn't a part of it.
 pub data Stamp {
   span: Span,
   fraction: Span,
   day: Day,
   clock: ClockTime,
   offset: Duration?,
-  runs_on: Bool,
+  unread: Unread?,
 }
 
 // A zone or a half of the day that follows a timestamp, and wasn't read.
 pub type Unread =
-  | loose   // as in "pm", "PDT" or "GMT+2"
-  | joined  // to other text, as in "PM.250", "UTC-INFO" or ",250PM"
+  | loose     // as in "07:00:00 pm", "07:00:00 PDT" or "07:00:00 GMT+2"
+  | joined    // to the text after it, as in "07:00:00 PM.250" or "07:00:00 UTC-INFO"
+  | attached  // so that the time ends mid-word, as in "07:00:00+0200:412" or "07:00:00,250PM"
 
 // The names of zones that the table lists, and their offsets.
 pub type Abbreviations = Map<List<u8>, Duration>
@@ -47,8 +48,8 @@ pub spec fn Stamp.fits(self, line: [u8]) -> Bool {
     and is_whole_fraction(line, @fraction)
 }
 
-// Says that the stamp's span holds a whole timestamp, and nothing else. Unless it runs on, it cuts
-// no word or number in two.
+// Says that the stamp's span holds a whole timestamp, and nothing else. Unless an unread ending is
+// attached to it, it cuts no word or number in two.
 pub spec fn Stamp.is_timestamp_in(self, line: [u8], listed: Abbreviations) -> Bool {
   opaque
 
@@ -62,7 +63,7 @@ pub spec fn Stamp.is_timestamp_in(self, line: [u8], listed: Abbreviations) -> Bo
       line[@fraction.end..@span.end],
       listed,
     )
-    and (@runs_on or shapes.may_end_at(line, @span.end))
+    and (@unread == :attached or shapes.may_end_at(line, @span.end))
 }
 
 spec fn is_digit_at(line: [u8], at: Int) -> Bool { 0 <= at < line.size and '0' <= line[at] <= '9' }
@@ -129,17 +130,25 @@ pub fn word_after(line: [u8], stamp: Stamp) -> [u8] {
 }
 
 // Finds an ending that the timestamp seems to go on with, which would make its time wrong.
-pub fn unread_ending(line: [u8], stamp: Stamp, listed: Abbreviations) -> Unread? {
-  require stamp.span.end <= line.size
-  claim if stamp.runs_on { result == :joined }
-
-  if stamp.runs_on { return :joined }
-  var cursor = Cursor { text: line, at: stamp.span.end }
-  ends_with_name = line[..stamp.span.end] is [.., 'A'..='Z', 'A'..='Z']
-  if stamp.offset is not none and not ends_with_name { return none }
+fn unread_after(take cursor: Cursor, hour: Int, has_zone: Bool, listed: Abbreviations) -> Unread? {
+  // A zone's name may be only the start of the zone, as in "UTC +2". A number or a "Z" is all of
+  // it, so "+0200 +2 points" goes on with its message.
+  if has_zone and not is_after_zone_name(cursor) { return none }
   cursor.skip_blanks()
-  if stamp.offset is none { return unread_ending_at(cursor, stamp.clock.hour, listed) }
+  if not has_zone { return unread_ending_at(cursor, hour, listed) }
   if offsets.starts_with_signed_digit(cursor.rest()) { :loose } else { none }
+}
+
+// "UTC", "GMT" and each abbreviation have two capitals or more, and no other zone ends with two.
+fn is_after_zone_name(cursor: Cursor) -> Bool {
+  cursor.text[..cursor.at] is [.., 'A'..='Z', 'A'..='Z']
+}
+
+// Says whether the word or number that a timestamp runs on into is an ending.
+fn is_attached_ending(cursor: Cursor, fraction: Span, hour: Int, listed: Abbreviations) -> Bool {
+  // A comma's digits were only taken for a fraction because an ending follows them.
+  is_after_comma_digits = cursor.at == fraction.end and cursor.text[fraction.start - 1] == ','
+  is_after_comma_digits or is_at_joined_ending(cursor, hour, listed, is_spaced: false)
 }
 
 fn unread_ending_at(take cursor: Cursor, hour: Int, listed: Abbreviations) -> Unread? {
@@ -229,20 +238,23 @@ fn read_stamp(line: [u8], start: Size, listed: Abbreviations) -> Stamp? {
   cursor.at = fraction.end
   clock = read_half_of_day(edit cursor, written_clock)
   offset = read_abbreviation(edit cursor, listed) else read_offset(edit cursor)
-  runs_on = cursor.sequel().in_timestamp
-  if has_weekday and day.year is none {
-    // C's ctime and the date command put the year last.
-    if not cursor.eat(" ") { return none }
-    day.year = try cursor.number(4)
-    if cursor.sequel().in_timestamp { return none }
+  if has_weekday and day.year is none { day.year = try read_last_year(edit cursor) }
+
+  unread: Unread? = if cursor.sequel().in_timestamp {
+    if not is_attached_ending(cursor, fraction, clock.hour, listed) { return none }
+    :attached
+  } else {
+    unread_after(cursor, clock.hour, has_zone: offset is not none, listed)
   }
 
-  // Digits after a comma only got to be a fraction if what they run on into is an ending.
-  if runs_on and not (cursor.at == fraction.end and line[fraction.start - 1] == ',') {
-    if not is_at_joined_ending(cursor, clock.hour, listed, is_spaced: false) { return none }
-  }
+  Stamp { span: Span { start, end: cursor.at }, fraction, day, clock, offset, unread }
+}
 
-  Stamp { span: Span { start, end: cursor.at }, fraction, day, clock, offset, runs_on }
+// Reads " 2026", since C's ctime and the date command put the year last.
+fn read_last_year(edit cursor: Cursor) -> Int? {
+  if not cursor.eat(" ") { return none }
+  year = try cursor.number(4)
+  if cursor.sequel().in_timestamp { none } else { year }
 }
 
 // Reads a date, and the separator between it and the time.
