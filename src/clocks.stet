@@ -1,8 +1,8 @@
 // The table of zones and hosts, which says what each host's clock shows.
 import time
 import zone { LocalResult, LocalTime, Zone }
+import ./endings { Abbreviations }
 import ./offsets
-import ./stamps { Abbreviations }
 
 // The years for which the table has all of a zone's changes. Both ends are included.
 pub data Coverage { first: time.Year, last: time.Year } where first <= last

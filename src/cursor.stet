@@ -4,6 +4,8 @@ import unicode
 const digits = ascii_set("0123456789")
 const capitals = ascii_set_where(c => c is 'A'..='Z')
 
+pub data Span { start: Size, end: Size } where start <= end
+
 pub data Cursor { text: [u8], at: Size } where at <= text.size
 
 pub fn Cursor.rest(self) -> [u8] { @text[@at..] }

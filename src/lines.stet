@@ -1,7 +1,8 @@
 // A log line, and the only way to change one.
 import zone { LocalTime }
+import ./endings { Abbreviations }
 import ./shapes
-import ./stamps { Abbreviations, Stamp }
+import ./stamps { Stamp }
 
 // The text includes the line's ending, and needn't be UTF-8.
 pub type Line { pub readonly text: List<u8>, pub readonly stamp: Stamp? }

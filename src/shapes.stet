@@ -1,5 +1,6 @@
 // Says what timestamps look like, for claims. It shares nothing with the code that handles them.
 import time
+import ./cursor { Span }
 
 // In a shape, # is any digit, and ~ is a plus or a minus.
 pub spec fn has_shape(text: [u8], shape: [u8]) -> Bool {
@@ -53,6 +54,25 @@ pub spec fn is_syslog_date(text: [u8]) -> Bool {
 
 pub spec fn is_date(text: [u8]) -> Bool {
   is_numeric_date(text) or is_access_log_date(text) or is_syslog_date(text)
+}
+
+spec fn is_digit_at(line: [u8], at: Int) -> Bool { 0 <= at < line.size and '0' <= line[at] <= '9' }
+
+pub spec fn is_whole_fraction(line: [u8], fraction: Span) -> Bool {
+  Span { start, end } = fraction
+  if start == end {
+    return not (line.get(end) == '.' and is_digit_at(line, end + 1))
+  }
+
+  line.get(start - 1) is some('.' | ',')
+    and not is_digit_at(line, end)
+    and every at in start..end { is_digit_at(line, at) }
+}
+
+// Says that this is all of the fraction of seconds that end at `at`, which may have none.
+pub spec fn is_fraction_after(line: [u8], at: Int, fraction: Span) -> Bool {
+  is_whole_fraction(line, fraction)
+    and fraction.start == if fraction.start == fraction.end { at } else { at + 1 }
 }
 
 pub spec fn is_offset(text: [u8]) -> Bool {
