@@ -4,7 +4,8 @@ import time
 import unicode
 import zone
 import ./clocks { Table }
-import ./filter { Filter, Settings }
+import ./filter { Filter }
+import ./settings { Settings }
 import ./waiting { Patience }
 import ./years { Hints }
 

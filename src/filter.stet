@@ -2,26 +2,12 @@
 part proofs/filter
 
 import time { Date }
-import zone { LocalTime, Zone }
-import ./clocks { Table, host_key }
-import ./dating { YearlessDate }
-import ./hours { Hours, Placing, Source, Verdict }
+import ./conversion { conveys, describes, is_about, is_uncovered }
+import ./hours { Hours, Placing, Verdict }
 import ./instants { Instant }
-import ./lines { Doubt, Line, Rewrite, ZonedTime }
-import ./progress { Jitter, Readings }
-import ./stamps { Day, Stamp }
-import ./waiting { Patience }
-import ./years { Answer, Dated, Hints, Question, Record, Years }
-
-pub data Settings {
-  clocks: Table,
-  output_zone: Frozen<Zone>,
-  min_digits: Size = 0,         // after the point, in a time that's converted
-  only_host: List<u8>? = none,  // as its key
-  patience: Patience,
-  jitter: Jitter,
-  hints: Hints,
-}
+import ./lines { Line, Rewrite, ZonedTime }
+import ./settings { Settings }
+import ./years { Answer, Dated, Record, Years }
 
 // A line that has gone out, and how it was changed.
 pub data Sent { line: Line, rewrite: Rewrite }
@@ -119,7 +105,7 @@ pub fn Filter.add(edit self, take text: List<u8>) {
   claim @is_closed() == (old self).is_closed()
 
   line = Line.new(text, @settings.clocks.abbreviations)
-  @years.add(year_question(line, @settings))
+  @years.add(conversion.year_question(line, @settings))
   @taken = proof_only(@taken + [line])
   @lines.push_back(line)
   @arrivals.push_back(@waited)
@@ -186,7 +172,7 @@ pub fn Filter.next(edit self) -> Sent? {
     invariant every at in 0..@lines.size { @micros_left(at) <= (old self).micros_left(at) }
 
     @answers = proof_only(@answers + [answer])
-    @hours.add(place(@lines[@hours.size()], answer, @settings))
+    @hours.add(conversion.place(@lines[@hours.size()], answer, @settings))
     @dates.push_back(answer.date)
   }
 
@@ -196,7 +182,7 @@ pub fn Filter.next(edit self) -> Sent? {
   @arrivals.pop_front()
   prove every at in 0..@lines.size { @arrivals[at] == (old @arrivals)[at + 1] }
   prove every at in 0..@lines.size { @micros_left(at) <= (old self).micros_left(at + 1) }
-  rewrite = rewrite_for(line, date, verdict, @settings)
+  rewrite = conversion.rewrite_for(line, date, verdict, @settings)
   ready = Sent { line, rewrite }
   @sent = proof_only(@sent + [ready])
   ready
@@ -233,206 +219,4 @@ pub fn Filter.close(edit self) {
 
   @years.close()
   @hours.close()
-}
-
-fn host_of(line: Line, stamp: Stamp, settings: Settings) -> List<u8> {
-  settings.only_host else settings.clocks.host_named(stamps.word_after(line.text, stamp))
-}
-
-// Says whether the timestamp's unread ending is one, and not its host's name. A word such as
-// "PM-05" is only sure to be a host's name if the table lists it.
-fn is_unread(line: Line, stamp: Stamp, clocks: Table) -> Bool {
-  match stamp.unread {
-    none => false
-    some(:attached) => true
-    some(:loose | :joined) => not clocks.lists(host_key(stamps.word_after(line.text, stamp)))
-  }
-}
-
-// Says that the question has the line's own date and host.
-spec fn is_about(question: Question, line: Line, settings: Settings) -> Bool {
-  opaque
-
-  stamp = line.stamp else return false
-  stamp.day == Day { year: question.year, month: question.date.month, day: question.date.day }
-    and question.host == host_of(line, stamp, settings)
-}
-
-// Returns none for a line that has no timestamp, or one that no year would make usable. A time that
-// can't be converted still shows how far the log has got.
-fn year_question(line: Line, settings: Settings) -> Question? {
-  claim if result is some(question) { is_about(question, line, settings) }
-
-  stamp = try line.stamp
-  host = host_of(line, stamp, settings)
-  clock = settings.clocks.clock_of(host)
-  Day { year, month, day } = stamp.day
-  if not stamp.can_exist() { return none }
-  Question {
-    host,
-    date: YearlessDate { month, day, days_ahead: (clock?.error else 0s) / 24h },
-    year,
-  }
-}
-
-// Says that a guess stays one, and that a listed host's time comes with that host and all its
-// readings. The only other time that has no doubt is an unlisted host's with an offset. A timestamp
-// that gets no time has a mark which is true of it.
-spec fn describes(placing: Placing, line: Line, answer: Answer, settings: Settings) -> Bool {
-  opaque
-
-  stamp = line.stamp else return placing is :decided(Verdict { moment: none, .. })
-  host = host_of(line, stamp, settings)
-  clock = settings.clocks.clock_of(host)
-  if placing is :decided(Verdict { moment: none, doubt, is_year_guessed }) {
-    return match doubt {
-      some(:invalid) => not stamp.can_exist()
-      some(:unknown_host) => clock is none and stamp.offset is none
-      some(:unread) => is_unread(line, stamp, settings.clocks)
-      none => answer.date is none and is_year_guessed
-      else => false
-    }
-  }
-
-  (some(date), some(time_of_day)) = (answer.date, stamp.clock.time_of_day()) else return false
-  if stamp.unread == :attached or is_unread(line, stamp, settings.clocks) { return false }
-  wall = LocalTime { date, time: time_of_day }
-  match placing {
-    :decided(verdict) => verdict.is_year_guessed == answer.is_guess and match stamp.offset {
-      some(offset) => clock is none and verdict.moment == date.at(time_of_day) - offset
-      none => verdict.doubt == :skipped
-        and clock is some(known)
-        and (date.year is 0 | 9999 or every at: Moment { not known.zone.shows(at, wall) })
-    }
-    :timed(source, Readings { first, second }) => source
-        == Source { host, is_year_guessed: answer.is_guess }
-      and clock is some(known)
-      and match stamp.offset {
-        some(offset) => first == second and first == date.at(time_of_day) - offset - known.error
-        none => date.year is 0 | 9999 or known.shows_between(wall, first, second)
-      }
-  }
-}
-
-// Works out the moments that a line's timestamp can stand for.
-fn place(line: Line, answer: Answer, settings: Settings) -> Placing {
-  claim describes(result, line, answer, settings)
-
-  undecided = Verdict { moment: none, is_year_guessed: answer.is_guess }
-  stamp = line.stamp else return :decided(undecided)
-  source = Source { host: host_of(line, stamp, settings), is_year_guessed: answer.is_guess }
-  clock = settings.clocks.clock_of(source.host)
-  if not stamp.can_exist() { return left_as_it_was(:invalid) }
-  is_unknown = clock is none and stamp.offset is none
-  if is_unread(line, stamp, settings.clocks) {
-    // With no host to go by, a loose word such as "PDT" may be the name of an unlisted one.
-    return left_as_it_was(
-      if is_unknown and stamp.unread == :loose { :unknown_host } else { :unread }
-    )
-  }
-
-  if is_unknown { return left_as_it_was(:unknown_host) }
-
-  // This is February 29, with no leap year to put it in.
-  date = answer.date else return :decided(Verdict { moment: none, is_year_guessed: true })
-  time_of_day = stamp.clock.time_of_day() else panic("the time can exist")
-  if stamp.offset is some(offset) {
-    moment = date.at(time_of_day) - offset - (clock?.error else 0s)
-    if clock is none { return :decided(Verdict { ..undecided, moment }) }
-    return :timed(source, Readings { first: moment, second: moment })
-  }
-
-  known = clock else panic("a local time is only dated if its host is known")
-  match known.true_time(LocalTime { date, time: time_of_day }) {
-    :unique(moment) => :timed(source, Readings { first: moment, second: moment })
-    :ambiguous(first, second) => :timed(source, Readings { first, second })
-    :skipped(_, by_old_offset) =>
-      :decided(Verdict { ..undecided, moment: by_old_offset, doubt: :skipped })
-  }
-}
-
-fn left_as_it_was(doubt: Doubt) -> Placing { :decided(Verdict { moment: none, doubt }) }
-
-// Says that the rewrite shows the verdict's moment with all of its marks, or else shows no time.
-spec fn conveys(rewrite: Rewrite, line: Line, verdict: Verdict, output_zone: Zone) -> Bool {
-  has_marks = rewrite.is_year_guessed == verdict.is_year_guessed and rewrite.doubt == verdict.doubt
-  moment = verdict.moment else return rewrite.shown is none and has_marks
-  may_not_exist = is_beyond_calendar(moment, output_zone) or line.stamp?.clock.second == 60
-  shown = rewrite.shown else return rewrite.doubt == :invalid and may_not_exist
-  has_marks and is_local_time(shown, moment, output_zone)
-}
-
-spec fn is_beyond_calendar(moment: Moment, rules: Zone) -> Bool {
-  not (time.min_millis <= moment.ms() + 1000 * rules.offset_at(moment).seconds <= time.max_millis)
-}
-
-spec fn is_local_time(shown: ZonedTime, moment: Moment, rules: Zone) -> Bool {
-  offset = rules.offset_at(moment).seconds
-  shown.offset_minutes == offset / 60
-    and shown.wall.date.at(shown.wall.time).ms() == moment.ms() + 1000 * offset
-}
-
-// Says that the line has a local time, and that its date is in a year which its zone doesn't cover.
-spec fn is_uncovered(line: Line, date: Date?, settings: Settings) -> Bool {
-  line.stamp is some(stamp)
-    and stamp.offset is none
-    and settings.clocks.clock_of(host_of(line, stamp, settings)) is some(clock)
-    and date is some(written)
-    and (written.year < clock.coverage.first or written.year > clock.coverage.last)
-}
-
-// `date` is the one that the host wrote, with its year.
-fn rewrite_for(line: Line, date: Date?, verdict: Verdict, settings: Settings) -> Rewrite {
-  claim conveys(result, line, verdict, settings.output_zone)
-  claim result.is_outside_table == (result.shown is not none and is_uncovered(line, date, settings))
-  claim if result.shown?.is_leap_second == true { line.stamp?.clock.second == 60 }
-  claim if result.shown is not none { result.min_digits == settings.min_digits }
-
-  Verdict { is_year_guessed, doubt, .. } = verdict
-  moment = verdict.moment else return Rewrite { shown: none, is_year_guessed, doubt }
-  invalid = Rewrite { shown: none, doubt: :invalid }
-  if is_false_leap_second(line, moment, settings) { return invalid }
-
-  // A clock's error moves a leap second to a minute that had none.
-  keeps_leap_second = leap_second_error(line, settings) == 0s
-  shown = in_zone(moment, settings.output_zone, keeps_leap_second) else return invalid
-  Rewrite {
-    shown,
-    min_digits: settings.min_digits,
-    is_year_guessed,
-    doubt,
-    is_outside_table: is_outside_table(line, date, settings),
-  }
-}
-
-fn is_outside_table(line: Line, date: Date?, settings: Settings) -> Bool {
-  (some(stamp), some(written)) = (line.stamp, date) else return false
-  if stamp.offset is not none { return false }
-  clock = settings.clocks.clock_of(host_of(line, stamp, settings)) else return false
-  not (clock.coverage.first <= written.year <= clock.coverage.last)
-}
-
-// Returns its clock's error if the line shows a 60th second.
-fn leap_second_error(line: Line, settings: Settings) -> Duration? {
-  stamp = try line.stamp
-  if not stamp.clock.is_leap_second() { return none }
-  settings.clocks.clock_of(host_of(line, stamp, settings))?.error else 0s
-}
-
-// A leap second can only follow the last second of a month in UTC, as the host's clock has it.
-fn is_false_leap_second(line: Line, moment: Moment, settings: Settings) -> Bool {
-  error = leap_second_error(line, settings) else return false
-  on_clock = moment + error
-  date = time.date(on_clock)
-  date.day != time.days_in_month(date.year, date.month)
-    or on_clock - on_clock.round_down(24h) != 24h - 1s
-}
-
-// Returns none if the year there wouldn't have four digits.
-fn in_zone(moment: Moment, rules: Zone, is_leap_second: Bool) -> ZonedTime? {
-  offset_seconds = rules.offset_at(moment).seconds
-  shifted = moment + 1s * offset_seconds
-  if not (time.min_millis <= shifted.ms() <= time.max_millis) { return none }
-  wall = LocalTime { date: time.date(shifted), time: time.time_of_day(shifted) }
-  ZonedTime { wall, is_leap_second, offset_minutes: offset_seconds / 60 }
 }

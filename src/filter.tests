@@ -1,5 +1,10 @@
 // These tests make up what really happened, write the log that the hosts would have written, and
 // see whether the filter gets the truth back.
+import zone
+import ./clocks { Table }
+import ./stamps
+import ./waiting { Patience }
+import ./years { Hints }
 
 const example_table: Str = embed "../example/clocks.txt"
 

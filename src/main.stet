@@ -6,9 +6,10 @@ import sockets
 import system
 import time
 import ./clocks { InvalidTable, Table, host_key }
-import ./filter { Filter, Settings }
+import ./filter { Filter }
 import ./merge { Source }
 import ./progress { Jitter }
+import ./settings { Settings }
 import ./stream { OutputLost }
 import ./waiting { Patience, Wait }
 import ./years { Hints }
