@@ -12,7 +12,7 @@ pub data HostClock { zone: Frozen<Zone>, coverage: Coverage, error: Duration }
 
 pub type Table {
   zones: Map<Text, Frozen<Zone>>,
-  hosts: Map<List<u8>, HostClock>,
+  hosts: Map<List<u8>, Frozen<HostClock>>,
   pub readonly abbreviations: Abbreviations,
 }
 
@@ -63,7 +63,7 @@ pub fn Table.parse(text: Str) -> Table {
   for name, entry in entries.hosts {
     rules = built.zones.get(entry.zone_name) else panic("a host's zone is checked as it's read")
     coverage = entries.zones[entry.zone_name].coverage()
-    built.hosts[name] = HostClock { zone: rules, coverage, error: entry.error }
+    built.hosts[name] = Frozen.of(HostClock { zone: rules, coverage, error: entry.error })
   }
 
   built
@@ -200,7 +200,7 @@ pub fn Table.host_named(self, word: [u8]) -> List<u8> {
 }
 
 // `name` is a key.
-pub fn Table.clock_of(self, name: [u8]) -> HostClock? {
+pub fn Table.clock_of(self, name: [u8]) -> Frozen<HostClock>? {
   if name.is_empty() { return none }
   @hosts.get(name) else @hosts.get(any_host.bytes)
 }

@@ -2,7 +2,7 @@
 // moments it can stand for, and how to rewrite it. Between those, filter.stet asks the other lines.
 import time { Date }
 import zone { LocalTime, Zone }
-import ./clocks { Table, host_key }
+import ./clocks { HostClock, Table, host_key }
 import ./dating { YearlessDate }
 import ./hours { Placing, Source, Verdict }
 import ./lines { Doubt, Line, Rewrite, ZonedTime }
@@ -10,6 +10,11 @@ import ./progress { Readings }
 import ./settings { Settings }
 import ./stamps { Day, Stamp }
 import ./years { Answer, Question }
+
+// The clock of the host that wrote a line, if the table has one.
+pub type KnownClock = Frozen<HostClock>?
+
+fn error_of(clock: KnownClock) -> Duration { clock?.error else 0s }
 
 fn host_of(line: Line, stamp: Stamp, settings: Settings) -> List<u8> {
   settings.only_host else settings.clocks.host_named(stamps.word_after(line.text, stamp))
@@ -25,30 +30,39 @@ fn is_unread(line: Line, stamp: Stamp, clocks: Table) -> Bool {
   }
 }
 
-// Says that the question has the line's own date and host.
-pub spec fn is_about(question: Question, line: Line, settings: Settings) -> Bool {
+// Says that the question has the line's own date and host, if the line has a date that can exist.
+pub spec fn is_about(question: Question?, line: Line, settings: Settings) -> Bool {
   opaque
 
-  stamp = line.stamp else return false
-  stamp.day == Day { year: question.year, month: question.date.month, day: question.date.day }
-    and question.host == host_of(line, stamp, settings)
+  stamp = line.stamp else return question is none
+  asked = question else return not stamp.can_exist()
+  stamp.can_exist()
+    and stamp.day == Day { year: asked.year, month: asked.date.month, day: asked.date.day }
+    and asked.host == host_of(line, stamp, settings)
 }
 
-// Returns none for a line that has no timestamp, or one that no year would make usable. A time that
-// can't be converted still shows how far the log has got.
-pub fn year_question(line: Line, settings: Settings) -> Question? {
-  claim if result is some(question) { is_about(question, line, settings) }
+// Says that it's the clock of the line's own host.
+pub spec fn is_clock_of(clock: KnownClock, line: Line, settings: Settings) -> Bool {
+  opaque
 
-  stamp = try line.stamp
+  if line.stamp is some(stamp) {
+    identical(clock, settings.clocks.clock_of(host_of(line, stamp, settings)))
+  }
+}
+
+// Finds who wrote a line. Returns that host's clock, and what to ask about the line's year. There's
+// no question if it has no timestamp, or one that no year would make usable. A time that can't be
+// converted still shows how far the log has got.
+pub fn identify(line: Line, settings: Settings) -> (KnownClock, Question?) {
+  claim is_clock_of(result.0, line, settings) and is_about(result.1, line, settings)
+
+  stamp = line.stamp else return (none, none)
   host = host_of(line, stamp, settings)
   clock = settings.clocks.clock_of(host)
+  if not stamp.can_exist() { return (clock, none) }
   Day { year, month, day } = stamp.day
-  if not stamp.can_exist() { return none }
-  Question {
-    host,
-    date: YearlessDate { month, day, days_ahead: (clock?.error else 0s) / 24h },
-    year,
-  }
+  date = YearlessDate { month, day, days_ahead: error_of(clock) / 24h }
+  (clock, Question { host, date, year })
 }
 
 // Says that a guess stays one, and that a listed host's time comes with that host and all its
@@ -91,14 +105,19 @@ pub spec fn describes(placing: Placing, line: Line, answer: Answer, settings: Se
 }
 
 // Works out the moments that a line's timestamp can stand for.
-pub fn place(line: Line, answer: Answer, settings: Settings) -> Placing {
+pub fn place(
+  line: Line,
+  clock: KnownClock,
+  take question: Question?,
+  answer: Answer,
+  settings: Settings,
+) -> Placing {
+  proved require is_clock_of(clock, line, settings) and is_about(question, line, settings)
   claim describes(result, line, answer, settings)
 
   undecided = Verdict { moment: none, is_year_guessed: answer.is_guess }
   stamp = line.stamp else return :decided(undecided)
-  source = Source { host: host_of(line, stamp, settings), is_year_guessed: answer.is_guess }
-  clock = settings.clocks.clock_of(source.host)
-  if not stamp.can_exist() { return left_as_it_was(:invalid) }
+  Question { host, .. } = take question else return left_as_it_was(:invalid)
   is_unknown = clock is none and stamp.offset is none
   if is_unread(line, stamp, settings.clocks) {
     // With no host to go by, a loose word such as "PDT" may be the name of an unlisted one.
@@ -112,8 +131,9 @@ pub fn place(line: Line, answer: Answer, settings: Settings) -> Placing {
   // This is February 29, with no leap year to put it in.
   date = answer.date else return :decided(Verdict { moment: none, is_year_guessed: true })
   time_of_day = stamp.clock.time_of_day() else panic("the time can exist")
+  source = Source { host, is_year_guessed: answer.is_guess }
   if stamp.offset is some(offset) {
-    moment = date.at(time_of_day) - offset - (clock?.error else 0s)
+    moment = date.at(time_of_day) - offset - error_of(clock)
     if clock is none { return :decided(Verdict { ..undecided, moment }) }
     return :timed(source, Readings { first: moment, second: moment })
   }
@@ -158,7 +178,14 @@ pub spec fn is_uncovered(line: Line, date: Date?, settings: Settings) -> Bool {
 }
 
 // `date` is the one that the host wrote, with its year.
-pub fn rewrite_for(line: Line, date: Date?, verdict: Verdict, settings: Settings) -> Rewrite {
+pub fn rewrite_for(
+  line: Line,
+  clock: KnownClock,
+  date: Date?,
+  verdict: Verdict,
+  settings: Settings,
+) -> Rewrite {
+  proved require is_clock_of(clock, line, settings)
   claim conveys(result, line, verdict, settings.output_zone)
   claim result.is_outside_table == (result.shown is not none and is_uncovered(line, date, settings))
   claim if result.shown?.is_leap_second == true { line.stamp?.clock.second == 60 }
@@ -167,41 +194,32 @@ pub fn rewrite_for(line: Line, date: Date?, verdict: Verdict, settings: Settings
   Verdict { is_year_guessed, doubt, .. } = verdict
   moment = verdict.moment else return Rewrite { shown: none, is_year_guessed, doubt }
   invalid = Rewrite { shown: none, doubt: :invalid }
-  if is_false_leap_second(line, moment, settings) { return invalid }
+  is_60th_second = line.stamp is some(stamp) and stamp.clock.is_leap_second()
+  if is_60th_second and not is_last_second_of_month(moment + error_of(clock)) { return invalid }
 
   // A clock's error moves a leap second to a minute that had none.
-  keeps_leap_second = leap_second_error(line, settings) == 0s
+  keeps_leap_second = is_60th_second and error_of(clock) == 0s
   shown = in_zone(moment, settings.output_zone, keeps_leap_second) else return invalid
   Rewrite {
     shown,
     min_digits: settings.min_digits,
     is_year_guessed,
     doubt,
-    is_outside_table: is_outside_table(line, date, settings),
+    is_outside_table: is_outside_table(line, clock, date),
   }
 }
 
-fn is_outside_table(line: Line, date: Date?, settings: Settings) -> Bool {
+fn is_outside_table(line: Line, clock: KnownClock, date: Date?) -> Bool {
   (some(stamp), some(written)) = (line.stamp, date) else return false
-  if stamp.offset is not none { return false }
-  clock = settings.clocks.clock_of(host_of(line, stamp, settings)) else return false
-  not (clock.coverage.first <= written.year <= clock.coverage.last)
-}
-
-// Returns its clock's error if the line shows a 60th second.
-fn leap_second_error(line: Line, settings: Settings) -> Duration? {
-  stamp = try line.stamp
-  if not stamp.clock.is_leap_second() { return none }
-  settings.clocks.clock_of(host_of(line, stamp, settings))?.error else 0s
+  coverage = clock?.coverage else return false
+  stamp.offset is none and not (coverage.first <= written.year <= coverage.last)
 }
 
 // A leap second can only follow the last second of a month in UTC, as the host's clock has it.
-fn is_false_leap_second(line: Line, moment: Moment, settings: Settings) -> Bool {
-  error = leap_second_error(line, settings) else return false
-  on_clock = moment + error
+fn is_last_second_of_month(on_clock: Moment) -> Bool {
   date = time.date(on_clock)
-  date.day != time.days_in_month(date.year, date.month)
-    or on_clock - on_clock.round_down(24h) != 24h - 1s
+  date.day == time.days_in_month(date.year, date.month)
+    and on_clock - on_clock.round_down(24h) == 24h - 1s
 }
 
 // Returns none if the year there wouldn't have four digits.

@@ -2,7 +2,7 @@
 part proofs/filter
 
 import time { Date }
-import ./conversion { conveys, describes, is_about, is_uncovered }
+import ./conversion { KnownClock, conveys, describes, is_about, is_clock_of, is_uncovered }
 import ./hours { Hours, Placing, Verdict }
 import ./instants { Instant }
 import ./lines { Line, Rewrite, ZonedTime }
@@ -28,26 +28,26 @@ pub fn Sent.instant(self) -> Instant? {
   Instant(second, is_leap_second, @line.text[fraction.start..fraction.end])
 }
 
+// A line that hasn't gone out yet. `date` is what `years` gave for it, once it has left there.
+data Held { line: Line, clock: KnownClock, date: Date? = none, arrival: Duration }
+
 // A line passes through `years` and then `hours`, since only its year says whether its hour was
 // repeated. So `hours` has an item for each of the oldest lines, and `years` for each of the rest.
-// `dates` has what `years` gave for the lines that are in `hours`.
 pub type Filter {
   settings: Settings,
-  lines: Deque<Line> = Deque(),
+  held: Deque<Held> = Deque(),
   years: Years,
   hours: Hours,
-  dates: Deque<Date?> = Deque(),
   // The time that has been spent waiting, and what that came to as each line arrived. Time beyond
   // what `time_left` asked for is left out, since the filter can't act until it's called.
   waited: Duration = 0s,
-  arrivals: Deque<Duration> = Deque(),
   // Every line so far, the dates that `years` has given, and the lines that have gone out.
   pub readonly taken: ProofOnly<List<Line>> = proof_only([]),
   answers: ProofOnly<List<Answer>> = proof_only([]),
   pub readonly sent: ProofOnly<List<Sent>> = proof_only([]),
 }
   // Each line has either gone out, once and in its turn, or is still held.
-  claim @taken == @sent.map(each => each.line) + @lines.into_list()
+  claim @taken == @sent.map(each => each.line) + @held.into_list().map(each => each.line)
   // No abbreviation is taken out of a line unless the table lists it.
   claim every line in @taken { line.names_only(@settings.clocks.abbreviations) }
   // Each stage has been told the truth about each line.
@@ -55,20 +55,20 @@ pub type Filter {
   claim are_honest(@answers, @years.record) and @answers.size == @years.queue.oldest
   claim are_placed(@hours.history, @taken, @answers, @settings)
   claim @hours.jitter == @settings.jitter.round_up(1s) and @hours.queue.oldest == @sent.size
-  claim @lines.size == @hours.size() + @years.queue.size()
-  claim @dates.size == @hours.size() and are_kept(@dates, @answers)
+  claim @held.size == @hours.size() + @years.queue.size()
+  claim are_kept(@held, @sent.size, @answers, @settings)
   // Both stages wait as the settings say, until the input ends.
   claim @years.queue.patience == @hours.queue.patience
   claim @years.queue.patience == @settings.patience or @is_closed()
   claim @years.queue.patience.time == @settings.patience.time
   // No line is held for longer than twice the wait.
-  claim @arrivals.size == @lines.size and every at in 0..@lines.size {
-    @waited.micros() - @arrivals[at].micros() + @micros_left(at)
+  claim every at in 0..@held.size {
+    @waited.micros() - @held[at].arrival.micros() + @micros_left(at)
       <= 2 * @settings.patience.time.micros()
   }
-  claim every at in 0..@arrivals.size {
-    0s <= @arrivals[at] <= @waited
-      and every earlier in 0..at { @arrivals[earlier] <= @arrivals[at] }
+  claim every at in 0..@held.size {
+    0s <= @held[at].arrival <= @waited
+      and every earlier in 0..at { @held[earlier].arrival <= @held[at].arrival }
   }
   claim @waited >= 0s
 
@@ -85,9 +85,9 @@ pub spec fn Filter.is_closed(self) -> Bool { @years.queue.patience.lines == 0 }
 
 // Says that the lines which are left number at most twice the lookahead, and aren't overdue.
 pub spec fn Filter.is_within_limits(self) -> Bool {
-  if @lines.size == 0 { return @time_left() is none }
+  if @held.size == 0 { return @time_left() is none }
   not @is_closed()
-    and @lines.size <= 2 * @settings.patience.lines
+    and @held.size <= 2 * @settings.patience.lines
     and @time_left() is some(left)
     and 0s < left <= @settings.patience.time
 }
@@ -105,10 +105,10 @@ pub fn Filter.add(edit self, take text: List<u8>) {
   claim @is_closed() == (old self).is_closed()
 
   line = Line.new(text, @settings.clocks.abbreviations)
-  @years.add(conversion.year_question(line, @settings))
+  (clock, question) = conversion.identify(line, @settings)
+  @years.add(question)
   @taken = proof_only(@taken + [line])
-  @lines.push_back(line)
-  @arrivals.push_back(@waited)
+  @held.push_back(Held { line, clock, arrival: @waited })
 }
 
 // Returns the oldest line and its rewrite, if it's ready to go out.
@@ -161,28 +161,26 @@ pub fn Filter.next(edit self) -> Sent? {
   claim if result is none { @is_within_limits() }
   claim @is_closed() == (old self).is_closed()
 
-  if @lines.is_empty() { return none }
-  while @years.next() is some(answer) {
+  if @held.is_empty() { return none }
+  while @years.next() is some((question, answer)) {
     invariant are_honest(@answers, @years.record) and @answers.size == @years.queue.oldest
     invariant are_placed(@hours.history, @taken, @answers, @settings)
     invariant @hours.jitter == (old @hours).jitter and @hours.queue.oldest == @sent.size
-    invariant @lines.size == @hours.size() + @years.queue.size()
-    invariant @dates.size == @hours.size() and are_kept(@dates, @answers)
+    invariant @held.size == @hours.size() + @years.queue.size()
+    invariant are_kept(@held, @sent.size, @answers, @settings)
     invariant @hours.queue.patience == @years.queue.patience
-    invariant every at in 0..@lines.size { @micros_left(at) <= (old self).micros_left(at) }
+    invariant every at in 0..@held.size { @micros_left(at) <= (old self).micros_left(at) }
 
     @answers = proof_only(@answers + [answer])
-    @hours.add(conversion.place(@lines[@hours.size()], answer, @settings))
-    @dates.push_back(answer.date)
+    edit dated = @held[@hours.size()]
+    dated.date = answer.date
+    @hours.add(conversion.place(dated.line, dated.clock, question, answer, @settings))
   }
 
   verdict = try @hours.next(has_more_time: @awaits_years())
-  line = @lines.pop_front() else panic("each verdict has a line")
-  date = @dates.pop_front() else panic("each verdict has a date")
-  @arrivals.pop_front()
-  prove every at in 0..@lines.size { @arrivals[at] == (old @arrivals)[at + 1] }
-  prove every at in 0..@lines.size { @micros_left(at) <= (old self).micros_left(at + 1) }
-  rewrite = conversion.rewrite_for(line, date, verdict, @settings)
+  Held { line, clock, date, .. } = @held.pop_front() else panic("each verdict has a line")
+  prove every at in 0..@held.size { @micros_left(at) <= (old self).micros_left(at + 1) }
+  rewrite = conversion.rewrite_for(line, clock, date, verdict, @settings)
   ready = Sent { line, rewrite }
   @sent = proof_only(@sent + [ready])
   ready
@@ -210,7 +208,7 @@ pub fn Filter.time_left(self) -> Duration? {
 fn Filter.awaits_years(self) -> Bool {
   left = @years.time_left() else return false
   wait = @settings.patience.time
-  @waited - @arrivals[0] - wait <= wait - left
+  @waited - @held[0].arrival - wait <= wait - left
 }
 
 // Says that the input has ended, so that `next` returns all the lines that are left.

@@ -169,14 +169,15 @@ pub fn Years.add(edit self, take question: Question?) {
   @queue.push(Held { question, answer, age: @age })
 }
 
-// Returns the date of the oldest line, if it's ready to go on.
-pub fn Years.next(edit self) -> Answer? {
+// Returns the oldest line's question and its answer, if it's ready to go on.
+pub fn Years.next(edit self) -> (Question?, Answer)? {
   // A guess never passes for a sure year.
-  claim if result is some(answer) {
-    answer.is_honest(@record.asked[old @queue.oldest], @record.sure)
+  claim if result is some((question, answer)) {
+    question == @record.asked[old @queue.oldest] and answer.is_honest(question, @record.sure)
   }
 
-  @queue.pop(oldest => oldest.answer.is_guess)?.answer
+  Held { question, answer, .. } = try @queue.pop(oldest => oldest.answer.is_guess)
+  (question, answer)
 }
 
 pub fn Years.pass_time(edit self, elapsed: Duration) { @queue.pass_time(elapsed) }

@@ -12,7 +12,7 @@ fn years_of(lines: [Str], first_year: Int? = none) -> Text {
 
   years.close()
   var words = List<Text>()
-  while years.next() is some(answer) {
+  while years.next() is some((_, answer)) {
     words.push("{answer.date?.year else 0}{if answer.is_guess { "?" } else { "" }}")
   }
 

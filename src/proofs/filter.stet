@@ -4,9 +4,7 @@ part of filter
 spec fn are_asked(record: Record, taken: [Line], settings: Settings) -> Bool {
   record.first_year == settings.hints.first_year
     and record.asked.size == taken.size
-    and every number, asked in record.asked {
-      if asked is some(question) { is_about(question, taken[number], settings) }
-    }
+    and every number, asked in record.asked { is_about(asked, taken[number], settings) }
 }
 
 spec fn are_honest(answers: [Answer], record: Record) -> Bool {
@@ -14,10 +12,13 @@ spec fn are_honest(answers: [Answer], record: Record) -> Bool {
     and every number, answer in answers { answer.is_honest(record.asked[number], record.sure) }
 }
 
-// Says that these are the dates of the latest answers.
-spec fn are_kept(dates: Deque<Date?>, answers: [Answer]) -> Bool {
-  dates.size <= answers.size
-    and every at in 0..dates.size { dates[at] == answers[answers.size - dates.size + at].date }
+// Says that each held line has its host's clock, and its answer's date if it has one yet. `first`
+// is the number of the oldest.
+spec fn are_kept(held: Deque<Held>, first: Int, answers: [Answer], settings: Settings) -> Bool {
+  every at, each in held {
+    is_clock_of(each.clock, each.line, settings)
+      and if answers.get(first + at) is some(answer) { each.date == answer.date }
+  }
 }
 
 spec fn are_placed(
