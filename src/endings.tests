@@ -5,8 +5,7 @@ import unicode
 import zone
 import ./clocks { Table }
 import ./filter { Filter }
-import ./settings { Settings }
-import ./waiting { Patience }
+import ./settings { Patience, Settings }
 import ./years { Hints }
 
 const example_table: Str = embed "../example/clocks.txt"

@@ -11,7 +11,7 @@ pub type Feeder {
 }
   claim @fed == joined(@filter.taken) + @partial and not @partial.has('\n')
   claim if @is_closed {
-    are_lines(@filter.taken) and @partial.size == 0 and @filter.is_closed()
+    are_lines(@filter.taken) and @partial.size == 0 and @filter.is_closed
   } else {
     are_ended(@filter.taken)
   }

@@ -28,18 +28,27 @@ pub fn Sent.instant(self) -> Instant? {
   Instant(second, is_leap_second, @line.text[fraction.start..fraction.end])
 }
 
-// A line that hasn't gone out yet. `date` is what `years` gave for it, once it has left there.
-data Held { line: Line, clock: KnownClock, date: Date? = none, arrival: Duration }
+// A line that hasn't gone out yet.
+data Held {
+  line: Line,
+  clock: KnownClock,
+  date: Date? = none,  // as `years` gave it, once the line has left there
+  arrival: Duration,   // what `waited` was when it came
+  deadline: Duration,  // what `now` will be when its wait in its present stage is over
+}
 
 // A line passes through `years` and then `hours`, since only its year says whether its hour was
 // repeated. So `hours` has an item for each of the oldest lines, and `years` for each of the rest.
+// The stages only weigh evidence. How long a line waits in each is decided here.
 pub type Filter {
   settings: Settings,
   held: Deque<Held> = Deque(),
   years: Years,
   hours: Hours,
-  // The time that has been spent waiting, and what that came to as each line arrived. Time beyond
-  // what `time_left` asked for is left out, since the filter can't act until it's called.
+  pub readonly is_closed: Bool = false,
+  // `now` is all the time that has been spent waiting for input. `waited` leaves out any by which a
+  // wait overran `time_left`, since the filter couldn't act then, and so wasn't holding lines up.
+  now: Duration = 0s,
   waited: Duration = 0s,
   // Every line so far, the dates that `years` has given, and the lines that have gone out.
   pub readonly taken: ProofOnly<List<Line>> = proof_only([]),
@@ -55,46 +64,36 @@ pub type Filter {
   claim are_honest(@answers, @years.record) and @answers.size == @years.queue.oldest
   claim are_placed(@hours.history, @taken, @answers, @settings)
   claim @hours.jitter == @settings.jitter.round_up(1s) and @hours.queue.oldest == @sent.size
-  claim @held.size == @hours.size() + @years.queue.size()
+  claim @held.size == @hours.size() + @years.size()
   claim are_kept(@held, @sent.size, @answers, @settings)
-  // Both stages wait as the settings say, until the input ends.
-  claim @years.queue.patience == @hours.queue.patience
-  claim @years.queue.patience == @settings.patience or @is_closed()
-  claim @years.queue.patience.time == @settings.patience.time
   // No line is held for longer than twice the wait.
   claim every at in 0..@held.size {
     @waited.micros() - @held[at].arrival.micros() + @micros_left(at)
       <= 2 * @settings.patience.time.micros()
   }
-  claim every at in 0..@held.size {
-    0s <= @held[at].arrival <= @waited
-      and every earlier in 0..at { @held[earlier].arrival <= @held[at].arrival }
-  }
-  claim @waited >= 0s
+  claim are_timed(@held, @hours.size(), @now, @waited, @settings.patience.time)
 
 // How many more microseconds the line at a position may be held by its deadlines.
 spec fn Filter.micros_left(self, at: Int) -> Int {
   claim result >= 0
 
-  if at < @hours.size() { return @hours.queue.micros_left(at) }
-  @years.queue.micros_left(at - @hours.size()) + @settings.patience.time.micros()
+  each = @held.get(at) else return 0
+  next_stage = if at < @hours.size() { 0 } else { @settings.patience.time.micros() }
+  max(each.deadline.micros() - @now.micros(), 0) + next_stage
 }
-
-// Says that no line may wait. With no lookahead, that's so from the start.
-pub spec fn Filter.is_closed(self) -> Bool { @years.queue.patience.lines == 0 }
 
 // Says that the lines which are left number at most twice the lookahead, and aren't overdue.
 pub spec fn Filter.is_within_limits(self) -> Bool {
   if @held.size == 0 { return @time_left() is none }
-  not @is_closed()
+  not @is_closed
     and @held.size <= 2 * @settings.patience.lines
     and @time_left() is some(left)
     and 0s < left <= @settings.patience.time
 }
 
 pub fn Filter.new(take settings: Settings) -> Filter {
-  years = Years.new(settings.patience, settings.hints)
-  hours = Hours.new(settings.patience, settings.jitter)
+  years = Years.new(settings.hints)
+  hours = Hours.new(settings.jitter)
   Filter { settings, years, hours }
 }
 
@@ -102,13 +101,13 @@ pub fn Filter.add(edit self, take text: List<u8>) {
   // The line goes behind those that are waiting.
   claim @taken.size == old @taken.size + 1 and @taken == old @taken + [@taken[old @taken.size]]
   claim @taken[old @taken.size].text == old text and @sent == old @sent
-  claim @is_closed() == (old self).is_closed()
+  claim @is_closed == old @is_closed
 
   line = Line.new(text, @settings.clocks.abbreviations)
   (clock, question) = conversion.identify(line, @settings)
   @years.add(question)
   @taken = proof_only(@taken + [line])
-  @held.push_back(Held { line, clock, arrival: @waited })
+  @held.push_back(Held { line, clock, arrival: @waited, deadline: @now + @settings.patience.time })
 }
 
 // Returns the oldest line and its rewrite, if it's ready to go out.
@@ -159,62 +158,91 @@ pub fn Filter.next(edit self) -> Sent? {
 
   // It only says that no line is ready if none has to go out yet.
   claim if result is none { @is_within_limits() }
-  claim @is_closed() == (old self).is_closed()
+  claim @is_closed == old @is_closed
 
   if @held.is_empty() { return none }
-  while @years.next() is some((question, answer)) {
-    invariant are_honest(@answers, @years.record) and @answers.size == @years.queue.oldest
-    invariant are_placed(@hours.history, @taken, @answers, @settings)
-    invariant @hours.jitter == (old @hours).jitter and @hours.queue.oldest == @sent.size
-    invariant @held.size == @hours.size() + @years.queue.size()
-    invariant are_kept(@held, @sent.size, @answers, @settings)
-    invariant @hours.queue.patience == @years.queue.patience
-    invariant every at in 0..@held.size { @micros_left(at) <= (old self).micros_left(at) }
+  while @years.size() > 0 and not @waits_for_year() { @move_to_hours() }
+  if @hours.size() == 0 or @waits_for_hour() { return none }
 
-    @answers = proof_only(@answers + [answer])
-    edit dated = @held[@hours.size()]
-    dated.date = answer.date
-    @hours.add(conversion.place(dated.line, dated.clock, question, answer, @settings))
-  }
-
-  verdict = try @hours.next(has_more_time: @awaits_years())
+  spec before = self
+  verdict = @hours.pop()
   Held { line, clock, date, .. } = @held.pop_front() else panic("each verdict has a line")
-  prove every at in 0..@held.size { @micros_left(at) <= (old self).micros_left(at + 1) }
+  prove every at in 0..@held.size { @held[at].arrival == before.held[at + 1].arrival }
+  prove every at in 0..@held.size { @micros_left(at) == before.micros_left(at + 1) }
   rewrite = conversion.rewrite_for(line, clock, date, verdict, @settings)
   ready = Sent { line, rewrite }
   @sent = proof_only(@sent + [ready])
   ready
 }
 
+// Moves the oldest line in `years` on to `hours`, where its second wait begins.
+fn Filter.move_to_hours(edit self) {
+  claim @taken == old @taken and @sent == old @sent and @is_closed == old @is_closed
+
+  (question, answer) = @years.pop()
+  @answers = proof_only(@answers + [answer])
+  edit moved = @held[@hours.size()]
+  moved.date = answer.date
+  moved.deadline = @now + @settings.patience.time
+  @hours.add(conversion.place(moved.line, moved.clock, question, answer, @settings))
+}
+
+// Says whether the oldest line in `years` is a guess that may wait longer.
+fn Filter.waits_for_year(self) -> Bool {
+  @years.is_oldest_open()
+    and @may_hold(@years.size())
+    and @time_left_for_year() is some(left)
+    and left > 0s
+}
+
+// Says whether the oldest line in `hours` is ambiguous and may wait longer.
+fn Filter.waits_for_hour(self) -> Bool {
+  @hours.is_oldest_open()
+    and @may_hold(@hours.size())
+    and (@awaits_years() or (@time_left_for_hour() is some(left) and left > 0s))
+}
+
+// Says whether a stage may keep this many lines while more input comes.
+fn Filter.may_hold(self, count: Size) -> Bool {
+  not @is_closed and count <= @settings.patience.lines
+}
+
+// Says whether the next line to leave `years` will do so before the oldest line has been held for
+// twice the wait, which is so if it came within the wait of that line. It may be evidence, so the
+// oldest line waits for it, even beyond its own deadline.
+fn Filter.awaits_years(self) -> Bool {
+  left = @time_left_for_year() else return false
+  held_for = @waited - @held[0].arrival
+  held_for.micros() + left.micros() <= 2 * @settings.patience.time.micros()
+}
+
+// These go by each stage's oldest line, and return none if the stage is empty.
+fn Filter.time_left_for_year(self) -> Duration? { (try @held.get(@hours.size())).deadline - @now }
+
+fn Filter.time_left_for_hour(self) -> Duration? {
+  if @hours.size() == 0 { none } else { @held[0].deadline - @now }
+}
+
+// Returns how soon `next` should be tried again if no line comes, or none if no line is waiting.
+pub fn Filter.time_left(self) -> Duration? {
+  if @awaits_years() { return @time_left_for_year() }
+  [@time_left_for_year(), @time_left_for_hour()].filter_map(left => left).min()
+}
+
 // Counts time against the lines that are waiting.
 pub fn Filter.pass_time(edit self, elapsed: Duration) {
+  require elapsed >= 0s
   claim if (old self).time_left() is some(left) and left > 0s {
     @waited == old @waited + min(elapsed, left)
   }
 
   @waited += min(elapsed, max(@time_left() else 0s, 0s))
-  @years.pass_time(elapsed)
-  @hours.pass_time(elapsed)
-}
-
-// Returns how soon `next` should be tried again if no line comes, or none if no line is waiting.
-pub fn Filter.time_left(self) -> Duration? {
-  if @awaits_years() { return @years.time_left() }
-  [@years.time_left(), @hours.time_left()].filter_map(left => left).min()
-}
-
-// Says whether the next line to leave `years` came within the wait of the oldest line, which is
-// just when it will leave within twice that. It may be evidence, so `hours` has to wait for it.
-fn Filter.awaits_years(self) -> Bool {
-  left = @years.time_left() else return false
-  wait = @settings.patience.time
-  @waited - @held[0].arrival - wait <= wait - left
+  @now += elapsed
 }
 
 // Says that the input has ended, so that `next` returns all the lines that are left.
 pub fn Filter.close(edit self) {
-  claim @is_closed()
+  claim @is_closed
 
-  @years.close()
-  @hours.close()
+  @is_closed = true
 }

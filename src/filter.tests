@@ -2,8 +2,8 @@
 // see whether the filter gets the truth back.
 import zone
 import ./clocks { Table }
+import ./settings { Patience }
 import ./stamps
-import ./waiting { Patience }
 import ./years { Hints }
 
 const example_table: Str = embed "../example/clocks.txt"
@@ -294,4 +294,14 @@ test "a line waits beyond its time only for lines that came within it" {
 
   pipe.wait(1m)
   expect pipe.output[0].0 == held
+}
+
+test "a wait that ends late, as when the tool was stopped, doesn't cost a line its evidence" {
+  var pipe = Pipe { filter: example_filter("UTC", 100, none) }
+  pipe.filter.add(Piped.first_hour.text.bytes)
+  pipe.wait(0s)
+  pipe.filter.pass_time(1m)
+  for line in [Piped.guessed, Piped.second_hour] { pipe.filter.add(line.text.bytes) }
+  pipe.wait(1m)
+  expect pipe.output[0] == (2s, copy "2026-11-01T05:50:00Z web1".bytes)
 }

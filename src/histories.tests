@@ -5,8 +5,7 @@ import time
 import zone
 import ./clocks { Table }
 import ./filter { Filter }
-import ./settings { Settings }
-import ./waiting { Patience }
+import ./settings { Patience, Settings }
 import ./years { Hints }
 
 fn moment(text: Str) -> Moment { time.parse(text) else panic("a test's time is valid") }

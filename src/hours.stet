@@ -3,7 +3,7 @@ part proofs/hours
 
 import ./lines { Doubt }
 import ./progress { Finding, Jitter, Progress, Readings }
-import ./waiting { Patience, Queue }
+import ./queue { Queue }
 
 // What a line goes out with. If there's no moment, its timestamp stays as it was.
 pub data Verdict { moment: Moment?, doubt: Doubt? = none, is_year_guessed: Bool = false }
@@ -90,13 +90,13 @@ spec fn is_settled(
 
 // Times are compared without their fractions, which can put them up to a second further apart. So
 // the jitter is rounded up.
-pub fn Hours.new(patience: Patience, jitter: Jitter) -> Hours {
-  Hours { jitter: jitter.round_up(1s), queue: Queue.new(patience) }
+pub fn Hours.new(jitter: Jitter) -> Hours {
+  Hours { jitter: jitter.round_up(1s), queue: Queue.new() }
 }
 
 pub fn Hours.add(edit self, take placing: Placing) {
   claim @history == old @history + [old placing] and @jitter == old @jitter
-  claim @queue.continues(old @queue, gone: 0, added: 1)
+  claim @queue.continues(old @queue, added: 1)
 
   proof nothing_is_undone(self, placing)
   spec before = @history
@@ -131,7 +131,7 @@ pub fn Hours.add(edit self, take placing: Placing) {
   spec pushed = @queue
   for finding in findings {
     invariant are_fair(@queue, @history, @jitter)
-    invariant @queue.continues(pushed, gone: 0, added: 0)
+    invariant @queue.continues(pushed, added: 0)
 
     edit held = @queue.get(finding.line) else panic("a line is only open while it's held")
     held.open_in = none
@@ -141,12 +141,16 @@ pub fn Hours.add(edit self, take placing: Placing) {
   }
 }
 
-// Returns the verdict on the oldest line, if it's ready to go out. If it `has_more_time`, only the
-// number of lines behind it can end its wait.
-pub fn Hours.next(edit self, has_more_time: Bool) -> Verdict? {
-  claim if result is some(verdict) { is_fair(verdict, old @queue.oldest, @history, @jitter) }
+// Says whether a line that's still to come could settle the oldest.
+pub fn Hours.is_oldest_open(self) -> Bool {
+  @queue.items.first() is some(oldest) and oldest.open_in is not none
+}
 
-  held = try @queue.pop(oldest => oldest.open_in is not none, has_more_time)
+// Removes the oldest line, and returns the verdict on it as that stands.
+pub fn Hours.pop(edit self) -> Verdict {
+  claim is_fair(result, old @queue.oldest, @history, @jitter)
+
+  held = @queue.pop()
   if held.open_in is some(source) {
     edit known = @sources.get(source) else panic("an open line's source is tracked")
     known.give_up_oldest()
@@ -156,9 +160,3 @@ pub fn Hours.next(edit self, has_more_time: Bool) -> Verdict? {
 }
 
 pub fn Hours.size(self) -> Size { @queue.size() }
-
-pub fn Hours.pass_time(edit self, elapsed: Duration) { @queue.pass_time(elapsed) }
-
-pub fn Hours.time_left(self) -> Duration? { @queue.time_left() }
-
-pub fn Hours.close(edit self) { @queue.close() }

@@ -9,9 +9,8 @@ import ./clocks { InvalidTable, Table, host_key }
 import ./filter { Filter }
 import ./merge { Source }
 import ./progress { Jitter }
-import ./settings { Settings }
+import ./settings { Patience, Settings, Wait }
 import ./stream { OutputLost }
-import ./waiting { Patience, Wait }
 import ./years { Hints }
 
 // Rewrites the timestamps of a log into one zone and format.

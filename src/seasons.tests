@@ -4,8 +4,7 @@ import time
 import zone
 import ./clocks { Table }
 import ./filter { Filter }
-import ./settings { Settings }
-import ./waiting { Patience }
+import ./settings { Patience, Settings }
 import ./years { Hints }
 
 // The clocks change on April 1 and October 1, at noon in UTC.

@@ -2,8 +2,12 @@
 import zone { Zone }
 import ./clocks { Table }
 import ./progress { Jitter }
-import ./waiting { Patience }
 import ./years { Hints }
+
+pub type Wait = Duration where it > 0s, "must be more than 0s"
+
+// A doubtful line waits until this many more have come, or for this long, whichever is first.
+pub data Patience { lines: Size, time: Wait }
 
 pub data Settings {
   clocks: Table,

@@ -3,7 +3,7 @@ part proofs/years
 
 import time { Date }
 import ./dating { Evidence, YearlessDate, max_silent_days }
-import ./waiting { Patience, Queue }
+import ./queue { Queue }
 
 const first_day_of_1971 = 365
 
@@ -108,20 +108,20 @@ pub type Years {
   claim if sure_day(@latest) is some(day) { has_day(@record, day) }
   claim are_sighted(@latest_by_host, @record) and is_high_enough(@floor, @record)
 
-pub fn Years.new(patience: Patience, hints: Hints) -> Years {
+pub fn Years.new(hints: Hints) -> Years {
   spec record = Record { first_year: hints.first_year, asked: [], sure: [] }
-  Years { hints, queue: Queue.new(patience), record: proof_only(record) }
+  Years { hints, queue: Queue.new(), record: proof_only(record) }
 }
 
 // Adds a line. One with no question neither needs nor gives evidence.
 pub fn Years.add(edit self, take question: Question?) {
-  claim @queue.continues(old @queue, gone: 0, added: 1)
+  claim @queue.continues(old @queue, added: 1)
   claim @record.asked == old @record.asked + [old question] and @record.extends(old @record)
 
   // A line that predates the log settles no line, and leaves nothing for a later one to go by.
   claim if old question is some(asked) and asked.predates(@hints.first_year) {
     identical(self, Years { ..old self, queue: @queue, record: @record })
-      and every at, entry in old @queue.entries { @queue.entries[at] == entry }
+      and every at, held in old @queue.items { @queue.items[at] == held }
   }
 
   answer = question.map(asked => @answer(asked)) else Answer { date: none }
@@ -169,22 +169,21 @@ pub fn Years.add(edit self, take question: Question?) {
   @queue.push(Held { question, answer, age: @age })
 }
 
-// Returns the oldest line's question and its answer, if it's ready to go on.
-pub fn Years.next(edit self) -> (Question?, Answer)? {
-  // A guess never passes for a sure year.
-  claim if result is some((question, answer)) {
-    question == @record.asked[old @queue.oldest] and answer.is_honest(question, @record.sure)
-  }
+// Says whether a line that's still to come could settle the oldest.
+pub fn Years.is_oldest_open(self) -> Bool {
+  @queue.items.first() is some(oldest) and oldest.answer.is_guess
+}
 
-  Held { question, answer, .. } = try @queue.pop(oldest => oldest.answer.is_guess)
+// Removes the oldest line, and returns its question and its answer as that stands.
+pub fn Years.pop(edit self) -> (Question?, Answer) {
+  // A guess never passes for a sure year.
+  claim result.0 == @record.asked[old @queue.oldest] and result.1.is_honest(result.0, @record.sure)
+
+  Held { question, answer, .. } = @queue.pop()
   (question, answer)
 }
 
-pub fn Years.pass_time(edit self, elapsed: Duration) { @queue.pass_time(elapsed) }
-
-pub fn Years.time_left(self) -> Duration? { @queue.time_left() }
-
-pub fn Years.close(edit self) { @queue.close() }
+pub fn Years.size(self) -> Size { @queue.size() }
 
 // Dates a line from those before it.
 fn Years.answer(self, asked: Question) -> Answer {
@@ -257,7 +256,7 @@ fn settle_earlier(
   proved require first_year == record.first_year and is_high_enough(floor, record)
   claim agree(queue, latest_by_host, record) and is_high_enough(floor, record)
   claim record.asked == old record.asked and record.extends(old record)
-  claim queue.continues(old queue, gone: 0, added: 0)
+  claim queue.continues(old queue, added: 0)
 
   if queue.size() == 0 { return }
   var neighbor: Int? = sure.true_day, next_by_host = Map<List<u8>, Sighting?>()

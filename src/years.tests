@@ -2,7 +2,7 @@
 // after each guess.
 fn years_of(lines: [Str], first_year: Int? = none) -> Text {
   today = Date.of(2031, 6, 1) else panic("a test's date is valid")
-  var years = Years.new(Patience { lines: 100, time: 2s }, Hints { first_year, today })
+  var years = Years.new(Hints { first_year, today })
   for line in lines {
     (host, some(written)) = line.cut(' ') else panic("a test's line has a host")
     parts = written.split('-').filter_map(part => part.parse_digits(10)).reversed()
@@ -10,9 +10,9 @@ fn years_of(lines: [Str], first_year: Int? = none) -> Text {
     years.add(Question { host: host.bytes, date, year: parts.get(2) })
   }
 
-  years.close()
   var words = List<Text>()
-  while years.next() is some((_, answer)) {
+  for _ in lines {
+    (_, answer) = years.pop()
     words.push("{answer.date?.year else 0}{if answer.is_guess { "?" } else { "" }}")
   }
 

@@ -21,6 +21,27 @@ spec fn are_kept(held: Deque<Held>, first: Int, answers: [Answer], settings: Set
   }
 }
 
+// Says that the lines came in order, and that in each stage their deadlines are in order and within
+// one wait. The first `in_hours` lines are in that stage.
+spec fn are_timed(
+  held: Deque<Held>,
+  in_hours: Int,
+  now: Duration,
+  waited: Duration,
+  wait: Duration,
+) -> Bool {
+  now >= 0s and waited >= 0s and every at in 0..held.size {
+    0s <= held[at].arrival <= waited
+      and 0s <= held[at].deadline <= now + wait
+      and every earlier in 0..at {
+        held[earlier].arrival <= held[at].arrival
+          and if (earlier < in_hours) == (at < in_hours) {
+            held[earlier].deadline <= held[at].deadline
+          }
+      }
+  }
+}
+
 spec fn are_placed(
   history: [Placing],
   taken: [Line],

@@ -11,9 +11,7 @@ spec fn are_settled(findings: [Finding], history: [Placing], jitter: Jitter) -> 
 }
 
 spec fn are_fair(queue: Queue<Held>, history: [Placing], jitter: Jitter) -> Bool {
-  every at, entry in queue.entries {
-    is_fair(entry.item.verdict, queue.oldest + at, history, jitter)
-  }
+  every at, held in queue.items { is_fair(held.verdict, queue.oldest + at, history, jitter) }
 }
 
 // Says that the progress has seen only this source's lines, and concluded nothing false from them.

@@ -32,9 +32,9 @@ spec fn is_high_enough(floor: Int?, record: Record) -> Bool {
 }
 
 spec fn are_honest(queue: Queue<Held>, record: Record) -> Bool {
-  queue.oldest + queue.size() <= record.asked.size and every at, entry in queue.entries {
-    entry.item.question == record.asked[queue.oldest + at]
-      and entry.item.answer.is_honest(entry.item.question, record.sure)
+  queue.oldest + queue.size() <= record.asked.size and every at, held in queue.items {
+    held.question == record.asked[queue.oldest + at]
+      and held.answer.is_honest(held.question, record.sure)
   }
 }
 
