@@ -88,14 +88,14 @@ pub spec fn describes(placing: Placing, line: Line, answer: Answer, settings: Se
   if stamp.unread == :attached or is_unread(line, stamp, settings.clocks) { return false }
   wall = LocalTime { date, time: time_of_day }
   match placing {
-    :decided(verdict) => verdict.is_year_guessed == answer.is_guess and match stamp.offset {
+    :decided(verdict) => verdict.is_year_guessed == answer.is_guess() and match stamp.offset {
       some(offset) => clock is none and verdict.moment == date.at(time_of_day) - offset
       none => verdict.doubt == :skipped
         and clock is some(known)
         and (date.year is 0 | 9999 or every at: Moment { not known.zone.shows(at, wall) })
     }
     :timed(source, Readings { first, second }) => source
-        == Source { host, is_year_guessed: answer.is_guess }
+        == Source { host, is_year_guessed: answer.is_guess() }
       and clock is some(known)
       and match stamp.offset {
         some(offset) => first == second and first == date.at(time_of_day) - offset - known.error
@@ -115,7 +115,7 @@ pub fn place(
   proved require is_clock_of(clock, line, settings) and is_about(question, line, settings)
   claim describes(result, line, answer, settings)
 
-  undecided = Verdict { moment: none, is_year_guessed: answer.is_guess }
+  undecided = Verdict { moment: none, is_year_guessed: answer.is_guess() }
   stamp = line.stamp else return :decided(undecided)
   Question { host, .. } = take question else return left_as_it_was(:invalid)
   is_unknown = clock is none and stamp.offset is none
@@ -131,7 +131,7 @@ pub fn place(
   // This is February 29, with no leap year to put it in.
   date = answer.date else return :decided(Verdict { moment: none, is_year_guessed: true })
   time_of_day = stamp.clock.time_of_day() else panic("the time can exist")
-  source = Source { host, is_year_guessed: answer.is_guess }
+  source = Source { host, is_year_guessed: answer.is_guess() }
   if stamp.offset is some(offset) {
     moment = date.at(time_of_day) - offset - error_of(clock)
     if clock is none { return :decided(Verdict { ..undecided, moment }) }

@@ -4,27 +4,30 @@ part proofs/years
 import time { Date }
 import ./dating { Evidence, YearlessDate, max_silent_days }
 import ./queue { Queue }
+import ./start_year { StartYear }
 
 const first_day_of_1971 = 365
 
-// How far the user's year may take the log back from a later year, as when logs are joined.
-const max_days_back = 90
+// What a line's year rests on.
+pub type Basis =
+  | log         // the line itself, or other lines
+  | start_year  // only --year
+  | guess
 
 // A line's date. It's none for a line with no usable timestamp, or if no year can even be guessed.
-// `is_users` says that only the user's year makes it sure.
-pub data Answer { date: Date?, is_guess: Bool = false, is_users: Bool = false }
+pub data Answer { date: Date?, basis: Basis = :log }
+
+pub fn Answer.is_guess(self) -> Bool { @basis is :guess }
 
 // `year` is the line's own, if it has one.
 pub data Question { host: List<u8>, date: YearlessDate, year: Int? }
 
-// Such a line keeps its own date, but says nothing of when the others were written.
-fn Question.is_from_unset_clock(self, first_year: Int?) -> Bool {
+// Says whether the line's clock was never set, or has been reset. Such a line keeps its own date,
+// but says nothing of when the others were written.
+fn Question.has_false_year(self, start: StartYear) -> Bool {
   year = @year else return false
-
-  // A log may begin with a few lines from the year before the user's.
-  if first_year is some(first) and year < first - 1 { return true }
-  date = @date.in_year(year) else return false
-  @date.true_day(date) < first_day_of_1971
+  if start.rules_out(year) { return true }
+  @date.in_year(year) is some(date) and @date.true_day(date) < first_day_of_1971
 }
 
 // How many days the log had lasted by some line. Unlike that line's date, it needs no year.
@@ -87,30 +90,34 @@ pub spec fn Record.is_sound(self) -> Bool {
 
 // Says that a line's date is among the sure ones, unless it had no year and is known to be a guess.
 pub spec fn Answer.is_honest(self, question: Question?, sure: [Dated]) -> Bool {
-  asked = question else return @date is none and not @is_guess
-  if @is_guess { return asked.year is none }
+  asked = question else return @date is none and not @is_guess()
+  if @is_guess() { return asked.year is none }
   date = @date else return asked.year is not none
   sure.has(Dated { question: asked, date })
 }
 
 pub type Years {
-  hints: Hints,
+  today: Date,
+  start: StartYear,
   pub readonly queue: Queue<Held>,
   age: Age = 0,
   latest: Sighting? = none,
   latest_by_host: Map<List<u8>, Sighting> = Map(),
-  has_started: Bool = false,  // whether the start of the log, which the user's year is for, is past
-  floor: Int? = none,  // the first day that the user's year may give, once a later year is sure
   pub readonly record: ProofOnly<Record>,
 }
-  claim @record.is_sound() and @record.first_year == @hints.first_year
+  claim @record.is_sound() and @record.first_year == @start.year
   claim @record.asked.size == @queue.oldest + @queue.size() and are_honest(@queue, @record)
   claim if sure_day(@latest) is some(day) { has_day(@record, day) }
-  claim are_sighted(@latest_by_host, @record) and is_high_enough(@floor, @record)
+  claim are_sighted(@latest_by_host, @record) and is_high_enough(@start.earliest_day, @record)
 
 pub fn Years.new(hints: Hints) -> Years {
   spec record = Record { first_year: hints.first_year, asked: [], sure: [] }
-  Years { hints, queue: Queue.new(), record: proof_only(record) }
+  Years {
+    today: hints.today,
+    start: StartYear.new(hints.first_year),
+    queue: Queue.new(),
+    record: proof_only(record),
+  }
 }
 
 // Adds a line. One with no question neither needs nor gives evidence.
@@ -119,7 +126,7 @@ pub fn Years.add(edit self, take question: Question?) {
   claim @record.asked == old @record.asked + [old question] and @record.extends(old @record)
 
   // A line that predates the log settles no line, and leaves nothing for a later one to go by.
-  claim if old question is some(asked) and asked.predates(@hints.first_year) {
+  claim if old question is some(asked) and asked.predates(@start.year) {
     identical(self, Years { ..old self, queue: @queue, record: @record })
       and every at, held in old @queue.items { @queue.items[at] == held }
   }
@@ -127,43 +134,36 @@ pub fn Years.add(edit self, take question: Question?) {
   answer = question.map(asked => @answer(asked)) else Answer { date: none }
   proof asking(@record, question)
   @record = proof_only(Record { ..@record, asked: @record.asked + [question] })
-  if question is some(asked) and answer.date is some(date) and not answer.is_guess {
+  if question is some(asked) and answer.date is some(date) and not answer.is_guess() {
     note_sure(edit @record, proof_only(Dated { question: asked, date }))
   }
 
-  if question is some(asked)
-      and answer.date is some(date)
-      and not asked.is_from_unset_clock(@hints.first_year) {
+  if question is some(asked) and answer.date is some(date) and not asked.has_false_year(@start) {
     true_day = asked.date.true_day(date)
     @age += days_since(@latest, true_day)
     sighting = Sighting {
       line: @queue.next_number(),
       true_day,
-      is_guess: answer.is_guess,
+      is_guess: answer.is_guess(),
       age: @age,
     }
 
-    if not answer.is_guess {
-      // The user's year reaches no further back through the guesses that this line settles.
-      earliest = if answer.is_users { @floor } else { none }
-      raise_floor(edit @floor, date, true_day, @hints.first_year)
+    if not answer.is_guess() {
+      @start.note_sure(date, true_day)
       settle_earlier(
         edit @queue,
         edit @latest_by_host,
-        edit @floor,
+        edit @start,
         edit @record,
         asked.host,
         sighting,
-        earliest,
-        @hints.first_year,
+        answer.basis,
       )
     }
 
     @latest = sighting
     @latest_by_host[asked.host] = sighting
-    if asked.year is none or (@hints.first_year is some(first) and date.year >= first) {
-      @has_started = true
-    }
+    @start.note_line(asked.year)
   }
 
   @queue.push(Held { question, answer, age: @age })
@@ -171,7 +171,7 @@ pub fn Years.add(edit self, take question: Question?) {
 
 // Says whether a line that's still to come could settle the oldest.
 pub fn Years.is_oldest_open(self) -> Bool {
-  @queue.items.first() is some(oldest) and oldest.answer.is_guess
+  @queue.items.first() is some(oldest) and oldest.answer.is_guess()
 }
 
 // Removes the oldest line, and returns its question and its answer as that stands.
@@ -187,7 +187,7 @@ pub fn Years.size(self) -> Size { @queue.size() }
 
 // Dates a line from those before it.
 fn Years.answer(self, asked: Question) -> Answer {
-  claim if result.date is some(date) and not result.is_guess {
+  claim if result.date is some(date) and not result.is_guess() {
     Dated { question: asked, date }.is_founded(@record.sure, @record.first_year)
   }
 
@@ -199,29 +199,16 @@ fn Years.answer(self, asked: Question) -> Answer {
   guess = if (own else @latest) is some(previous) {
     asked.date.guess_after(previous.true_day)
   } else {
-    asked.date.guess_before(@hints.today.day_number())
+    asked.date.guess_before(@today.day_number())
   }
 
-  // The user's year dates the start of the log, and confirms a guess for a new host's first line.
-  if @hints.first_year is some(year) and asked.date.in_year(year) is some(date) {
-    applies = not @has_started or (own is none and guess == date)
-    if applies and not is_before(asked.date.true_day(date), @floor) {
-      return Answer { date, is_users: true }
-    }
+  new_host_guess = if own is none { guess } else { none }
+  if @start.confirm(asked.date, new_host_guess) is some(date) {
+    return Answer { date, basis: :start_year }
   }
 
-  Answer { date: guess, is_guess: true }
+  Answer { date: guess, basis: :guess }
 }
-
-// Takes account of a line whose year has become sure.
-fn raise_floor(edit floor: Int?, date: Date, true_day: Int, first_year: Int?) {
-  if first_year is some(first) and date.year > first {
-    own_floor = true_day - max_days_back
-    floor = max(floor else own_floor, own_floor)
-  }
-}
-
-fn is_before(day: Int, limit: Int?) -> Bool { limit is some(first) and day < first }
 
 // A jump that's too long to be a silence is taken for a wrong clock, and counts for nothing.
 fn days_since(previous: Sighting?, true_day: Int) -> Int {
@@ -241,27 +228,29 @@ fn sure_day(sighting: Sighting?) -> Int? {
 }
 
 // Goes back from a line whose year is sure to the previous such line, and dates the guesses between
-// them from the lines after each. So no line is visited twice. None gets a day before `earliest`.
+// them from the lines after each. So no line is visited twice.
 fn settle_earlier(
   edit queue: Queue<Held>,
   edit latest_by_host: Map<List<u8>, Sighting>,
-  edit floor: Int?,
+  edit start: StartYear,
   edit record: ProofOnly<Record>,
   host: [u8],
   sure: Sighting,
-  earliest: Int?,
-  first_year: Int?,
+  basis: Basis,
 ) {
   proved require agree(queue, latest_by_host, record) and has_own(record, host, sure.true_day)
-  proved require first_year == record.first_year and is_high_enough(floor, record)
-  claim agree(queue, latest_by_host, record) and is_high_enough(floor, record)
+  proved require start.year == record.first_year and is_high_enough(start.earliest_day, record)
+  claim agree(queue, latest_by_host, record) and is_high_enough(start.earliest_day, record)
   claim record.asked == old record.asked and record.extends(old record)
   claim queue.continues(old queue, added: 0)
 
   if queue.size() == 0 { return }
+
+  // --year reaches no further back through the guesses that a line which it confirmed settles.
+  start_then = start
   var neighbor: Int? = sure.true_day, next_by_host = Map<List<u8>, Sighting?>()
   for line in reverse queue.oldest..sure.line {
-    invariant agree(queue, latest_by_host, record) and is_high_enough(floor, record)
+    invariant agree(queue, latest_by_host, record) and is_high_enough(start.earliest_day, record)
     invariant if neighbor is some(day) { has_day(record, day) }
     invariant every name, next in next_by_host {
       if sure_day(next) is some(day) { has_own(record, name, day) }
@@ -269,19 +258,22 @@ fn settle_earlier(
 
     edit held = queue.get(line) else panic("the queue has every line from its oldest on")
     asked = held.question else continue
-    if asked.is_from_unset_clock(first_year) { continue }
-    if not held.answer.is_guess { break }
+    if asked.has_false_year(start) { continue }
+    if not held.answer.is_guess() { break }
 
     next = next_by_host.get_or_insert(asked.host, if asked.host == host { sure } else { none })
     own = sure_day(if_in_reach(next, held.age))
     found = asked.date.infer(Evidence { side: :after, own, neighbor })
     neighbor = found.map(date => asked.date.true_day(date))
-    if neighbor is some(day) and is_before(day, earliest) { neighbor = none }
+    if neighbor is some(day) and basis is :start_year and not start_then.reaches(day) {
+      neighbor = none
+    }
+
     sighting = neighbor.map(true_day => Sighting { line, true_day, is_guess: false, age: held.age })
     next_by_host[asked.host] = sighting
     (some(date), some(settled)) = (found, sighting) else continue
     note_sure(edit record, proof_only(Dated { question: asked, date }))
-    raise_floor(edit floor, date, settled.true_day, first_year)
+    start.note_sure(date, settled.true_day)
     held.answer = Answer { date }
     if edit latest_by_host.get(asked.host) is some(latest) and latest.line == line {
       latest = settled

@@ -13,7 +13,7 @@ fn years_of(lines: [Str], first_year: Int? = none) -> Text {
   var words = List<Text>()
   for _ in lines {
     (_, answer) = years.pop()
-    words.push("{answer.date?.year else 0}{if answer.is_guess { "?" } else { "" }}")
+    words.push("{answer.date?.year else 0}{if answer.is_guess() { "?" } else { "" }}")
   }
 
   words.join(" ")

@@ -23,10 +23,10 @@ spec fn are_sighted(latest_by_host: Map<List<u8>, Sighting>, record: Record) -> 
   every host, seen in latest_by_host { seen.is_guess or has_own(record, host, seen.true_day) }
 }
 
-spec fn is_high_enough(floor: Int?, record: Record) -> Bool {
+spec fn is_high_enough(earliest_day: Int?, record: Record) -> Bool {
   every dated in record.sure {
     if dated.is_after_year(record.first_year) {
-      floor is some(day) and dated.true_day() - day <= 90
+      earliest_day is some(day) and dated.true_day() - day <= 90
     }
   }
 }
