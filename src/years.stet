@@ -100,7 +100,6 @@ pub type Years {
   today: Date,
   start: StartYear,
   pub readonly queue: Queue<Held>,
-  age: Age = 0,
   latest: Sighting? = none,
   latest_by_host: Map<List<u8>, Sighting> = Map(),
   pub readonly record: ProofOnly<Record>,
@@ -132,41 +131,23 @@ pub fn Years.add(edit self, take question: Question?) {
   }
 
   answer = question.map(asked => @answer(asked)) else Answer { date: none }
+  sighting = question.map(asked => @sighting_of(asked, answer)) else none
   proof asking(@record, question)
   @record = proof_only(Record { ..@record, asked: @record.asked + [question] })
   if question is some(asked) and answer.date is some(date) and not answer.is_guess() {
     note_sure(edit @record, proof_only(Dated { question: asked, date }))
   }
 
-  if question is some(asked) and answer.date is some(date) and not asked.has_false_year(@start) {
-    true_day = asked.date.true_day(date)
-    @age += days_since(@latest, true_day)
-    sighting = Sighting {
-      line: @queue.next_number(),
-      true_day,
-      is_guess: answer.is_guess(),
-      age: @age,
-    }
-
-    if not answer.is_guess() {
-      @start.note_sure(date, true_day)
-      settle_earlier(
-        edit @queue,
-        edit @latest_by_host,
-        edit @start,
-        edit @record,
-        asked.host,
-        sighting,
-        answer.basis,
-      )
-    }
-
-    @latest = sighting
-    @latest_by_host[asked.host] = sighting
+  // Later lines are dated from this one, and so are the guesses that wait just before it.
+  if question is some(asked) and answer.date is some(date) and sighting is some(seen) {
+    @latest = seen
+    @latest_by_host[asked.host] = seen
     @start.note_line(asked.year)
+    if not seen.is_guess { @start.note_sure(date, seen.true_day) }
   }
 
-  @queue.push(Held { question, answer, age: @age })
+  @queue.push(Held { question, answer, age: age_at(@latest) })
+  if sighting is some(seen) and not seen.is_guess { @settle_earlier(seen, answer.basis) }
 }
 
 // Says whether a line that's still to come could settle the oldest.
@@ -192,7 +173,7 @@ fn Years.answer(self, asked: Question) -> Answer {
   }
 
   if asked.year is some(year) { return Answer { date: asked.date.in_year(year) } }
-  own = if_in_reach(@latest_by_host.get(asked.host), @age)
+  own = if_in_reach(@latest_by_host.get(asked.host), age_at(@latest))
   evidence = Evidence { side: :before, own: sure_day(own), neighbor: sure_day(@latest) }
   if asked.date.infer(evidence) is some(date) { return Answer { date } }
 
@@ -209,6 +190,16 @@ fn Years.answer(self, asked: Question) -> Answer {
 
   Answer { date: guess, basis: :guess }
 }
+
+// Returns what later lines can go by in the line that's being added, if anything.
+fn Years.sighting_of(self, asked: Question, answer: Answer) -> Sighting? {
+  if asked.has_false_year(@start) { return none }
+  true_day = asked.date.true_day(try answer.date)
+  age = age_at(@latest) + days_since(@latest, true_day)
+  Sighting { line: @queue.next_number(), true_day, is_guess: answer.is_guess(), age }
+}
+
+fn age_at(sighting: Sighting?) -> Age { sighting?.age else 0 }
 
 // A jump that's too long to be a silence is taken for a wrong clock, and counts for nothing.
 fn days_since(previous: Sighting?, true_day: Int) -> Int {
@@ -229,54 +220,62 @@ fn sure_day(sighting: Sighting?) -> Int? {
 
 // Goes back from a line whose year is sure to the previous such line, and dates the guesses between
 // them from the lines after each. So no line is visited twice.
-fn settle_earlier(
-  edit queue: Queue<Held>,
-  edit latest_by_host: Map<List<u8>, Sighting>,
-  edit start: StartYear,
-  edit record: ProofOnly<Record>,
-  host: [u8],
-  sure: Sighting,
-  basis: Basis,
-) {
-  proved require agree(queue, latest_by_host, record) and has_own(record, host, sure.true_day)
-  proved require start.year == record.first_year and is_high_enough(start.earliest_day, record)
-  claim agree(queue, latest_by_host, record) and is_high_enough(start.earliest_day, record)
-  claim record.asked == old record.asked and record.extends(old record)
-  claim queue.continues(old queue, added: 0)
+fn Years.settle_earlier(edit self, sure: Sighting, basis: Basis) {
+  proved require @queue.get(sure.line)?.question is some(asked)
+    and has_own(@record, asked.host, sure.true_day)
+  claim @record.asked == old @record.asked and @record.extends(old @record)
+  claim @queue.continues(old @queue, added: 0)
 
-  if queue.size() == 0 { return }
+  if sure.line == @queue.oldest { return }
 
-  // --year reaches no further back through the guesses that a line which it confirmed settles.
-  start_then = start
+  // If only --year made the line sure, it settles no guess that --year couldn't have reached then.
+  start = @start
   var neighbor: Int? = sure.true_day, next_by_host = Map<List<u8>, Sighting?>()
-  for line in reverse queue.oldest..sure.line {
-    invariant agree(queue, latest_by_host, record) and is_high_enough(start.earliest_day, record)
-    invariant if neighbor is some(day) { has_day(record, day) }
+  for line in reverse @queue.oldest..sure.line {
+    invariant @queue.get(sure.line) == (old @queue).get(sure.line)
+    invariant @record.asked == old @record.asked and @record.extends(old @record)
+    invariant @queue.continues(old @queue, added: 0)
+    invariant if neighbor is some(day) { has_day(@record, day) }
     invariant every name, next in next_by_host {
-      if sure_day(next) is some(day) { has_own(record, name, day) }
+      if sure_day(next) is some(day) { has_own(@record, name, day) }
     }
 
-    edit held = queue.get(line) else panic("the queue has every line from its oldest on")
+    held = @held(line)
     asked = held.question else continue
     if asked.has_false_year(start) { continue }
     if not held.answer.is_guess() { break }
 
-    next = next_by_host.get_or_insert(asked.host, if asked.host == host { sure } else { none })
-    own = sure_day(if_in_reach(next, held.age))
-    found = asked.date.infer(Evidence { side: :after, own, neighbor })
-    neighbor = found.map(date => asked.date.true_day(date))
-    if neighbor is some(day) and basis is :start_year and not start_then.reaches(day) {
-      neighbor = none
+    is_same_host = @held(sure.line).question is some(later) and later.host == asked.host
+    edit next = next_by_host.get_or_insert(asked.host, if is_same_host { sure } else { none })
+    evidence = Evidence { side: :after, own: sure_day(if_in_reach(next, held.age)), neighbor }
+    next = match asked.date.infer(evidence) {
+      some(date) if basis is :log or start.reaches(asked.date.true_day(date)) => @settle(line, date)
+      else => none
     }
 
-    sighting = neighbor.map(true_day => Sighting { line, true_day, is_guess: false, age: held.age })
-    next_by_host[asked.host] = sighting
-    (some(date), some(settled)) = (found, sighting) else continue
-    note_sure(edit record, proof_only(Dated { question: asked, date }))
-    start.note_sure(date, settled.true_day)
-    held.answer = Answer { date }
-    if edit latest_by_host.get(asked.host) is some(latest) and latest.line == line {
-      latest = settled
-    }
+    neighbor = sure_day(next)
   }
+}
+
+// Gives a held guess its sure date, and returns it as a line that others can be dated from.
+fn Years.settle(edit self, line: Int, date: Date) -> Sighting {
+  proved require @queue.get(line)?.question is some(question)
+    and question.year is none
+    and Dated { question, date }.is_founded(@record.sure, @record.first_year)
+
+  edit held = @queue.get(line) else panic("only a held line is settled")
+  held.answer = Answer { date }
+  asked = held.question else panic("a guess has a question")
+  settled = Sighting { line, true_day: asked.date.true_day(date), is_guess: false, age: held.age }
+  note_sure(edit @record, proof_only(Dated { question: asked, date }))
+  @start.note_sure(date, settled.true_day)
+  if edit @latest_by_host.get(asked.host) is some(latest) and latest.line == line {
+    latest = settled
+  }
+
+  settled
+}
+
+fn Years.held(self, line: Int) -> read Held {
+  @queue.get(line) else panic("the queue has every line from its oldest on")
 }

@@ -38,10 +38,6 @@ spec fn are_honest(queue: Queue<Held>, record: Record) -> Bool {
   }
 }
 
-spec fn agree(queue: Queue<Held>, latest_by_host: Map<List<u8>, Sighting>, record: Record) -> Bool {
-  record.is_sound() and are_honest(queue, record) and are_sighted(latest_by_host, record)
-}
-
 proof fn asking(record: Record, question: Question?) {
   require record.is_sound()
   claim Record { ..record, asked: record.asked + [question] }.is_sound()
