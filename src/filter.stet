@@ -7,7 +7,7 @@ import ./hours { Hours, Placing, Verdict }
 import ./instants { Instant }
 import ./lines { Line, Rewrite, ZonedTime }
 import ./settings { Settings }
-import ./years { Answer, Dated, Record, Years }
+import ./years { Answer, Dated, Ledger, Years }
 
 // A line that has gone out, and how it was changed.
 pub data Sent { line: Line, rewrite: Rewrite }
@@ -60,8 +60,8 @@ pub type Filter {
   // No abbreviation is taken out of a line unless the table lists it.
   claim every line in @taken { line.names_only(@settings.clocks.abbreviations) }
   // Each stage has been told the truth about each line.
-  claim are_asked(@years.record, @taken, @settings)
-  claim are_honest(@answers, @years.record) and @answers.size == @years.queue.oldest
+  claim are_asked(@years.ledger, @taken, @settings)
+  claim are_honest(@answers, @years.ledger) and @answers.size == @years.queue.oldest
   claim are_placed(@hours.history, @taken, @answers, @settings)
   claim @hours.jitter == @settings.jitter.round_up(1s) and @hours.queue.oldest == @sent.size
   claim @held.size == @hours.size() + @years.size()
@@ -132,9 +132,9 @@ pub fn Filter.next(edit self) -> Sent? {
     number = old @sent.size
     Rewrite { shown, is_year_guessed, .. } = @sent[number].rewrite
     if shown is not none and not is_year_guessed {
-      @years.record.asked[number] is some(question)
+      @years.ledger.asked[number] is some(question)
         and @answers[number].date is some(date)
-        and @years.record.sure.has(Dated { question, date })
+        and @years.ledger.sure.has(Dated { question, date })
     }
   }
 

@@ -7,7 +7,7 @@ import system
 import time
 import ./clocks { InvalidTable, Table, host_key }
 import ./filter { Filter }
-import ./merge { Source }
+import ./merge { InputLog }
 import ./progress { Jitter }
 import ./settings { Patience, Settings, Wait }
 import ./stream { OutputLost }
@@ -87,17 +87,17 @@ fn run_alone(arguments: [Argument], take settings: Settings) {
   stream.pump(io.reader_or_stdin(file?.path()), Filter.new(settings))
 }
 
-fn open_sources(arguments: [Argument], take settings: Settings, has_labels: Bool) -> List<Source> {
+fn open_logs(arguments: [Argument], take settings: Settings, has_labels: Bool) -> List<InputLog> {
   claim if succeeds {
-    every source in result { source.is_new() }
+    every log in result { log.is_new() }
   }
 
-  var sources = List<Source>(), host: Text? = none
+  var logs = List<InputLog>(), host: Text? = none
   for argument in arguments {
     match argument {
       :file(file) => {
         label = if has_labels { system.raw_name_bytes("{host else file.text()}\t") } else { [] }
-        sources.push(Source.new(open_log(file), Filter.new(settings), label))
+        logs.push(InputLog.new(open_reader(file), Filter.new(settings), label))
       }
       :host(name) => {
         settings.only_host = listed_host(name, settings.clocks)
@@ -107,11 +107,11 @@ fn open_sources(arguments: [Argument], take settings: Settings, has_labels: Bool
     }
   }
 
-  sources
+  logs
 }
 
 // A folder can be opened, and would only fail at its first read, once other logs' lines were out.
-fn open_log(file: cli.FileOrDash) -> io.Reader {
+fn open_reader(file: cli.FileOrDash) -> io.Reader {
   reader = io.reader_or_stdin(file.path())
   if file.path() is some(path) and io.stat(path)?.kind == :folder {
     fail io.error(path, :is_folder)
@@ -123,8 +123,8 @@ fn open_log(file: cli.FileOrDash) -> io.Reader {
 fn run(options: Options) {
   settings = read_settings(options)
   if options.merge {
-    var sources = open_sources(options.arguments, settings, options.label)
-    merge.merge(edit sources)
+    var logs = open_logs(options.arguments, settings, options.label)
+    merge.merge(edit logs)
   } else {
     run_alone(options.arguments, settings)
   }

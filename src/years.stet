@@ -45,7 +45,7 @@ pub data Hints { first_year: Int?, today: Date }
 pub data Dated { question: Question, date: Date }
 
 // Every line's question so far, and the sure lines in the order that they became so.
-pub spec data Record { first_year: Int?, asked: List<Question?>, sure: List<Dated> }
+pub spec data Ledger { first_year: Int?, asked: List<Question?>, sure: List<Dated> }
 
 spec fn Dated.true_day(self) -> Int { time.epoch_day(@date) - @question.date.days_ahead }
 
@@ -80,7 +80,7 @@ spec fn Dated.is_founded(self, earlier: [Dated], first_year: Int?) -> Bool {
 }
 
 // Says that each sure line is one of the log's, and rests only on those that were sure before it.
-pub spec fn Record.is_sound(self) -> Bool {
+pub spec fn Ledger.is_sound(self) -> Bool {
   opaque
 
   every at, dated in @sure {
@@ -102,40 +102,40 @@ pub type Years {
   pub readonly queue: Queue<Held>,
   latest: Sighting? = none,
   latest_by_host: Map<List<u8>, Sighting> = Map(),
-  pub readonly record: ProofOnly<Record>,
+  pub readonly ledger: ProofOnly<Ledger>,
 }
-  claim @record.is_sound() and @record.first_year == @start.year
-  claim @record.asked.size == @queue.oldest + @queue.size() and are_honest(@queue, @record)
-  claim if sure_day(@latest) is some(day) { has_day(@record, day) }
-  claim are_sighted(@latest_by_host, @record) and is_high_enough(@start.earliest_day, @record)
+  claim @ledger.is_sound() and @ledger.first_year == @start.year
+  claim @ledger.asked.size == @queue.oldest + @queue.size() and are_honest(@queue, @ledger)
+  claim if sure_day(@latest) is some(day) { has_day(@ledger, day) }
+  claim are_sighted(@latest_by_host, @ledger) and is_high_enough(@start.earliest_day, @ledger)
 
 pub fn Years.new(hints: Hints) -> Years {
-  spec record = Record { first_year: hints.first_year, asked: [], sure: [] }
+  spec ledger = Ledger { first_year: hints.first_year, asked: [], sure: [] }
   Years {
     today: hints.today,
     start: StartYear.new(hints.first_year),
     queue: Queue.new(),
-    record: proof_only(record),
+    ledger: proof_only(ledger),
   }
 }
 
 // Adds a line. One with no question neither needs nor gives evidence.
 pub fn Years.add(edit self, take question: Question?) {
   claim @queue.continues(old @queue, added: 1)
-  claim @record.asked == old @record.asked + [old question] and @record.extends(old @record)
+  claim @ledger.asked == old @ledger.asked + [old question] and @ledger.extends(old @ledger)
 
   // A line that predates the log settles no line, and leaves nothing for a later one to go by.
   claim if old question is some(asked) and asked.predates(@start.year) {
-    identical(self, Years { ..old self, queue: @queue, record: @record })
+    identical(self, Years { ..old self, queue: @queue, ledger: @ledger })
       and every at, held in old @queue.items { @queue.items[at] == held }
   }
 
   answer = question.map(asked => @answer(asked)) else Answer { date: none }
   sighting = question.map(asked => @sighting_of(asked, answer)) else none
-  proof asking(@record, question)
-  @record = proof_only(Record { ..@record, asked: @record.asked + [question] })
+  proof asking(@ledger, question)
+  @ledger = proof_only(Ledger { ..@ledger, asked: @ledger.asked + [question] })
   if question is some(asked) and answer.date is some(date) and not answer.is_guess() {
-    note_sure(edit @record, proof_only(Dated { question: asked, date }))
+    note_sure(edit @ledger, proof_only(Dated { question: asked, date }))
   }
 
   // Later lines are dated from this one, and so are the guesses that wait just before it.
@@ -158,7 +158,7 @@ pub fn Years.is_oldest_open(self) -> Bool {
 // Removes the oldest line, and returns its question and its answer as that stands.
 pub fn Years.pop(edit self) -> (Question?, Answer) {
   // A guess never passes for a sure year.
-  claim result.0 == @record.asked[old @queue.oldest] and result.1.is_honest(result.0, @record.sure)
+  claim result.0 == @ledger.asked[old @queue.oldest] and result.1.is_honest(result.0, @ledger.sure)
 
   Held { question, answer, .. } = @queue.pop()
   (question, answer)
@@ -169,7 +169,7 @@ pub fn Years.size(self) -> Size { @queue.size() }
 // Dates a line from those before it.
 fn Years.answer(self, asked: Question) -> Answer {
   claim if result.date is some(date) and not result.is_guess() {
-    Dated { question: asked, date }.is_founded(@record.sure, @record.first_year)
+    Dated { question: asked, date }.is_founded(@ledger.sure, @ledger.first_year)
   }
 
   if asked.year is some(year) { return Answer { date: asked.date.in_year(year) } }
@@ -222,8 +222,8 @@ fn sure_day(sighting: Sighting?) -> Int? {
 // them from the lines after each. So no line is visited twice.
 fn Years.settle_earlier(edit self, sure: Sighting, basis: Basis) {
   proved require @queue.get(sure.line)?.question is some(asked)
-    and has_own(@record, asked.host, sure.true_day)
-  claim @record.asked == old @record.asked and @record.extends(old @record)
+    and has_own(@ledger, asked.host, sure.true_day)
+  claim @ledger.asked == old @ledger.asked and @ledger.extends(old @ledger)
   claim @queue.continues(old @queue, added: 0)
 
   if sure.line == @queue.oldest { return }
@@ -233,11 +233,11 @@ fn Years.settle_earlier(edit self, sure: Sighting, basis: Basis) {
   var neighbor: Int? = sure.true_day, next_by_host = Map<List<u8>, Sighting?>()
   for line in reverse @queue.oldest..sure.line {
     invariant @queue.get(sure.line) == (old @queue).get(sure.line)
-    invariant @record.asked == old @record.asked and @record.extends(old @record)
+    invariant @ledger.asked == old @ledger.asked and @ledger.extends(old @ledger)
     invariant @queue.continues(old @queue, added: 0)
-    invariant if neighbor is some(day) { has_day(@record, day) }
+    invariant if neighbor is some(day) { has_day(@ledger, day) }
     invariant every name, next in next_by_host {
-      if sure_day(next) is some(day) { has_own(@record, name, day) }
+      if sure_day(next) is some(day) { has_own(@ledger, name, day) }
     }
 
     held = @held(line)
@@ -261,13 +261,13 @@ fn Years.settle_earlier(edit self, sure: Sighting, basis: Basis) {
 fn Years.settle(edit self, line: Int, date: Date) -> Sighting {
   proved require @queue.get(line)?.question is some(question)
     and question.year is none
-    and Dated { question, date }.is_founded(@record.sure, @record.first_year)
+    and Dated { question, date }.is_founded(@ledger.sure, @ledger.first_year)
 
   edit held = @queue.get(line) else panic("only a held line is settled")
   held.answer = Answer { date }
   asked = held.question else panic("a guess has a question")
   settled = Sighting { line, true_day: asked.date.true_day(date), is_guess: false, age: held.age }
-  note_sure(edit @record, proof_only(Dated { question: asked, date }))
+  note_sure(edit @ledger, proof_only(Dated { question: asked, date }))
   @start.note_sure(date, settled.true_day)
   if edit @latest_by_host.get(asked.host) is some(latest) and latest.line == line {
     latest = settled

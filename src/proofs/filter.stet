@@ -1,15 +1,15 @@
 // Ties what the two stages have been told to the lines that the filter took.
 part of filter
 
-spec fn are_asked(record: Record, taken: [Line], settings: Settings) -> Bool {
-  record.first_year == settings.hints.first_year
-    and record.asked.size == taken.size
-    and every number, asked in record.asked { is_about(asked, taken[number], settings) }
+spec fn are_asked(ledger: Ledger, taken: [Line], settings: Settings) -> Bool {
+  ledger.first_year == settings.hints.first_year
+    and ledger.asked.size == taken.size
+    and every number, asked in ledger.asked { is_about(asked, taken[number], settings) }
 }
 
-spec fn are_honest(answers: [Answer], record: Record) -> Bool {
-  answers.size <= record.asked.size
-    and every number, answer in answers { answer.is_honest(record.asked[number], record.sure) }
+spec fn are_honest(answers: [Answer], ledger: Ledger) -> Bool {
+  answers.size <= ledger.asked.size
+    and every number, answer in answers { answer.is_honest(ledger.asked[number], ledger.sure) }
 }
 
 // Says that each held line has its host's clock, and its answer's date if it has one yet. `first`
