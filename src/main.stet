@@ -8,9 +8,10 @@ import time
 import ./clocks { InvalidTable, Table, host_key }
 import ./filter { Filter }
 import ./merge { InputLog }
+import ./output { OutputLost }
 import ./progress { Jitter }
 import ./settings { Patience, Settings, Wait }
-import ./stream { OutputLost }
+import ./stream
 import ./years { Hints }
 
 // Rewrites the timestamps of a log into one zone and format.

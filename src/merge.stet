@@ -4,7 +4,7 @@ import system
 import ./feeder { Feeder, are_lines, joined }
 import ./filter { Filter, Sent }
 import ./printer { Printer, labeled }
-import ./stream
+import ./reading
 import ./timeline { Entry, Timeline, are_earliest_first, are_records_whole, from_file }
 
 // `label` goes in front of each of its lines, and may be empty.
@@ -68,7 +68,6 @@ spec fn are_entries_for(entries: [Entry], sent: [Sent]) -> Bool {
 pub fn merge(edit logs: List<InputLog>) {
   proved require every log in logs { log.is_new() }
   claim never uses files except [files.read]
-  claim stream.pump never called
   claim logs.size == old logs.size
   claim every file in 0..logs.size { logs[file].label == (old logs)[file].label }
 
@@ -79,7 +78,7 @@ pub fn merge(edit logs: List<InputLog>) {
   claim every file in 0..logs.size {
     every contents: List<u8> {
       if (succeeds or fails io.Error(_)) and io.holds((old logs)[file].reader.name, contents) {
-        logs[file].has_read(contents, succeeds and stream.is_interrupted never returned true)
+        logs[file].has_read(contents, succeeds and reading.is_interrupted never returned true)
       }
     }
   }
@@ -109,13 +108,13 @@ pub fn merge(edit logs: List<InputLog>) {
         if io.holds(logs[at].reader.name, contents) {
           logs[at].has_read(
             contents,
-            failed_read is none and stream.is_interrupted never returned true,
+            failed_read is none and reading.is_interrupted never returned true,
           )
         }
       }
     }
 
-    invariant printer.taken == timeline.sent and io.printed() == printer.written
+    invariant printer.taken == timeline.sent and io.printed() == printer.output.written
     invariant every at in 0..logs.size {
       are_entries_for(from_file(timeline.taken, at), logs[at].feeder.filter.sent)
     }
@@ -123,13 +122,13 @@ pub fn merge(edit logs: List<InputLog>) {
     line = logs[file].next_line(edit printer, edit failed_read)
     next = line.map(sent => Entry { file, time: sent.instant(), text: sent.rewritten() })
     if timeline.advance(next) is some(entry) { printer.print(entry) }
-    if printer.output.size >= batch_size { printer.flush() }
+    if printer.output.pending.size >= batch_size { printer.flush() }
   }
 
   printer.flush()
 
   // This names the transcript that the claim says there is.
-  prove Transcript { entries: timeline.sent }.leads(logs, printer.written)
+  prove Transcript { entries: timeline.sent }.leads(logs, printer.output.written)
   if failed_read is some(cause) { fail cause }
 }
 
@@ -140,7 +139,7 @@ fn InputLog.next_line(edit self, edit printer: Printer, edit failed_read: io.Err
   claim if succeeds and (old self).is_spent() { result is none }
   claim every contents: List<u8> {
     if succeeds and io.holds(@reader.name, contents) {
-      is_uncut = failed_read is none and stream.is_interrupted never returned true
+      is_uncut = failed_read is none and reading.is_interrupted never returned true
       (if (old self).has_read(contents, false) { @has_read(contents, false) })
         and if is_uncut and (old self).has_read(contents, true) { @has_read(contents, true) }
     }
@@ -148,7 +147,7 @@ fn InputLog.next_line(edit self, edit printer: Printer, edit failed_read: io.Err
 
   claim printer.taken == old printer.taken and printer.labels == old printer.labels
   claim if succeeds {
-    io.printed() is some(more) and printer.written == old printer.written + more
+    io.printed() is some(more) and printer.output.written == old printer.output.written + more
   }
 
   claim if succeeds {
@@ -166,13 +165,14 @@ fn InputLog.next_line(edit self, edit printer: Printer, edit failed_read: io.Err
     invariant if @feeder.is_closed { @reader.buffered().size == 0 }
     invariant every contents: List<u8> {
       if io.holds(@reader.name, contents) {
-        is_uncut = failed_read is none and stream.is_interrupted never returned true
+        is_uncut = failed_read is none and reading.is_interrupted never returned true
         (if (old self).has_read(contents, false) { @has_read(contents, false) })
           and if is_uncut and (old self).has_read(contents, true) { @has_read(contents, true) }
       }
     }
 
-    invariant io.printed() is some(more) and printer.written == old printer.written + more
+    invariant io.printed() is some(more)
+      and printer.output.written == old printer.output.written + more
 
     if @feeder.next() is some(line) { return line }
     if @feeder.is_closed { return none }
@@ -192,15 +192,15 @@ fn InputLog.read_more(edit self, edit failed_read: io.Error?) {
   claim if old failed_read is not none { failed_read is not none }
   claim every contents: List<u8> {
     if io.holds(@reader.name, contents) and (old self).has_read(contents, false) {
-      @has_read(contents, failed_read is none and stream.is_interrupted never returned true)
+      @has_read(contents, failed_read is none and reading.is_interrupted never returned true)
     }
   }
 
-  if failed_read is not none or stream.is_interrupted() { return @feeder.close() }
-  input = stream.fill(edit @reader) catch cause {
+  if failed_read is not none or reading.is_interrupted() { return @feeder.close() }
+  outcome = reading.fill(edit @reader) catch cause {
     failed_read = cause
     return
   }
 
-  if input is :ended { @feeder.close() }
+  if outcome is :ended { @feeder.close() }
 }

@@ -4,12 +4,11 @@ import system
 import tasks
 import ./feeder { Feeder, are_lines, joined }
 import ./filter { Filter, Sent }
+import ./output { Output }
+import ./reading { Outcome, fill, is_interrupted }
 
-pub data OutputLost { cause: io.Error }
-
-// `written` is all the output that has gone.
-type Pump { feeder: Feeder, output: List<u8> = [], written: ProofOnly<List<u8>> = proof_only([]) }
-  claim @written + @output == rewritten(@feeder.filter.sent)
+type Pump { feeder: Feeder, output: Output }
+  claim @output.text() == rewritten(@feeder.filter.sent)
 
 spec fn rewritten(sent: [Sent]) -> [u8] { sent.flat_map(each => each.text()) }
 
@@ -56,7 +55,7 @@ pub fn pump(take reader: io.Reader, take filter: Filter) {
     }
   }
 
-  var state = Pump { feeder: Feeder.new(filter) }
+  var state = Pump { feeder: Feeder.new(filter), output: Output.new() }
   state.read_to_end(edit reader) catch io.Error(e) {
     state.finish()
     fail e
@@ -68,11 +67,11 @@ pub fn pump(take reader: io.Reader, take filter: Filter) {
 fn Pump.read_to_end(edit self, edit reader: io.Reader) {
   proved require @is_flushed()
     and @feeder.fed.size == 0
-    and @written.size == 0
+    and @output.written.size == 0
     and not @feeder.is_closed
   proved require reader.position() == 0 and reader.end == system.no_limit
   claim if succeeds or fails io.Error(_) {
-    io.printed() == @written and not @feeder.is_closed and has_read_at_most(@feeder.fed.size)
+    io.printed() == @output.written and not @feeder.is_closed and has_read_at_most(@feeder.fed.size)
   }
 
   claim every contents: List<u8> {
@@ -83,7 +82,7 @@ fn Pump.read_to_end(edit self, edit reader: io.Reader) {
   }
 
   while not is_interrupted() {
-    invariant @is_flushed() and io.printed() == @written and not @feeder.is_closed
+    invariant @is_flushed() and io.printed() == @output.written and not @feeder.is_closed
     invariant reader.name == old reader.name and reader.end == system.no_limit
     invariant reader.position() == @feeder.fed.size and has_read_at_most(@feeder.fed.size)
     invariant every contents: List<u8> {
@@ -103,17 +102,14 @@ fn Pump.read_to_end(edit self, edit reader: io.Reader) {
   }
 }
 
-// A claim can ask about the calls of this, but not about those of std's function.
-pub fn is_interrupted() -> Bool { tasks.is_canceled() }
-
 // Says that all has been written that can be.
-spec fn Pump.is_flushed(self) -> Bool { @output.size == 0 and @feeder.filter.is_within_limits() }
-
-pub type Input = arrived | quiet | ended
+spec fn Pump.is_flushed(self) -> Bool {
+  @output.pending.size == 0 and @feeder.filter.is_within_limits()
+}
 
 // Only time that's spent waiting for a pipe counts against doubtful lines. So neither a slow disk
 // nor a slow reader of the output changes the result.
-fn Pump.wait_for_input(edit self, edit reader: io.Reader) -> Input {
+fn Pump.wait_for_input(edit self, edit reader: io.Reader) -> Outcome {
   // No line that could go out is kept waiting for more input.
   proved require @is_flushed()
   claim fill.calls.size <= 1
@@ -138,31 +134,19 @@ fn Pump.wait_for_input(edit self, edit reader: io.Reader) -> Input {
   limit = @feeder.filter.time_left() else return fill(edit reader)
   if reader.size() is not none { return fill(edit reader) }
   started = Clock.monotonic()
-  input = fill_within(limit, edit reader)
+  outcome = fill_within(limit, edit reader)
   @feeder.pass_time(Clock.monotonic() - started)
-  input
+  outcome
 }
 
-fn fill_within(limit: Duration, edit reader: io.Reader) -> Input {
+fn fill_within(limit: Duration, edit reader: io.Reader) -> Outcome {
   tasks.limit_waits(limit, () => fill(edit reader))
-}
-
-pub fn fill(edit reader: io.Reader) -> Input {
-  claim if fails or result is not :arrived { reader.buffered().size == 0 }
-
-  size = reader.fill(1) catch e {
-    // A file is :busy if it has been cut short, and a pipe if the time limit has passed.
-    if e.reason is :canceled or (e.reason is :busy and reader.size() is none) { return :quiet }
-    fail e
-  }
-
-  if size == 0 { :ended } else { :arrived }
 }
 
 fn Pump.feed(edit self, chunk: [u8]) {
   proved require not @feeder.is_closed
   claim @feeder.fed == old @feeder.fed + chunk
-    and @written == old @written
+    and @output.written == old @output.written
     and not @feeder.is_closed
 
   var rest = chunk
@@ -178,42 +162,37 @@ fn Pump.feed(edit self, chunk: [u8]) {
 fn Pump.finish(edit self) {
   proved require not @feeder.is_closed
   claim if succeeds {
-    io.printed() is some(rest) and is_filtered(old @feeder.fed, old @written + rest)
+    io.printed() is some(rest) and is_filtered(old @feeder.fed, old @output.written + rest)
   }
 
   @feeder.close()
   @flush()
 
   // This names the transcript that the claim says there is.
-  prove Transcript { sent: @feeder.filter.sent }.leads(old @feeder.fed, @written)
+  prove Transcript { sent: @feeder.filter.sent }.leads(old @feeder.fed, @output.written)
 }
 
 fn Pump.drain(edit self) {
   claim @feeder.filter.is_within_limits() and @feeder.is_closed == old @feeder.is_closed
-  claim @feeder.fed == old @feeder.fed and @written == old @written
+  claim @feeder.fed == old @feeder.fed and @output.written == old @output.written
 
   while @feeder.next() is some(line) {
     // Each line that has left the filter has either been written or is about to be.
-    invariant @written + @output == rewritten(@feeder.filter.sent)
+    invariant @output.text() == rewritten(@feeder.filter.sent)
 
-    @output.extend(line.rewritten())
+    prove rewritten(@feeder.filter.sent) == @output.text() + line.text()
+    @output.add(line.rewritten())
   }
 }
 
 // Writes the lines that are ready. A signal doesn't interrupt that.
 fn Pump.flush(edit self) {
   claim if succeeds {
-    @is_flushed() and io.printed() is some(more) and @written == old @written + more
+    @is_flushed() and io.printed() is some(more) and @output.written == old @output.written + more
   }
 
   claim @feeder.fed == old @feeder.fed and @feeder.is_closed == old @feeder.is_closed
 
   @drain()
-  if @output.is_empty() { return }
-  tasks.uncanceled(forever, () => io.write_stdout(@output)) catch cause {
-    fail OutputLost { cause }
-  }
-
-  @written = proof_only(@written + @output)
-  @output.clear()
+  @output.flush(after_signal: :whole_grace)
 }
