@@ -41,25 +41,25 @@ pub spec fn is_about(question: Question?, line: Line, settings: Settings) -> Boo
     and asked.host == host_of(line, stamp, settings)
 }
 
-// Says that it's the clock of the line's own host.
+// Says that it's the clock of the line's own host, if the line has a time that can exist.
 pub spec fn is_clock_of(clock: KnownClock, line: Line, settings: Settings) -> Bool {
   opaque
 
-  if line.stamp is some(stamp) {
+  if line.stamp is some(stamp) and stamp.can_exist() {
     identical(clock, settings.clocks.clock_of(host_of(line, stamp, settings)))
   }
 }
 
 // Finds who wrote a line. Returns that host's clock, and what to ask about the line's year. There's
-// no question if it has no timestamp, or one that no year would make usable. A time that can't be
+// neither if it has no timestamp, or one that no year would make usable. A time that can't be
 // converted still shows how far the log has got.
 pub fn identify(line: Line, settings: Settings) -> (KnownClock, Question?) {
   claim is_clock_of(result.0, line, settings) and is_about(result.1, line, settings)
 
   stamp = line.stamp else return (none, none)
+  if not stamp.can_exist() { return (none, none) }
   host = host_of(line, stamp, settings)
   clock = settings.clocks.clock_of(host)
-  if not stamp.can_exist() { return (clock, none) }
   Day { year, month, day } = stamp.day
   date = YearlessDate { month, day, days_ahead: error_of(clock) / 24h }
   (clock, Question { host, date, year })
@@ -85,6 +85,7 @@ pub spec fn describes(placing: Placing, line: Line, answer: Answer, settings: Se
   }
 
   (some(date), some(time_of_day)) = (answer.date, stamp.clock.time_of_day()) else return false
+  if not stamp.can_exist() { return false }
   if stamp.unread == :attached or is_unread(line, stamp, settings.clocks) { return false }
   wall = LocalTime { date, time: time_of_day }
   match placing {
@@ -105,7 +106,7 @@ pub spec fn describes(placing: Placing, line: Line, answer: Answer, settings: Se
 }
 
 // Works out the moments that a line's timestamp can stand for.
-pub fn place(
+pub inline fn place(
   line: Line,
   clock: KnownClock,
   take question: Question?,
@@ -186,6 +187,7 @@ pub fn rewrite_for(
   settings: Settings,
 ) -> Rewrite {
   proved require is_clock_of(clock, line, settings)
+  proved require if verdict.moment is not none and line.stamp is some(stamp) { stamp.can_exist() }
   claim conveys(result, line, verdict, settings.output_zone)
   claim result.is_outside_table == (result.shown is not none and is_uncovered(line, date, settings))
   claim if result.shown?.is_leap_second == true { line.stamp?.clock.second == 60 }

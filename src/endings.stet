@@ -207,8 +207,9 @@ fn is_at_abbreviation(take cursor: Cursor, listed: Abbreviations) -> Bool {
 }
 
 fn is_at_utc_or_offset(take cursor: Cursor) -> Bool {
-  if cursor.eat("Z") or cursor.eat_any_case(["utc", "gmt", "(utc", "(gmt"]) {
-    return not cursor.sequel().in_word
+  if cursor.rest() is ['Z' | 'U' | 'u' | 'G' | 'g' | '(', ..] {
+    has_name = cursor.eat("Z") or cursor.eat_any_case(["utc", "gmt", "(utc", "(gmt"])
+    return has_name and not cursor.sequel().in_word
   }
 
   if offsets.colon_in(cursor.rest()) == :after_one_digit { return true }

@@ -144,9 +144,10 @@ fn read_day(edit cursor: Cursor) -> Day? {
   }
 
   match cursor.rest() {
-    ['A'..='Z', ..] => read_syslog_day(edit cursor)
+    ['A'..='Z', _, _, ' ', ..] => read_syslog_day(edit cursor)
     [_, _, '/', ..] => read_access_log_day(edit cursor)
-    else => read_numeric_day(edit cursor)
+    ['0'..='9', ..] => read_numeric_day(edit cursor)
+    else => none
   }
 }
 
