@@ -2,10 +2,7 @@
 // One source for the year is then enough to date every line. They share no rule with the code.
 import time
 import zone
-import ./clocks { Table }
-import ./filter { Filter }
-import ./settings { Patience, Settings }
-import ./years { Hints }
+import ./filter_helpers { filtered, moment, settings_for }
 
 type Host = web | db | mail | unlisted
 
@@ -39,7 +36,7 @@ fn Entry.case(self, has_year: Bool) -> Case {
 }
 
 fn history(start: DayOfLeapCycle, stretches: Stretches) -> List<Entry> {
-  var now = (time.parse("2024-01-01T12:00:00Z") else panic("it's valid")) + 24h * start
+  var now = moment("2024-01-01T12:00:00Z") + 24h * start
   var entries = List<Entry>()
   for stretch in stretches {
     for _ in 0..stretch.length.days by 7 {
@@ -73,19 +70,10 @@ fn with_boots(take cases: List<Case>, boots: [Boot]) -> List<Case> {
 }
 
 fn expect_dated(cases: [Case], first_year: Int?) {
-  clocks = Table.parse("host web UTC\nhost db UTC\nhost mail UTC\n")
-  var filter = Filter.new(Settings {
-    clocks,
-    output_zone: clocks.zone_named("UTC") else panic("every table has UTC"),
-    patience: Patience { lines: cases.size, time: 2s },
-    jitter: 5m,
-    hints: Hints { first_year, today: time.Date.of(2050, 6, 1) else panic("it's valid") },
-  })
-
-  for case in cases { filter.add(case.written.bytes) }
-  filter.close()
-  for case in cases {
-    expect filter.next()?.rewritten().utf8_lossy() == case.wanted
+  entries = "host web UTC\nhost db UTC\nhost mail UTC\n"
+  given = settings_for(entries, first_year: first_year, lookahead: cases.size)
+  for at, line in filtered(cases.map(case => case.written), given) {
+    expect line == cases[at].wanted
   }
 }
 
@@ -114,7 +102,7 @@ test "any one line with a year dates a whole log, however long each host is sile
 }
 
 test "--year dates a daily log in which a host comes back after a gap, with a new one" {
-  start = time.parse("2026-10-01T12:00:00Z") else panic("it's valid")
+  start = moment("2026-10-01T12:00:00Z")
   var entries: List<Entry> = [Entry { host: :web, at: start }]
   for day in 0..=178 { entries.push(Entry { host: :db, at: start + 24h * day }) }
   for day in 189..365 {

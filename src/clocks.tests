@@ -1,11 +1,11 @@
-const example: Str = embed "../example/clocks.txt"
+import ./filter_helpers { example_table }
 
 fn offset_at(rules: Frozen<Zone>?, at: Str) -> Int? {
   (try rules).offset_at(try time.parse(at)).seconds / 60
 }
 
 test "a zone's offset changes at the given second" {
-  eastern = Table.parse(example).zone_named("eastern")
+  eastern = Table.parse(example_table).zone_named("eastern")
   expect offset_at(eastern, "1999-07-01T00:00:00Z") == -300
   expect offset_at(eastern, "2026-11-01T05:59:59Z") == -240
   expect offset_at(eastern, "2026-11-01T06:00:00Z") == -300
@@ -20,7 +20,7 @@ test "UTC and fixed offsets need no entry" {
 }
 
 test "hosts and their errors" {
-  parsed = Table.parse(example)
+  parsed = Table.parse(example_table)
   expect parsed.clock_of("web1")?.error == 0s
   expect parsed.clock_of("db1")?.error == 90s
   expect parsed.clock_of("gate")?.error == -2m

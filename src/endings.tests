@@ -1,32 +1,13 @@
 // These tests put together what may follow a time, and check the whole line that comes out. They
 // share no rule with the code.
-import time
 import unicode
 import zone
-import ./clocks { Table }
-import ./filter { Filter }
-import ./settings { Patience, Settings }
-import ./years { Hints }
-
-const example_table: Str = embed "../example/clocks.txt"
+import ./filter_helpers { example_table, filtered_line, moment, settings_for }
+import ./settings { Settings }
 
 // web1 is four hours behind UTC on the day that these tests use.
 fn settings(host: Str? = "web1", entries: Str = "") -> Settings {
-  clocks = Table.parse(example_table + "abbreviation NZST +12:00\n" + entries)
-  Settings {
-    clocks,
-    output_zone: clocks.zone_named("UTC") else panic("every table has UTC"),
-    only_host: host.map(name => copy name.bytes),
-    patience: Patience { lines: 0, time: 2s },
-    jitter: 5m,
-    hints: Hints { first_year: none, today: time.Date.of(2050, 6, 1) else panic("it's valid") },
-  }
-}
-
-fn filtered(line: Str, given: Settings) -> Text {
-  var filter = Filter.new(given)
-  filter.add(line.bytes)
-  (filter.next() else panic("no line waits")).rewritten().utf8_lossy()
+  settings_for(example_table + "abbreviation NZST +12:00\n" + entries, host: host)
 }
 
 // Endings for 07:00:00, and the hour in UTC that each makes it. One with none is never read.
@@ -52,7 +33,7 @@ test "an ending with a field joined to it is read or marked, whatever is known o
     for joiner in ["-", ".", ":", "_"] {
       for field in ["INFO-up", "412:up", "250 up", "db1", "é", "[main]"] {
         rest = "{gap}{ending}{joiner}{field}"
-        output = filtered(start + rest, given)
+        output = filtered_line(start + rest, given)
 
         // These are the places where an ending can't be a part of a name or a number.
         is_read = gap == " "
@@ -79,30 +60,30 @@ test "so is one that has no space before it" {
   start = each("2026-07-01 07:00:00", "2026-07-01T07:00:00.5")
   for ending in endings.map(((text, _)) => text) + ["Z", "+02", "-1234"] {
     for field in [":412:up", ".250 up", "-7"] {
-      expect filtered(start + ending + field, given) == "{start}?unread{ending}{field}"
+      expect filtered_line(start + ending + field, given) == "{start}?unread{ending}{field}"
     }
   }
 
-  expect filtered("{start} PM+0200:412", given) == "{start} PM?unread+0200:412"
+  expect filtered_line("{start} PM+0200:412", given) == "{start} PM?unread+0200:412"
 
   // With nothing to join the rest to an ending, there's no timestamp.
   for rest in ["+02:00x", "+0200x", "UTCx", "PM up", ":123", "+5:30"] {
-    expect filtered(start + rest, given) == start + rest
+    expect filtered_line(start + rest, given) == start + rest
   }
 }
 
 test "a zone with a field joined to it is marked after PM too" {
   name = each("+0200", "UTC", "NZST", "PDT")
-  expect filtered("2026-07-01 07:00:00 PM {name}-up", settings())
+  expect filtered_line("2026-07-01 07:00:00 PM {name}-up", settings())
     == "2026-07-01 07:00:00 PM?unread {name}-up"
-  expect filtered("2026-07-01 19:00:00 PM {name}-up", settings())
+  expect filtered_line("2026-07-01 19:00:00 PM {name}-up", settings())
     == "2026-07-01 19:00:00?unread PM {name}-up"
 }
 
 test "a joined word isn't marked if it's a listed host, or if it starts with no ending" {
   host = each("web1", none)
   for word in ["PM-db1", "UTC.example", "NZST_1", "EST-db1", "+0200-a"] {
-    expect filtered("2026-07-01 07:00:00 {word} up", settings(host, "host {word} eastern\n"))
+    expect filtered_line("2026-07-01 07:00:00 {word} up", settings(host, "host {word} eastern\n"))
       == "2026-07-01T11:00:00Z {word} up"
   }
 
@@ -110,11 +91,11 @@ test "a joined word isn't marked if it's a listed host, or if it starts with no 
   for word in [
     "pm-utils", "Pm.x", "utc-x", "est-x", "GET-x", "AMZ-db1", "PMEST-x", "Z-x", "ESTX_1",
   ] {
-    expect filtered("2026-07-01 07:00:00 {word}", given) == "2026-07-01T11:00:00Z {word}"
+    expect filtered_line("2026-07-01 07:00:00 {word}", given) == "2026-07-01T11:00:00Z {word}"
   }
 
   for word in ["-1234.50", "+1415-x", "+02-x", "+02000.5", "-12.50"] {
-    expect filtered("2026-07-01 07:00:00 {word}", settings()) == "2026-07-01T11:00:00Z {word}"
+    expect filtered_line("2026-07-01 07:00:00 {word}", settings()) == "2026-07-01T11:00:00Z {word}"
   }
 }
 
@@ -123,8 +104,8 @@ test "a joined PM only counts after an hour from 1 to 12, and no joined word doe
     start = "2026-07-01 {hour.zero_pad(2)}:00:00"
     converted = "2026-07-01T{(hour + 4).zero_pad(2)}:00:00Z"
     wanted = if 1 <= hour <= 12 { "{start}?unread" } else { converted }
-    expect filtered("{start} PM-INFO", settings()) == "{wanted} PM-INFO"
-    expect filtered("{start} -0400 EDT-INFO", settings()) == "{converted} EDT-INFO"
+    expect filtered_line("{start} PM-INFO", settings()) == "{wanted} PM-INFO"
+    expect filtered_line("{start} -0400 EDT-INFO", settings()) == "{converted} EDT-INFO"
   }
 }
 
@@ -133,12 +114,13 @@ test "an abbreviation in parentheses is marked just where UTC is" {
   name = each("PDT", "NZST")
   for start in ["07:00:00 ", "07:00:00", "07:00:00 PM ", "19:00:00 PM", "07:00:00 +0200 "] {
     for end in [") x", "+2)", " time)", "X)", "-db1)"] {
-      expect filtered("2026-07-01 {start}({name}{end}", given)
-        == filtered("2026-07-01 {start}(UTC{end}", given).replace("UTC", name)
+      expect filtered_line("2026-07-01 {start}({name}{end}", given)
+        == filtered_line("2026-07-01 {start}(UTC{end}", given).replace("UTC", name)
     }
   }
 
-  expect filtered("2026-07-01 07:00:00 (est. 5m)", settings()) == "2026-07-01T11:00:00Z (est. 5m)"
+  expect filtered_line("2026-07-01 07:00:00 (est. 5m)", settings())
+    == "2026-07-01T11:00:00Z (est. 5m)"
 }
 
 // The letters from À on that are an ASCII letter with accents, and some that are their own.
@@ -158,9 +140,10 @@ test "an accented letter continues a word as a plain one does" {
   (given, letters) = (settings(), accented_letters())
   word = each(ending_words)
   for start in ["07:00:00 ", "07:00:00", "07:00:00,5", "07:00:00 PM ", "19:00:00  "] {
-    plain = filtered("2026-07-01 {start}{word}x up", given)
+    plain = filtered_line("2026-07-01 {start}{word}x up", given)
     for letter in letters {
-      expect filtered("2026-07-01 {start}{word}{letter} up", given) == plain.replace("x", letter)
+      expect filtered_line("2026-07-01 {start}{word}{letter} up", given)
+        == plain.replace("x", letter)
     }
   }
 }
@@ -168,13 +151,14 @@ test "an accented letter continues a word as a plain one does" {
 test "any other character ends a word, and no letter continues a number" {
   given = settings()
   for next in ["—", "启", "×", "÷", "°", "µ", "º", "Ａ", "Я", "λ", "\u{a0}", "🙂"] {
-    expect filtered("2026-07-01 07:00:00 PM{next}", given) == "2026-07-01T23:00:00Z{next}"
-    expect filtered("2026-07-01 07:00:00Z{next}", given) == "2026-07-01T07:00:00Z{next}"
-    expect filtered("2026-07-01 07:00:00 pm{next}", given) == "2026-07-01 07:00:00?unread pm{next}"
+    expect filtered_line("2026-07-01 07:00:00 PM{next}", given) == "2026-07-01T23:00:00Z{next}"
+    expect filtered_line("2026-07-01 07:00:00Z{next}", given) == "2026-07-01T07:00:00Z{next}"
+    expect filtered_line("2026-07-01 07:00:00 pm{next}", given)
+      == "2026-07-01 07:00:00?unread pm{next}"
   }
 
-  expect filtered("2026-07-01 07:00:00é", given) == "2026-07-01T11:00:00Zé"
-  expect filtered("2026-07-01 07:00:00 +0200é", given) == "2026-07-01T05:00:00Zé"
+  expect filtered_line("2026-07-01 07:00:00é", given) == "2026-07-01T11:00:00Zé"
+  expect filtered_line("2026-07-01 07:00:00 +0200é", given) == "2026-07-01T05:00:00Zé"
 }
 
 // What CSV fields are made of. No run of these spells a zone's name or a half of the day.
@@ -207,13 +191,14 @@ test "digits after a comma are a field if they run on, and nothing after them is
   if first.is_digit() or is_signed or rest.starts_with("  ") { return }
   is_field = first is ',' | 'f' | 'Q' | 'é' or (first is '.' | ':' and rest[1].is_digit())
   wanted = if is_field { "Z,{number}{rest}" } else { ".{number}Z{rest}" }
-  expect filtered("2026-07-01 07:00:00,{number}{rest}", settings()) == "2026-07-01T11:00:00{wanted}"
+  expect filtered_line("2026-07-01 07:00:00,{number}{rest}", settings())
+    == "2026-07-01T11:00:00{wanted}"
 }
 
 test "after a comma's digits, a signed number is a zone if it has a colon or a zone could have it" {
   given = settings()
   (sign, direction, furthest_hour) = each(("-", 1, 12), ("+", -1, 14))
-  written = time.parse("2026-07-01T07:00:00Z") else panic("it's valid")
+  written = moment("2026-07-01T07:00:00Z")
   for hours in 0..30 {
     for minutes in 0..70 {
       at = written + (1h * hours + 1m * minutes) * direction
@@ -237,7 +222,7 @@ test "after a comma's digits, a signed number is a zone if it has a colon or a z
           "2026-07-01 07:00:00,555?unread{sign}{number}"
         }
 
-        expect filtered("2026-07-01 07:00:00,555{sign}{number}", given) == wanted
+        expect filtered_line("2026-07-01 07:00:00,555{sign}{number}", given) == wanted
       }
     }
   }
@@ -247,7 +232,7 @@ test "a comma's digits that run on into an ending are a fraction, and it's read 
   start = "2026-07-01 07:00:00,250"
   (ending, hour) = each(endings[..] + [("Z", 7), ("pm", none), ("GMT+2", none), ("+2:00", none)])
   for field in ["", " up", ",INFO", "-INFO", ":412:up", ".5"] {
-    output = filtered(start + ending + field, settings())
+    output = filtered_line(start + ending + field, settings())
     if hour is some(utc) and not output.contains("?") {
       expect output[10..] == "T{utc.zero_pad(2)}:00:00.250Z{field}"
     } else if ending == "pm" and field is "-INFO" | ".5" {
@@ -261,6 +246,7 @@ test "a comma's digits that run on into an ending are a fraction, and it's read 
 
 test "a field may have the letters of an ending in it" {
   field = each("3Z9f", "3Zähler", "5AMP", "5PM2", "1UTCX", "2ESTATE", "4NZ", "5amps")
-  expect filtered("2026-07-01 07:00:00,{field},x", settings()) == "2026-07-01T11:00:00Z,{field},x"
-  expect filtered("2026-07-01 14:00:00,5PM,x", settings()) == "2026-07-01T18:00:00Z,5PM,x"
+  expect filtered_line("2026-07-01 07:00:00,{field},x", settings())
+    == "2026-07-01T11:00:00Z,{field},x"
+  expect filtered_line("2026-07-01 14:00:00,5PM,x", settings()) == "2026-07-01T18:00:00Z,5PM,x"
 }

@@ -1,41 +1,12 @@
 // These tests make up what really happened, write the log that the hosts would have written, and
 // see whether the filter gets the truth back.
 import zone
-import ./clocks { Table }
-import ./settings { Patience }
+import ./filter_helpers { filtered, filtered_line, moment, sent_for, settings_for }
 import ./stamps
-import ./years { Hints }
 
-const example_table: Str = embed "../example/clocks.txt"
-
-fn moment(text: Str) -> Moment { time.parse(text) else panic("a test's time is valid") }
-
-fn example_filter(output_zone: Str, lookahead: Size, first_year: Int?) -> Filter {
-  clocks = Table.parse(example_table)
-  Filter.new(Settings {
-    clocks,
-    output_zone: clocks.zone_named(output_zone) else panic("a test's zone is valid"),
-    patience: Patience { lines: lookahead, time: 2s },
-    jitter: 5m,
-    hints: Hints { first_year, today: time.date(moment("2031-06-01T00:00:00Z")) },
-  })
-}
-
-fn filtered(input: [List<u8>], lookahead: Size, first_year: Int?) -> List<List<u8>> {
-  var filter = example_filter("UTC", lookahead, first_year)
-  var output = List<List<u8>>()
-  for count, line in input {
-    filter.add(line)
-    while filter.next() is some(ready) { output.push(ready.rewritten()) }
-
-    // A line waits at most once for its year and once for its hour.
-    expect count + 1 - output.size <= 2 * lookahead
-  }
-
-  filter.close()
-  while filter.next() is some(ready) { output.push(ready.rewritten()) }
-  expect output.size == input.size
-  output
+// Today is years after these logs, so a guess from it is wrong.
+fn example_settings(lookahead: Size, first_year: Int? = none, to: Str = "UTC") -> Settings {
+  settings_for(to: to, first_year: first_year, lookahead: lookahead, today: "2031-06-01")
 }
 
 table Host | error: Duration | winter: Duration | changes: [Str; 3] {
@@ -120,21 +91,22 @@ test "a time is right unless it's marked, and is only marked for a reason" (
   lookahead: u8,
   gives_year: Bool,
 ) {
-  var now = moment(start.at), truths = List<Moment>(), input = List<List<u8>>()
+  var now = moment(start.at), truths = List<Moment>(), input = List<Text>()
   for event in events {
     now += event.gap.length
     truth = if event.is_late { now - 5m } else { now }
     truths.push(truth)
-    input.push(written(event, truth).into_bytes())
+    input.push(written(event, truth))
   }
 
   first = events.first() else return
   on_clock = truths[0] + first.host.error
   first_year = time.date(on_clock + first.host.offset(on_clock)).year
-  output = filtered(input, Int(lookahead), if gives_year { first_year } else { none })
+  output =
+    filtered(input, example_settings(Int(lookahead), if gives_year { first_year } else { none }))
   first_with_year = events.find_where(event => event.style is :local | :zoned)
   for index, event in events {
-    line = output[index].utf8_lossy()
+    line = output[index]
     has_evidence = gives_year or (first_with_year is some(at) and at - index <= lookahead)
     expect line.contains("?year") == not has_evidence
     if not has_evidence { continue }
@@ -163,7 +135,7 @@ test "a 60th second only exists at the end of a month in UTC, by the host's own 
       wanted(event, truth, "").replace("23:59:59", "23:59:60")
     }
 
-    expect filtered([line.into_bytes()], 0, none)[0].utf8_lossy() == expected
+    expect filtered_line(line, example_settings(0)) == expected
   }
 }
 
@@ -185,8 +157,8 @@ test "a damaged line comes out with nothing but its timestamp changed" {
     }
   }
 
-  for index, line in filtered(input, 3, none) {
-    before = input[index]
+  for index, sent in sent_for(input, example_settings(3)) {
+    (before, line) = (input[index], sent.rewritten())
     if stamps.find(before, Map()) is some(stamp) {
       expect line.starts_with(before[..stamp.span.start])
         and line.ends_with(before[stamp.span.end..])
@@ -197,9 +169,7 @@ test "a damaged line comes out with nothing but its timestamp changed" {
 }
 
 fn instant_of(line: Str, output_zone: Str) -> Instant? {
-  var filter = example_filter(output_zone, 0, none)
-  filter.add(line.bytes)
-  (filter.next() else panic("no line waits")).instant()
+  sent_for([line.bytes], example_settings(0, to: output_zone))[0].instant()
 }
 
 test "a line's instant is what its rewritten timestamp stands for, in any zone" {
@@ -243,12 +213,12 @@ data Arrival { pause: Pause, line: Piped }
 type Arrivals = List<Arrival> where it.size <= 12
 
 // A filter on a pipe that stays open, with a wait of two seconds, and when each line went out.
-data Pipe { filter: Filter, now: Duration = 0s, output: List<(Duration, List<u8>)> = [] }
+data Pipe { filter: Filter, now: Duration = 0s, output: List<(Duration, Text)> = [] }
 
 fn Pipe.wait(edit self, length: Duration) {
   end = @now + length
   loop {
-    while @filter.next() is some(ready) { @output.push((@now, ready.rewritten())) }
+    while @filter.next() is some(ready) { @output.push((@now, ready.rewritten().utf8_lossy())) }
     if @now == end { return }
     step = min(@filter.time_left() else length, end - @now)
     @filter.pass_time(step)
@@ -260,13 +230,13 @@ test "on a pipe, what comes within the wait counts, and no line is held for over
   arrivals: Arrivals,
 ) {
   // The first line dates the others, as today's date is years away.
-  var pipe = Pipe { filter: example_filter("UTC", 100, none) }
-  var input: List<List<u8>> = ["2026-11-01T00:00:00Z other".bytes], times: List<Duration> = [0s]
-  pipe.filter.add(input[0])
+  var pipe = Pipe { filter: Filter.new(example_settings(100)) }
+  var input: List<Text> = ["2026-11-01T00:00:00Z other"], times: List<Duration> = [0s]
+  pipe.filter.add(input[0].bytes)
   for arrival in arrivals {
     pipe.wait(arrival.pause.length)
     pipe.filter.add(arrival.line.text.bytes)
-    input.push(arrival.line.text.bytes)
+    input.push(arrival.line.text)
     times.push(pipe.now)
   }
 
@@ -277,15 +247,15 @@ test "on a pipe, what comes within the wait counts, and no line is held for over
 
     // It's as in a file that ends with the lines that came in time, or with some later ones.
     in_time = times.count(arrived => arrived - times[at] < 2s)
-    from_file = filtered(input[..in_time], 100, none)[at]
+    from_file = filtered(input[..in_time], example_settings(100))[at]
     expect line == from_file
-      or (from_file.contains("?ambiguous") and line == filtered(input, 100, none)[at])
+      or (from_file.contains("?ambiguous") and line == filtered(input, example_settings(100))[at])
   }
 }
 
 test "a line waits beyond its time only for lines that came within it" {
   (pause, held) = each((0s, 2s), (300ms, 2300ms), (1900ms, 3900ms), (2100ms, 2s))
-  var pipe = Pipe { filter: example_filter("UTC", 100, none) }
+  var pipe = Pipe { filter: Filter.new(example_settings(100)) }
   pipe.filter.add(Piped.first_hour.text.bytes)
   for length in [pause, 2100ms - pause] {
     pipe.wait(length)
@@ -297,11 +267,11 @@ test "a line waits beyond its time only for lines that came within it" {
 }
 
 test "a wait that ends late, as when the tool was stopped, doesn't cost a line its evidence" {
-  var pipe = Pipe { filter: example_filter("UTC", 100, none) }
+  var pipe = Pipe { filter: Filter.new(example_settings(100)) }
   pipe.filter.add(Piped.first_hour.text.bytes)
   pipe.wait(0s)
   pipe.filter.pass_time(1m)
   for line in [Piped.guessed, Piped.second_hour] { pipe.filter.add(line.text.bytes) }
   pipe.wait(1m)
-  expect pipe.output[0] == (2s, copy "2026-11-01T05:50:00Z web1".bytes)
+  expect pipe.output[0] == (2s, "2026-11-01T05:50:00Z web1")
 }

@@ -3,12 +3,7 @@
 // the code.
 import time
 import zone
-import ./clocks { Table }
-import ./filter { Filter }
-import ./settings { Patience, Settings }
-import ./years { Hints }
-
-fn moment(text: Str) -> Moment { time.parse(text) else panic("a test's time is valid") }
+import ./filter_helpers { filtered, moment, settings_for }
 
 table Base | offset: Duration {
   eastern  | -5h
@@ -196,24 +191,15 @@ fn World.wanted(self, entry: Entry, own: [List<Moment>], place: Int) -> Text {
 
 fn World.filtered(self, log: [Written], lookahead: Size, first_year: Int?) -> List<Text> {
   hosts = "host exact near\nhost wrong near {@error.entry}\nhost distant far\n"
-  clocks = Table.parse(@near.entries("near") + @far().entries("far") + hosts)
-  var filter = Filter.new(Settings {
-    clocks,
-    output_zone: clocks.zone_named(@output.option) else panic("the zone is in the table"),
-    patience: Patience { lines: lookahead, time: 2s },
+  given = settings_for(
+    @near.entries("near") + @far().entries("far") + hosts,
+    to: @output.option,
+    first_year: first_year,
+    lookahead: lookahead,
     jitter: @jitter.most,
-    hints: Hints { first_year, today: time.date(moment("2032-06-01T00:00:00Z")) },
-  })
-
-  var output = List<Text>()
-  for written in log {
-    filter.add(@line(written).into_bytes())
-    while filter.next() is some(ready) { output.push(ready.rewritten().utf8_lossy()) }
-  }
-
-  filter.close()
-  while filter.next() is some(ready) { output.push(ready.rewritten().utf8_lossy()) }
-  output
+    today: "2032-06-01",
+  )
+  filtered(log.map(written => @line(written)), given)
 }
 
 fn timed(written: Written) -> Entry? {

@@ -1,8 +1,7 @@
 // These tests run the real main on a simulated machine.
 import tasks
 import server/scenarios { CommandResult, HostProcess, run_command, start_command, write_file }
-
-const example_table: Str = embed "../example/clocks.txt"
+import ./filter_helpers { example_table }
 
 const table_for_2026 = """
   zone eastern -05:00

@@ -1,11 +1,7 @@
 // These tests make up a zone whose clocks change twice in every year, and a table that lists only
 // some of those years. They share no rule with the code.
-import time
 import zone
-import ./clocks { Table }
-import ./filter { Filter }
-import ./settings { Patience, Settings }
-import ./years { Hints }
+import ./filter_helpers { filtered, moment, settings_for }
 
 // The clocks change on April 1 and October 1, at noon in UTC.
 table Place | at_new_year: Duration | in_july: Duration | offsets: [Str; 2] {
@@ -37,8 +33,6 @@ const walls = [
   ("12-31T23:59:59", false),
 ]
 
-fn moment(text: Str) -> Moment { time.parse(text) else panic("a test's time is valid") }
-
 test "a time is right in the years that the table lists, and marked in all others" (
   place: Place,
   error: Error,
@@ -53,15 +47,7 @@ test "a time is right in the years that the table lists, and marked in all other
     entries.add("change z {year}-10-01T12:00:00Z {place.offsets[0]}\n")
   }
 
-  clocks = Table.parse(entries)
-  var filter = Filter.new(Settings {
-    clocks,
-    output_zone: clocks.zone_named("UTC") else panic("every table has UTC"),
-    patience: Patience { lines: 0, time: 2s },
-    jitter: 5m,
-    hints: Hints { first_year: first - 2, today: time.date(moment("2050-06-01T00:00:00Z")) },
-  })
-
+  var input = List<Text>(), wanted = List<Text>()
   for year in first - 2..=last + 2 {
     for (wall, is_mid_year) in walls {
       shown = moment("{year}-{wall}Z")
@@ -71,13 +57,15 @@ test "a time is right in the years that the table lists, and marked in all other
         ""
       }
 
-      filter.add("{zone.format(style.pattern, shown)}{suffix} a\n".into_bytes())
+      input.push("{zone.format(style.pattern, shown)}{suffix} a\n")
 
       is_known = style is :zoned or first <= year <= last
       offset = if is_mid_year and is_known { place.in_july } else { place.at_new_year }
       converted = zone.format("%Y-%m-%dT%H:%M:%SZ", shown - offset - error.ahead)
       mark = if is_known { "" } else { "?outside-table" }
-      expect filter.next()?.rewritten().utf8_lossy() == "{converted}{mark} a\n"
+      wanted.push("{converted}{mark} a\n")
     }
   }
+
+  expect filtered(input, settings_for(entries, first_year: first - 2)) == wanted
 }
