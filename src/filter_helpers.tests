@@ -1,4 +1,4 @@
-// The setup for tests that drive a Filter.
+// The setup for tests that drive a Filter. command_helpers.tests has it for those that run main.
 import time
 import ./clocks { Table }
 import ./filter { Filter, Sent }

@@ -151,7 +151,7 @@ fn run_and_report(options: Options) -> u8 {
   0
 }
 
-fn main() -> u8 {
+pub fn main() -> u8 {
   options = cli.read<Options>("oneclock") catch e { return cli.report(e) }
 
   // A signal ends the input, so that the lines which are waiting still go out. Each log may hold

@@ -1,41 +1,11 @@
 // These tests run the real main on a simulated machine.
 import tasks
-import server/scenarios { CommandResult, HostProcess, run_command, start_command, write_file }
+import server/scenarios { CommandResult, run_command, start_command, write_file }
+import ./command_helpers {
+  Lookahead, PieceSize, SampleLogs, eastern_names, expect_lines, expect_output, expect_refusal,
+  expect_whole_lines, merge_table, output_after, table_for_2026, with_tool, write_lines,
+}
 import ./filter_helpers { example_table }
-
-const table_for_2026 = """
-  zone eastern -05:00
-  change eastern 2026-03-08T07:00:00Z -04:00
-  change eastern 2026-11-01T06:00:00Z -05:00
-  host web1 eastern
-  host db1 eastern fast 90s
-  host gate UTC
-
-  """
-
-const extreme_table = """
-  zone z +23:59
-  change z 0000-01-01T00:00:00Z -23:59
-  change z 0000-01-03T00:00:00Z +23:59
-  change z 9999-12-31T12:00:00Z -23:59
-  host a z
-  host b z fast 30000y
-  host c z slow 30000y
-  """
-
-fn with_tool(scene: fn()) {
-  files: [(Str, [u8]); 4] = [
-    ("extreme", extreme_table),
-    ("clocks", example_table),
-    ("broken", "zone z +01:00\nhost a y\n"),
-    ("log", "2026-11-01 01:30:00-05:00 a\n"),
-  ]
-  scenarios.run(main, autostart: false, files: files, scene)
-}
-
-fn expect_output(arguments: Str, input: Str, expected: Str) {
-  expect run_command("clocks {arguments}", input: input) == CommandResult { stdout: expected }
-}
 
 test "a time with an offset is rewritten in UTC" with scenarios {
   with_tool(() => {
@@ -163,8 +133,6 @@ test "a time is marked if its zone's abbreviation isn't in the table" with scena
   ]))
 }
 
-const eastern_names = "abbreviation EDT -04:00\nabbreviation EST -05:00\n"
-
 test "a listed abbreviation is a part of the timestamp, and counts as its offset" with scenarios {
   with_tool(() => {
     write_file("clocks", table_for_2026 + eastern_names)
@@ -272,15 +240,6 @@ test "a word with an accent isn't taken for a time's ending" with scenarios {
     ])
     expect_lines("--year 2026", [("Jul  1 12:00:00", "2026-07-01T10:00:00Z", "AMÉLIE-PC c")])
   })
-}
-
-// Each case is a whole line, and what it should become.
-fn expect_whole_lines(arguments: Str, cases: [(Str, Str)]) {
-  expect_output(
-    arguments,
-    cases.map(((before, _)) => "{before}\n").join(""),
-    cases.map(((_, after)) => "{after}\n").join(""),
-  )
 }
 
 test "a CSV field that starts with a digit stays, and its time is converted" with scenarios {
@@ -433,15 +392,6 @@ test "a doubtful time is marked" with scenarios {
       expect_output("", "{stamp} web1 a", "{stamp}?invalid web1 a")
     }
   })
-}
-
-// Each case is a line's timestamp, what it should become, and the rest of the line.
-fn expect_lines(arguments: Str, cases: [(Str, Str, Str)]) {
-  expect_output(
-    arguments,
-    cases.map(((before, _, rest)) => "{before} {rest}\n").join(""),
-    cases.map(((_, after, rest)) => "{after} {rest}\n").join(""),
-  )
 }
 
 test "a local time is marked if its host wrote it in a year that the table lacks" with scenarios {
@@ -766,21 +716,27 @@ test "a date that can't be given a year stays as it was" with scenarios {
   ]))
 }
 
+const extreme_table = """
+  zone z +23:59
+  change z 0000-01-01T00:00:00Z -23:59
+  change z 0000-01-03T00:00:00Z +23:59
+  change z 9999-12-31T12:00:00Z -23:59
+  host a z
+  host b z fast 30000y
+  host c z slow 30000y
+  """
+
 test "times at the ends of the calendar, and clocks that are out by more than it" with scenarios {
   host = each("a", "b", "c")
   dates = ["0000-01-01", "Dec 31", "0000-01-02", "9999-12-30", "9999-12-31", "Jan  1"]
   input = dates.map(date => "{date} 00:00:00 {host}\n{date} 23:59:60 {host}\n").join("")
   with_tool(() => {
+    write_file("extreme", extreme_table)
     CommandResult { exit_code, stdout, stderr } =
       run_command("extreme --to {each("z", "UTC")}", input: input)
     expect exit_code == 0 and stderr == "" and stdout.lines().size == 12
     if host != "a" { expect stdout.lines().all(line => line.contains("?")) }
   })
-}
-
-fn output_after(process: HostProcess, pause: Duration) -> Text {
-  _ = tasks.sleep(pause)
-  process.stdout()
 }
 
 test "in a pipe, a sure line goes out at once and a doubtful one after the wait" with scenarios {
@@ -803,8 +759,6 @@ test "in a pipe, a sure line goes out at once and a doubtful one after the wait"
     expect process.wait_for_exit(1s) == 0
   })
 }
-
-type PieceSize = Int where 1 <= it <= 60
 
 test "a pipe may deliver its bytes in any pieces" (sizes: List<PieceSize>) with scenarios {
   input =
@@ -919,10 +873,6 @@ test "a reader that goes away ends the tool quietly" with scenarios {
   })
 }
 
-fn expect_refusal(arguments: Str, message: Str) {
-  expect run_command(arguments) == CommandResult { exit_code: 2, stderr: "oneclock: {message}\n" }
-}
-
 test "a run that can't start says why" with scenarios {
   with_tool(() => {
     expect_refusal(each("clocks x", "x log"), "\"x\": no such file or folder")
@@ -939,10 +889,6 @@ test "a run that can't start says why" with scenarios {
     )
   })
 }
-
-const merge_table = example_table + "host utc1 UTC\n"
-
-fn write_lines(name: Str, lines: [Str]) { write_file(name, lines.join("\n") + "\n") }
 
 test "in a merge, no file gives evidence to another, and the order is by true time" with scenarios {
   with_tool(() => {
@@ -1188,28 +1134,6 @@ test "a reader that goes away ends a merge quietly" with scenarios {
     expect process.wait_for_exit(1m) == 141
     expect process.stderr() == ""
   })
-}
-
-// These depend on each other for their years and hours, and some are never converted.
-table Sample  | text: Str {
-  first_hour  | "2026-11-01 01:50:00 web1 a"
-  second_hour | "2026-11-01 01:10:00.50 web1 b\r"
-  yearless    | "Nov  1 01:10:00.5 web1 c"
-  late        | "Nov  1 01:51:30 db1 d"
-  zoned       | "2026-11-01T06:10:00.05Z web1 e"
-  fine        | "2026-11-01T06:10:00.5004Z web1 g"
-  stranger    | "2026-11-01 01:00:00 stranger f"
-  trace       | "  at main"
-  blank       | ""
-}
-
-data SampleLog { lines: List<Sample>, is_cut: Bool } where lines.size <= 12
-type SampleLogs = List<SampleLog> where 1 <= it.size <= 4
-type Lookahead = Int where 0 <= it <= 3
-
-fn SampleLog.text(self) -> Text {
-  whole = @lines.map(line => "{line.text}\n").join("")
-  if @is_cut { whole.trim_suffix("\n") } else { whole }
 }
 
 data Labeled { time: Moment?, text: Text }
