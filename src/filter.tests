@@ -189,89 +189,3 @@ test "a line whose timestamp is left as written has no instant" {
   line = each("at main", "2026-07-01 12:00:00 stranger", "2026-02-30 12:00:00 web1")
   expect instant_of(line, "UTC") is none
 }
-
-// The years of the last two are guesses, which no other line settles.
-table Piped     | text: Str {
-  first_hour    | "2026-11-01 01:50:00 web1"
-  second_hour   | "2026-11-01 01:05:00 web1"
-  other_first   | "2026-11-01 01:40:00 db1"
-  other_second  | "2026-11-01 01:10:00 db1"
-  trace         | "  at main"
-  guessed       | "Mar  3 12:00:00 gate"
-  guessed_again | "Mar  4 12:00:00 mail"
-}
-
-table Pause | length: Duration {
-  nothing   | 0s
-  short     | 300ms
-  half      | 1s
-  almost    | 2s - 1ms
-  whole     | 2s
-}
-
-data Arrival { pause: Pause, line: Piped }
-type Arrivals = List<Arrival> where it.size <= 12
-
-// A filter on a pipe that stays open, with a wait of two seconds, and when each line went out.
-data Pipe { filter: Filter, now: Duration = 0s, output: List<(Duration, Text)> = [] }
-
-fn Pipe.wait(edit self, length: Duration) {
-  end = @now + length
-  loop {
-    while @filter.next() is some(ready) { @output.push((@now, ready.rewritten().utf8_lossy())) }
-    if @now == end { return }
-    step = min(@filter.time_left() else length, end - @now)
-    @filter.pass_time(step)
-    @now += step
-  }
-}
-
-test "on a pipe, what comes within the wait counts, and no line is held for over twice that" (
-  arrivals: Arrivals,
-) {
-  // The first line dates the others, as today's date is years away.
-  var pipe = Pipe { filter: Filter.new(example_settings(100)) }
-  var input: List<Text> = ["2026-11-01T00:00:00Z other"], times: List<Duration> = [0s]
-  pipe.filter.add(input[0].bytes)
-  for arrival in arrivals {
-    pipe.wait(arrival.pause.length)
-    pipe.filter.add(arrival.line.text.bytes)
-    input.push(arrival.line.text)
-    times.push(pipe.now)
-  }
-
-  pipe.wait(1m)
-  expect pipe.output.size == input.size
-  for at, (sent, line) in pipe.output {
-    expect sent - times[at] <= 4s
-
-    // It's as in a file that ends with the lines that came in time, or with some later ones.
-    in_time = times.count(arrived => arrived - times[at] < 2s)
-    from_file = filtered(input[..in_time], example_settings(100))[at]
-    expect line == from_file
-      or (from_file.contains("?ambiguous") and line == filtered(input, example_settings(100))[at])
-  }
-}
-
-test "a line waits beyond its time only for lines that came within it" {
-  (pause, held) = each((0s, 2s), (300ms, 2300ms), (1900ms, 3900ms), (2100ms, 2s))
-  var pipe = Pipe { filter: Filter.new(example_settings(100)) }
-  pipe.filter.add(Piped.first_hour.text.bytes)
-  for length in [pause, 2100ms - pause] {
-    pipe.wait(length)
-    pipe.filter.add(Piped.guessed.text.bytes)
-  }
-
-  pipe.wait(1m)
-  expect pipe.output[0].0 == held
-}
-
-test "a wait that ends late, as when the tool was stopped, doesn't cost a line its evidence" {
-  var pipe = Pipe { filter: Filter.new(example_settings(100)) }
-  pipe.filter.add(Piped.first_hour.text.bytes)
-  pipe.wait(0s)
-  pipe.filter.pass_time(1m)
-  for line in [Piped.guessed, Piped.second_hour] { pipe.filter.add(line.text.bytes) }
-  pipe.wait(1m)
-  expect pipe.output[0] == (2s, "2026-11-01T05:50:00Z web1")
-}

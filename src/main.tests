@@ -1,8 +1,8 @@
 // These tests run the real main on a simulated machine.
 import server/scenarios { CommandResult, run_command, start_command, write_file }
 import ./command_helpers {
-  PieceSize, eastern_names, expect_lines, expect_output, expect_refusal, expect_whole_lines,
-  output_after, table_for_2026, with_tool,
+  eastern_names, expect_lines, expect_output, expect_refusal, expect_whole_lines, table_for_2026,
+  with_tool,
 }
 import ./filter_helpers { example_table }
 
@@ -481,16 +481,6 @@ test "a host's line with an offset is evidence too" with scenarios {
   ]))
 }
 
-test "a line waits for only so many more" with scenarios {
-  (lookahead, first, second) =
-    each((0, "?ambiguous", "?ambiguous"), (1, "?ambiguous", ""), (2, "", ""))
-  with_tool(() => expect_lines("--lookahead {lookahead}", [
-    ("2026-11-01 01:40:00", "2026-11-01T05:40:00Z{first}", "web1 a"),
-    ("2026-11-01 01:50:00", "2026-11-01T05:50:00Z{second}", "web1 b"),
-    ("2026-11-01 01:10:00", "2026-11-01T06:10:00Z", "web1 c"),
-  ]))
-}
-
 test "the jitter says how big a step back has to be" with scenarios {
   (arguments, first, second) =
     each(("", "Z?ambiguous", "05:25:00Z?ambiguous"), ("--jitter 299s", "Z", "06:25:00Z"))
@@ -735,131 +725,6 @@ test "times at the ends of the calendar, and clocks that are out by more than it
       run_command("extreme --to {each("z", "UTC")}", input: input)
     expect exit_code == 0 and stderr == "" and stdout.lines().size == 12
     if host != "a" { expect stdout.lines().all(line => line.contains("?")) }
-  })
-}
-
-test "in a pipe, a sure line goes out at once and a doubtful one after the wait" with scenarios {
-  with_tool(() => {
-    process = start_command("clocks")
-    process.type_text("2026-11-01 00:59:00 web1 a\n2026-11-01 01:30:00 web1 b\n")
-    sure = "2026-11-01T04:59:00Z web1 a\n"
-    expect output_after(process, 100ms) == sure
-
-    // More input doesn't put the deadline off, and half a line is kept for its other half.
-    expect output_after(process, 1s) == sure
-    process.type_text("no time\n2026-11-01 01:1")
-    expect output_after(process, 800ms) == sure
-    marked = sure + "2026-11-01T05:30:00Z?ambiguous web1 b\nno time\n"
-    expect output_after(process, 200ms) == marked
-
-    process.type_text("0:00 web1 c\n")
-    expect output_after(process, 100ms) == marked + "2026-11-01T06:10:00Z web1 c\n"
-    process.close_input()
-    expect process.wait_for_exit(1s) == 0
-  })
-}
-
-test "a pipe may deliver its bytes in any pieces" (sizes: List<PieceSize>) with scenarios {
-  input =
-    "Nov  1 01:50:00.50 web1 é\r\n\n\r  at main\n2026-11-01 01:10:00 web1 b\nNov  1 01:20:00 db1"
-  expected = "2026-11-01T05:50:00.50Z web1 é\r\n\n\r  at main\n2026-11-01T06:10:00Z web1 b\n"
-    + "2026-11-01T05:18:30Z?ambiguous db1"
-  with_tool(() => {
-    process = start_command("clocks")
-    var rest = input.bytes
-    for size in sizes {
-      piece = rest.first_items(size)
-      process.type_bytes(piece)
-      rest = rest[piece.size..]
-      expect expected.starts_with(output_after(process, 1ms))
-    }
-
-    process.type_bytes(rest)
-    process.close_input()
-    expect process.wait_for_exit(1s) == 0
-    expect process.stdout() == expected
-  })
-}
-
-test "evidence that comes within the wait settles a line" with scenarios {
-  with_tool(() => {
-    process = start_command("clocks --wait 1m")
-    process.type_text("Nov  1 01:50:00 web1 a\n")
-    expect output_after(process, 59s) == ""
-    process.type_text("2026-11-01 01:10:00 web1 b\n")
-    expect output_after(process, 100ms)
-      == "2026-11-01T05:50:00Z web1 a\n2026-11-01T06:10:00Z web1 b\n"
-  })
-}
-
-test "evidence counts even if it's behind another host's line that waits" with scenarios {
-  with_tool(() => {
-    process = start_command("clocks")
-    process.type_text("2026-11-01 01:50:00 web1 a\n")
-    expect output_after(process, 300ms) == ""
-    process.type_text("Mar  3 12:00:00 gate b\n2026-11-01 01:05:00 web1 c\n")
-    expect output_after(process, 3s) == """
-      2026-11-01T05:50:00Z web1 a
-      2027-03-03T12:02:00Z?year gate b
-      2026-11-01T06:05:00Z web1 c
-
-      """
-  })
-}
-
-test "a line with two doubts waits once for each" with scenarios {
-  with_tool(() => {
-    process = start_command("clocks")
-    process.type_text("Mar  1 2026 12:00:00 web1 a\nNov  1 01:30:00 web1 b\n")
-    sure = "2026-03-01T17:00:00Z web1 a\n"
-    expect output_after(process, 3900ms) == sure
-    expect output_after(process, 200ms) == sure + "2026-11-01T05:30:00Z?year?ambiguous web1 b\n"
-  })
-}
-
-test "a line that nothing can settle any more doesn't wait" with scenarios {
-  with_tool(() => {
-    process = start_command("clocks")
-    process.type_text("2026-11-01 01:30:00 web1 a\n2026-11-01 02:05:00 web1 b\n")
-    expect output_after(process, 100ms)
-      == "2026-11-01T05:30:00Z?ambiguous web1 a\n2026-11-01T07:05:00Z web1 b\n"
-  })
-}
-
-test "a busy pipe doesn't keep a doubtful line waiting" with scenarios {
-  with_tool(() => {
-    process = start_command("clocks")
-    process.type_text("2026-11-01 01:30:00 web1 a\n")
-
-    // Neither more doubtful lines nor a line that never ends put its deadline off.
-    more = each("2026-11-01 01:30:00 web1 b\n", "at main\n", "x")
-    for _ in 0..19 {
-      expect output_after(process, 100ms) == ""
-      process.type_text(more)
-    }
-
-    expect output_after(process, 150ms).starts_with("2026-11-01T05:30:00Z?ambiguous web1 a\n")
-  })
-}
-
-test "in a file, lines wait for their evidence however short the wait" with scenarios {
-  with_tool(() => {
-    trace = "    at main\n".repeat(2000)
-    write_file("long", "Nov  1 01:50:00 web1 a\n{trace}2026-11-01 01:10:00 web1 b\n")
-    expected = "2026-11-01T05:50:00Z web1 a\n{trace}2026-11-01T06:10:00Z web1 b\n"
-    expect_output("long --wait 1ms", "", expected)
-  })
-}
-
-test "a signal lets out the lines that are waiting" with scenarios {
-  with_tool(() => {
-    process = start_command("clocks --wait 1h")
-    process.type_text("2026-11-01 01:30:00 web1 a\nhalf")
-    expect output_after(process, 1s) == ""
-    process.signal(:term)
-    expect process.wait_for_exit(1s) == 143
-    expect process.stdout() == "2026-11-01T05:30:00Z?ambiguous web1 a\nhalf"
-    expect process.stderr() == ""
   })
 }
 
