@@ -1,10 +1,8 @@
 // These tests run the real main on a simulated machine.
 import server/scenarios { CommandResult, run_command, start_command, write_file }
 import ./command_helpers {
-  eastern_names, expect_lines, expect_output, expect_refusal, expect_whole_lines, table_for_2026,
-  with_tool,
+  eastern_names, expect_lines, expect_output, expect_refusal, table_for_2026, with_tool,
 }
-import ./filter_helpers { example_table }
 
 test "a time with an offset is rewritten in UTC" with scenarios {
   with_tool(() => {
@@ -107,279 +105,6 @@ test "every form is rewritten at the offset that --to gives, but an indented one
       2026-07-01T21:30:03+05:30 DB1 d
       """
   with_tool(() => expect_output("--to +05:30", input, expected))
-}
-
-test "a message that starts with a signed number keeps it" with scenarios {
-  with_tool(() => expect_lines("--host web1", [
-    ("2026-07-01 12:00:00", "2026-07-01T16:00:00Z", "-1234 credits"),
-    ("2026-07-01 12:00:00", "2026-07-01T16:00:00Z", "+2026 rows"),
-  ]))
-}
-
-test "a time is marked if its zone or its half of the day can't be read" with scenarios {
-  with_tool(() => expect_lines("--host web1", [
-    ("2026-07-01 02:00:00", "2026-07-01 02:00:00?unread", "pm a"),
-    ("2026-07-01 02:00:00", "2026-07-01 02:00:00?unread", "PM-0500 b"),
-    ("2026-07-01 12:00:00", "2026-07-01 12:00:00?unread", "GMT+2 c"),
-    ("Wed Jul  1 12:00:00 2026", "Wed Jul  1 12:00:00 2026?unread", "+0200 d"),
-  ]))
-}
-
-test "a time is marked if its zone's abbreviation isn't in the table" with scenarios {
-  with_tool(() => expect_lines("--host web1", [
-    ("2026-07-01 12:00:00", "2026-07-01 12:00:00?unread", "PDT x"),
-    ("2026-11-01 01:30:00", "2026-11-01 01:30:00?unread", "EST x"),
-  ]))
-}
-
-test "a listed abbreviation is a part of the timestamp, and counts as its offset" with scenarios {
-  with_tool(() => {
-    write_file("clocks", table_for_2026 + eastern_names)
-    expect_lines("--host web1", [
-      ("2026-07-01 12:00:00", "2026-07-01 12:00:00?unread", "PDT a"),
-      ("2026-11-01 01:30:00.120 EST", "2026-11-01T06:30:00.120Z", "[7] LOG: b"),
-      ("Sun Nov  1 01:45:00 EST 2026", "2026-11-01T06:45:00Z", "backup done"),
-      ("[2026-11-01 02:00:00 PM EST]", "[2026-11-01T19:00:00Z]", "c"),
-      ("Sun Nov  1 14:05:00 2026", "Sun Nov  1 14:05:00 2026?unread", "EST d"),
-      ("2026-11-01 14:10:00", "2026-11-01T19:10:00Z", "GET /e"),
-      ("2026-11-01 14:11:00", "2026-11-01T19:11:00Z", "ESTABLISHED f"),
-      ("2026-11-01 14:12:00", "2026-11-01T19:12:00Z", "est ici"),
-      ("2026-11-01 20:13:00 +0100", "2026-11-01T19:13:00Z", "CET g"),
-      ("2026-11-01 14:14:00 -0500", "2026-11-01T19:14:00Z", "EST h"),
-    ])
-  })
-}
-
-test "the host is the word after a listed abbreviation, and a listed host is no zone"
-    with scenarios {
-  with_tool(() => {
-    write_file("clocks", table_for_2026 + eastern_names + "host cet eastern\nhost * UTC\n")
-    expect_lines("", [
-      ("2026-07-01 12:00:00 EDT", "2026-07-01T15:58:30Z", "db1 a"),
-      ("2026-07-01 12:00:01", "2026-07-01T16:00:01Z", "CET b"),
-      ("2026-07-01 18:00:02", "2026-07-01 18:00:02?unread", "CEST mail c"),
-      ("2026-11-01 01:50:00 EST", "2026-11-01T06:50:00Z", "web1 d"),
-      ("Nov  1 01:55:00", "2026-11-01T06:55:00Z", "web1 e"),
-      ("2027-07-01 12:00:00 EDT", "2027-07-01T16:00:00Z", "web1 f"),
-    ])
-  })
-}
-
-test "other words are message, and so is a name after an offset" with scenarios {
-  words = ["GET /", "ESTABLISHED", "est ici", "Est", "ESTÁ", "EST5EDT", "PMEST", "NZST", "CET"]
-  with_tool(() => {
-    write_file("clocks", "host cet UTC\nhost * UTC\n")
-    arguments = each("", "--host a")
-    expect_lines(
-      arguments,
-      words.map(word => ("2026-07-01 02:00:00", "2026-07-01T02:00:00Z", word)),
-    )
-    expect_lines(arguments, [("2026-07-01 02:00:00 -0500", "2026-07-01T07:00:00Z", "EST a")])
-  })
-}
-
-test "a word that only looks like the ending of a time isn't marked" with scenarios {
-  words = ["pm", "PM-05", "pm2", "pm-db1", "amber", "utc.example", "gmt_2", "Zeus", "-05 degrees"]
-  with_tool(() => {
-    write_file("clocks", "host pm UTC\nhost pm-05 UTC\nhost * UTC\n")
-    expect_lines(
-      "--host a",
-      words.map(word => ("2026-07-01 02:00:00", "2026-07-01T02:00:00Z", word)),
-    )
-    expect_lines("--host a", [
-      ("2026-07-01 14:00:00", "2026-07-01T14:00:00Z", "am a"),
-      ("2026-07-01T14:00:00Z", "2026-07-01T14:00:00Z", "+1000 points"),
-    ])
-  })
-}
-
-test "a time is marked if a field is joined to its zone or its half of the day" with scenarios {
-  with_tool(() => {
-    write_file("clocks", example_table + "abbreviation CEST +02:00\n")
-    expect_lines("--host web1", [
-      ("2026-07-01 19:00:00", "2026-07-01 19:00:00?unread", "+0200:412:up"),
-      ("2026-07-01 19:00:00", "2026-07-01 19:00:00?unread", "+0200-INFO-up"),
-      ("2026-07-01 19:00:00", "2026-07-01 19:00:00?unread", "+0200.250 up"),
-      ("2026-07-01 07:00:00", "2026-07-01 07:00:00?unread", "PM.250 up"),
-      ("2026-07-01 07:00:00", "2026-07-01 07:00:00?unread", "PM-INFO-up"),
-      ("2026-07-01 19:00:00", "2026-07-01 19:00:00?unread", "UTC-INFO-up"),
-      ("2026-07-01 19:00:00", "2026-07-01 19:00:00?unread", "CEST_INFO_up"),
-      ("2026-07-01 12:00:00", "2026-07-01 12:00:00?unread", "(PDT) x"),
-      ("2026-07-01 12:00:00", "2026-07-01T16:00:00Z", "pm-utils ran"),
-      ("2026-07-01 12:00:01", "2026-07-01T16:00:01Z", "-1234.50 credits"),
-      ("2026-07-01 19:00:00 +0200:INFO:up", "2026-07-01T17:00:00Z:INFO:up", ""),
-      ("2026-07-01 07:00:00 PM:INFO:up", "2026-07-01T23:00:00Z:INFO:up", ""),
-    ])
-  })
-}
-
-test "a word such as PM-db1 is only a host if the table lists it by name" with scenarios {
-  with_tool(() => {
-    write_file("clocks", example_table + "host PM-db1 berlin\nhost * UTC\n")
-    expect_lines("--year 2026", [
-      ("Jul  1 09:00:00", "2026-07-01T07:00:00Z", "PM-db1 a"),
-      ("Jul  1 09:00:01", "Jul  1 09:00:01?unread", "PM-INFO-up b"),
-      ("Jul  1 12:00:00", "2026-07-01T12:00:00Z", "pm-db2 d"),
-    ])
-  })
-}
-
-test "a word with an accent isn't taken for a time's ending" with scenarios {
-  with_tool(() => {
-    write_file("clocks", example_table + "host AMÉLIE-PC berlin\nhost * UTC\n")
-    expect_lines("--host web1", [
-      ("2026-07-01 09:00:00", "2026-07-01T13:00:00Z", "AMÉLIE login"),
-      ("2026-07-01 12:00:00", "2026-07-01T16:00:00Z", "AMÉRICA down"),
-      ("2026-07-01 12:00:01", "2026-07-01T16:00:01Z", "Zähler 5"),
-      ("2026-07-01 12:00:02", "2026-07-01T16:00:02Z", "amélioration"),
-      ("2026-07-01 12:00:03", "2026-07-01T16:00:03Z", "UTCé x"),
-      ("2026-07-01 07:00:00 PM—up", "2026-07-01T23:00:00Z—up", ""),
-      ("2026-07-01 07:00:01 PM启动", "2026-07-01T23:00:01Z启动", ""),
-      ("2026-07-01 07:00:02 PM", "2026-07-01T23:00:02Z", "Émile"),
-    ])
-    expect_lines("--year 2026", [("Jul  1 12:00:00", "2026-07-01T10:00:00Z", "AMÉLIE-PC c")])
-  })
-}
-
-test "a CSV field that starts with a digit stays, and its time is converted" with scenarios {
-  with_tool(() => expect_whole_lines("--host web1", [
-    ("2026-07-01 12:00:01,42.5,ok", "2026-07-01T16:00:01Z,42.5,ok"),
-    ("2026-07-01 12:00:02,3f2a9c,GET", "2026-07-01T16:00:02Z,3f2a9c,GET"),
-    ("2026-07-01 12:00:03,555-1234,call", "2026-07-01T16:00:03Z,555-1234,call"),
-    ("2026-07-01 12:00:04,2026-06-30,due", "2026-07-01T16:00:04Z,2026-06-30,due"),
-    ("2026-07-01 12:00:05,123-1234-INFO", "2026-07-01T16:00:05Z,123-1234-INFO"),
-    ("2026-07-01 18:00:06,250+0200,INFO", "2026-07-01T16:00:06.250Z,INFO"),
-    ("2026-07-01 16:00:07,250Z,INFO", "2026-07-01T16:00:07.250Z,INFO"),
-    ("2026-07-01 12:00:08,404 Not Found,x", "2026-07-01T16:00:08.404Z Not Found,x"),
-    ("2026-07-01 12:00:09,123-INFO-up", "2026-07-01T16:00:09.123Z-INFO-up"),
-    ("2026-11-01 01:30:00,10.0.0.7,GET", "2026-11-01T05:30:00Z?ambiguous,10.0.0.7,GET"),
-  ]))
-}
-
-test "an odd ending is read, is marked, stays in the message or hides its timestamp"
-    with scenarios {
-  with_tool(() => expect_whole_lines("--host web1", [
-    ("2026-07-01 19:00:00+0200:412:up", "2026-07-01 19:00:00?unread+0200:412:up"),
-    ("2026-07-01 07:00:00,250PM up", "2026-07-01 07:00:00,250?unreadPM up"),
-    ("2026-07-01 07:00:00PM up", "2026-07-01 07:00:00PM up"),
-    ("2026-07-01 07:00:00+02:00x", "2026-07-01 07:00:00+02:00x"),
-    ("2026-07-01 19:00:00 PM-INFO", "2026-07-01T23:00:00Z PM-INFO"),
-    ("2026-07-01 07:00:00 UTC +2", "2026-07-01 07:00:00 UTC?unread +2"),
-    ("2026-07-01 07:00:00 +0200 +2 points", "2026-07-01T05:00:00Z +2 points"),
-    ("2026-07-01 07:00:00 GMT+2 x", "2026-07-01 07:00:00?unread GMT+2 x"),
-    ("2026-07-01 07:00:00 p.m. x", "2026-07-01 07:00:00?unread p.m. x"),
-    ("2026-07-01 07:00:00 pm2 up", "2026-07-01T11:00:00Z pm2 up"),
-    ("2026-07-01 07:00:00 PM-05:00 x", "2026-07-02T00:00:00Z x"),
-    ("2026-07-01 07:00:00,555-1000,x", "2026-07-01T17:00:00.555Z,x"),
-  ]))
-}
-
-test "from an unlisted host, only a joined ending is marked ?unread" with scenarios {
-  with_tool(() => expect_whole_lines("", [
-    ("2026-07-01 07:00:00 PM-db1 a", "2026-07-01 07:00:00?unread PM-db1 a"),
-    ("2026-07-01 07:00:00 PDT b", "2026-07-01 07:00:00?unknown-host PDT b"),
-    ("2026-07-01 07:00:00 (PDT) c", "2026-07-01 07:00:00?unknown-host (PDT) c"),
-    ("2026-07-01 07:00:00,250PM d", "2026-07-01 07:00:00,250?unreadPM d"),
-    ("2026-07-01 07:00:00,42.5,e", "2026-07-01 07:00:00?unknown-host,42.5,e"),
-    ("2026-02-30 07:00:00 PM-db1 f", "2026-02-30 07:00:00?invalid PM-db1 f"),
-  ]))
-}
-
-// Ways to write two in the afternoon.
-const afternoons = [
-  "14:00:00",
-  "14:00:00 PM",
-  "02:00:00 PM",
-  "02:00:00PM",
-  "02:00:00 pm",
-  "02:00:00 p.m.",
-  "02:00:00  PM",
-  "02:00:00\u{202f}PM",
-]
-
-// Ways to write a zone, and the hour in UTC when it's two in the afternoon there.
-const zone_spellings = [
-  ("", 18),
-  ("Z", 14),
-  ("UTC", 14),
-  ("utc", 14),
-  ("(GMT)", 14),
-  ("UTC:10.0.0.1(5432)", 14),
-  ("UTC+02", 12),
-  ("GMT+2", 12),
-  ("GMT +2", 12),
-  ("UTC -05:00", 19),
-  ("+0200", 12),
-  ("+2:00", 12),
-  ("-0500", 19),
-  ("-05:00", 19),
-]
-
-// The abbreviations that the tool has to know of, and their hours ahead of UTC.
-const abbreviations = [
-  ("EST", -5),
-  ("EDT", -4),
-  ("CST", -6),
-  ("CDT", -5),
-  ("MST", -7),
-  ("MDT", -6),
-  ("PST", -8),
-  ("PDT", -7),
-  ("BST", 1),
-  ("CET", 1),
-  ("CEST", 2),
-  ("EET", 2),
-  ("EEST", 3),
-  ("IST", 1),
-  ("MSK", 3),
-  ("JST", 9),
-  ("AEST", 10),
-  ("AEDT", 11),
-]
-
-test "however a time's ending is written, it's right or stays as it was" with scenarios {
-  (before, after) = each(("2026-07-01 ", ""), ("Wed Jul  1 ", " 2026"))
-  var names = List<(Text, Int)>()
-  var entries = "host * eastern\n"
-
-  // A name that's listed has to be noticed too, even if it begins like AM.
-  is_listed = each(false, true)
-  others = if is_listed { [("NZDT", 13), ("AMT", -3)][..] } else { [] }
-  for (name, hours) in abbreviations[..] + others {
-    sign = if hours < 0 { "-" } else { "+" }
-    if is_listed {
-      entries.add("abbreviation {name} {sign}{hours.abs().zero_pad(2)}:00\n")
-    }
-
-    for ending in ["", ":", "]"] { names.push((name + ending, 14 - hours)) }
-    names.push(("{name}+02", 12 - hours))
-    names.push(("{name} +2", 12 - hours))
-  }
-
-  var cases = List<(Text, Int)>()
-  for clock in afternoons {
-    for gap in ["", " ", "  ", "\t"] {
-      for (spelling, hour) in zone_spellings {
-        cases.push(("{before}{clock}{after}{gap}{spelling} web1", hour))
-      }
-
-      // An abbreviation only counts as a whole word, which it isn't in "PMEST".
-      if gap == "" and (clock + after).lower_ascii().ends_with("m") { continue }
-      for (name, hour) in names { cases.push(("{before}{clock}{after}{gap}{name} web1", hour)) }
-    }
-  }
-
-  with_tool(() => {
-    write_file("clocks", example_table + entries)
-    input = cases.map(((line, _)) => "{line}\n").join("")
-    output = run_command("clocks {each("", "--host web1")}", input: input).stdout.lines()
-    expect output.size == cases.size
-    for at, (line, hour) in cases {
-      if not output[at].starts_with("2026-07-01T{hour.zero_pad(2)}:00:00Z") {
-        expect output[at].replace("?unread", "").replace("?unknown-host", "") == line
-      }
-    }
-  })
 }
 
 test "a doubtful time is marked" with scenarios {

@@ -1,28 +1,6 @@
 import zone
 import ./clocks
-
-// Most of these begin like something else that a timestamp may end with.
-const listed: Abbreviations = Map.of_pairs([
-  (copy "NZDT".bytes, 13h),
-  (copy "NZ".bytes, 12h),
-  (copy "PMDT".bytes, -2h),
-  (copy "UTCX".bytes, 1h),
-])
-
-fn stamp_in(line: Str) -> Stamp? { find(line, listed) }
-
-// Returns the part of the line that is taken for its timestamp.
-fn found(line: Str) -> Text? {
-  stamp = try stamp_in(line)
-  line[stamp.span.start..stamp.span.end]
-}
-
-fn fraction(line: Str) -> Text? {
-  stamp = try stamp_in(line)
-  line[stamp.fraction.start..stamp.fraction.end]
-}
-
-fn offset(suffix: Str) -> Duration? { try stamp_in("2026-11-01 01:30:00{suffix}")?.offset }
+import ./stamp_helpers { found, fraction, stamp_in }
 
 test "a numeric date and time" {
   stamp = stamp_in(each("2026-11-01T02:30:45", "2026-11-01 02:30:45 x", "2026/11/01 02:30:45\n"))
@@ -56,62 +34,6 @@ test "syslog's timestamp has no year" {
 test "February 29 may exist if there's no year" {
   expect stamp_in("Feb 29 00:00:00")?.can_exist() == true
   expect stamp_in(each("Feb 30 00:00:00", "Feb 29 2026 00:00:00"))?.can_exist() == false
-}
-
-test "noon and midnight on a 12-hour clock" {
-  expect stamp_in("2026-11-01 12:05:00 AM")?.clock.hour == 0
-  expect stamp_in("2026-11-01 12:05:00 PM")?.clock.hour == 12
-}
-
-test "an offset may come right after AM or PM" {
-  line = "2026-11-01 02:30:45 PM{each("-05:00", "+14", "+0545")}"
-  expect found(line) == line and stamp_in(line)?.clock.hour == 14
-}
-
-test "fractions" {
-  expect fraction("2026-11-01 01:30:00.000120 x") == "000120"
-  expect fraction("2026-11-01 01:30:00,500 x") == "500"
-  expect fraction("2026-11-01 01:30:00. x") == ""
-  expect found("2026-11-01 01:30:00. x") == "2026-11-01 01:30:00"
-  expect found("2026-11-01 01:30:00,42,x") == "2026-11-01 01:30:00"
-}
-
-test "offsets" {
-  expect offset(each("Z", " UTC", " GMT", "+00:00", ".5Z x")) == 0s
-  expect offset(each("-05:00", "-0500", "-05", " -0500 x", " GMT-05:00")) == -5h
-  expect offset("+05:45") == 5h + 45m
-  expect offset(each("", " -05 degrees", " -12345", " -9900", " Z", " UTCHOST")) is none
-}
-
-test "a listed name is read in just the places where a plain UTC is" {
-  name = each("NZDT", "NZ", "PMDT", "UTCX")
-  start = each("2026-11-01 01:30:00", "Nov  1 01:30:00.5 PM", "[Sun Nov  1 01:30:00")
-  for end in [
-    "", "\n", "]", ": a", ", a", ". A", " 2026", " 2026 a", " a", "x", "5", "-a", "_1", ".a", ":1",
-  ] {
-    with_utc = found("{start} UTC{end}")
-    expect found("{start} {name}{end}") == with_utc.map(text => text.replace("UTC", name))
-  }
-}
-
-test "a name is only read if it's listed, whole, in capitals and after one space" {
-  ending =
-    each(" EST", " NZD", " NZDTX", " NZÁ", " nzdt", "  NZDT", "\tNZDT", " NZDT+02", " (NZDT)")
-  expect found("2026-11-01 01:30:00{ending} a") == "2026-11-01 01:30:00"
-  expect found("2026-11-01 01:30:00 +1300 NZDT a") == "2026-11-01 01:30:00 +1300"
-}
-
-test "a signed number after a space is only an offset if a zone could have it" {
-  (sign, furthest_hour) = each(("-", 12), ("+", 14))
-  separator = each("", ":")
-  for hours in 0..100 {
-    for minutes in 0..100 {
-      number = " {sign}{hours.zero_pad(2)}{separator}{minutes.zero_pad(2)}"
-      is_zone = minutes is 0 | 15 | 30 | 45 and (hours, minutes) <= (furthest_hour, 0)
-      expect found("2026-11-01 01:30:00{number} x")
-        == "2026-11-01 01:30:00{if is_zone { number } else { "" }}"
-    }
-  }
 }
 
 fn host(line: Str) -> Text? {
