@@ -232,204 +232,6 @@ test "a step back within a jitter of under a second isn't taken for the change" 
   ]))
 }
 
-test "each host crosses New Year by itself" with scenarios {
-  with_tool(() => expect_lines("--year 2026", [
-    ("Dec 31 18:00:00", "2026-12-31T23:00:00Z", "web1 a"),
-    ("Jan  1 00:00:01", "2026-12-31T23:00:01Z", "mail b"),
-    ("Dec 31 18:00:02", "2026-12-31T23:00:02Z", "web1 c"),
-    ("Jan  1 00:00:30", "2027-01-01T04:59:00Z", "db1 d"),
-    ("Jan  1 00:00:00", "2027-01-01T05:00:00Z", "web1 e"),
-    ("Dec 31 23:59:59", "2027-01-01T04:59:59Z", "web1 f"),
-    ("Jan  1 00:00:01", "2027-01-01T05:00:01Z", "web1 g"),
-  ]))
-}
-
-test "a later line dates the lines before it, and their repeated hour" with scenarios {
-  with_tool(() => expect_lines("", [
-    ("Nov  1 01:50:00", "2026-11-01T05:50:00Z", "web1 a"),
-    ("Nov  1 01:10:00", "2026-11-01T06:10:00Z", "web1 b"),
-    ("Dec 31 12:00:00", "2026-12-31T17:00:00Z", "web1 c"),
-    ("Jan  1 12:00:00", "2027-01-01T17:00:00Z", "web2 d"),
-    ("", "", "at main"),
-    ("2027-01-02T00:00:00Z", "2027-01-02T00:00:00Z", "other e"),
-    ("Feb 20 12:00:00", "2027-02-20T11:00:00Z", "mail f"),
-    ("May  1 12:00:00", "2027-05-01T16:00:00Z", "web1 g"),
-  ]))
-}
-
-test "with no evidence, the year is guessed from today's date and marked" with scenarios {
-  with_tool(() => {
-    year = time.date(Clock.now()).year
-    expect_lines("", [
-      ("Jan  1 12:00:00", "{year}-01-01T12:02:00Z?year", "gate a"),
-      ("Dec 31 12:00:00", "{year - 1}-12-31T12:02:00Z?year", "gate b"),
-    ])
-  })
-}
-
-test "after a jump, a host's years are marked until there's new evidence" with scenarios {
-  with_tool(() => expect_lines("--year 2026 --lookahead 1", [
-    ("Mar  1 12:00:00", "2026-03-01T17:00:00Z", "web1 a"),
-    ("Nov  1 01:30:00", "2026-11-01T05:30:00Z?year?ambiguous", "web1 b"),
-    ("Nov  2 12:00:00", "2026-11-02T17:00:00Z?year", "web1 c"),
-    ("Nov  3 12:00:00", "2026-11-03T17:00:00Z", "web1 d"),
-    ("Nov  4 2026 12:00:00", "2026-11-04T17:00:00Z", "web1 e"),
-  ]))
-}
-
-test "--year confirms the guess for a new host, but doesn't overrule it" with scenarios {
-  with_tool(() => expect_lines("--year 2026", [
-    ("Dec  1 12:00:00", "2026-12-01T17:00:00Z", "web1 a"),
-    ("Nov 10 12:00:00", "2026-11-10T17:00:00Z", "web2 b"),
-    ("Jan 10 12:00:00", "2027-01-10T11:00:00Z?year", "mail c"),
-  ]))
-}
-
-test "--year doesn't undo a New Year that comes after a line with a year" with scenarios {
-  with_tool(() => expect_lines("--year 2026", [
-    ("2026-12-01 12:00:00", "2026-12-01T17:00:00Z", "web1 a"),
-    ("Jan 10 12:00:00", "2027-01-10T17:00:00Z?year", "web2 b"),
-    ("Jan 11 12:00:00", "2027-01-11T17:00:00Z?year", "web2 c"),
-  ]))
-}
-
-test "--year doesn't take a log back a year once a line is in the next" with scenarios {
-  start = [
-    ("Oct 15 12:00:00", "2026-10-15T16:00:00Z", "web1 a"),
-    ("2027-01-08 12:00:00", "2027-01-08T17:00:00Z", "web2 b"),
-  ]
-  with_tool(() => {
-    expect_lines(
-      "--year 2026",
-      start[..] + [
-        ("May 26 12:00:00", "2027-05-26T16:00:00Z", "web1 c"),
-        ("May 27 12:00:00", "2027-05-27T10:00:00Z", "mail d"),
-        ("May 28 12:00:00", "2027-05-28T16:00:00Z", "web2 e"),
-        ("May 29 12:00:00", "2027-05-29T16:00:00Z", "web1 f"),
-      ],
-    )
-    expect_lines(
-      "--year 2026",
-      start[..] + [
-        ("May 26 12:00:00", "2026-05-26T16:00:00Z?year", "web1 c"),
-        ("May 27 12:00:00", "2026-05-27T10:00:00Z?year", "mail d"),
-      ],
-    )
-  })
-}
-
-test "--year confirms a date 90 days before a line in a later year, but not 91" with scenarios {
-  with_tool(() => expect_lines("--year 2026", [
-    ("2027-01-05 12:00:00", "2027-01-05T17:00:00Z", "web1 a"),
-    ("2026-10-20 12:00:00", "2026-10-20T16:00:00Z", "web2 b"),
-    ("Oct  7 18:00:00", "2026-10-07T16:00:00Z", "mail c"),
-    ("2026-10-20 12:00:01", "2026-10-20T16:00:01Z", "web2 d"),
-    ("Oct  6 12:00:00", "2026-10-06T12:02:00Z?year", "gate e"),
-  ]))
-}
-
-test "a stray date a year ahead doesn't mark a line that its own host dates" with scenarios {
-  with_tool(() => expect_lines("--year 2026", [
-    ("Jun  1 12:00:00", "2026-06-01T16:00:00Z", "web1 a"),
-    ("2027-06-01 12:00:00", "2027-06-01T16:00:00Z", "web2 a year fast"),
-    ("Jun  2 12:00:00", "2026-06-02T16:00:00Z", "web1 c"),
-  ]))
-}
-
-test "--year dates each of two logs that cross New Year and are joined end to end" with scenarios {
-  with_tool(() => expect_lines("--year 2026 --digits 3", [
-    ("Dec 20 12:00:00", "2026-12-20T17:00:00.000Z", "web1 a"),
-    ("Jan  5 12:00:00.123456", "2027-01-05T17:00:00.123456Z", "web1 b"),
-    ("Dec 20 12:00:00.9999", "2026-12-20T17:00:00.9999Z", "web2 c"),
-    ("Jan  5 12:00:00", "2027-01-05T17:00:00.000Z", "web2 d"),
-  ]))
-}
-
-test "--year still counts after a line from a clock that wasn't set yet" with scenarios {
-  with_tool(() => expect_lines("--year 2026", [
-    ("1970-01-01T00:00:05Z", "1970-01-01T00:00:05Z", "web1 a"),
-    ("Nov 10 12:00:00", "2026-11-10T17:00:00Z", "web1 b"),
-  ]))
-}
-
-test "a line from a clock that wasn't set yet doesn't put the log in 1970" with scenarios {
-  with_tool(() => expect_lines("--year 2026", [
-    ("1970-01-01T00:00:05Z", "1970-01-01T00:00:05Z", "web1 a"),
-    ("Mar 10 12:00:00", "2026-03-10T16:00:00Z", "web1 b"),
-  ]))
-}
-
-test "a line from a clock that was reset doesn't take the log back from --year" with scenarios {
-  with_tool(() => {
-    write_file("clocks", table_for_2026)
-    expect_lines("--year 2026", [
-      ("2000-01-01 00:00:09", "2000-01-01T00:00:09Z", "gate boot"),
-      ("Mar 10 12:00:00", "2026-03-10T16:00:00Z", "web1 a"),
-      ("Mar 10 16:00:05", "2026-03-10T16:00:05Z", "gate b"),
-      ("2013-03-09 00:00:04", "2013-03-09T00:00:04Z", "gate boot"),
-      ("Mar 10 16:10:00", "2026-03-10T16:10:00Z", "gate c"),
-    ])
-
-    // The year just before is still believed.
-    expect_lines("--year 2026", [
-      ("2025-12-30 23:00:00", "2025-12-30T23:00:00Z", "gate a"),
-      ("2024-12-30 23:10:00", "2024-12-30T23:10:00Z", "gate b"),
-      ("Dec 31 23:30:00", "2025-12-31T23:30:00Z", "gate c"),
-      ("Jan  1 00:30:00", "2026-01-01T00:30:00Z", "gate d"),
-    ])
-  })
-}
-
-test "New Year is noticed after a line from a host that isn't listed" with scenarios {
-  with_tool(() => expect_lines("--year 2026", [
-    ("Dec 31 23:00:00", "Dec 31 23:00:00?unknown-host", "other a"),
-    ("Jan  1 01:00:00", "2027-01-01T06:00:00Z", "web1 b"),
-  ]))
-}
-
-test "a host that's silent for a year doesn't take the log back to its last line" with scenarios {
-  with_tool(() => expect_lines("--year 2026", [
-    ("Jun  1 12:00:00", "2026-06-01T16:00:00Z", "web1 a"),
-    ("Jun  2 12:00:00", "2026-06-02T16:00:00Z", "web2 b"),
-    ("Oct  2 12:00:00", "2026-10-02T16:00:00Z", "web2 c"),
-    ("Feb  2 12:00:00", "2027-02-02T17:00:00Z", "web2 d"),
-    ("Jun  2 12:00:00", "2027-06-02T16:00:00Z", "web2 e"),
-    ("Jun  3 12:00:00", "2027-06-03T16:00:00Z", "web1 f"),
-    ("Jun  3 12:00:00", "2027-06-03T10:00:00Z", "mail g"),
-  ]))
-}
-
-test "a clock that's over a year out still gets its year from other hosts" with scenarios {
-  with_tool(() => {
-    write_file("clocks", "host a UTC fast 9600h\n")
-    expect_lines("", [
-      ("2026-01-01T00:00:00Z", "2026-01-01T00:00:00Z", "other a"),
-      ("Feb  5 00:00:01", "2026-01-01T00:00:01Z", "a b"),
-    ])
-  })
-}
-
-test "a line from 1970 doesn't stop a later line from dating those before it" with scenarios {
-  with_tool(() => expect_lines("", [
-    ("Dec 31 23:59:59", "2027-01-01T04:59:59Z", "web1 a"),
-    ("1970-01-01T00:00:05Z", "1970-01-01T00:00:05Z", "web1 boot"),
-    ("Jan  1 00:00:30", "2027-01-01T04:59:00Z", "db1 b"),
-    ("2027-01-02 12:00:00", "2027-01-02T17:00:00Z", "web1 c"),
-    ("Feb 28 12:00:00", "2027-02-28T17:00:00Z", "web1 d"),
-    ("Feb 29 12:00:00", "Feb 29 12:00:00?year", "web1 e"),
-  ]))
-}
-
-test "a date that can't be given a year stays as it was" with scenarios {
-  with_tool(() => expect_lines("--year 2027", [
-    ("Feb 28 12:00:00", "2027-02-28T17:00:00Z", "web1 a"),
-    ("Feb 29 12:00:00", "Feb 29 12:00:00?year", "web1 b"),
-    ("Feb 30 12:00:00", "Feb 30 12:00:00?invalid", "web1 c"),
-    ("Mar  1 12:00:00", "Mar  1 12:00:00?unknown-host", "other d"),
-    ("Mar  1 12:00:00", "2027-03-01T17:00:00Z", "web1 e"),
-  ]))
-}
-
 const extreme_table = """
   zone z +23:59
   change z 0000-01-01T00:00:00Z -23:59

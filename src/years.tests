@@ -1,23 +1,7 @@
-// Each line is a host and a date, as in "a 2026-03-01" or "a 03-01". Returns their years, with a ?
-// after each guess.
-fn years_of(lines: [Str], first_year: Int? = none) -> Text {
-  today = Date.of(2031, 6, 1) else panic("a test's date is valid")
-  var years = Years.new(Hints { first_year, today })
-  for line in lines {
-    (host, some(written)) = line.cut(' ') else panic("a test's line has a host")
-    parts = written.split('-').filter_map(part => part.parse_digits(10)).reversed()
-    date = YearlessDate { month: parts[1], day: parts[0] }
-    years.add(Question { host: host.bytes, date, year: parts.get(2) })
-  }
-
-  var words = List<Text>()
-  for _ in lines {
-    (_, answer) = years.pop()
-    words.push("{answer.date?.year else 0}{if answer.is_guess() { "?" } else { "" }}")
-  }
-
-  words.join(" ")
-}
+// Dating lines from each other. start_year.tests has the rule for --year.
+import server/scenarios { write_file }
+import ./command_helpers { expect_lines, with_tool }
+import ./year_helpers { years_of }
 
 test "looking back, only a host's own line reaches across a silence and a New Year" {
   expect years_of(["a 12-01", "a 2027-02-01"]) == "2026 2027"
@@ -42,89 +26,101 @@ test "a guess goes by its host's previous line before the log's" {
   expect years_of(["b 2029-06-01", "a 02-01"]) == "2029 2029?"
 }
 
-test "the user's year doesn't take a log back from a later one" {
-  expect years_of(["a 2027-03-01", "b 02-01"], first_year: 2026) == "2027 2027?"
-}
-
-type Host = a | b | c
-type DayOfYear = Int where 0 <= it < 365
-type YearsOn = Int where -1 <= it <= 1
-type YearsBack = Int where 2 <= it <= 60
-
-// A line of a log that's said to start in 2026. Its dates needn't make sense.
-type Written = yearless | dated(YearsOn) | reset(YearsBack)
-data Entry { host: Host, day: DayOfYear, written: Written }
-type Entries = List<Entry> where it.size <= 40
-
-fn Entry.line(self) -> Text {
-  date = time.date(Moment.epoch() + 24h * @day)
-  year = match @written {
-    :yearless => ""
-    :dated(years) => "{2026 + years}-"
-    :reset(years) => "{2026 - years}-"
-  }
-
-  "{@host.name} {year}{date.month}-{date.day}"
-}
-
-fn years_from_2026(entries: [Entry]) -> Text {
-  lines = entries.map(entry => entry.line())
-  years_of(lines.map(line => line[..]), first_year: 2026)
-}
-
-test "a line from years before the user's keeps its year, and changes no other's" (
-  entries: Entries,
-) {
-  others = entries.filter(entry => entry.written is not :reset(_))
-  without = years_from_2026(others)
-  var wanted = without.words().map(word => "{word}")
-  for at, entry in entries {
-    if entry.written is :reset(years) { wanted.insert(at, "{2026 - years}") }
-  }
-
-  expect years_from_2026(entries) == wanted.join(" ")
-}
-
 test "without the user's year, a clock that was reset to after 1970 is believed" {
   expect years_of(["a 2000-01-01", "b 03-10"]) == "2000 2000"
 }
 
-// Ways for a log to be sure that it has reached January 5, 2027, and the years that its lines get.
-table Reached | lines: Str                     | years: Str {
-  written     | "a 2027-01-05"                 | "2027"
-  inferred    | "a 12-20,a 01-05"              | "2026 2027"
-  settled     | "a 06-01,a 01-05,a 2026-12-30" | "2026 2027 2026"
-  left_again  | "a 2027-01-05,a 2027-01-01"    | "2027 2027"
+test "each host crosses New Year by itself" with scenarios {
+  with_tool(() => expect_lines("--year 2026", [
+    ("Dec 31 18:00:00", "2026-12-31T23:00:00Z", "web1 a"),
+    ("Jan  1 00:00:01", "2026-12-31T23:00:01Z", "mail b"),
+    ("Dec 31 18:00:02", "2026-12-31T23:00:02Z", "web1 c"),
+    ("Jan  1 00:00:30", "2027-01-01T04:59:00Z", "db1 d"),
+    ("Jan  1 00:00:00", "2027-01-01T05:00:00Z", "web1 e"),
+    ("Dec 31 23:59:59", "2027-01-01T04:59:59Z", "web1 f"),
+    ("Jan  1 00:00:01", "2027-01-01T05:00:01Z", "web1 g"),
+  ]))
 }
 
-// Says what becomes of lines that follow those, each of which is so many days before January 5.
-fn years_after(reached: Reached, more: [(Str, Int)]) -> Text {
-  start = Moment.epoch() + 24h * (Date.of(2027, 1, 5) else panic("it's valid")).day_number()
-  var lines = reached.lines.split(',').map(line => "{line}")
-  for (prefix, days_back) in more {
-    date = time.date(start - 24h * days_back)
-    lines.push("{prefix}{date.month}-{date.day}")
-  }
-
-  years_of(lines.map(line => line[..]), first_year: 2026).trim_prefix("{reached.years} ")
+test "a later line dates the lines before it, and their repeated hour" with scenarios {
+  with_tool(() => expect_lines("", [
+    ("Nov  1 01:50:00", "2026-11-01T05:50:00Z", "web1 a"),
+    ("Nov  1 01:10:00", "2026-11-01T06:10:00Z", "web1 b"),
+    ("Dec 31 12:00:00", "2026-12-31T17:00:00Z", "web1 c"),
+    ("Jan  1 12:00:00", "2027-01-01T17:00:00Z", "web2 d"),
+    ("", "", "at main"),
+    ("2027-01-02T00:00:00Z", "2027-01-02T00:00:00Z", "other e"),
+    ("Feb 20 12:00:00", "2027-02-20T11:00:00Z", "mail f"),
+    ("May  1 12:00:00", "2027-05-01T16:00:00Z", "web1 g"),
+  ]))
 }
 
-test "the user's year confirms a guess only up to 90 days before a line in a later year" {
-  reached = each(Reached.all)
-  for back in 30..360 {
-    mark = if back > 90 { "?" } else { "" }
-    expect years_after(reached, [("b 2026-", back - 20), ("c ", back)]) == "2026 2026{mark}"
-  }
+test "with no evidence, the year is guessed from today's date and marked" with scenarios {
+  with_tool(() => {
+    year = time.date(Clock.now()).year
+    expect_lines("", [
+      ("Jan  1 12:00:00", "{year}-01-01T12:02:00Z?year", "gate a"),
+      ("Dec 31 12:00:00", "{year - 1}-12-31T12:02:00Z?year", "gate b"),
+    ])
+  })
 }
 
-test "nor does it reach further back through a guess that it confirms" {
-  reached = each(Reached.all)
-  for back in 80..=110 {
-    mark = if back > 90 { "?" } else { "" }
-    start = [("b 2026-", 40), ("b ", back)]
-    expect years_after(reached, start[..] + [("c ", 70)]) == "2026 2026{mark} 2026"
+test "after a jump, a host's years are marked until there's new evidence" with scenarios {
+  with_tool(() => expect_lines("--year 2026 --lookahead 1", [
+    ("Mar  1 12:00:00", "2026-03-01T17:00:00Z", "web1 a"),
+    ("Nov  1 01:30:00", "2026-11-01T05:30:00Z?year?ambiguous", "web1 b"),
+    ("Nov  2 12:00:00", "2026-11-02T17:00:00Z?year", "web1 c"),
+    ("Nov  3 12:00:00", "2026-11-03T17:00:00Z", "web1 d"),
+    ("Nov  4 2026 12:00:00", "2026-11-04T17:00:00Z", "web1 e"),
+  ]))
+}
 
-    // A line that has its own year still settles it.
-    expect years_after(reached, start[..] + [("c 2026-", 70)]) == "2026 2026 2026"
-  }
+test "New Year is noticed after a line from a host that isn't listed" with scenarios {
+  with_tool(() => expect_lines("--year 2026", [
+    ("Dec 31 23:00:00", "Dec 31 23:00:00?unknown-host", "other a"),
+    ("Jan  1 01:00:00", "2027-01-01T06:00:00Z", "web1 b"),
+  ]))
+}
+
+test "a host that's silent for a year doesn't take the log back to its last line" with scenarios {
+  with_tool(() => expect_lines("--year 2026", [
+    ("Jun  1 12:00:00", "2026-06-01T16:00:00Z", "web1 a"),
+    ("Jun  2 12:00:00", "2026-06-02T16:00:00Z", "web2 b"),
+    ("Oct  2 12:00:00", "2026-10-02T16:00:00Z", "web2 c"),
+    ("Feb  2 12:00:00", "2027-02-02T17:00:00Z", "web2 d"),
+    ("Jun  2 12:00:00", "2027-06-02T16:00:00Z", "web2 e"),
+    ("Jun  3 12:00:00", "2027-06-03T16:00:00Z", "web1 f"),
+    ("Jun  3 12:00:00", "2027-06-03T10:00:00Z", "mail g"),
+  ]))
+}
+
+test "a clock that's over a year out still gets its year from other hosts" with scenarios {
+  with_tool(() => {
+    write_file("clocks", "host a UTC fast 9600h\n")
+    expect_lines("", [
+      ("2026-01-01T00:00:00Z", "2026-01-01T00:00:00Z", "other a"),
+      ("Feb  5 00:00:01", "2026-01-01T00:00:01Z", "a b"),
+    ])
+  })
+}
+
+test "a line from 1970 doesn't stop a later line from dating those before it" with scenarios {
+  with_tool(() => expect_lines("", [
+    ("Dec 31 23:59:59", "2027-01-01T04:59:59Z", "web1 a"),
+    ("1970-01-01T00:00:05Z", "1970-01-01T00:00:05Z", "web1 boot"),
+    ("Jan  1 00:00:30", "2027-01-01T04:59:00Z", "db1 b"),
+    ("2027-01-02 12:00:00", "2027-01-02T17:00:00Z", "web1 c"),
+    ("Feb 28 12:00:00", "2027-02-28T17:00:00Z", "web1 d"),
+    ("Feb 29 12:00:00", "Feb 29 12:00:00?year", "web1 e"),
+  ]))
+}
+
+test "a date that can't be given a year stays as it was" with scenarios {
+  with_tool(() => expect_lines("--year 2027", [
+    ("Feb 28 12:00:00", "2027-02-28T17:00:00Z", "web1 a"),
+    ("Feb 29 12:00:00", "Feb 29 12:00:00?year", "web1 b"),
+    ("Feb 30 12:00:00", "Feb 30 12:00:00?invalid", "web1 c"),
+    ("Mar  1 12:00:00", "Mar  1 12:00:00?unknown-host", "other d"),
+    ("Mar  1 12:00:00", "2027-03-01T17:00:00Z", "web1 e"),
+  ]))
 }
