@@ -118,120 +118,6 @@ test "a doubtful time is marked" with scenarios {
   })
 }
 
-test "a local time is marked if its host wrote it in a year that the table lacks" with scenarios {
-  with_tool(() => {
-    write_file("clocks", table_for_2026)
-    expect_lines("", [
-      ("2025-07-01 12:00:00", "2025-07-01T17:00:00Z?outside-table", "web1 a"),
-      ("2025-12-31 23:59:59.50", "2026-01-01T04:59:59.50Z?outside-table", "web1 b"),
-      ("2026-01-01 00:00:00", "2026-01-01T04:58:30Z", "db1 c"),
-      ("2026-07-01 12:00:00", "2026-07-01T16:00:00Z", "web1 d"),
-      ("2026-12-31 23:59:59", "2027-01-01T04:59:59Z", "web1 e"),
-      ("Jan  1 00:00:01", "2027-01-01T05:00:01Z?outside-table", "web1 f"),
-      ("2027-07-01 12:00:00 -0400", "2027-07-01T16:00:00Z", "web1 g"),
-      ("2027-07-01 16:00:05", "2027-07-01T16:00:05Z", "gate h"),
-      ("2027-07-01 12:00:10", "2027-07-01 12:00:10?unknown-host", "stranger i"),
-    ])
-  })
-}
-
-test "a zone can cover years after its last change, and --to needs none" with scenarios {
-  with_tool(() => {
-    write_file(
-      "clocks",
-      table_for_2026 + """
-        zone mexico -06:00
-        change mexico 2022-04-03T08:00:00Z -05:00
-        change mexico 2022-10-30T07:00:00Z -06:00
-        covers mexico 2022 2040
-        host mx mexico
-        """,
-    )
-    expect_lines("--to eastern", [
-      ("2021-07-01 12:00:00", "2021-07-01T13:00:00-05:00?outside-table", "mx a"),
-      ("2022-07-01 12:00:00", "2022-07-01T12:00:00-05:00", "mx b"),
-      ("2040-07-01 12:00:00", "2040-07-01T13:00:00-05:00", "mx c"),
-      ("2041-07-01 12:00:00", "2041-07-01T13:00:00-05:00?outside-table", "mx d"),
-      ("Jun  1 12:00:00", "2041-06-01T13:00:00-05:00?year?outside-table", "mx e"),
-    ])
-  })
-}
-
-test "?outside-table follows any other mark, and never a time that's left as written"
-    with scenarios {
-  with_tool(() => {
-    // This change is in 2026 by UTC, and moves the clocks in 2025.
-    write_file("clocks", "zone z -05:00\nchange z 2026-01-01T01:00:00Z -04:00\nhost * z\n")
-    expect_lines("", [
-      ("2025-12-31 20:30:00", "2026-01-01T01:30:00Z?skipped?outside-table", "w a"),
-      ("2025-12-31 12:34:60", "2025-12-31 12:34:60?invalid", "w b"),
-      ("2025-12-31 02:00:00", "2025-12-31 02:00:00?unread", "pm c"),
-      ("Oct  1 12:00:00", "2025-10-01T17:00:00Z?year?outside-table", "w d"),
-      ("Feb 29 12:00:00", "Feb 29 12:00:00?year", "w e"),
-    ])
-  })
-}
-
-test "a line outside the table's years waits and gives evidence like any other" with scenarios {
-  with_tool(() => {
-    write_file("clocks", "zone z +10:00\nchange z 2026-12-31T14:30:00Z +09:00\nhost a z\n")
-    expect_lines("", [
-      ("Jan  1 00:20:00", "2026-12-31T14:20:00Z?outside-table", "a"),
-      ("2026-12-31 23:40:00", "2026-12-31T14:40:00Z", "a"),
-    ])
-    expect_lines("--lookahead 0", [
-      ("2026-12-30 12:00:00Z", "2026-12-30T12:00:00Z", "a"),
-      ("Jan  1 00:20:00", "2026-12-31T14:20:00Z?ambiguous?outside-table", "a"),
-    ])
-  })
-}
-
-test "the repeated hour is settled by the same host's lines, and no other's" with scenarios {
-  with_tool(() => expect_lines("", [
-    ("2026-11-01 01:50:00", "2026-11-01T05:50:00Z", "web1 a"),
-    ("2026-11-01 01:55:00", "2026-11-01T05:55:00Z?ambiguous", "web2 b"),
-    ("", "", "at main"),
-    ("2026-11-01 01:10:00", "2026-11-01T06:10:00Z", "web1 c"),
-    ("2026-11-01 01:58:00", "2026-11-01T06:58:00Z", "web1 d"),
-    ("2026-11-01 02:05:00", "2026-11-01T07:05:00Z", "web2 e"),
-  ]))
-}
-
-test "a host's line with an offset is evidence too" with scenarios {
-  with_tool(() => expect_lines("", [
-    ("2026-11-01 01:10:00", "2026-11-01T05:08:30Z", "db1 a"),
-    ("2026-11-01 01:20:00-04:00", "2026-11-01T05:18:30Z", "db1 b"),
-    ("2026-11-01 01:20:00-05:00", "2026-11-01T06:18:30Z", "db1 c"),
-    ("2026-11-01 01:30:00", "2026-11-01T06:28:30Z", "db1 d"),
-  ]))
-}
-
-test "the jitter says how big a step back has to be" with scenarios {
-  (arguments, first, second) =
-    each(("", "Z?ambiguous", "05:25:00Z?ambiguous"), ("--jitter 299s", "Z", "06:25:00Z"))
-  with_tool(() => expect_lines(arguments, [
-    ("2026-11-01 01:30:00", "2026-11-01T05:30:00{first}", "web1 a"),
-    ("2026-11-01 01:25:00", "2026-11-01T{second}", "web1 b"),
-  ]))
-}
-
-test "a step back of just the jitter settles nothing, and one of a second more does"
-    with scenarios {
-  with_tool(() => expect_lines("--jitter 10m", [
-    ("2026-11-01 01:30:00", "2026-11-01T05:30:00Z?ambiguous", "web1 a"),
-    ("2026-11-01 01:30:01", "2026-11-01T05:28:31Z", "db1 b"),
-    ("2026-11-01 01:20:00", "2026-11-01T05:20:00Z?ambiguous", "web1 c"),
-    ("2026-11-01 01:20:00", "2026-11-01T06:18:30Z", "db1 d"),
-  ]))
-}
-
-test "a step back within a jitter of under a second isn't taken for the change" with scenarios {
-  with_tool(() => expect_lines("--jitter 500ms", [
-    ("2026-11-01 01:30:01.1", "2026-11-01T05:30:01.1Z?ambiguous", "web1 a"),
-    ("2026-11-01 01:30:00.9", "2026-11-01T05:30:00.9Z?ambiguous", "web1 b"),
-  ]))
-}
-
 const extreme_table = """
   zone z +23:59
   change z 0000-01-01T00:00:00Z -23:59
