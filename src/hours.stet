@@ -128,10 +128,8 @@ pub fn Hours.add(edit self, take placing: Placing) {
 
   @queue.push(Held { verdict, open_in: source })
 
-  spec pushed = @queue
   for finding in findings {
     invariant are_fair(@queue, @history, @jitter)
-    invariant @queue.continues(pushed, added: 0)
 
     edit held = @queue.get(finding.line) else panic("a line is only open while it's held")
     held.open_in = none

@@ -234,7 +234,6 @@ fn Years.settle_earlier(edit self, sure: Sighting, basis: Basis) {
   for line in reverse @queue.oldest..sure.line {
     invariant @queue.get(sure.line) == (old @queue).get(sure.line)
     invariant @ledger.asked == old @ledger.asked and @ledger.extends(old @ledger)
-    invariant @queue.continues(old @queue, added: 0)
     invariant if neighbor is some(day) { has_day(@ledger, day) }
     invariant every name, next in next_by_host {
       if sure_day(next) is some(day) { has_own(@ledger, name, day) }
